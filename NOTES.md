@@ -1,0 +1,20 @@
+# Notes
+
+## Open questions
+- **Which servers?** The spec names none, and gives no formats. README.md defines a small one for
+  each. A real provider needs an adapter, or a change to the module that calls it.
+- **How far can a slope reach?** The spec says "drain toward it", so every such slope counts,
+  however gentle or distant. A route in a creek bed is therefore rated by the whole basin upstream.
+  A runout angle would report less, but choosing one is a guide's decision.
+- **Is "unknown" enough to keep a rating from being lowered?** We took the stricter reading. The
+  stretch says UNKNOWN, and also keeps a number: an expired bulletin's ratings still count, and
+  missing ground counts as every height band and direction of its region.
+
+## Rules that must always hold
+1. The report never calls a route safe.
+2. If a stretch depends on an expired bulletin or on missing terrain, it says UNKNOWN.
+3. An expired bulletin or missing terrain never lowers a rating, and never reads as an improvement
+   since yesterday.
+4. A slope above the route is judged by its own region and height, not by the route's.
+5. Each stretch shows the highest rating that applies, and every problem that touches it.
+6. No slope that drains toward the route is left out silently, whichever tile it's in.
