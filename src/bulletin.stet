@@ -1,0 +1,75 @@
+// What an avalanche bulletin says about one region.
+
+// The North American danger scale.
+pub table Danger | level: Int | title: Str {
+  low            | 1          | "LOW"
+  moderate       | 2          | "MODERATE"
+  considerable   | 3          | "CONSIDERABLE"
+  high           | 4          | "HIGH"
+  extreme        | 5          | "EXTREME"
+}
+
+pub table Band   | title: Str {
+  alpine         | "alpine"
+  treeline       | "treeline"
+  below_treeline | "below treeline"
+}
+
+// The direction that a slope faces, clockwise from north.
+pub type Aspect = n | ne | e | se | s | sw | w | nw
+
+// The heights, in metres, between which a region's treeline band lies.
+pub data Treeline { bottom: Int, top: Int } where bottom <= top, "its bottom is above its top"
+
+// A height that's exactly on a boundary is in both bands, so the higher rating applies to it.
+pub fn Treeline.has_in_band(self, height_cm: Int, band: Band) -> Bool {
+  match band {
+    :alpine => height_cm.floor_div(100) >= @top
+    :treeline => height_cm.floor_div(100) >= @bottom and height_cm.ceil_div(100) <= @top
+    :below_treeline => height_cm.ceil_div(100) <= @bottom
+  }
+}
+
+pub proof fn bands_follow_the_treeline(treeline: Treeline, height_cm: Int) {
+  claim treeline.has_in_band(height_cm, :alpine) == (height_cm >= treeline.top * 100)
+  claim treeline.has_in_band(height_cm, :treeline)
+    == (treeline.bottom * 100 <= height_cm <= treeline.top * 100)
+  claim treeline.has_in_band(height_cm, :below_treeline) == (height_cm <= treeline.bottom * 100)
+
+  // No height escapes the bulletin by falling between two bands.
+  claim Band.all.any(band => treeline.has_in_band(height_cm, band))
+}
+
+pub data Problem { kind: Text, bands: List<Band>, aspects: List<Aspect> }
+
+// A problem that names no bands, or no aspects, isn't limited to any. Nor can one be ruled out for
+// ground whose aspect is none, because it's level or can't be seen.
+pub fn Problem.touches(self, band: Band, aspect: Aspect?) -> Bool {
+  claim if @bands.has(band) and aspect is some(facing) and @aspects.has(facing) { result }
+  claim if @bands.has(band) and aspect is none { result }
+  claim if not @bands.is_empty() and not @bands.has(band) { not result }
+  claim if aspect is some(facing) and not @aspects.is_empty() and not @aspects.has(facing) {
+    not result
+  }
+
+  is_in_band = @bands.is_empty() or @bands.has(band)
+  facing = aspect else return is_in_band
+  is_in_band and (@aspects.is_empty() or @aspects.has(facing))
+}
+
+// Forecasters may leave a band unrated, as they do early in the season.
+pub data Ratings { alpine: Danger?, treeline: Danger?, below_treeline: Danger? }
+
+pub fn Ratings.of(self, band: Band) -> Danger? {
+  match band {
+    :alpine => @alpine
+    :treeline => @treeline
+    :below_treeline => @below_treeline
+  }
+}
+
+pub data Bulletin { issued: Moment, expires: Moment, ratings: Ratings, problems: List<Problem> }
+
+pub fn Bulletin.is_in_force(self, now: Moment) -> Bool { @issued <= now < @expires }
+
+pub data Region { name: Text, treeline: Treeline, bulletin: Bulletin? }
