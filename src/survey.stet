@@ -1,0 +1,53 @@
+// Sorts the ground that bears on a stretch into the classes that bulletins speak of.
+import ./bulletin { Aspect, Band, Region }
+
+pub table Place | title: Str {
+  on_route      | "on the route"
+  above         | "above the route"
+  unseen        | "perhaps on unseen ground"
+}
+
+// One cell that a stretch crosses, or that drains toward it. If it has no height, it couldn't be
+// seen, and may or may not drain toward it.
+pub data Ground { is_on_route: Bool, height_cm: Int?, aspect: Aspect? }
+
+pub fn Ground.place(self) -> Place {
+  if @height_cm is none { :unseen } else if @is_on_route { :on_route } else { :above }
+}
+
+// A class of ground. `region` is a position in the day's list of regions.
+pub data Slope { place: Place, region: Size, band: Band, aspect: Aspect? }
+
+// Whether this ground, which lies in the regions at `covering`, belongs to this class. Unseen
+// ground belongs to every band, so that losing terrain can't lower a rating.
+spec fn belongs(ground: Ground, covering: [Size], regions: [Region], slope: Slope) -> Bool {
+  slope.place == ground.place()
+    and slope.aspect == ground.aspect
+    and covering.has(slope.region)
+    and regions.get(slope.region) is some(region)
+    and match ground.height_cm {
+      some(height) => region.treeline.has_in_band(height, slope.band)
+      none => true
+    }
+}
+
+pub data Survey { slopes: Set<Slope> = Set(), is_partly_uncovered: Bool = false }
+
+pub fn Survey.add(edit self, ground: Ground, covering: [Size], regions: [Region]) {
+  // **Its own region and height.** The ground adds just the classes that it belongs to, whatever
+  // else is in the survey, and takes none away.
+  claim every slope: Slope {
+    @slopes.has(slope) == ((old @slopes).has(slope) or belongs(ground, covering, regions, slope))
+  }
+
+  claim @is_partly_uncovered == (old @is_partly_uncovered or covering.is_empty())
+
+  if covering.is_empty() { @is_partly_uncovered = true }
+  for region in covering {
+    treeline = regions[region].treeline
+    for band in Band.all {
+      if ground.height_cm is some(height) and not treeline.has_in_band(height, band) { continue }
+      @slopes.add(Slope { place: ground.place(), region, band, aspect: ground.aspect })
+    }
+  }
+}
