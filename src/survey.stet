@@ -15,7 +15,7 @@ pub fn Ground.place(self) -> Place {
   if @height_cm is none { :unseen } else if @is_on_route { :on_route } else { :above }
 }
 
-// A class of ground. `region` is a position in the day's list of regions.
+// A class of ground. `region` is a position in its survey's regions.
 pub data Slope { place: Place, region: Size, band: Band, aspect: Aspect? }
 
 // Whether this ground, which lies in the regions at `covering`, belongs to this class. Unseen
@@ -31,20 +31,29 @@ spec fn belongs(ground: Ground, covering: [Size], regions: [Region], slope: Slop
     }
 }
 
-pub data Survey { slopes: Set<Slope> = Set(), is_partly_uncovered: Bool = false }
+// The ground that bears on one stretch, by one day's regions.
+pub type Survey {
+  pub readonly regions: List<Region>,
+  pub readonly slopes: Set<Slope> = Set(),
+  pub readonly is_partly_uncovered: Bool = false,
+}
+  claim every slope in @slopes { slope.region < @regions.size }
 
-pub fn Survey.add(edit self, ground: Ground, covering: [Size], regions: [Region]) {
+pub fn Survey.new(take regions: List<Region>) -> Survey { Survey { regions } }
+
+pub fn Survey.add(edit self, ground: Ground, covering: [Size]) {
   // **Its own region and height.** The ground adds just the classes that it belongs to, whatever
   // else is in the survey, and takes none away.
   claim every slope: Slope {
-    @slopes.has(slope) == ((old @slopes).has(slope) or belongs(ground, covering, regions, slope))
+    @slopes.has(slope) == ((old @slopes).has(slope) or belongs(ground, covering, @regions, slope))
   }
 
   claim @is_partly_uncovered == (old @is_partly_uncovered or covering.is_empty())
+  claim @regions == old @regions
 
   if covering.is_empty() { @is_partly_uncovered = true }
   for region in covering {
-    treeline = regions[region].treeline
+    treeline = @regions[region].treeline
     for band in Band.all {
       if ground.height_cm is some(height) and not treeline.has_in_band(height, band) { continue }
       @slopes.add(Slope { place: ground.place(), region, band, aspect: ground.aspect })

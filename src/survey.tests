@@ -5,8 +5,8 @@ fn surveyed(ground: Ground, covering: [Size]) -> Survey {
     Region { name: "East", treeline: Treeline { bottom: 2000, top: 2400 }, bulletin: none },
     Region { name: "West", treeline: Treeline { bottom: 1700, top: 2100 }, bulletin: none },
   ]
-  var survey = Survey {}
-  survey.add(ground, covering, regions)
+  var survey = Survey.new(regions)
+  survey.add(ground, covering)
   survey
 }
 
@@ -26,5 +26,6 @@ test "unseen ground is in every band, even on the route" {
 }
 
 test "ground outside every region is noted" {
-  expect surveyed(shoulder, []) == Survey { is_partly_uncovered: true }
+  expect surveyed(shoulder, []).is_partly_uncovered
+  expect not surveyed(shoulder, [0]).is_partly_uncovered
 }
