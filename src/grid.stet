@@ -1,0 +1,61 @@
+// The terrain server's grid: Web Mercator at zoom 14, with 64 by 64 cells in a tile. Cells are
+// square on the ground, and about 24 m wide in the Alberta Rockies.
+import json
+import math { pi, tau }
+
+pub const zoom = 14
+pub const tile_side = 64
+const cells_around_world = F64(tile_side << zoom)
+const equator_metres = 40_075_016.686
+const max_latitude = 85.0  // The projection ends here.
+
+pub data Position { longitude: F64, latitude: F64 }
+
+// Reads a GeoJSON position, and ignores any height.
+pub fn read_position(node: json.Node) -> Position {
+  longitude = node.item(0).float()
+  latitude = node.item(1).float()
+  if not (longitude.abs() <= 180.0 and latitude.abs() <= max_latitude) {
+    fail node.error("must be a longitude from -180 to 180, and then a latitude from -85 to 85")
+  }
+
+  Position { longitude, latitude }
+}
+
+// x grows to the east, and y to the south.
+pub data Cell { x: Int, y: Int }
+pub data TileId { x: Int, y: Int }
+
+// A place on the grid, measured in cells.
+pub data Point { x: F64, y: F64 }
+
+pub fn Position.point(self) -> Point {
+  Point {
+    x: (@longitude / 360.0 + 0.5) * cells_around_world,
+    y: (0.5 - @latitude.to_radians().tan().asinh() / tau) * cells_around_world,
+  }
+}
+
+pub fn Point.cell(self) -> Cell {
+  x = @x.floor().to_int() else panic("a point comes from a position that was checked")
+  y = @y.floor().to_int() else panic("a point comes from a position that was checked")
+  Cell { x, y }
+}
+
+fn northing(y: F64) -> F64 { pi - tau * y / cells_around_world }
+
+// The width of a cell on the ground, at this y.
+pub fn cell_metres(y: F64) -> F64 { equator_metres / cells_around_world / northing(y).cosh() }
+
+// The longitude and latitude of the cell's centre.
+pub fn Cell.longitude(self) -> F64 { ((F64(@x) + 0.5) / cells_around_world - 0.5) * 360.0 }
+pub fn Cell.latitude(self) -> F64 { northing(F64(@y) + 0.5).sinh().atan().to_degrees() }
+
+pub fn Cell.tile(self) -> TileId {
+  TileId { x: @x.floor_div(tile_side), y: @y.floor_div(tile_side) }
+}
+
+// A tile's cells are in rows from north to south, and each row runs from west to east.
+pub fn Cell.index_in_tile(self) -> Int {
+  @y.floor_mod(tile_side) * tile_side + @x.floor_mod(tile_side)
+}

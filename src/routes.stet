@@ -1,0 +1,95 @@
+// Reads approach routes from GeoJSON, and cuts them into stretches.
+import json
+import ./grid { Cell, Point }
+
+const stretch_metres = 250
+
+// `start` and `end` are in metres from the start of the route.
+pub data Stretch { start: Int, end: Int, cells: Set<Cell> }
+pub data Route { name: Text, stretches: List<Stretch> }
+
+// Each line in the file is a route. Points are skipped, since maps export their markers too.
+pub fn read(source: [u8]) -> List<Route> {
+  doc = json.parse(source)
+  var routes = List<Route>()
+  for feature in doc.at("features").items() {
+    lines = read_lines(feature.at("geometry"))
+    for index, line in lines {
+      name = read_name(feature.at("properties"))
+      routes.push(Route {
+        name: if lines.size == 1 { name } else { "{name} (part {index + 1})" },
+        stretches: walk(line),
+      })
+    }
+  }
+
+  if routes.is_empty() { fail doc.at("features").error("must include a route") }
+  routes
+}
+
+fn read_name(properties: json.Node) -> Text {
+  properties.at("title").opt_text(1) else properties.at("name").text(1)
+}
+
+fn read_lines(geometry: json.Node) -> List<List<Point>> {
+  coordinates = geometry.at("coordinates")
+  match geometry.at("type").text() {
+    "Point" | "MultiPoint" => []
+    "LineString" => [read_line(coordinates)]
+    "MultiLineString" => coordinates.list(min_items: 1, line => read_line(line))
+    else => fail geometry.at("type").error("must be a LineString or a MultiLineString")
+  }
+}
+
+fn read_line(node: json.Node) -> List<Point> {
+  node.list(min_items: 2, position => grid.read_position(position).point())
+}
+
+// A point on a route, and how many metres along the route it is.
+data Footstep { point: Point, metres: F64 }
+
+// Returns points along the line that are less than half a cell apart.
+fn footsteps(line: [Point]) -> List<Footstep> {
+  var steps: List<Footstep> = [Footstep { point: line[0], metres: 0.0 }], metres = 0.0
+  for at in 1..line.size {
+    (a, b) = (line[at - 1], line[at])
+    cells = (b.x - a.x).hypot(b.y - a.y)
+    count = 1 + whole(cells * 2.0)
+    for step in 1..=count {
+      share = F64(step) / F64(count)
+      point = Point { x: a.x + (b.x - a.x) * share, y: a.y + (b.y - a.y) * share }
+      metres += cells / F64(count) * grid.cell_metres(point.y)
+      steps.push(Footstep { point, metres })
+    }
+  }
+
+  steps
+}
+
+fn whole(distance: F64) -> Int {
+  distance.floor().to_int() else panic("a distance on Earth is finite")
+}
+
+fn walk(line: [Point]) -> List<Stretch> {
+  steps = footsteps(line)
+  length = whole(steps[steps.size - 1].metres + 0.5)
+  var stretches = List.filled_by(max(length.ceil_div(stretch_metres), 1), index => Stretch {
+    start: index * stretch_metres,
+    end: min((index + 1) * stretch_metres, length),
+    cells: Set(),
+  })
+
+  for at in 1..steps.size {
+    (behind, ahead) = (steps[at - 1], steps[at])
+    (a, b) = (behind.point.cell(), ahead.point.cell())
+
+    // A diagonal step takes in both corners, or a gully could drain between its two cells. A step
+    // across the end of a stretch belongs to the stretches on both sides.
+    crossed = [a, b, Cell { x: a.x, y: b.y }, Cell { x: b.x, y: a.y }]
+    last = min(whole(ahead.metres) / stretch_metres, stretches.size - 1)
+    first = min(whole(behind.metres) / stretch_metres, last)
+    for index in first..=last { stretches[index].cells.extend(crossed) }
+  }
+
+  stretches
+}

@@ -1,0 +1,55 @@
+fn file(features: [Str]) -> Text { `{"features": [` + features.join(",") + "]}" }
+
+fn feature(kind: Str, coordinates: Str) -> Text {
+  geometry = json.object().put("type", kind).raw("coordinates", coordinates).finish()
+  `{"properties": {"name": "Creek"}, "geometry": ` + geometry + "}"
+}
+
+test "a hundredth of a degree of latitude is 1,113 m, in five stretches" {
+  routes = read(file([feature("LineString", "[[-116, 51], [-116, 51.01, 1500]]")]))
+  expect routes.map(route => route.name) == ["Creek"]
+  expect routes[0].stretches.map(stretch => (stretch.start, stretch.end))
+    == [(0, 250), (250, 500), (500, 750), (750, 1000), (1000, 1113)]
+}
+
+test "a route that goes nowhere still has its cell" {
+  routes = read(file([feature("LineString", "[[-116, 51], [-116, 51]]")]))
+  expect routes[0].stretches.map(stretch => (stretch.end, stretch.cells.size)) == [(0, 1)]
+}
+
+test "markers are skipped, and each part of a broken track is a route" {
+  track = feature("MultiLineString", "[[[-116, 51], [-116, 51]], [[-115, 51], [-115, 51]]]")
+  routes = read(file([feature("Point", "[-116, 51]"), track]))
+  expect routes.map(route => route.name) == ["Creek (part 1)", "Creek (part 2)"]
+}
+
+test "a file with no usable route is refused" {
+  source = each(
+    file([]),
+    file([feature("Point", "[-116, 51]")]),
+    file([feature("Polygon", "[]")]),
+    file([feature("LineString", "[[-116, 51]]")]),
+    file([feature("LineString", "[[51, -116], [51.01, -116]]")]),
+  )
+  expect read(source) fails json.Error { .. }
+}
+
+type Corners = List<(u8, u8)> where 2 <= it.size <= 5
+
+test "every corner is walked, and a stretch has no diagonal gaps" (corners: Corners) {
+  line = corners.map(((x, y)) => Point { x: 187_000.0 + F64(x) / 4.0, y: 350_000.0 + F64(y) / 4.0 })
+  stretches = walk(line)
+  expect line.all(point => stretches.any(stretch => stretch.cells.has(point.cell())))
+  for stretch in stretches {
+    var joined = Set.of([stretch.cells.keys()[0]])
+    for _ in 0..stretch.cells.size {
+      for cell in stretch.cells {
+        if joined.any(other => (other.x - cell.x).abs() + (other.y - cell.y).abs() == 1) {
+          joined.add(cell)
+        }
+      }
+    }
+
+    expect joined == stretch.cells
+  }
+}
