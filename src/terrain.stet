@@ -1,0 +1,52 @@
+// The tiles of heights that have been fetched so far.
+import arrays
+import math { tau }
+import ./bulletin { Aspect }
+import ./grid { Cell, TileId, tile_side }
+
+// Centimetres above sea level. The range covers all the land on Earth.
+pub type Height = i32 where -500_00 <= it <= 9000_00
+
+// A height is none where the tile has no data.
+pub type Heights = List<Height?> where it.size == tile_side * tile_side
+
+pub type Tile = loaded(Heights) | missing(reason: Text)
+
+pub data Terrain { tiles: Map<TileId, Tile> = Map() }
+
+pub fn Terrain.height(self, cell: Cell) -> Height? {
+  :loaded(heights) = try @tiles.get(cell.tile()) else return none
+  heights[cell.index_in_tile()]
+}
+
+// The steps to a cell's neighbours, clockwise from north, so those at odd positions are diagonal.
+const compass: [(Int, Int); 8] = [
+  (0, -1),
+  (1, -1),
+  (1, 0),
+  (1, 1),
+  (0, 1),
+  (-1, 1),
+  (-1, 0),
+  (-1, -1),
+]
+
+pub fn neighbours(cell: Cell) -> [Cell; 8] {
+  arrays.map(compass, ((east, south)) => Cell { x: cell.x + east, y: cell.y + south })
+}
+
+// The direction that the ground faces, by Horn's method. It's none if the ground is level, or if a
+// neighbour's height is missing.
+pub fn Terrain.aspect(self, cell: Cell) -> Aspect? {
+  var fall_east = 0, fall_north = 0
+  for at, neighbour in neighbours(cell) {
+    weighted = Int(try @height(neighbour)) * if at % 2 == 0 { 2 } else { 1 }
+    fall_east -= weighted * compass[at].0
+    fall_north += weighted * compass[at].1
+  }
+
+  if fall_east == 0 and fall_north == 0 { return none }
+  turns = F64(fall_east).atan2(F64(fall_north)) / tau
+  eighths = (turns * 8.0).round().to_int() else panic("an angle is finite")
+  Aspect.all[eighths.floor_mod(8)]
+}

@@ -1,0 +1,32 @@
+import ./landscapes { first_tile }
+
+const middle = Cell { x: 30, y: 30 }
+
+// The aspect of a plane that falls by these amounts to the east and to the north.
+fn aspect_of_plane(east: Int, north: Int) -> Aspect? {
+  first_tile((x, y) => 2000_00 - east * x + north * y).aspect(middle)
+}
+
+test aspect_of_plane {
+  0, 100     => :n
+  100, 100   => :ne
+  100, 0     => :e
+  100, -100  => :se
+  0, -100    => :s
+  -100, -100 => :sw
+  -100, 0    => :w
+  -100, 100  => :nw
+  -41, 100   => :n
+  -42, 100   => :nw
+  -1, -100   => :s
+  0, 0       => none
+}
+
+test "a hole, a tile that failed and one that wasn't fetched have no heights" {
+  var land = first_tile((x, y) => if x == 31 and y == 30 { none } else { x * 100 + y })
+  land.tiles[TileId { x: 1, y: 0 }] = :missing("not found")
+  expect land.height(Cell { x: 63, y: 2 }) == 6302
+  expect land.height(each(Cell { x: 31, y: 30 }, Cell { x: 64, y: 0 }, Cell { x: -1, y: 0 }))
+    is none
+  expect land.aspect(middle) is none
+}
