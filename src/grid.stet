@@ -59,3 +59,32 @@ pub fn Cell.tile(self) -> TileId {
 pub fn Cell.index_in_tile(self) -> Int {
   @y.floor_mod(tile_side) * tile_side + @x.floor_mod(tile_side)
 }
+
+// A rectangle of cells, including its edges.
+pub data Window { west: Int, east: Int, north: Int, south: Int }
+
+// The window that reaches this far beyond the cells on each side.
+pub fn Window.around(cells: [Cell], metres: Int) -> Window {
+  require not cells.is_empty()
+
+  margin =
+    (F64(metres) / cell_metres(F64(cells[0].y))).ceil().to_int() else panic("a cell has a width")
+  var tight = Window { west: cells[0].x, east: cells[0].x, north: cells[0].y, south: cells[0].y }
+  for cell in cells {
+    tight.west = min(tight.west, cell.x)
+    tight.east = max(tight.east, cell.x)
+    tight.north = min(tight.north, cell.y)
+    tight.south = max(tight.south, cell.y)
+  }
+
+  Window {
+    west: tight.west - margin,
+    east: tight.east + margin,
+    north: tight.north - margin,
+    south: tight.south + margin,
+  }
+}
+
+pub fn Window.has(self, cell: Cell) -> Bool {
+  @west <= cell.x <= @east and @north <= cell.y <= @south
+}

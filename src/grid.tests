@@ -14,3 +14,9 @@ test "a position with its latitude first is refused" {
     == Position { longitude: -115.5, latitude: 51.1 }
   expect read_position(json.parse("[51.1, -115.5]").root()) fails json.Error { .. }
 }
+
+test "a kilometre is 42 cells at Banff" {
+  cells = [Cell { x: 187_660, y: 350_200 }, Cell { x: 187_650, y: 350_203 }]
+  expect Window.around(cells, 1000)
+    == Window { west: 187_608, east: 187_702, north: 350_158, south: 350_245 }
+}
