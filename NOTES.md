@@ -18,3 +18,12 @@
 4. A slope above the route is judged by its own region and height, not by the route's.
 5. Each stretch shows the highest rating that applies, and every problem that touches it.
 6. No slope that drains toward the route is left out silently, whichever tile it's in.
+
+## Other rules
+- A cell drains toward each neighbour that's at least three quarters as steep as its steepest one.
+  Level ground drains toward all of its level neighbours.
+- A closed hollow of up to 200 cells (about 11 ha) overflows, so the slopes behind it count. A larger
+  one doesn't, and the slopes that drain into it aren't reported.
+- A height exactly on the boundary between two bands is in both.
+- Level ground, and ground beside a missing height, faces every direction.
+- A problem that names no bands, or no directions, applies to all of them.

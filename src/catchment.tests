@@ -64,3 +64,88 @@ test "a slope that leaves the window is cut off, and so is an endless plain" {
   plain = traced(foot, Window { west: 11, east: 30, north: 21, south: 40 }, (_, _) => 1000_00)
   expect plain.found.is_cut_off and plain.found.cells.size == 400
 }
+
+// A gully that climbs east to x = 50, with a pit of this length and depth in its floor from x = 30.
+fn pitted_gully(x: Int, y: Int, length: Int, depth_cm: Int) -> Int? {
+  if y == 30 and 30 <= x < 30 + length { return 1029_00 - depth_cm }
+  1050_00 - (x - 50).abs() * 1_00 + (5 - ((y - 30).abs() - 5).abs()) * 30_00
+}
+
+test "a pit in a gully doesn't hide the slopes above it" {
+  (length, depth_cm, start_x) = (each(1, 6), each(1, 40_00), each(20, 29))
+  run = traced(Cell { x: start_x, y: 30 }, wide, (x, y) => pitted_gully(x, y, length, depth_cm))
+  expect run.found.cells.has(Cell { x: 49, y: 30 }) and run.found.is_complete()
+  expect run.found.cells.all(cell => cell.x <= 50)
+}
+
+test "a hollow of 200 cells overflows, and a larger basin keeps what falls into it" {
+  length = each(200, 201)
+  run = traced(foot, Window { ..wide, east: 300 }, (x, y) => {
+    if y != 30 {
+      2000_00 - (y - 30).abs() * 50
+    } else if x < 30 {
+      1000_00 + x * 1_00
+    } else if x < 30 + length {
+      1000_00
+    } else {
+      2000_00 - (x - 30 - length) * 50
+    }
+  })
+
+  expect run.found.cells.has(Cell { x: 100, y: 30 }) == (length == 200)
+}
+
+// ## Rough ground
+// An island of 8 by 8 random heights on the corner of four tiles, in a sea that falls away from it.
+
+type Island = [Level; 64]
+type Level = Int where 0 <= it <= 9
+type Spot = Int where 0 <= it < 64
+
+fn spot_cell(spot: Int) -> Cell { Cell { x: spot % 8 - 4, y: spot / 8 - 4 } }
+
+fn island_height(island: Island, x: Int, y: Int) -> Int {
+  if -4 <= x < 4 and -4 <= y < 4 { island[(y + 4) * 8 + x + 4] * 1_00 } else { -x.abs() - y.abs() }
+}
+
+fn around(cell: Cell) -> List<Cell> {
+  List
+    .filled_by(9, at => Cell { x: cell.x + at % 3 - 1, y: cell.y + at / 3 - 1 })
+    .filter(other => other != cell)
+}
+
+// The model works forward, as snow does: it returns where a slide from `top` goes by the fall line.
+fn fall_line(island: Island, top: Cell) -> List<Cell> {
+  var path: List<Cell> = [top], here = top
+  while island_height(island, here.x, here.y) >= 0 {
+    height = island_height(island, here.x, here.y)
+    next = around(here).max_by(to => {
+      F64(height - island_height(island, to.x, to.y)) / F64(to.x - here.x).hypot(F64(to.y - here.y))
+    }) else panic("a cell has neighbours")
+
+    if island_height(island, next.x, next.y) >= height { break }
+    path.push(next)
+    here = next
+  }
+
+  path
+}
+
+test "every slope whose fall line meets the route is traced" (island: Island, start: Spot) {
+  run = traced(spot_cell(start), wide, (x, y) => island_height(island, x, y))
+  expect run.found.is_complete() and Set.of(run.fetched).size == run.fetched.size
+  for spot in 0..64 {
+    if fall_line(island, spot_cell(spot)).has(spot_cell(start)) {
+      expect run.found.cells.has(spot_cell(spot))
+    }
+  }
+}
+
+test "a hole is either reported or changes nothing" (island: Island, start: Spot, hole: Spot) {
+  whole = traced(spot_cell(start), wide, (x, y) => island_height(island, x, y))
+  holed = traced(spot_cell(start), wide, (x, y) => {
+    if spot_cell(hole) == (Cell { x, y }) { none } else { island_height(island, x, y) }
+  })
+
+  expect not holed.found.is_complete() or holed.found.cells == whole.found.cells
+}

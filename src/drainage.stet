@@ -3,6 +3,11 @@ import arrays
 import ./grid { Cell }
 import ./terrain { Height, Terrain, neighbours }
 
+// A closed hollow of up to this many cells, about 11 ha, overflows at the lowest point of its rim.
+// Grids are full of small ones, most of all in narrow gullies, and each would otherwise hide the
+// whole bowl above it.
+const max_hollow_cells = 200
+
 // Reads heights, and notes each one that it lacked. An answer that was worked out through a probe
 // is only certain if `unseen` is still empty.
 pub type Probe { land: read Terrain, pub readonly unseen: List<Cell> = [] }
@@ -41,15 +46,67 @@ fn sheds_toward(drops: Drops, direction: Int) -> Bool {
   true
 }
 
-// Returns the cells that drain straight into this one, apart from those in `traced`.
+// Whether the cell has lower ground on one side, and a separate way out on another.
+fn may_be_sill(drops: Drops) -> Bool {
+  var lower_sides = 0
+  for direction in 0..8 {
+    if is_lower(drops[direction]) and not is_lower(drops[(direction + 1) % 8]) { lower_sides += 1 }
+  }
+
+  lower_sides >= 2 or (lower_sides == 1 and drops.has(0))
+}
+
+fn is_lower(drop: Int?) -> Bool { drop is some(fall) and fall > 0 }
+
+// Floods the ground that's joined to `start` and is lower than `rim`. Returns none if that isn't a
+// small, closed hollow.
+fn Probe.hollow(edit self, start: Cell, rim: Height) -> List<Cell>? {
+  var flooded = Set.of([start]), pending: List<Cell> = [start], lacking = List<Cell>()
+  while pending.pop() is some(cell) {
+    for neighbour in neighbours(cell) {
+      match @land.height(neighbour) {
+        some(height) => if height < rim and flooded.add(neighbour) { pending.push(neighbour) }
+        none => lacking.push(neighbour)
+      }
+    }
+
+    // It's too large whatever the heights that it lacked, so they aren't needed.
+    if flooded.size > max_hollow_cells { return none }
+  }
+
+  @unseen.extend(lacking)
+  if lacking.is_empty() { flooded.keys() } else { none }
+}
+
+// Returns the cells of the hollows that overflow across this one.
+fn Probe.hollows_behind(edit self, cell: Cell, drops: Drops) -> List<Cell> {
+  if not may_be_sill(drops) { return [] }
+  rim = @height(cell) else panic("a cell with drops has a height")
+  var found = List<Cell>()
+  for direction, neighbour in neighbours(cell) {
+    if not is_lower(drops[direction]) { continue }
+
+    // Lower neighbours that are side by side are in the same hollow, so one of them is enough.
+    if is_lower(drops[(direction + 1) % 8]) { continue }
+    if @hollow(neighbour, rim) is some(cells) { found.extend(cells) }
+  }
+
+  found
+}
+
+// Returns the cells that drain straight into this one. It may leave out any that are in `traced`.
 pub fn Probe.feeders(edit self, cell: Cell, traced: Set<Cell>) -> List<Cell> {
   drops = @drops(cell) else return []
-  var found = List<Cell>()
+  var found = @hollows_behind(cell, drops)
   for direction, neighbour in neighbours(cell) {
     drop = drops[direction] else continue
     if drop > 0 or traced.has(neighbour) { continue }
     drops_there = @drops(neighbour) else panic("the neighbour has a height")
-    if sheds_toward(drops_there, (direction + 4) % 8) { found.push(neighbour) }
+
+    // A sill overflows this way even if its steepest side is the one that faces its hollow.
+    is_feeder = sheds_toward(drops_there, (direction + 4) % 8)
+      or not @hollows_behind(neighbour, drops_there).is_empty()
+    if is_feeder { found.push(neighbour) }
   }
 
   found
