@@ -8,7 +8,7 @@
   A runout angle would report less, but choosing one is a guide's decision.
 - **Is "unknown" enough to keep a rating from being lowered?** We took the stricter reading. The
   stretch says UNKNOWN, and also keeps a number: an expired bulletin's ratings still count, and
-  missing ground counts as every height band and direction of its region.
+  missing ground counts as every height band and direction of every region within the trace's reach.
 
 ## Rules that must always hold
 1. The report never calls a route safe.
@@ -27,3 +27,4 @@
 - A height exactly on the boundary between two bands is in both.
 - Level ground, and ground beside a missing height, faces every direction.
 - A problem that names no bands, or no directions, applies to all of them.
+- A cell is in a region if its centre is. Where regions overlap, all of them apply.

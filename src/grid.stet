@@ -63,13 +63,17 @@ pub fn Cell.index_in_tile(self) -> Int {
 // A rectangle of cells, including its edges.
 pub data Window { west: Int, east: Int, north: Int, south: Int }
 
+pub fn Window.of(cell: Cell) -> Window {
+  Window { west: cell.x, east: cell.x, north: cell.y, south: cell.y }
+}
+
 // The window that reaches this far beyond the cells on each side.
 pub fn Window.around(cells: [Cell], metres: Int) -> Window {
   require not cells.is_empty()
 
   margin =
     (F64(metres) / cell_metres(F64(cells[0].y))).ceil().to_int() else panic("a cell has a width")
-  var tight = Window { west: cells[0].x, east: cells[0].x, north: cells[0].y, south: cells[0].y }
+  var tight = Window.of(cells[0])
   for cell in cells {
     tight.west = min(tight.west, cell.x)
     tight.east = max(tight.east, cell.x)

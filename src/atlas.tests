@@ -1,0 +1,96 @@
+import ./bulletin { Bulletin, Danger, Ratings, Treeline }
+import ./landscapes { tile_of }
+import ./rating { Rating }
+
+// A ring through the north-west corners of these cells, near enough.
+fn ring_of(corners: [(Int, Int)]) -> Ring {
+  corners.map(((x, y)) => {
+    (inside, outside) = (Cell { x, y }, Cell { x: x - 1, y: y - 1 })
+    Position {
+      longitude: (inside.longitude() + outside.longitude()) / 2.0,
+      latitude: (inside.latitude() + outside.latitude()) / 2.0,
+    }
+  })
+}
+
+fn square(west: Int, north: Int, side: Int) -> Ring {
+  ring_of([(west, north), (west + side, north), (west + side, north + side), (west, north + side)])
+}
+
+fn area_of(take outline: List<Polygon>, alpine: Danger = :low, lower: Danger = :low) -> Area {
+  ratings = Ratings { alpine, treeline: lower, below_treeline: lower }
+  issue = Bulletin { issued: Moment.epoch(), expires: Moment.epoch() + 24h, ratings, problems: [] }
+  treeline = Treeline { bottom: 1900, top: 2300 }
+  Area { region: Region { name: "", treeline, bulletin: issue }, outline }
+}
+
+fn regions_at(x: Int, y: Int) -> List<Size> {
+  var atlas = Atlas.new([
+    area_of([[square(0, 0, 10), square(4, 4, 2)], [square(20, 0, 2)]]),
+    area_of([[square(8, 8, 5)]]),
+  ])
+  atlas.regions_in(Window.of(Cell { x, y }))
+}
+
+test "a region can have holes and islands, and overlap another" {
+  expect regions_at(each(0, 3, 6, 9), 4) == [0]
+  expect regions_at(each(-1, 4, 5, 10), 4).is_empty()
+  expect regions_at(21, 1) == [0]
+  expect regions_at(9, 9) == [0, 1]
+  expect regions_at(9, 10) == [1]
+}
+
+test "no cell falls between two regions that share a border" (top: u8, bottom: u8, y: u8) {
+  a = (Int(top), 0)
+  b = (Int(bottom), 256)
+  var atlas = Atlas.new([
+    area_of([[ring_of([(-1, 0), a, b, (-1, 256)])]]),
+    area_of([[ring_of([(300, 0), (300, 256), b, a])]]),
+  ])
+  for x in 0..256 {
+    expect not atlas.regions_in(Window.of(Cell { x, y: Int(y) })).is_empty()
+  }
+}
+
+// Rates a route at 1,500 m, below a slope that crosses into a second region at 2,000 m and tops out
+// at 2,500 m. One column of heights may be missing.
+fn rating_below_border(west: (Danger, Danger), east: (Danger, Danger), hole: Int?) -> Rating {
+  var atlas = Atlas.new([
+    area_of([[square(-70, 0, 100)]], west.0, west.1),
+    area_of([[square(30, 0, 100)]], east.0, east.1),
+  ])
+  var land = Terrain {}
+  start = Set.of([Cell { x: 10, y: 30 }])
+  traced = catchment.trace(
+    start,
+    Window { west: 0, east: 60, north: 0, south: 60 },
+    edit land,
+    ids => {
+      ids.map(id => tile_of(id, (x, _) => if hole == x {
+        none
+      } else {
+        2500_00 - (x - 50).abs() * 25_00
+      }))
+    },
+  )
+
+  rating.rate(atlas.survey(start, traced, land), Moment.epoch())
+}
+
+test "the route's own alpine rating doesn't apply to an alpine slope in the next region" {
+  expect rating_below_border((:extreme, :low), (:considerable, :moderate), none)
+    == Rating { highest: :considerable, is_unknown: false }
+}
+
+type Column = Int where 5 <= it <= 55
+
+test "missing terrain never lowers a rating, even if it hides another region" (
+  west: (Danger, Danger),
+  east: (Danger, Danger),
+  hole: Column,
+) {
+  whole = rating_below_border(west, east, none)
+  holed = rating_below_border(west, east, hole)
+  expect rating.level(holed.highest) >= rating.level(whole.highest)
+  expect holed.is_unknown == (9 <= hole <= 51)
+}
