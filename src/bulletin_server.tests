@@ -1,0 +1,52 @@
+const sample = """
+  \{"type": "FeatureCollection", "features": [\{
+    "type": "Feature",
+    "geometry": \{"type": "Polygon", "coordinates": [[[-116, 51], [-115, 51], [-115, 52], [-116, 51]]]\},
+    "properties": \{
+      "name": "Front Ranges",
+      "treeline": \{"bottom": 1900, "top": 2300\},
+      "bulletin": \{
+        "issued": "1970-01-01T16:00:00-07:00",
+        "expires": "1970-01-02T23:00:00Z",
+        "ratings": \{"alpine": "high", "treeline": "moderate", "below_treeline": "early_season"\},
+        "problems": [\{"kind": "Wind slab", "bands": ["alpine"], "aspects": ["n", "ne"]\}]
+      \}
+    \}
+  \}]\}
+  """
+
+fn fetched(take replies: List<web.SendResult>) -> List<Area> {
+  with Http = web.FakeHttp { replies } {
+    BulletinServer.new("https://bulletins.example").areas_at(Moment.epoch())
+  }
+}
+
+test "a region is read with its bulletin" {
+  areas = fetched([web.reply(503), web.reply(200, sample)])
+  expect areas.size == 1 and areas[0].outline[0][0].size == 4
+  expect areas[0].region == Region {
+    name: "Front Ranges",
+    treeline: Treeline { bottom: 1900, top: 2300 },
+    bulletin: Bulletin {
+      issued: Moment.epoch() + 23h,
+      expires: Moment.epoch() + 47h,
+      ratings: Ratings { alpine: :high, treeline: :moderate, below_treeline: none },
+      problems: [Problem { kind: "Wind slab", bands: [:alpine], aspects: [:n, :ne] }],
+    },
+  }
+}
+
+test "a bulletin that's only partly understood isn't used" {
+  word = each(`"ne"`, `"expires"`, `"problems"`, `"aspects"`, `"bulletin"`)
+  areas = fetched([web.reply(200, sample.replace(word, `"other"`))])
+  expect areas.size == 1 and areas[0].region.bulletin is none
+}
+
+test "an answer whose regions can't be placed is unavailable" {
+  body = each("<html>", sample.replace("Polygon", "Point"), sample.replace("2300", "1899"))
+  expect fetched([web.reply(200, body)]) fails Unavailable { .. }
+}
+
+test "an error is unavailable" {
+  expect fetched([web.reply(404, sample)]) fails Unavailable { reason: "status 404" }
+}
