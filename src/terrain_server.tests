@@ -1,0 +1,46 @@
+fn tile_starting(first: Str) -> Text { `{"heights": [` + first + ", 0".repeat(4095) + "]}" }
+
+fn ids(count: Size) -> List<TileId> { List.filled_by(count, x => TileId { x, y: 7 }) }
+
+fn fetched(take reply: web.SendResult) -> Tile {
+  with Http = web.FakeHttp {
+    by_url: Map.of_pairs([("https://terrain.example/tiles/14/0/7", reply)]),
+  } {
+    var server = TerrainServer.new("https://terrain.example")
+    server.tiles(ids(1))[0]
+  }
+}
+
+fn first_height(written: Str) -> Height? {
+  :loaded(heights) = fetched(web.reply(200, tile_starting(written))) else panic("it should load")
+  heights[0]
+}
+
+test first_height {
+  "2134"    => 2134_00
+  "2134.57" => 2134_57
+  "null"    => none
+  "-9999"   => none
+  "32767"   => none
+  "3.4e38"  => none
+}
+
+test "a tile that's absent, damaged or the wrong size is missing" {
+  expect fetched(web.reply(404)) == :missing("status 404")
+  expect fetched(web.reply(200, tile_starting("1, 2"))) == :missing("it has 4097 heights")
+  expect fetched(web.reply(200, tile_starting("1").first_bytes(900))) is :missing(_)
+}
+
+test "a server that has stopped answering isn't asked for the rest" {
+  var http = web.FakeHttp { replies: List.filled(100, web.SendResult.timed_out) }
+  var server = TerrainServer.new("https://terrain.example")
+  tiles = with Http = edit http { server.tiles(ids(20)) }
+  expect tiles.size == 20 and tiles.all(tile => tile is :missing(_))
+  expect Set.of(http.sent.map(request => request.url)).size == 8
+}
+
+test "tiles that the server doesn't have are no reason to stop asking" {
+  var server = TerrainServer.new("https://terrain.example")
+  tiles = with Http = web.FakeHttp {} { server.tiles(ids(20)) }
+  expect tiles == List.filled(20, Tile.missing("status 404"))
+}
