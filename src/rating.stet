@@ -7,11 +7,14 @@ import ./survey { Slope, Survey }
 pub data Rating { highest: Danger?, is_unknown: Bool }
 
 // Why a slope's danger isn't known.
-pub type Doubt = unseen | no_bulletin | not_in_force | unrated
+pub type Doubt = unseen | no_bulletin | expired | premature | unrated
 
 pub fn doubt(slope: Slope, region: Region, now: Moment) -> Doubt? {
   issue = region.bulletin else return :no_bulletin
-  if not issue.is_in_force(now) { return :not_in_force }
+  if not issue.is_in_force(now) {
+    return if now < issue.issued { :premature } else { :expired }
+  }
+
   if issue.ratings.of(slope.band) is none { return :unrated }
   if slope.place is :unseen { :unseen } else { none }
 }

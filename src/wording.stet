@@ -1,0 +1,85 @@
+// The lines that describe one stretch.
+import ./bulletin { Aspect, Band, Region }
+import ./rating { Rating }
+import ./survey { Place, Slope, Survey }
+
+// "At least LOW" would say nothing, and could still reassure.
+pub fn label(rated: Rating) -> Text {
+  highest = rated.highest else return "UNKNOWN"
+  if not rated.is_unknown { return "{highest.level} {highest.title}" }
+  if highest is :low {
+    "UNKNOWN"
+  } else {
+    "UNKNOWN, treat as at least {highest.level} {highest.title}"
+  }
+}
+
+// Such as "alpine N NE; treeline N".
+fn bands_and_aspects(slopes: [Slope]) -> Text {
+  Band.all
+    .filter_map(band => {
+      in_band = slopes.filter(slope => slope.band == band)
+      if in_band.is_empty() { return none }
+      var words: List<Text> = [band.title]
+      for aspect in Aspect.all {
+        if in_band.any(slope => slope.aspect == aspect) { words.push(aspect.name.upper_ascii()) }
+      }
+
+      if in_band.any(slope => slope.aspect is none and slope.place != :unseen) {
+        words.push("(no clear aspect)")
+      }
+
+      some(words.join(" "))
+    })
+    .join("; ")
+}
+
+// Returns a phrase for each place and region that the slopes are in.
+fn whereabouts(slopes: [Slope], regions: [Region]) -> List<Text> {
+  var phrases = List<Text>()
+  for place in Place.all {
+    for at, region in regions {
+      here = slopes.filter(slope => slope.place == place and slope.region == at)
+      if not here.is_empty() {
+        phrases.push("{place.title} in {region.name}: {bands_and_aspects(here)}")
+      }
+    }
+  }
+
+  phrases
+}
+
+// Says which slopes have the highest rating.
+pub fn source_lines(found: Survey, rated: Rating) -> List<Text> {
+  if rating.level(rated.highest) <= 1 { return [] }
+  highest = found.slopes.keys().filter(slope => {
+    rating.danger(slope, found.regions[slope.region]) == rated.highest
+  })
+
+  whereabouts(highest, found.regions).map(phrase => "Rating is from slopes {phrase}")
+}
+
+pub fn problem_lines(touches: [rating.Touch], regions: [Region]) -> List<Text> {
+  Set.of(touches.map(touch => touch.kind)).keys().sorted().flat_map(kind => {
+    slopes = touches.filter(touch => touch.kind == kind).map(touch => touch.slope)
+    whereabouts(slopes, regions).map(phrase => "{kind} {phrase}")
+  })
+}
+
+// Says what the bulletins leave unknown. Gaps in the terrain are the trace's to explain.
+pub fn doubt_lines(found: Survey, now: Moment) -> List<Text> {
+  var lines = Set<Text>()
+  if found.is_partly_uncovered { lines.add("no bulletin covers some of this ground") }
+  for slope in found.slopes {
+    region = found.regions[slope.region]
+    lines.add(match rating.doubt(slope, region, now) else continue {
+      :unseen => continue
+      :no_bulletin => "{region.name} has no usable bulletin"
+      :expired => "the bulletin for {region.name} has expired, so what's shown from it is old"
+      :premature => "the bulletin for {region.name} is dated in the future"
+      :unrated => "{region.name} has no {slope.band.title} rating"
+    })
+  }
+
+  lines.keys().sorted().map(line => "Unknown: {line}")
+}

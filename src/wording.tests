@@ -1,0 +1,75 @@
+import ./bulletin { Bulletin, Danger, Problem, Ratings, Treeline }
+import ./survey { Ground }
+
+fn label_of(highest: Danger?, is_unknown: Bool) -> Text { label(Rating { highest, is_unknown }) }
+
+// These are all the labels that there are.
+test label_of {
+  :low, false          => "1 LOW"
+  :moderate, false     => "2 MODERATE"
+  :considerable, false => "3 CONSIDERABLE"
+  :high, false         => "4 HIGH"
+  :extreme, false      => "5 EXTREME"
+  none, false          => "UNKNOWN"
+  none, true           => "UNKNOWN"
+  :low, true           => "UNKNOWN"
+  :moderate, true      => "UNKNOWN, treat as at least 2 MODERATE"
+  :considerable, true  => "UNKNOWN, treat as at least 3 CONSIDERABLE"
+  :high, true          => "UNKNOWN, treat as at least 4 HIGH"
+  :extreme, true       => "UNKNOWN, treat as at least 5 EXTREME"
+}
+
+const issued = Moment.epoch()
+
+fn sample() -> Survey {
+  treeline = Treeline { bottom: 1900, top: 2300 }
+  issue = Bulletin {
+    issued,
+    expires: issued + 24h,
+    ratings: Ratings { alpine: :high, treeline: :moderate, below_treeline: none },
+    problems: [
+      Problem { kind: "Wind slab", bands: [:alpine, :treeline], aspects: [:n, :e] },
+      Problem { kind: "Cornice", bands: [:alpine], aspects: [:s] },
+    ],
+  }
+
+  var found = Survey.new([
+    Region { name: "East", treeline, bulletin: issue },
+    Region { name: "West", treeline, bulletin: none },
+  ])
+  found.add(Ground { is_on_route: false, height_cm: 2500_00, aspect: :e }, [0])
+  found.add(Ground { is_on_route: false, height_cm: 2500_00, aspect: :n }, [0])
+  found.add(Ground { is_on_route: false, height_cm: 2000_00, aspect: none }, [0])
+  found.add(Ground { is_on_route: true, height_cm: 2000_00, aspect: :n }, [0])
+  found
+}
+
+test "a problem has a line for each place, with the bands and aspects that it touches" {
+  expect problem_lines(rating.touches(sample()), sample().regions) == [
+    "Wind slab on the route in East: treeline N",
+    "Wind slab above the route in East: alpine N E; treeline (no clear aspect)",
+  ]
+}
+
+test "the rating names the slopes that it comes from" {
+  expect source_lines(sample(), rating.rate(sample(), issued))
+    == ["Rating is from slopes above the route in East: alpine N E"]
+}
+
+test "each doubt is explained once" {
+  var found = sample()
+  expect doubt_lines(found, issued).is_empty()
+  expect doubt_lines(found, issued - 1s)
+    == ["Unknown: the bulletin for East is dated in the future"]
+  expect doubt_lines(found, issued + 24h)
+    == ["Unknown: the bulletin for East has expired, so what's shown from it is old"]
+
+  forest = Ground { is_on_route: true, height_cm: 1500_00, aspect: :n }
+  found.add(forest, [0, 1])
+  found.add(forest, [])
+  expect doubt_lines(found, issued) == [
+    "Unknown: East has no below treeline rating",
+    "Unknown: West has no usable bulletin",
+    "Unknown: no bulletin covers some of this ground",
+  ]
+}
