@@ -33,3 +33,6 @@
   taken as missing without being asked for.
 - A bulletin that can't be read in full isn't used. If a region's name, outline or treeline can't be
   read, none of that day's bulletins are.
+- A bulletin is in force from its issue time until, but not at, its expiry, however far off that is.
+  That's judged when the report is printed. One that's dated in the future is treated as expired.
+- Control characters in names are printed as U+FFFD.

@@ -23,8 +23,7 @@ pub fn trace(
   var pending = start.keys()
   while not pending.is_empty() {
     wanted = found.extend(edit pending, land).keys()
-    tiles = fetch(wanted)
-    for at, id in wanted { land.tiles[id] = tiles[at] }
+    land.load(wanted, fetch)
   }
 
   found

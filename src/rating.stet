@@ -85,6 +85,18 @@ pub proof fn ground_lowers_nothing(some_of: Survey, all_of: Survey, now: Moment)
   claim level(rate(all_of, now).highest) >= level(rate(some_of, now).highest)
 }
 
+// The rating of a whole route.
+pub fn worst(ratings: [Rating]) -> Rating {
+  claim every each in ratings { level(each.highest) <= level(result.highest) }
+  claim result.highest is none or ratings.any(each => each.highest == result.highest)
+  claim result.is_unknown == ratings.any(each => each.is_unknown)
+
+  Rating {
+    highest: ratings.max_by(each => level(each.highest))?.highest,
+    is_unknown: ratings.any(each => each.is_unknown),
+  }
+}
+
 // A kind of problem, and a slope that it's on.
 pub data Touch { kind: Text, slope: Slope }
 

@@ -14,6 +14,12 @@ pub type Tile = loaded(Heights) | missing(reason: Text)
 
 pub data Terrain { tiles: Map<TileId, Tile> = Map() }
 
+// `fetch` returns a tile for each id, in order.
+pub fn Terrain.load(edit self, ids: [TileId], fetch: fn([TileId]) -> List<Tile>) {
+  fetched = fetch(ids)
+  for at, id in ids { @tiles[id] = fetched[at] }
+}
+
 pub fn Terrain.height(self, cell: Cell) -> Height? {
   :loaded(heights) = try @tiles.get(cell.tile()) else return none
   heights[cell.index_in_tile()]

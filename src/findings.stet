@@ -1,0 +1,79 @@
+// Calls both servers, and surveys each stretch of each route.
+import ./atlas { Atlas }
+import ./bulletin_server { BulletinServer }
+import ./catchment
+import ./grid { TileId, Window, zoom }
+import ./routes { Route }
+import ./survey { Survey }
+import ./terrain { Terrain }
+import ./terrain_server { TerrainServer }
+
+pub data StretchFindings {
+  start: Int,
+  end: Int,
+  today: Survey,
+  gaps: List<Text>,  // Each names a tile, and says what was wrong with it.
+  is_cut_off: Bool,
+}
+
+pub data RouteFindings { name: Text, stretches: List<StretchFindings> }
+
+// `outages` says which bulletins couldn't be fetched, and why.
+pub data Findings { routes: List<RouteFindings>, reach_km: Int, outages: List<Text> }
+
+// Neither server's failures stop this. They leave parts of the surveys unknown.
+pub fn gather(
+  approaches: [Route],
+  reach_km: Int,
+  bulletins: BulletinServer,
+  edit tiles: TerrainServer,
+  now: Moment,
+) -> Findings {
+  var outages = List<Text>()
+  var today = Atlas.new(bulletins.areas_at(now) catch e {
+    outages.push("today's bulletins couldn't be fetched ({e.reason})")
+    []
+  })
+
+  var land = terrain_under(approaches, edit tiles)
+  var found = List<RouteFindings>()
+  for route in approaches {
+    var stretches = List<StretchFindings>()
+    for stretch in route.stretches {
+      window = Window.around(stretch.cells.keys(), reach_km * 1000)
+      traced = catchment.trace(stretch.cells, window, edit land, ids => tiles.tiles(ids))
+      stretches.push(StretchFindings {
+        start: stretch.start,
+        end: stretch.end,
+        today: today.survey(stretch.cells, traced, land),
+        gaps: traced.gaps.map(id => describe_gap(id, land)).sorted(),
+        is_cut_off: traced.is_cut_off,
+      })
+    }
+
+    found.push(RouteFindings { name: route.name, stretches })
+  }
+
+  Findings { routes: found, reach_km, outages }
+}
+
+// The tiles that the routes cross are sure to be needed, so they're fetched together.
+fn terrain_under(approaches: [Route], edit tiles: TerrainServer) -> Terrain {
+  var ids = Set<TileId>()
+  for route in approaches {
+    for stretch in route.stretches { ids.extend(stretch.cells.map(cell => cell.tile())) }
+  }
+
+  var land = Terrain {}
+  land.load(ids.keys(), wanted => tiles.tiles(wanted))
+  land
+}
+
+fn describe_gap(id: TileId, land: Terrain) -> Text {
+  reason = match land.tiles[id] {
+    :missing(why) => why
+    :loaded(_) => "it has holes"
+  }
+
+  "{zoom}/{id.x}/{id.y} ({reason})"
+}

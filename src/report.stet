@@ -1,0 +1,111 @@
+// Lays out the report.
+import printf
+import zone { Zone }
+import ./bulletin { Band, Region }
+import ./findings { Findings, RouteFindings, StretchFindings }
+import ./rating { Rating }
+import ./wording
+
+const closing = [
+  "This report clears no route. It maps a regional forecast onto a coarse grid, and avalanches",
+  "can happen at any rating. Read the full bulletins, and judge the conditions in the field.",
+]
+
+pub data Report { text: Text, has_unknowns: Bool }
+
+pub fn write(found: Findings, now: Moment, local: Zone) -> Report {
+  var lines: List<Text> = ["Approach report, {local_time(now, local)}"]
+  for outage in found.outages { lines.push("Warning: {outage}") }
+  for region in regions_touched(found) { lines += region_lines(region, now, local) }
+  for route in found.routes { lines += route_lines(route, found.reach_km, now) }
+  lines.push("")
+  for line in closing { lines.push(line) }
+
+  Report {
+    // Names come from outside, and mustn't be able to add a line or rewrite one on a terminal.
+    text: lines.map(line => printf.replace_control_chars(line) + "\n").join(""),
+    has_unknowns: found.routes.any(route => route_rating(route, now).is_unknown),
+  }
+}
+
+fn local_time(at: Moment, local: Zone) -> Text { local.format("%a %-d %b %Y %H:%M %Z", at) }
+
+fn regions_touched(found: Findings) -> List<Region> {
+  var regions = List<Region>()
+  for route in found.routes {
+    for stretch in route.stretches {
+      for slope in stretch.today.slopes { regions.push_unique(stretch.today.regions[slope.region]) }
+    }
+  }
+
+  regions.sorted_by(region => region.name[..])
+}
+
+fn region_lines(region: Region, now: Moment, local: Zone) -> List<Text> {
+  issue = region.bulletin else return ["", "Bulletin for {region.name}: UNKNOWN"]
+  ratings = if issue.is_in_force(now) {
+    Band.all
+      .map(band => {
+        "{band.title} {wording.label(Rating { highest: issue.ratings.of(band), is_unknown: false })}"
+      })
+      .join(", ")
+  } else {
+    "UNKNOWN"
+  }
+
+  [
+    "",
+    "Bulletin for {region.name}: {ratings}",
+    "  Issued {local_time(issue.issued, local)}, valid until {local_time(issue.expires, local)}",
+  ]
+}
+
+fn route_rating(route: RouteFindings, now: Moment) -> Rating {
+  rating.worst(route.stretches.map(stretch => rating.rate(stretch.today, now)))
+}
+
+// What the report says of the route from `start` to `end`.
+data Passage { start: Int, end: Int, label: Text, details: List<Text> }
+
+fn route_lines(route: RouteFindings, reach_km: Int, now: Moment) -> List<Text> {
+  // Stretches in a row that read the same are printed as one.
+  var passages = List<Passage>()
+  for stretch in route.stretches {
+    next = passage(stretch, reach_km, now)
+    if passages.last() is some(last) and last.label == next.label and last.details == next.details {
+      passages[passages.size - 1].end = next.end
+    } else {
+      passages.push(next)
+    }
+  }
+
+  var lines: List<Text> = ["", "{route.name}: {wording.label(route_rating(route, now))}"]
+  for each in passages {
+    lines.push("  {each.start.with_commas()} to {each.end.with_commas()} m: {each.label}")
+    for detail in each.details { lines.push("    {detail}") }
+  }
+
+  lines
+}
+
+fn passage(stretch: StretchFindings, reach_km: Int, now: Moment) -> Passage {
+  rated = rating.rate(stretch.today, now)
+  var details = wording.doubt_lines(stretch.today, now)
+  if stretch.gaps.first() is some(gap) {
+    more = if stretch.gaps.size > 1 { ", and {stretch.gaps.size - 1} more" } else { "" }
+    details.push("Unknown: terrain is missing in tile {gap}{more}")
+  }
+
+  if stretch.is_cut_off {
+    details.push("Unknown: ground more than {reach_km} km away drains here, and wasn't traced")
+  }
+
+  details += wording.source_lines(stretch.today, rated)
+  problems = wording.problem_lines(rating.touches(stretch.today), stretch.today.regions)
+  if problems.is_empty() and not rated.is_unknown {
+    details.push("No listed problem matches this ground, which doesn't rule one out")
+  }
+
+  details += problems
+  Passage { start: stretch.start, end: stretch.end, label: wording.label(rated), details }
+}
