@@ -36,3 +36,5 @@
 - A bulletin is in force from its issue time until, but not at, its expiry, however far off that is.
   That's judged when the report is printed. One that's dated in the future is treated as expired.
 - Control characters in names are printed as U+FFFD.
+- Yesterday is 24 hours before the run, on today's terrain. If either day is unknown for a stretch,
+  no trend is given. A problem that has only changed region, because borders moved, isn't a change.

@@ -12,14 +12,19 @@ pub data StretchFindings {
   start: Int,
   end: Int,
   today: Survey,
+  yesterday: Survey,
   gaps: List<Text>,  // Each names a tile, and says what was wrong with it.
   is_cut_off: Bool,
 }
 
 pub data RouteFindings { name: Text, stretches: List<StretchFindings> }
 
-// `outages` says which bulletins couldn't be fetched, and why.
-pub data Findings { routes: List<RouteFindings>, reach_km: Int, outages: List<Text> }
+pub data Findings {
+  routes: List<RouteFindings>,
+  reach_km: Int,
+  yesterday: Moment,    // The time that today is compared with.
+  outages: List<Text>,  // Each says which bulletins couldn't be fetched, and why.
+}
 
 // Neither server's failures stop this. They leave parts of the surveys unknown.
 pub fn gather(
@@ -30,10 +35,9 @@ pub fn gather(
   now: Moment,
 ) -> Findings {
   var outages = List<Text>()
-  var today = Atlas.new(bulletins.areas_at(now) catch e {
-    outages.push("today's bulletins couldn't be fetched ({e.reason})")
-    []
-  })
+  day_before = now - 24h
+  var today = atlas_at(bulletins, now, "today", edit outages)
+  var yesterday = atlas_at(bulletins, day_before, "yesterday", edit outages)
 
   var land = terrain_under(approaches, edit tiles)
   var found = List<RouteFindings>()
@@ -46,6 +50,7 @@ pub fn gather(
         start: stretch.start,
         end: stretch.end,
         today: today.survey(stretch.cells, traced, land),
+        yesterday: yesterday.survey(stretch.cells, traced, land),
         gaps: traced.gaps.map(id => describe_gap(id, land)).sorted(),
         is_cut_off: traced.is_cut_off,
       })
@@ -54,7 +59,17 @@ pub fn gather(
     found.push(RouteFindings { name: route.name, stretches })
   }
 
-  Findings { routes: found, reach_km, outages }
+  Findings { routes: found, reach_km, yesterday: day_before, outages }
+}
+
+// If the server fails, the atlas has no regions, so all ground is unknown by it.
+fn atlas_at(bulletins: BulletinServer, at: Moment, day: Str, edit outages: List<Text>) -> Atlas {
+  areas = bulletins.areas_at(at) catch e {
+    outages.push("{day}'s bulletins couldn't be fetched ({e.reason})")
+    []
+  }
+
+  Atlas.new(areas)
 }
 
 // The tiles that the routes cross are sure to be needed, so they're fetched together.

@@ -62,11 +62,17 @@ fn region(name: Str, treeline: Str, edge: [(Int, Int)], issue: Str) -> Text {
   feature("Polygon", "[{line_through(edge)}]", properties.finish())
 }
 
-// Bulletins come out at 23:00 UTC each day.
+// Bulletins come out at 23:00 UTC each day. On 28 February, a wind slab took the place of a
+// persistent one in Summit, and the danger there rose.
 fn bulletins_at(at: Moment, summit_lasts: Duration) -> Text {
   issued = time.date(at + 1h).start_of_day() - 1h
   valley = bulletin(issued, 24h, "moderate", [problem("Cornice", "alpine", "e")])
-  summit = bulletin(issued, summit_lasts, "high", [problem("Wind slab", "alpine", "w")])
+  summit = if time.date(issued).day == 27 {
+    bulletin(issued, 24h, "considerable", [problem("Persistent slab", "alpine", "w")])
+  } else {
+    bulletin(issued, summit_lasts, "high", [problem("Wind slab", "alpine", "w")])
+  }
+
   collection([
     region(
       "Valley",
@@ -145,6 +151,8 @@ test "an expired bulletin is unknown, and lowers nothing"
       ]
     expect run.stdout.contains("Bulletin for Summit: UNKNOWN\n")
     expect run.stdout.contains("Unknown: the bulletin for Summit has expired")
+    expect run.stdout.contains("Since yesterday: can't tell, but it was 3 CONSIDERABLE\n")
+    expect run.stdout.contains("Perhaps still there: Persistent slab")
   })
 }
 
@@ -197,12 +205,24 @@ test "whatever fails, the report is the whole one or says what's unknown" {
     })
 
     expect not run.stdout.lower_ascii().contains("safe")
-    if run.exit_code == 0 {
+    if run.exit_code == 0 and run.stdout.contains("Warning: yesterday's") {
+      expect headlines(run) == headlines(CommandResult { stdout: whole_report })
+      expect run.stdout.count("Since yesterday: can't tell, as yesterday is UNKNOWN\n") == 2
+    } else if run.exit_code == 0 {
       expect run.stdout.lines()[1..] == whole_report.lines()[1..]
     } else {
       expect run.exit_code == 1 and headlines(run).all(line => line.contains("UNKNOWN"))
       expect run.stdout.contains("Warning: today's") or headlines(run)[0].ends_with("4 HIGH")
     }
+  })
+}
+
+test "a server that gives today's bulletins for yesterday doesn't make it look unchanged" {
+  with_servers(() => {
+    set_peer_behavior("bulletins", Behavior { body: bulletins_at(Clock.now(), 24h) })
+    run = run_command("routes")
+    expect run.exit_code == 0
+    expect run.stdout.count("Since yesterday: can't tell, as yesterday is UNKNOWN\n") == 2
   })
 }
 

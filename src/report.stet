@@ -2,8 +2,10 @@
 import printf
 import zone { Zone }
 import ./bulletin { Band, Region }
+import ./changes { Outlook }
 import ./findings { Findings, RouteFindings, StretchFindings }
 import ./rating { Rating }
+import ./survey { Survey }
 import ./wording
 
 const closing = [
@@ -11,13 +13,14 @@ const closing = [
   "can happen at any rating. Read the full bulletins, and judge the conditions in the field.",
 ]
 
+// `has_unknowns` is about today. Not knowing yesterday takes nothing from today's ratings.
 pub data Report { text: Text, has_unknowns: Bool }
 
 pub fn write(found: Findings, now: Moment, local: Zone) -> Report {
   var lines: List<Text> = ["Approach report, {local_time(now, local)}"]
   for outage in found.outages { lines.push("Warning: {outage}") }
   for region in regions_touched(found) { lines += region_lines(region, now, local) }
-  for route in found.routes { lines += route_lines(route, found.reach_km, now) }
+  for route in found.routes { lines += route_lines(route, found, now) }
   lines.push("")
   for line in closing { lines.push(line) }
 
@@ -67,11 +70,11 @@ fn route_rating(route: RouteFindings, now: Moment) -> Rating {
 // What the report says of the route from `start` to `end`.
 data Passage { start: Int, end: Int, label: Text, details: List<Text> }
 
-fn route_lines(route: RouteFindings, reach_km: Int, now: Moment) -> List<Text> {
+fn route_lines(route: RouteFindings, found: Findings, now: Moment) -> List<Text> {
   // Stretches in a row that read the same are printed as one.
   var passages = List<Passage>()
   for stretch in route.stretches {
-    next = passage(stretch, reach_km, now)
+    next = passage(stretch, found, now)
     if passages.last() is some(last) and last.label == next.label and last.details == next.details {
       passages[passages.size - 1].end = next.end
     } else {
@@ -88,8 +91,9 @@ fn route_lines(route: RouteFindings, reach_km: Int, now: Moment) -> List<Text> {
   lines
 }
 
-fn passage(stretch: StretchFindings, reach_km: Int, now: Moment) -> Passage {
-  rated = rating.rate(stretch.today, now)
+fn passage(stretch: StretchFindings, found: Findings, now: Moment) -> Passage {
+  today = outlook(stretch.today, now)
+  yesterday = outlook(stretch.yesterday, found.yesterday)
   var details = wording.doubt_lines(stretch.today, now)
   if stretch.gaps.first() is some(gap) {
     more = if stretch.gaps.size > 1 { ", and {stretch.gaps.size - 1} more" } else { "" }
@@ -97,15 +101,27 @@ fn passage(stretch: StretchFindings, reach_km: Int, now: Moment) -> Passage {
   }
 
   if stretch.is_cut_off {
-    details.push("Unknown: ground more than {reach_km} km away drains here, and wasn't traced")
+    details.push(
+      "Unknown: ground more than {found.reach_km} km away drains here, and wasn't traced"
+    )
   }
 
-  details += wording.source_lines(stretch.today, rated)
-  problems = wording.problem_lines(rating.touches(stretch.today), stretch.today.regions)
-  if problems.is_empty() and not rated.is_unknown {
+  details += wording.source_lines(stretch.today, today.rated)
+  problems = wording.problem_lines(today.touches, stretch.today.regions)
+  if problems.is_empty() and not today.rated.is_unknown {
     details.push("No listed problem matches this ground, which doesn't rule one out")
   }
 
   details += problems
-  Passage { start: stretch.start, end: stretch.end, label: wording.label(rated), details }
+  details += wording.change_lines(
+    changes.compare(yesterday, today),
+    yesterday.rated,
+    stretch.yesterday.regions,
+    stretch.today.regions,
+  )
+  Passage { start: stretch.start, end: stretch.end, label: wording.label(today.rated), details }
+}
+
+fn outlook(found: Survey, at: Moment) -> Outlook {
+  Outlook { rated: rating.rate(found, at), touches: rating.touches(found) }
 }

@@ -1,5 +1,6 @@
 // The lines that describe one stretch.
 import ./bulletin { Aspect, Band, Region }
+import ./changes { Change }
 import ./rating { Rating }
 import ./survey { Place, Slope, Survey }
 
@@ -82,4 +83,31 @@ pub fn doubt_lines(found: Survey, now: Moment) -> List<Text> {
   }
 
   lines.keys().sorted().map(line => "Unknown: {line}")
+}
+
+// `was` is yesterday's rating. Each day's problems are named by that day's regions.
+pub fn change_lines(
+  change: Change,
+  was: Rating,
+  yesterday: [Region],
+  today: [Region],
+) -> List<Text> {
+  details = prefixed("New", change.new, today)
+    + prefixed("Perhaps new", change.perhaps_new, today)
+    + prefixed("No longer listed", change.gone, yesterday)
+    + prefixed("Perhaps still there", change.perhaps_still, yesterday)
+  summary = match change.trend {
+    :up => "UP from {label(was)}"
+    :down => "down from {label(was)}"
+    :same if details.is_empty() => "same rating and problems"
+    :same => "same rating"
+    :unknown if was.is_unknown => "can't tell, as yesterday is UNKNOWN"
+    :unknown => "can't tell, but it was {label(was)}"
+  }
+
+  ["Since yesterday: {summary}"] + details
+}
+
+fn prefixed(heading: Str, touches: [rating.Touch], regions: [Region]) -> List<Text> {
+  problem_lines(touches, regions).map(line => "  {heading}: {line}")
 }

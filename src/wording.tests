@@ -73,3 +73,16 @@ test "each doubt is explained once" {
     "Unknown: no bulletin covers some of this ground",
   ]
 }
+
+test "a fall is named, and so is a change in the problems alone" {
+  regions = sample().regions
+  was = Rating { highest: :high, is_unknown: false }
+  expect change_lines(Change { trend: :down }, was, regions, regions)
+    == ["Since yesterday: down from 4 HIGH"]
+
+  change = Change { trend: :same, gone: copy rating.touches(sample()).first_items(1) }
+  expect change_lines(change, was, regions, []) == [
+    "Since yesterday: same rating",
+    "  No longer listed: Wind slab above the route in East: alpine E",
+  ]
+}

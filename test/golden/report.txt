@@ -10,9 +10,13 @@ Wall Creek: 4 HIGH
   0 to 500 m: 2 MODERATE
     Rating is from slopes above the route in Valley: alpine W
     No listed problem matches this ground, which doesn't rule one out
+    Since yesterday: same rating and problems
   500 to 719 m: 4 HIGH
     Rating is from slopes above the route in Summit: alpine W
     Wind slab above the route in Summit: alpine W
+    Since yesterday: UP from 3 CONSIDERABLE
+      New: Wind slab above the route in Summit: alpine W
+      No longer listed: Persistent slab above the route in Summit: alpine W
 
 This report clears no route. It maps a regional forecast onto a coarse grid, and avalanches
 can happen at any rating. Read the full bulletins, and judge the conditions in the field.
