@@ -1,0 +1,27 @@
+#!/usr/bin/env python3
+# Runs the built program against the demo's servers, over real sockets.
+import os
+import pathlib
+import sys
+
+demo = pathlib.Path(__file__).resolve().parent.parent / "demo"
+sys.dont_write_bytecode = True
+sys.path.insert(0, str(demo))
+import servers
+
+command = [os.environ["PROGRAM"], demo / "routes.geojson"]
+run = servers.run_beside_servers(command, capture_output=True, text=True, timeout=60)
+assert (run.returncode, run.stderr) == (0, ""), run
+assert "safe" not in run.stdout.lower()
+
+# The first route is low down in Demo Park, under slopes in Demo Front.
+assert """
+Morning Pillar: 4 HIGH
+  0 to 651 m: 4 HIGH
+    Rating is from slopes above the route in Demo Front: alpine S W
+    Wind slab above the route in Demo Front: alpine W; treeline W
+    Since yesterday: UP from 2 MODERATE
+      New: Wind slab above the route in Demo Front: alpine W; treeline W
+
+Shaded Curtain: 2 MODERATE
+""" in run.stdout, run.stdout
