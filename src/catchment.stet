@@ -1,5 +1,5 @@
 // Traces uphill from a stretch, and fetches tiles as the trace reaches them.
-import ./drainage { Probe }
+import ./drainage { Probe, Sills }
 import ./grid { Cell, TileId, Window }
 import ./terrain { Terrain, Tile }
 
@@ -17,12 +17,13 @@ pub fn trace(
   start: Set<Cell>,
   window: Window,
   edit land: Terrain,
+  edit sills: Sills,
   fetch: fn([TileId]) -> List<Tile>,
 ) -> Catchment {
   var found = Catchment { cells: copy start, window }
   var pending = start.keys()
   while not pending.is_empty() {
-    wanted = found.extend(edit pending, land).keys()
+    wanted = found.extend(edit pending, land, edit sills).keys()
     land.load(wanted, fetch)
   }
 
@@ -31,11 +32,16 @@ pub fn trace(
 
 // Traces as far as the tiles in `land` allow. It leaves in `pending` the cells that have to wait,
 // and returns the tiles that they're waiting for, which can then be fetched side by side.
-fn Catchment.extend(edit self, edit pending: List<Cell>, land: Terrain) -> Set<TileId> {
+fn Catchment.extend(
+  edit self,
+  edit pending: List<Cell>,
+  land: Terrain,
+  edit sills: Sills,
+) -> Set<TileId> {
   var waiting = List<Cell>(), wanted = Set<TileId>()
   while pending.pop() is some(cell) {
     var probe = Probe.new(land)
-    feeders = probe.feeders(cell, @cells)
+    feeders = probe.feeders(cell, @cells, edit sills)
     lacking = probe.unseen.map(unseen => unseen.tile())
     unfetched = lacking.filter(id => not land.tiles.has(id))
     if not unfetched.is_empty() {

@@ -5,8 +5,8 @@ const wide = Window { west: -200, east: 200, north: -200, south: 200 }
 data Traced { found: Catchment, fetched: List<TileId> }
 
 fn traced(start: Cell, window: Window, height_cm: fn(Int, Int) -> Int?) -> Traced {
-  var land = Terrain {}, fetched = List<TileId>()
-  found = trace(Set.of([start]), window, edit land, ids => {
+  var land = Terrain {}, sills = Sills.new(), fetched = List<TileId>()
+  found = trace(Set.of([start]), window, edit land, edit sills, ids => {
     fetched.extend(ids)
     ids.map(id => tile_of(id, height_cm))
   })
@@ -108,6 +108,11 @@ fn island_height(island: Island, x: Int, y: Int) -> Int {
   if -4 <= x < 4 and -4 <= y < 4 { island[(y + 4) * 8 + x + 4] * 1_00 } else { -x.abs() - y.abs() }
 }
 
+fn holed_height(island: Island, hole: Spot?, x: Int, y: Int) -> Int? {
+  if hole is some(spot) and spot_cell(spot) == (Cell { x, y }) { return none }
+  island_height(island, x, y)
+}
+
 fn around(cell: Cell) -> List<Cell> {
   List
     .filled_by(9, at => Cell { x: cell.x + at % 3 - 1, y: cell.y + at / 3 - 1 })
@@ -143,9 +148,23 @@ test "every slope whose fall line meets the route is traced" (island: Island, st
 
 test "a hole is either reported or changes nothing" (island: Island, start: Spot, hole: Spot) {
   whole = traced(spot_cell(start), wide, (x, y) => island_height(island, x, y))
-  holed = traced(spot_cell(start), wide, (x, y) => {
-    if spot_cell(hole) == (Cell { x, y }) { none } else { island_height(island, x, y) }
-  })
+  holed = traced(spot_cell(start), wide, (x, y) => holed_height(island, hole, x, y))
 
   expect not holed.found.is_complete() or holed.found.cells == whole.found.cells
+}
+
+test "a stretch's trace doesn't depend on those before it" (
+  island: Island,
+  starts: [Spot; 3],
+  hole: Spot?,
+) {
+  var land = Terrain {}, sills = Sills.new()
+  for start in starts {
+    shared_run = trace(Set.of([spot_cell(start)]), wide, edit land, edit sills, ids => {
+      ids.map(id => tile_of(id, (x, y) => holed_height(island, hole, x, y)))
+    })
+
+    expect shared_run
+      == traced(spot_cell(start), wide, (x, y) => holed_height(island, hole, x, y)).found
+  }
 }

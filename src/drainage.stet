@@ -8,6 +8,12 @@ import ./terrain { Height, Terrain, neighbours }
 // whole bowl above it.
 const max_hollow_cells = 200
 
+// The hollows behind each possible sill that has been looked at. Flooding them is most of the work
+// on rough ground, and stretches share most of their slopes. Use it with just one Terrain.
+pub type Sills { hollows: Map<Cell, List<Cell>> = Map() }
+
+pub fn Sills.new() -> Sills { Sills {} }
+
 // Reads heights, and notes each one that it lacked. An answer that was worked out through a probe
 // is only certain if `unseen` is still empty.
 pub type Probe { land: read Terrain, pub readonly unseen: List<Cell> = [] }
@@ -79,8 +85,9 @@ fn Probe.hollow(edit self, start: Cell, rim: Height) -> List<Cell>? {
 }
 
 // Returns the cells of the hollows that overflow across this one.
-fn Probe.hollows_behind(edit self, cell: Cell, drops: Drops) -> List<Cell> {
+fn Probe.hollows_behind(edit self, cell: Cell, drops: Drops, edit sills: Sills) -> List<Cell> {
   if not may_be_sill(drops) { return [] }
+  if sills.hollows.get(cell) is some(known) { return known }
   rim = @height(cell) else panic("a cell with drops has a height")
   var found = List<Cell>()
   for direction, neighbour in neighbours(cell) {
@@ -91,13 +98,15 @@ fn Probe.hollows_behind(edit self, cell: Cell, drops: Drops) -> List<Cell> {
     if @hollow(neighbour, rim) is some(cells) { found.extend(cells) }
   }
 
+  // An answer that lacked a height may change when a tile arrives, or has a gap to report again.
+  if @unseen.is_empty() { sills.hollows[cell] = found }
   found
 }
 
 // Returns the cells that drain straight into this one. It may leave out any that are in `traced`.
-pub fn Probe.feeders(edit self, cell: Cell, traced: Set<Cell>) -> List<Cell> {
+pub fn Probe.feeders(edit self, cell: Cell, traced: Set<Cell>, edit sills: Sills) -> List<Cell> {
   drops = @drops(cell) else return []
-  var found = @hollows_behind(cell, drops)
+  var found = @hollows_behind(cell, drops, edit sills)
   for direction, neighbour in neighbours(cell) {
     drop = drops[direction] else continue
     if drop > 0 or traced.has(neighbour) { continue }
@@ -105,7 +114,7 @@ pub fn Probe.feeders(edit self, cell: Cell, traced: Set<Cell>) -> List<Cell> {
 
     // A sill overflows this way even if its steepest side is the one that faces its hollow.
     is_feeder = sheds_toward(drops_there, (direction + 4) % 8)
-      or not @hollows_behind(neighbour, drops_there).is_empty()
+      or not @hollows_behind(neighbour, drops_there, edit sills).is_empty()
     if is_feeder { found.push(neighbour) }
   }
 

@@ -2,6 +2,7 @@
 import ./atlas { Atlas }
 import ./bulletin_server { BulletinServer }
 import ./catchment
+import ./drainage { Sills }
 import ./grid { TileId, Window, zoom }
 import ./routes { Route }
 import ./survey { Survey }
@@ -39,13 +40,14 @@ pub fn gather(
   var today = atlas_at(bulletins, now, "today", edit outages)
   var yesterday = atlas_at(bulletins, day_before, "yesterday", edit outages)
 
-  var land = terrain_under(approaches, edit tiles)
+  var land = terrain_under(approaches, edit tiles), sills = Sills.new()
   var found = List<RouteFindings>()
   for route in approaches {
     var stretches = List<StretchFindings>()
     for stretch in route.stretches {
       window = Window.around(stretch.cells.keys(), reach_km * 1000)
-      traced = catchment.trace(stretch.cells, window, edit land, ids => tiles.tiles(ids))
+      traced =
+        catchment.trace(stretch.cells, window, edit land, edit sills, ids => tiles.tiles(ids))
       stretches.push(StretchFindings {
         start: stretch.start,
         end: stretch.end,

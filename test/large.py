@@ -1,0 +1,36 @@
+#!/usr/bin/env python3
+# Runs the built program on a school's whole list of routes, and on ground that drains without end.
+import json
+import os
+import pathlib
+import sys
+
+sys.dont_write_bytecode = True
+sys.path.insert(0, str(pathlib.Path(__file__).resolve().parent.parent / "demo"))
+import servers
+
+
+def report(lines, height):
+    features = [
+        {"properties": {"name": f"Route {n}"}, "geometry": {"type": "LineString", "coordinates": line}}
+        for n, line in enumerate(lines)
+    ]
+    pathlib.Path("routes").write_text(json.dumps({"features": features}))
+    command = [os.environ["PROGRAM"], "routes"]
+    return servers.run_beside_servers(command, height, capture_output=True, text=True, timeout=120)
+
+
+def rough_mountains(x, y):
+    return round(servers.mountains(x, y) + (x * 73856093 ^ y * 19349663) % 1000 / 250)
+
+
+# Thirty GPS tracks, each 2 km long with a point for every metre.
+tracks = [
+    [[-115.575 + step * 0.0000143, 51.0 + route * 0.01] for step in range(2000)] for route in range(30)
+]
+run = report(tracks, rough_mountains)
+assert (run.returncode, run.stderr) == (0, ""), run
+assert all(f"\nRoute {n}: 4 HIGH\n" in run.stdout for n in range(30)), run.stdout
+
+run = report([[[-115.6, 51.2], [-115.6, 51.202]]], lambda x, y: 1500)
+assert run.returncode == 1 and "ground more than 10 km away drains here" in run.stdout, run
