@@ -4,7 +4,6 @@
 // TERRAIN_URL say where the two servers are.
 import cli
 import client
-import error
 import io
 import settings
 import system
@@ -28,13 +27,22 @@ Options is cli.Cli { routes as "ROUTES", reach as "--reach KM" }
 const exit_unknowns: u8 = 1
 const exit_no_report: u8 = 2
 
+data Mistake { message: LogLine }
+
+Mistake is Shown {
+  fn text(self) -> LogLine { @message }
+}
+
 fn make_report(options: Options) -> report.Report {
-  bulletin_url = settings.url("BULLETIN_URL") else fail error.other("BULLETIN_URL isn't set")
-  terrain_url = settings.url("TERRAIN_URL") else fail error.other("TERRAIN_URL isn't set")
+  bulletin_url = settings.url("BULLETIN_URL")
+    else fail Mistake { message: "BULLETIN_URL isn't set" }
+  terrain_url = settings.url("TERRAIN_URL") else fail Mistake { message: "TERRAIN_URL isn't set" }
   bulletins = BulletinServer.new(bulletin_url)
   var tiles = TerrainServer.new(terrain_url)
   local = zone.local(system.time_zone())
-  approaches = routes.read(io.read(options.routes.path()))
+  approaches = routes.read(io.read(options.routes.path())) catch e {
+    fail Mistake { message: "can't read the routes: {e}" }
+  }
 
   // The report explains each call that failed, so the client needn't log them too.
   found = with Http = client.new_pool(quiet: true) {

@@ -151,7 +151,7 @@ test "an expired bulletin is unknown, and lowers nothing"
       ]
     expect run.stdout.contains("Bulletin for Summit: UNKNOWN\n")
     expect run.stdout.contains("Unknown: the bulletin for Summit has expired")
-    expect run.stdout.contains("Since yesterday: can't tell, but it was 3 CONSIDERABLE\n")
+    expect run.stdout.contains("Since yesterday: can't tell (yesterday: 3 CONSIDERABLE)\n")
     expect run.stdout.contains("Perhaps still there: Persistent slab")
   })
 }
@@ -207,7 +207,7 @@ test "whatever fails, the report is the whole one or says what's unknown" {
     expect not run.stdout.lower_ascii().contains("safe")
     if run.exit_code == 0 and run.stdout.contains("Warning: yesterday's") {
       expect headlines(run) == headlines(CommandResult { stdout: whole_report })
-      expect run.stdout.count("Since yesterday: can't tell, as yesterday is UNKNOWN\n") == 2
+      expect run.stdout.count("Since yesterday: can't tell (yesterday: UNKNOWN)\n") == 2
     } else if run.exit_code == 0 {
       expect run.stdout.lines()[1..] == whole_report.lines()[1..]
     } else {
@@ -222,7 +222,7 @@ test "a server that gives today's bulletins for yesterday doesn't make it look u
     set_peer_behavior("bulletins", Behavior { body: bulletins_at(Clock.now(), 24h) })
     run = run_command("routes")
     expect run.exit_code == 0
-    expect run.stdout.count("Since yesterday: can't tell, as yesterday is UNKNOWN\n") == 2
+    expect run.stdout.count("Since yesterday: can't tell (yesterday: UNKNOWN, treat as at") == 2
   })
 }
 
@@ -238,5 +238,6 @@ test "a mistake in the arguments, the routes or the settings gives no report" {
     write_file("empty", collection([]))
     run = run_command(each("", "absent", "empty", "routes --reach 0", "TERRAIN_URL= routes"))
     expect run.exit_code == 2 and run.stdout == "" and run.stderr.starts_with("approach: ")
+    expect run_command("empty").stderr.starts_with("approach: can't read the routes: ")
   })
 }

@@ -101,8 +101,7 @@ pub fn change_lines(
     :down => "down from {label(was)}"
     :same if details.is_empty() => "same rating and problems"
     :same => "same rating"
-    :unknown if was.is_unknown => "can't tell, as yesterday is UNKNOWN"
-    :unknown => "can't tell, but it was {label(was)}"
+    :unknown => "can't tell (yesterday: {label(was)})"
   }
 
   ["Since yesterday: {summary}"] + details
