@@ -46,7 +46,8 @@ pub data Problem { kind: Text, bands: List<Band>, aspects: List<Aspect> }
 // ground whose aspect is none, because it's level or can't be seen.
 pub fn Problem.touches(self, band: Band, aspect: Aspect?) -> Bool {
   claim if @bands.has(band) and aspect is some(facing) and @aspects.has(facing) { result }
-  claim if @bands.has(band) and aspect is none { result }
+  claim if @bands.has(band) and (aspect is none or @aspects.is_empty()) { result }
+  claim if @bands.is_empty() and @aspects.is_empty() { result }
   claim if not @bands.is_empty() and not @bands.has(band) { not result }
   claim if aspect is some(facing) and not @aspects.is_empty() and not @aspects.has(facing) {
     not result

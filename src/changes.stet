@@ -1,5 +1,6 @@
 // Compares a stretch with the same ground under yesterday's bulletins.
 import ./rating { Rating, Touch, level }
+import ./survey { Slope }
 
 pub type Trend = up | same | down | unknown
 
@@ -38,25 +39,25 @@ pub data Change {
   perhaps_still: List<Touch> = [],  // listed yesterday, and unknown today
 }
 
+spec fn lists(day: Outlook, touch: Touch) -> Bool {
+  any other in day.touches {
+    other == Touch { ..touch, slope: Slope { ..touch.slope, region: other.slope.region } }
+  }
+}
+
 pub fn compare(yesterday: Outlook, today: Outlook) -> Change {
   claim result.trend == trend(yesterday.rated, today.rated)
 
   // **A problem is only called gone if today is fully known,** and doesn't have it.
-  claim every touch in result.gone {
-    not today.rated.is_unknown and not today.touches.any(other => is_alike(touch, other))
-  }
+  claim every touch in result.gone { not today.rated.is_unknown and not lists(today, touch) }
 
   // No problem comes or goes without a mention.
   claim every touch in yesterday.touches {
-    today.touches.any(other => is_alike(touch, other))
-      or result.gone.has(touch)
-      or result.perhaps_still.has(touch)
+    lists(today, touch) or result.gone.has(touch) or result.perhaps_still.has(touch)
   }
 
   claim every touch in today.touches {
-    yesterday.touches.any(other => is_alike(touch, other))
-      or result.new.has(touch)
-      or result.perhaps_new.has(touch)
+    lists(yesterday, touch) or result.new.has(touch) or result.perhaps_new.has(touch)
   }
 
   var change = Change { trend: trend(yesterday.rated, today.rated) }

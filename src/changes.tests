@@ -1,5 +1,4 @@
 import ./bulletin { Band, Danger }
-import ./survey { Slope }
 
 fn slab(band: Band, region: Size = 0) -> Touch {
   Touch { kind: "Wind slab", slope: Slope { place: :above, region, band, aspect: :n } }

@@ -25,6 +25,14 @@ pub fn danger(slope: Slope, region: Region) -> Danger? {
 
 pub fn level(rated: Danger?) -> Int { rated?.level else 0 }
 
+claim 0
+  == level(none)
+  < level(:low)
+  < level(:moderate)
+  < level(:considerable)
+  < level(:high)
+  < level(:extreme)
+
 // The level that the slope's own region gives to the slope's own band, or 0 if there's none.
 spec fn published_level(slope: Slope, regions: [Region]) -> Int {
   region = regions.get(slope.region) else return 0

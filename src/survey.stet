@@ -12,6 +12,8 @@ pub table Place | title: Str {
 pub data Ground { is_on_route: Bool, height_cm: Int?, aspect: Aspect? }
 
 pub fn Ground.place(self) -> Place {
+  claim (result is :unseen) == (@height_cm is none)
+
   if @height_cm is none { :unseen } else if @is_on_route { :on_route } else { :above }
 }
 
