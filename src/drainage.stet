@@ -1,5 +1,4 @@
 // Decides which ground drains into a cell.
-import arrays
 import ./grid { Cell }
 import ./terrain { Height, Terrain, neighbours }
 
@@ -31,7 +30,12 @@ type Drops = [Int?; 8]
 
 fn Probe.drops(edit self, cell: Cell) -> Drops? {
   height = try @height(cell)
-  arrays.map(neighbours(cell), neighbour => @height(neighbour).map(other => Int(height) - other))
+  var drops: Drops = [none; 8]
+  for direction, neighbour in neighbours(cell) {
+    drops[direction] = @height(neighbour).map(other => Int(height) - other)
+  }
+
+  drops
 }
 
 // The square of the gradient toward a lower neighbour, doubled so that it's a whole number.

@@ -1,5 +1,4 @@
 // The tiles of heights that have been fetched so far.
-import arrays
 import math { tau }
 import ./bulletin { Aspect }
 import ./grid { Cell, TileId, tile_side }
@@ -38,7 +37,9 @@ const compass: [(Int, Int); 8] = [
 ]
 
 pub fn neighbours(cell: Cell) -> [Cell; 8] {
-  arrays.map(compass, ((east, south)) => Cell { x: cell.x + east, y: cell.y + south })
+  var cells = [cell; 8]
+  for at, (east, south) in compass { cells[at] = Cell { x: cell.x + east, y: cell.y + south } }
+  cells
 }
 
 // The direction that the ground faces, by Horn's method. It's none if the ground is level, or if a
