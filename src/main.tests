@@ -89,13 +89,14 @@ fn bulletins_at(at: Moment, summit_lasts: Duration) -> Text {
   ])
 }
 
-shared type Servers { summit_lasts: Duration = 24h }
+shared type Servers { summit_lasts: Duration = 24h, keeps_history: Bool = true }
 
 Servers is Peers {
   fn respond(edit self, request: PeerRequest) -> FakeResponse {
     match request.route {
       ["GET", "bulletins"] if request.peer == "bulletins" => {
         at = time.parse(request.query["at"]) else return FakeResponse { status: 400 }
+        if at < request.at - 1h and not @keeps_history { return FakeResponse { status: 404 } }
         FakeResponse { body: bulletins_at(at, @summit_lasts) }
       }
       ["GET", "tiles", "14", column, _] if request.peer == "terrain" => {
@@ -198,9 +199,10 @@ test "there's still a report when a server is down" {
 
 test "whatever fails, the report is the whole one or says what's unknown" {
   with_servers(() => {
+    (bulletin_faults, terrain_faults) = (each(10, 30, 50), each(10, 50))
     run = simulate(only: [], () => {
-      set_peer("bulletins", :flaky(50))
-      set_peer("terrain", :flaky(50))
+      set_peer("bulletins", :flaky(bulletin_faults))
+      set_peer("terrain", :flaky(terrain_faults))
       run_command("routes")
     })
 
@@ -214,6 +216,17 @@ test "whatever fails, the report is the whole one or says what's unknown" {
       expect run.exit_code == 1 and headlines(run).all(line => line.contains("UNKNOWN"))
       expect run.stdout.contains("Warning: today's") or headlines(run)[0].ends_with("4 HIGH")
     }
+  })
+}
+
+test "today is rated without yesterday's bulletins" with Peers = Servers { keeps_history: false } {
+  with_servers(() => {
+    run = run_command("routes")
+    expect run.exit_code == 0
+      and headlines(run) == headlines(CommandResult { stdout: whole_report })
+    expect run.stdout.contains("Warning: yesterday's bulletins couldn't be fetched (status 404)\n")
+    expect run.stdout.count("Since yesterday: can't tell (yesterday: UNKNOWN)\n") == 2
+    expect run.stdout.contains("Perhaps new: Wind slab")
   })
 }
 
