@@ -50,3 +50,12 @@ test "an answer whose regions can't be placed is unavailable" {
 test "an error is unavailable" {
   expect fetched([web.reply(404, sample)]) fails Unavailable { reason: "status 404" }
 }
+
+test "a region can be in several pieces" {
+  pieces = sample
+    .replace("Polygon", "MultiPolygon")
+    .replace("[[[", "[[[[0, 0], [1, 0], [1, 1], [0, 0]]], [[[")
+    .replace("[-116, 51]]]", "[-116, 51]]]]")
+  expect fetched([web.reply(200, pieces)])[0].outline.map(polygon => polygon[0][0].latitude)
+    == [0.0, 51.0]
+}

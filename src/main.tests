@@ -178,6 +178,32 @@ test "a missing tile above the route is unknown, and lowers nothing" {
   })
 }
 
+test "a tile full of holes is unknown, and lowers nothing" {
+  with_servers(() => {
+    holes = json.object().put("heights", List.filled(64 * 64, -9999)).finish()
+    set_peer_behavior("terrain", Behavior { path: "/tiles/14/2933", body: holes })
+    run = run_command("routes")
+    expect headlines(run).all(line => line.ends_with(": UNKNOWN, treat as at least 4 HIGH"))
+    expect run.exit_code == 1 and run.stdout.contains("tile 14/2933/5471 (it has holes)\n")
+  })
+}
+
+test "a damaged bulletin is unknown, and leaves the other region's alone" {
+  with_servers(() => {
+    body = bulletins_at(Clock.now(), 24h).replace(`["e"]`, `["east"]`)
+    set_peer_behavior("bulletins", Behavior { body })
+    run = run_command("routes")
+    expect run.exit_code == 1
+      and headlines(run) == [
+        "Wall Creek: UNKNOWN, treat as at least 4 HIGH",
+        "0 to 500 m: UNKNOWN",
+        "500 to 719 m: UNKNOWN, treat as at least 4 HIGH",
+      ]
+    expect run.stdout.contains("Bulletin for Valley: UNKNOWN\n")
+    expect run.stderr.contains("can't read the bulletin for Valley")
+  })
+}
+
 test "a slope that goes on beyond the reach is unknown" {
   with_servers(() => {
     run = run_command("routes --reach 1")

@@ -23,6 +23,12 @@ test "markers are skipped, and each part of a broken track is a route" {
   expect routes.map(route => route.name) == ["Creek (part 1)", "Creek (part 2)"]
 }
 
+test "a route can have a title in place of a name, but needs one of them" {
+  source = file([feature("LineString", "[[-116, 51], [-116, 51]]")])
+  expect read(source.replace("name", "title"))[0].name == "Creek"
+  expect read(source.replace("name", "colour")) fails json.Error { .. }
+}
+
 test "a file with no usable route is refused" {
   source = each(
     file([]),
