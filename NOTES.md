@@ -6,6 +6,9 @@
 - **How far can a slope reach?** The spec says "drain toward it", so every such slope counts,
   however gentle or distant. A route in a creek bed is therefore rated by the whole basin upstream.
   A runout angle would report less, but choosing one is a guide's decision.
+- **Does a closed hollow stop the snow?** One of up to 200 cells (about 11 ha) overflows, so the
+  slopes behind it count. Slopes that drain into a larger one aren't taken to drain toward the
+  route, and the report doesn't mention them. That size is our guess.
 - **Is "unknown" enough to keep a rating from being lowered?** We took the stricter reading. The
   stretch says UNKNOWN, and also keeps a number: an expired bulletin's ratings still count, and
   missing ground counts as every height band and direction of every region within the trace's reach.
@@ -22,8 +25,6 @@
 ## Other rules
 - A cell drains toward each neighbour that's at least three quarters as steep as its steepest one.
   Level ground drains toward all of its level neighbours.
-- A closed hollow of up to 200 cells (about 11 ha) overflows, so the slopes behind it count. A larger
-  one doesn't, and the slopes that drain into it aren't reported.
 - A height exactly on the boundary between two bands is in both.
 - Level ground, and ground beside a missing height, faces every direction.
 - A problem that names no bands, or no directions, applies to all of them.

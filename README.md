@@ -31,8 +31,8 @@ nothing, and prints times in the machine's zone, or in `TZ`.
   bulletins, and the worst that missing ground could be.
 - **`--reach KM`** is how far the trace goes north, south, east and west of a stretch: 10 by default,
   and at most 100. If ground beyond that drains toward the stretch, it counts as missing. Mountain
-  routes take about a second each. The worst case is an endless plain, where a stretch takes about
-  a second at the default, and 100 s and 3 GB at 100.
+  routes take about a second each. If all the ground in reach drains toward a stretch, that stretch
+  takes a few seconds at the default, and minutes and gigabytes at 100.
 - **The exit code** is 0 if all of today is known, whatever the danger, 1 if a stretch is UNKNOWN,
   and 2 if there's no report.
 
