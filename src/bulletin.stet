@@ -42,16 +42,15 @@ pub proof fn bands_follow_the_treeline(treeline: Treeline, height_cm: Int) {
 
 pub data Problem { kind: Text, bands: List<Band>, aspects: List<Aspect> }
 
-// A problem that names no bands, or no aspects, isn't limited to any. Nor can one be ruled out for
-// ground whose aspect is none, because it's level or can't be seen.
+// A problem is only ruled out by naming other bands, or other aspects. So one that names none isn't
+// limited to any, and nor is it ruled out by an aspect of none, for ground that's level or unseen.
+pub spec fn is_ruled_out(problem: Problem, band: Band, aspect: Aspect?) -> Bool {
+  (problem.bands.size > 0 and not problem.bands.has(band))
+    or (problem.aspects.size > 0 and aspect is some(facing) and not problem.aspects.has(facing))
+}
+
 pub fn Problem.touches(self, band: Band, aspect: Aspect?) -> Bool {
-  claim if @bands.has(band) and aspect is some(facing) and @aspects.has(facing) { result }
-  claim if @bands.has(band) and (aspect is none or @aspects.is_empty()) { result }
-  claim if @bands.is_empty() and @aspects.is_empty() { result }
-  claim if not @bands.is_empty() and not @bands.has(band) { not result }
-  claim if aspect is some(facing) and not @aspects.is_empty() and not @aspects.has(facing) {
-    not result
-  }
+  claim result == not is_ruled_out(self, band, aspect)
 
   is_in_band = @bands.is_empty() or @bands.has(band)
   facing = aspect else return is_in_band

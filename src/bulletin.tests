@@ -24,6 +24,19 @@ test "a problem that names no bands or aspects is everywhere" {
   expect problem.touches(each(Band.all), each(Aspect.all))
 }
 
+test "a problem that names only aspects is in every band" {
+  problem = Problem { kind: "Wind slab", bands: [], aspects: [:n] }
+  band = each(Band.all)
+  expect problem.touches(band, :n) and problem.touches(band, none)
+  expect not problem.touches(band, :s)
+}
+
+test "a problem that names only bands faces every way" {
+  problem = Problem { kind: "Wet loose", bands: [:treeline], aspects: [] }
+  aspect = each(Aspect.all)
+  expect problem.touches(:treeline, aspect) and not problem.touches(:alpine, aspect)
+}
+
 test "a bulletin is in force from its issue until, but not at, its expiry" {
   issued = Moment.epoch()
   ratings = Ratings { alpine: :high, treeline: :moderate, below_treeline: none }

@@ -112,7 +112,8 @@ spec fn is_listed(touch: Touch, regions: [Region]) -> Bool {
   regions.get(touch.slope.region) is some(region)
     and region.bulletin is some(issue)
     and any problem in issue.problems {
-      problem.kind == touch.kind and problem.touches(touch.slope.band, touch.slope.aspect)
+      problem.kind == touch.kind
+        and not bulletin.is_ruled_out(problem, touch.slope.band, touch.slope.aspect)
     }
 }
 
