@@ -6,6 +6,22 @@ import ./survey { Place, Slope, Survey }
 
 // "At least LOW" would say nothing, and could still reassure.
 pub fn label(rated: Rating) -> Text {
+  // **An unknown rating says UNKNOWN,** before anything else, and a known one doesn't.
+  claim result.starts_with("UNKNOWN") == (rated.is_unknown or rated.highest is none)
+
+  // **Not knowing doesn't hide the danger.** The label ends with the highest rating.
+  claim match rated.highest {
+    none => result == "UNKNOWN"
+    :low => result == if rated.is_unknown { "UNKNOWN" } else { "1 LOW" }
+    :moderate => result.ends_with("2 MODERATE")
+    :considerable => result.ends_with("3 CONSIDERABLE")
+    :high => result.ends_with("4 HIGH")
+    :extreme => result.ends_with("5 EXTREME")
+  }
+
+  // **No label calls a route safe.**
+  claim not result.lower_ascii().contains("safe")
+
   highest = rated.highest else return "UNKNOWN"
   if not rated.is_unknown { return "{highest.level} {highest.title}" }
   if highest is :low {
