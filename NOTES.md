@@ -26,7 +26,7 @@
 - A cell drains toward each neighbour that's at least three quarters as steep as its steepest one.
   Level ground drains toward all of its level neighbours.
 - A height exactly on the boundary between two bands is in both.
-- Level ground, and ground beside a missing height, faces every direction.
+- Level ground, and ground at or beside a missing height, faces every direction.
 - A problem that names no bands, or no directions, applies to all of them.
 - A cell is in a region if its centre is. Where regions overlap, all of them apply.
 - A height below -500 m or above 9,000 m is a hole in the tile.

@@ -188,6 +188,18 @@ test "a tile full of holes is unknown, and lowers nothing" {
   })
 }
 
+test "a single hole under the route doesn't limit unseen ground to one aspect" {
+  with_servers(() => {
+    heights =
+      List.filled_by(64 * 64, at => if at == 30 * 64 + 10 { -9999 } else { height_at(at % 64) })
+    body = json.object().put("heights", heights).finish()
+    set_peer_behavior("terrain", Behavior { path: "/tiles/14/2932", body })
+    lines = run_command("routes --reach 1").stdout.lines()
+    expect lines.filter(line => line.contains("Rating is from slopes perhaps"))[0].trim()
+      == "Rating is from slopes perhaps on unseen ground in Valley: alpine"
+  })
+}
+
 test "a damaged bulletin is unknown, and leaves the other region's alone" {
   with_servers(() => {
     body = bulletins_at(Clock.now(), 24h).replace(`["e"]`, `["east"]`)

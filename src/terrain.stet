@@ -42,9 +42,13 @@ pub fn neighbours(cell: Cell) -> [Cell; 8] {
   cells
 }
 
-// The direction that the ground faces, by Horn's method. It's none if the ground is level, or if a
-// neighbour's height is missing.
+// The direction that the ground faces, by Horn's method. It's none if the ground is level, or if
+// its own height or a neighbour's is missing.
 pub fn Terrain.aspect(self, cell: Cell) -> Aspect? {
+  // Unseen ground faces every way, though Horn's method never reads the cell's own height.
+  claim if @height(cell) is none { result is none }
+
+  if @height(cell) is none { return none }
   var fall_east = 0, fall_north = 0
   for at, neighbour in neighbours(cell) {
     weighted = Int(try @height(neighbour)) * if at % 2 == 0 { 2 } else { 1 }

@@ -28,5 +28,5 @@ test "a hole, a tile that failed and one that wasn't fetched have no heights" {
   expect land.height(Cell { x: 63, y: 2 }) == 6302
   expect land.height(each(Cell { x: 31, y: 30 }, Cell { x: 64, y: 0 }, Cell { x: -1, y: 0 }))
     is none
-  expect land.aspect(middle) is none
+  expect land.aspect(each(middle, Cell { x: 31, y: 30 })) is none
 }
