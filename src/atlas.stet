@@ -2,7 +2,8 @@
 import ./bulletin { Region }
 import ./catchment { Catchment }
 import ./grid { Cell, Position, Window }
-import ./survey { Ground, Survey }
+import ./rating
+import ./survey { Ground, Slope, Survey }
 import ./terrain { Terrain }
 
 // A polygon's first ring is its edge, and any others are holes.
@@ -14,7 +15,8 @@ pub data Area { region: Region, outline: List<Polygon> }
 data Span { region: Size, west: F64, east: F64 }
 
 // An outline can have thousands of corners, so each row's spans are only worked out once.
-pub type Atlas { areas: List<Area>, rows: Map<Int, List<Span>> = Map() }
+pub type Atlas { pub readonly areas: List<Area>, rows: Map<Int, List<Span>> = Map() }
+  claim every y, row in @rows { identical(row, spans(@areas, y)) }
 
 pub fn Atlas.new(take areas: List<Area>) -> Atlas { Atlas { areas } }
 
@@ -38,7 +40,8 @@ fn crossings(polygon: Polygon, latitude: F64) -> List<F64> {
   longitudes.sorted_by(longitude => longitude)
 }
 
-fn spans(areas: [Area], latitude: F64) -> List<Span> {
+fn spans(areas: [Area], y: Int) -> List<Span> {
+  latitude = Cell { x: 0, y }.latitude()
   var found = List<Span>()
   for region, area in areas {
     for polygon in area.outline {
@@ -51,26 +54,119 @@ fn spans(areas: [Area], latitude: F64) -> List<Span> {
   found
 }
 
+spec fn row_meets(row: [Span], window: Window, region: Size) -> Bool {
+  any span in row {
+    span.region == region
+      and span.west <= grid.longitude_of(window.east)
+      and grid.longitude_of(window.west) <= span.east
+  }
+}
+
+// Whether this region lies anywhere along one of the window's rows of cell centres.
+spec fn meets(areas: [Area], window: Window, region: Size) -> Bool {
+  opaque
+  any y in window.north..=window.south { row_meets(spans(areas, y), window, region) }
+}
+
 // Returns the position of each region that the window's cells are in, by their centres.
 fn Atlas.regions_in(edit self, window: Window) -> List<Size> {
+  claim every region: Size { result.has(region) == meets(@areas, window, region) }
+  claim identical(@areas, old @areas)
+
   var found = List<Size>()
-  for y in window.north..=window.south {
-    (first, last) = (Cell { x: window.west, y }, Cell { x: window.east, y })
-    if not @rows.has(y) { @rows[y] = spans(@areas, first.latitude()) }
-    for span in @rows[y] {
-      if span.west <= last.longitude() and first.longitude() <= span.east {
-        found.push_unique(span.region)
-      }
+  for y in window.north..window.south + 1 {
+    invariant every region: Size {
+      found.has(region)
+        == any done in window.north..y { row_meets(spans(@areas, done), window, region) }
     }
+
+    if not @rows.has(y) { @rows[y] = spans(@areas, y) }
+    add_regions(edit found, @rows[y], window)
   }
 
   found
 }
 
+fn add_regions(edit found: List<Size>, row: [Span], window: Window) {
+  claim every region: Size {
+    found.has(region) == ((old found).has(region) or row_meets(row, window, region))
+  }
+
+  (west, east) = (grid.longitude_of(window.west), grid.longitude_of(window.east))
+  for span in row {
+    if span.west <= east and west <= span.east { found.push_unique(span.region) }
+  }
+}
+
+// Whether this traced cell is ground of this class, by its own place, region, height and aspect.
+spec fn is_of_class(
+  cell: Cell,
+  slope: Slope,
+  areas: [Area],
+  on_route: Set<Cell>,
+  land: Terrain,
+) -> Bool {
+  area = areas.get(slope.region) else return false
+  meets(areas, Window.of(cell), slope.region)
+    and slope.aspect == land.aspect(cell)
+    and match land.height(cell) {
+      some(height) => area.region.treeline.has_in_band(height, slope.band)
+        and slope.place == if on_route.has(cell) { :on_route } else { :above }
+      none => slope.place == :unseen
+    }
+}
+
+// Whether a gap in the trace could hide ground of this class: any band of any region in reach.
+spec fn may_be_hidden(slope: Slope, areas: [Area], traced: Catchment) -> Bool {
+  traced.has_gap()
+    and slope.place == :unseen
+    and slope.aspect is none
+    and slope.region < areas.size
+    and meets(areas, traced.window, slope.region)
+}
+
+spec fn is_uncovered(areas: [Area], window: Window) -> Bool {
+  every region: Size { not meets(areas, window, region) }
+}
+
+// The survey has the class of each traced cell and each class that a gap could hide, and no others.
+spec fn is_survey_of(
+  found: Survey,
+  areas: [Area],
+  on_route: Set<Cell>,
+  traced: Catchment,
+  land: Terrain,
+) -> Bool {
+  found.regions == areas.map(area => area.region) and every slope: Slope {
+    found.slopes.has(slope)
+      == (may_be_hidden(slope, areas, traced)
+        or any cell in traced.cells { is_of_class(cell, slope, areas, on_route, land) })
+  }
+}
+
 // Surveys the catchment of the stretch whose own cells are `on_route`.
 pub fn Atlas.survey(edit self, on_route: Set<Cell>, traced: Catchment, land: Terrain) -> Survey {
+  claim is_survey_of(result, @areas, on_route, traced, land)
+  claim identical(@areas, old @areas)
+
+  // **A gap in the trace is never lost,** and nor is ground that's in no region.
+  claim if traced.has_gap() { result.has_blind_spot() }
+  claim every cell in traced.cells {
+    if is_uncovered(@areas, Window.of(cell)) { result.is_partly_uncovered }
+  }
+
   var found = Survey.new(@areas.map(area => area.region))
   for cell in traced.cells {
+    invariant every slope: Slope {
+      found.slopes.has(slope) == any done in traced.cells {
+        not _rest.has(done) and is_of_class(done, slope, @areas, on_route, land)
+      }
+    }
+
+    invariant every done in traced.cells {
+      if not _rest.has(done) and is_uncovered(@areas, Window.of(done)) { found.is_partly_uncovered }
+    }
+
     ground = Ground {
       is_on_route: on_route.has(cell),
       height_cm: land.height(cell).map(height => Int(height)),
@@ -87,4 +183,46 @@ pub fn Atlas.survey(edit self, on_route: Set<Cell>, traced: Catchment, land: Ter
   }
 
   found
+}
+
+// **Missing terrain never lowers a rating.** A trace with a gap is rated at least as high as any
+// other in its window, whatever the missing heights were, and whichever slopes they'd have led to.
+pub proof fn a_gap_lowers_nothing(
+  areas: [Area],
+  on_route: Set<Cell>,
+  holed: Catchment,
+  holed_land: Terrain,
+  holed_survey: Survey,
+  whole: Catchment,
+  whole_land: Terrain,
+  whole_survey: Survey,
+  now: Moment,
+) {
+  require holed.has_gap(), whole.window == holed.window
+  require grid.is_column(whole.window.west), grid.is_column(whole.window.east)
+  require every cell in whole.cells { whole.window.has(cell) }
+  require is_survey_of(holed_survey, areas, on_route, holed, holed_land)
+  require is_survey_of(whole_survey, areas, on_route, whole, whole_land)
+  claim rating.level(rating.rate(holed_survey, now).highest)
+    >= rating.level(rating.rate(whole_survey, now).highest)
+
+  prove every slope in whole_survey.slopes {
+    holed_survey.slopes.has(Slope { ..slope, place: :unseen, aspect: none })
+  } by {
+    prove every cell in whole.cells {
+      if meets(areas, Window.of(cell), slope.region) { meets(areas, whole.window, slope.region) }
+    } by {
+      a_window_meets_its_cells_regions(areas, whole.window, cell, slope.region)
+    }
+  }
+}
+
+proof fn a_window_meets_its_cells_regions(areas: [Area], window: Window, cell: Cell, region: Size) {
+  require grid.is_column(window.west), grid.is_column(window.east)
+  require window.has(cell), meets(areas, Window.of(cell), region)
+  claim meets(areas, window, region)
+
+  grid.longitude_grows(window.west, cell.x)
+  grid.longitude_grows(cell.x, window.east)
+  prove row_meets(spans(areas, cell.y), window, region)
 }

@@ -1,6 +1,6 @@
 import ./bulletin { Bulletin, Danger, Ratings, Treeline }
 import ./drainage { Sills }
-import ./landscapes { tile_of }
+import ./landscapes { first_tile, tile_of }
 import ./rating { Rating }
 
 // A ring through the north-west corners of these cells, near enough.
@@ -51,6 +51,39 @@ test "no cell falls between two regions that share a border" (top: u8, bottom: u
   for x in 0..256 {
     expect not atlas.regions_in(Window.of(Cell { x, y: Int(y) })).is_empty()
   }
+}
+
+type Corner = (Edge, Edge)
+type Edge = Int where 0 <= it <= 12
+
+// Twice the signed area of the triangle from `a` to `b` to the centre of `cell`, in half cells.
+fn turn(a: Corner, b: Corner, cell: Cell) -> Int {
+  (b.0 - a.0) * (2 * cell.y + 1 - 2 * a.1) - (b.1 - a.1) * (2 * cell.x + 1 - 2 * a.0)
+}
+
+// The claims rely on `spans`, so this checks it by another method, in whole numbers.
+test "a cell is in a triangle if its centre is on the same side of each edge" (
+  corners: [Corner; 3],
+) {
+  var atlas = Atlas.new([area_of([[ring_of(corners.map(((x, y)) => (Int(x), Int(y))))]])])
+  for y in -1..=12 {
+    for x in -1..=12 {
+      cell = Cell { x, y }
+      turns = List.filled_by(3, at => turn(corners[at], corners[(at + 1) % 3], cell))
+      if turns.has(0) { continue }  // Rounding decides a centre that's exactly on an edge.
+      is_inside = turns.all(side => side > 0) or turns.all(side => side < 0)
+      expect atlas.regions_in(Window.of(cell)).size == if is_inside { 1 } else { 0 }
+    }
+  }
+}
+
+test "each of a stretch's own cells is on the route, and the rest are above it" {
+  var atlas = Atlas.new([area_of([[square(0, 0, 64)]])])
+  (forest, trees, bowl) = (Cell { x: 10, y: 5 }, Cell { x: 20, y: 5 }, Cell { x: 25, y: 5 })
+  traced = Catchment { cells: Set.of([forest, trees, bowl]), window: Window.around([forest], 1000) }
+  found = atlas.survey(Set.of([forest, trees]), traced, first_tile((x, _) => x * 100_00))
+  expect found.slopes.map(slope => (slope.place, slope.band))
+    == [(:on_route, :below_treeline), (:on_route, :treeline), (:above, :alpine)]
 }
 
 // Rates a route at 1,500 m, below a slope that crosses into a second region at 2,000 m and tops out

@@ -12,6 +12,9 @@ pub data Catchment {
 
 pub fn Catchment.is_complete(self) -> Bool { not @is_cut_off and @gaps.is_empty() }
 
+// Claims use this, so that a slip in `is_complete` can't change them too.
+pub spec fn Catchment.has_gap(self) -> Bool { @is_cut_off or @gaps.size > 0 }
+
 // `fetch` returns a tile for each id, in order, and is never asked for one that `land` has.
 pub fn trace(
   start: Set<Cell>,

@@ -47,8 +47,20 @@ fn northing(y: F64) -> F64 { pi - tau * y / cells_around_world }
 // The width of a cell on the ground, at this y.
 pub fn cell_metres(y: F64) -> F64 { equator_metres / cells_around_world / northing(y).cosh() }
 
+pub fn longitude_of(x: Int) -> F64 { ((F64(x) + 0.5) / cells_around_world - 0.5) * 360.0 }
+
+// The world has 1,048,576 columns, and the widest reach adds some 30,000 on each side.
+pub spec fn is_column(x: Int) -> Bool { -1_000_000 <= x <= 2_000_000 }
+
+pub proof fn longitude_grows(west: Int, east: Int) {
+  require is_column(west), is_column(east), west <= east
+  claim longitude_of(west) <= longitude_of(east)
+
+  if west < east { prove F64(west) + 1.0 <= F64(east) }
+}
+
 // The longitude and latitude of the cell's centre.
-pub fn Cell.longitude(self) -> F64 { ((F64(@x) + 0.5) / cells_around_world - 0.5) * 360.0 }
+pub fn Cell.longitude(self) -> F64 { longitude_of(@x) }
 pub fn Cell.latitude(self) -> F64 { northing(F64(@y) + 0.5).sinh().atan().to_degrees() }
 
 pub fn Cell.tile(self) -> TileId {

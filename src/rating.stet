@@ -70,6 +70,8 @@ pub fn rate(found: Survey, now: Moment) -> Rating {
       or found.slopes.is_empty()
       or any slope in found.slopes { not is_known(slope, found.regions, now) })
 
+  claim if found.has_blind_spot() { result.is_unknown }
+
   var highest: Danger? = none
   var is_unknown = found.is_partly_uncovered or found.slopes.is_empty()
   for slope in found.slopes {

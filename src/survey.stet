@@ -43,6 +43,11 @@ pub type Survey {
 
 pub fn Survey.new(take regions: List<Region>) -> Survey { Survey { regions } }
 
+// Whether some of the ground couldn't be seen, or is in no region.
+pub spec fn Survey.has_blind_spot(self) -> Bool {
+  @is_partly_uncovered or any slope in @slopes { slope.place == :unseen }
+}
+
 pub fn Survey.add(edit self, ground: Ground, covering: [Size]) {
   // **Its own region and height.** The ground adds just the classes that it belongs to, whatever
   // else is in the survey, and takes none away.
@@ -52,6 +57,11 @@ pub fn Survey.add(edit self, ground: Ground, covering: [Size]) {
 
   claim @is_partly_uncovered == (old @is_partly_uncovered or covering.is_empty())
   claim @regions == old @regions
+  claim if ground.height_cm is none { @has_blind_spot() } by {
+    prove if covering.first() is some(region) {
+      @slopes.has(Slope { place: :unseen, region, band: :alpine, aspect: ground.aspect })
+    }
+  }
 
   if covering.is_empty() { @is_partly_uncovered = true }
   for region in covering {
