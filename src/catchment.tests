@@ -1,3 +1,4 @@
+import random
 import ./landscapes { tile_of }
 
 const wide = Window { west: -200, east: 200, north: -200, south: 200 }
@@ -78,6 +79,48 @@ test "a pit in a gully doesn't hide the slopes above it" {
   expect run.found.cells.all(cell => cell.x <= 50)
 }
 
+// A gully that climbs east, in whole metres. It has a pit at x = 30, behind a level sill.
+test "a pit behind a level sill doesn't hide the slopes above it" {
+  (sill_length, start_x) = (each(2, 3, 6), each(15, 24))
+  run = traced(Cell { x: start_x, y: 30 }, wide, (x, y) => {
+    floor = if 30 - sill_length <= x < 30 { 30 - sill_length } else if x == 30 { 20 } else { x }
+    1050_00 - (floor - 50).abs() * 1_00 + (5 - ((y - 30).abs() - 5).abs()) * 30_00
+  })
+
+  expect run.found.cells.has(Cell { x: 49, y: 30 }) and run.found.is_complete()
+}
+
+// Whether a summit sheds toward its neighbour at `step`, which lies `drop_cm` below it. The
+// summit's steepest side is to the west, and falls by 4 m.
+fn summit_sheds(step: (Int, Int), drop_cm: Int) -> Bool {
+  run = traced(Cell { x: 30 + step.0, y: 30 + step.1 }, wide, (x, y) => {
+    offset = (x - 30, y - 30)
+    rings_out = max(offset.0.abs(), offset.1.abs())
+    1000_00
+      - if offset == step {
+        drop_cm
+      } else if offset == (-1, 0) {
+        4_00
+      } else if rings_out <= 1 {
+        rings_out
+      } else {
+        rings_out * 5_00
+      }
+  })
+
+  run.found.cells.has(Cell { x: 30, y: 30 })
+}
+
+// A diagonal neighbour is 1.414 times as far away, so three quarters as steep is a drop of 4.243 m.
+test summit_sheds {
+  (1, 0), 3_00  => true
+  (1, 0), 2_99  => false
+  (0, -1), 3_00 => true
+  (0, -1), 2_99 => false
+  (1, 1), 4_25  => true
+  (1, 1), 4_24  => false
+}
+
 test "a hollow of 200 cells overflows, and a larger basin keeps what falls into it" {
   length = each(200, 201)
   run = traced(foot, Window { ..wide, east: 300 }, (x, y) => {
@@ -144,6 +187,90 @@ test "every slope whose fall line meets the route is traced" (island: Island, st
       expect run.found.cells.has(spot_cell(spot))
     }
   }
+}
+
+// Returns the ground below `rim` that's joined to `start`, or none if it's open to the sea.
+fn pond(island: Island, start: Cell, rim: Int) -> List<Cell>? {
+  var cells: List<Cell> = [start], at = 0
+  while at < cells.size {
+    if island_height(island, cells[at].x, cells[at].y) < 0 { return none }
+    for next in around(cells[at]) {
+      if island_height(island, next.x, next.y) < rim { cells.push_unique(next) }
+    }
+
+    at += 1
+  }
+
+  cells
+}
+
+// NOTES.md's rules, as a list of steps from one cell to another. A pond spills over a cell of its
+// shore that has a way out. `spills_anywhere` drops that condition, which the trace only estimates.
+fn flows(island: Island, spills_anywhere: Bool) -> List<(Cell, Cell)> {
+  var steps = List<(Cell, Cell)>()
+  for spot in 0..64 {
+    from = spot_cell(spot)
+    height = island_height(island, from.x, from.y)
+    ways_down = around(from).filter(to => island_height(island, to.x, to.y) <= height)
+    gradients = ways_down.map(to => {
+      F64(height - island_height(island, to.x, to.y)) / F64(to.x - from.x).hypot(F64(to.y - from.y))
+    })
+
+    for at, to in ways_down {
+      if gradients.all(other => gradients[at] >= 0.75 * other - 1e-9) { steps.push((from, to)) }
+      if gradients[at] == 0.0 { continue }
+      water = pond(island, to, height) else continue
+      if spills_anywhere or ways_down.any(way => not water.has(way)) {
+        steps += water.map(cell => (cell, from)) + ways_down.map(way => (from, way))
+      }
+    }
+  }
+
+  steps
+}
+
+fn upstream(steps: [(Cell, Cell)], start: Cell) -> Set<Cell> {
+  var cells = Set.of([start])
+  loop {
+    before = cells.size
+    for (from, to) in steps {
+      if cells.has(to) { cells.add(from) }
+    }
+
+    if cells.size == before { return cells }
+  }
+}
+
+// Generated lists lean toward a few small values, so these heights come from a seed. With few
+// levels, most sills are level.
+fn rough_island(seed: u64, top: Level) -> Island {
+  var rng = random.new(seed), island: Island = [0; 64]
+  for edit level in island { level = rng.below(top + 1) }
+  island
+}
+
+test "the trace finds what a plain model does, and nothing that can't get there" (
+  seed: u64,
+  top: Level,
+  start: Spot,
+) {
+  island = rough_island(seed, top)
+  found = traced(spot_cell(start), wide, (x, y) => island_height(island, x, y)).found.cells
+  expect found.has_all(upstream(flows(island, false), spot_cell(start)))
+  expect upstream(flows(island, true), spot_cell(start)).has_all(found)
+}
+
+// This doesn't depend on how snow is shared out, or on what counts as a sill.
+test "no small pit hides anything: all of an island drains to its shore" (seed: u64, top: Level) {
+  island = rough_island(seed, top)
+  cells = List.filled_by(64, spot => spot_cell(spot))
+  shore = Set.of(cells.flat_map(cell => around(cell))).difference(Set.of(cells))
+  var land = Terrain {}, sills = Sills.new()
+  found = trace(shore, wide, edit land, edit sills, ids => {
+    ids.map(id => tile_of(id, (x, y) => island_height(island, x, y)))
+  })
+
+  expect cells.filter(cell => not found.cells.has(cell)) == []
 }
 
 test "a hole is either reported or changes nothing" (island: Island, start: Spot, hole: Spot) {
