@@ -1,5 +1,5 @@
 // Traces uphill from a stretch, and fetches tiles as the trace reaches them.
-import ./drainage { Probe, Sills }
+import ./drainage { Probe, Sills, is_in_view, slides }
 import ./grid { Cell, TileId, Window }
 import ./terrain { Terrain, Tile }
 
@@ -15,6 +15,18 @@ pub fn Catchment.is_complete(self) -> Bool { not @is_cut_off and @gaps.is_empty(
 // Claims use this, so that a slip in `is_complete` can't change them too.
 pub spec fn Catchment.has_gap(self) -> Bool { @is_cut_off or @gaps.size > 0 }
 
+// Whether the ground around this cell can be seen, and `cells` has all of it that sheds this way.
+spec fn is_traced(cell: Cell, cells: Set<Cell>, land: Terrain) -> Bool {
+  is_in_view(land, cell) and every other: Cell {
+    if slides(land, other, cell) { cells.has(other) }
+  }
+}
+
+// Whether `pending` has each cell whose slopes are still to be traced. A gap settles the matter.
+spec fn Catchment.is_traced_but_for(self, pending: [Cell], land: Terrain) -> Bool {
+  @has_gap() or every cell in @cells { pending.has(cell) or is_traced(cell, @cells, land) }
+}
+
 // `fetch` returns a tile for each id, in order, and is never asked for one that `land` has.
 pub fn trace(
   start: Set<Cell>,
@@ -23,9 +35,19 @@ pub fn trace(
   edit sills: Sills,
   fetch: fn([TileId]) -> List<Tile>,
 ) -> Catchment {
+  // **No slope is left out silently.** Unless the trace reports a gap, it has seen the ground all
+  // around each of its cells, and has each neighbour that sheds toward one.
+  claim every cell in start { result.cells.has(cell) }
+  claim result.has_gap() or every cell in result.cells { is_traced(cell, result.cells, land) }
+
+  claim result.window == window
+  claim every cell in result.cells { start.has(cell) or window.has(cell) }
+
   var found = Catchment { cells: copy start, window }
   var pending = start.keys()
   while not pending.is_empty() {
+    invariant found.is_traced_but_for(pending, land)
+
     wanted = found.extend(edit pending, land, edit sills).keys()
     land.load(wanted, fetch)
   }
@@ -41,8 +63,17 @@ fn Catchment.extend(
   land: Terrain,
   edit sills: Sills,
 ) -> Set<TileId> {
+  proved require @is_traced_but_for(pending, land)
+  claim @is_traced_but_for(pending, land)
+  claim every id in result { not land.tiles.has(id) }
+  claim @window == old @window
+  claim every cell in old @cells { @cells.has(cell) }
+  claim every cell in @cells { (old @cells).has(cell) or @window.has(cell) }
+
   var waiting = List<Cell>(), wanted = Set<TileId>()
   while pending.pop() is some(cell) {
+    invariant @is_traced_but_for(pending + waiting, land)
+
     var probe = Probe.new(land)
     feeders = probe.feeders(cell, @cells, edit sills)
     lacking = probe.unseen.map(unseen => unseen.tile())
@@ -54,13 +85,23 @@ fn Catchment.extend(
     }
 
     @gaps.extend(lacking)
-    for feeder in feeders {
+    prove if lacking.size > 0 { @gaps.has(lacking[0]) }
+    spec (before, queued) = (self, pending)
+    for at, feeder in feeders {
+      invariant identical(@gaps, before.gaps) and (@is_cut_off or not before.is_cut_off)
+      invariant every other in before.cells { @cells.has(other) }
+      invariant every other in queued { pending.has(other) }
+      invariant every other in @cells { before.cells.has(other) or pending.has(other) }
+      invariant @is_cut_off or every other in feeders[..at] { @cells.has(other) }
+
       if not @window.has(feeder) {
         @is_cut_off = true
       } else if @cells.add(feeder) {
         pending.push(feeder)
       }
     }
+
+    prove @has_gap() or is_traced(cell, @cells, land)
   }
 
   pending = waiting

@@ -1,6 +1,6 @@
 // Decides which ground drains into a cell.
 import ./grid { Cell }
-import ./terrain { Height, Terrain, neighbours }
+import ./terrain { Height, Terrain, are_neighbours, is_step, neighbours }
 
 // A closed hollow of up to this many cells, about 11 ha, overflows at the lowest point of its rim.
 // Grids are full of small ones, most of all in narrow gullies, and each would otherwise hide the
@@ -13,9 +13,36 @@ pub type Sills { hollows: Map<Cell, List<Cell>> = Map() }
 
 pub fn Sills.new() -> Sills { Sills {} }
 
+// The square of the gradient from one cell down to the next, doubled. It's 0 if there's no fall.
+spec fn grade(land: Terrain, from: Cell, to: Cell) -> Int {
+  top = land.height(from) else return 0
+  foot = land.height(to) else return 0
+  fall = max(top - foot, 0)
+  if from.x == to.x or from.y == to.y { 2 * fall * fall } else { fall * fall }
+}
+
+// Whether snow slides straight from one cell to the next: the way isn't uphill, and is at least
+// three quarters as steep as any other.
+pub spec fn slides(land: Terrain, from: Cell, to: Cell) -> Bool {
+  are_neighbours(from, to)
+    and land.height(from) is some(top)
+    and land.height(to) is some(foot)
+    and foot <= top
+    and every other: Cell {
+      if are_neighbours(from, other) { 16 * grade(land, from, to) >= 9 * grade(land, from, other) }
+    }
+}
+
+// Whether this cell and all of its neighbours have heights.
+pub spec fn is_in_view(land: Terrain, cell: Cell) -> Bool {
+  land.height(cell) is not none and every other: Cell {
+    if are_neighbours(cell, other) { land.height(other) is not none }
+  }
+}
+
 // Reads heights, and notes each one that it lacked. An answer that was worked out through a probe
 // is only certain if `unseen` is still empty.
-pub type Probe { land: read Terrain, pub readonly unseen: List<Cell> = [] }
+pub type Probe { pub readonly land: read Terrain, pub readonly unseen: List<Cell> = [] }
 
 pub fn Probe.new(land: Terrain) -> Probe { Probe { land } }
 
@@ -28,7 +55,26 @@ fn Probe.height(edit self, cell: Cell) -> Height? {
 // A neighbour's drop is how far it lies below the cell, in the order of `neighbours`.
 type Drops = [Int?; 8]
 
+spec fn are_drops(drops: Drops, land: Terrain, cell: Cell) -> Bool {
+  top = land.height(cell) else return false
+  every direction, other in neighbours(cell) {
+    match land.height(other) {
+      some(foot) => drops[direction] is some(drop) and drop == top - foot
+      none => drops[direction] is none
+    }
+  }
+}
+
 fn Probe.drops(edit self, cell: Cell) -> Drops? {
+  claim identical(@land, old @land) and @unseen.size >= old @unseen.size
+  claim if result is some(drops) {
+    are_drops(drops, @land, cell)
+  } else {
+    @land.height(cell) is none
+  }
+
+  claim if @unseen.is_empty() { is_in_view(@land, cell) }
+
   height = try @height(cell)
   var drops: Drops = [none; 8]
   for direction, neighbour in neighbours(cell) {
@@ -47,6 +93,11 @@ fn steepness(drop: Int?, direction: Int) -> Int {
 // Snow spreads, so a cell sheds toward each neighbour that's at least three quarters as steep as
 // its steepest. Level ground sheds toward all of its level neighbours.
 fn sheds_toward(drops: Drops, direction: Int) -> Bool {
+  claim result
+    == (drops[direction] is some(drop) and drop >= 0 and every other, other_drop in drops {
+      16 * steepness(drop, direction) >= 9 * steepness(other_drop, other)
+    })
+
   drop = drops[direction] else return false
   if drop < 0 { return false }
   for other, other_drop in drops {
@@ -56,8 +107,22 @@ fn sheds_toward(drops: Drops, direction: Int) -> Bool {
   true
 }
 
+proof fn sliding_is_shedding(land: Terrain, from: Cell, to: Cell, drops: Drops, direction: Int) {
+  require neighbours(from) returns _
+  require are_drops(drops, land, from), is_step(from, to, direction)
+  claim if sheds_toward(drops, direction) returns sheds { sheds or not slides(land, from, to) }
+
+  prove neighbours(from)[direction] == to
+  prove every at, other in neighbours(from) {
+    are_neighbours(from, other) and steepness(drops[at], at) == grade(land, from, other)
+  }
+}
+
 // Whether the cell has lower ground on one side, and a separate way out on another.
 fn may_be_sill(drops: Drops) -> Bool {
+  // A level way out counts, since grids in whole metres are full of them.
+  claim if drops.has(0) and drops.any(drop => (drop else 0) > 0) { result }
+
   var lower_sides = 0
   for direction in 0..8 {
     if is_lower(drops[direction]) and not is_lower(drops[(direction + 1) % 8]) { lower_sides += 1 }
@@ -71,6 +136,8 @@ fn is_lower(drop: Int?) -> Bool { drop is some(fall) and fall > 0 }
 // Floods the ground that's joined to `start` and is lower than `rim`. Returns none if that isn't a
 // small, closed hollow.
 fn Probe.hollow(edit self, start: Cell, rim: Height) -> List<Cell>? {
+  claim identical(@land, old @land) and @unseen.size >= old @unseen.size
+
   var flooded = Set.of([start]), pending: List<Cell> = [start], lacking = List<Cell>()
   while pending.pop() is some(cell) {
     for neighbour in neighbours(cell) {
@@ -90,6 +157,8 @@ fn Probe.hollow(edit self, start: Cell, rim: Height) -> List<Cell>? {
 
 // Returns the cells of the hollows that overflow across this one.
 fn Probe.hollows_behind(edit self, cell: Cell, drops: Drops, edit sills: Sills) -> List<Cell> {
+  claim identical(@land, old @land) and @unseen.size >= old @unseen.size
+
   if not may_be_sill(drops) { return [] }
   if sills.hollows.get(cell) is some(known) { return known }
   rim = @height(cell) else panic("a cell with drops has a height")
@@ -109,12 +178,26 @@ fn Probe.hollows_behind(edit self, cell: Cell, drops: Drops, edit sills: Sills) 
 
 // Returns the cells that drain straight into this one. It may leave out any that are in `traced`.
 pub fn Probe.feeders(edit self, cell: Cell, traced: Set<Cell>, edit sills: Sills) -> List<Cell> {
+  claim identical(@land, old @land)
+
+  // **A missing height is noted,** and no neighbour that sheds this way is left out.
+  claim if @unseen.is_empty() { is_in_view(@land, cell) }
+  claim every other: Cell {
+    if slides(@land, other, cell) { result.has(other) or traced.has(other) }
+  }
+
   drops = @drops(cell) else return []
   var found = @hollows_behind(cell, drops, edit sills)
   for direction, neighbour in neighbours(cell) {
+    invariant every other in neighbours(cell)[..direction] {
+      if slides(@land, other, cell) { found.has(other) or traced.has(other) }
+    }
+
     drop = drops[direction] else continue
     if drop > 0 or traced.has(neighbour) { continue }
     drops_there = @drops(neighbour) else panic("the neighbour has a height")
+
+    proof sliding_is_shedding(@land, neighbour, cell, drops_there, (direction + 4) % 8)
 
     // A sill overflows this way even if its steepest side is the one that faces its hollow.
     is_feeder = sheds_toward(drops_there, (direction + 4) % 8)

@@ -69,6 +69,9 @@ pub fn Cell.tile(self) -> TileId {
 
 // A tile's cells are in rows from north to south, and each row runs from west to east.
 pub fn Cell.index_in_tile(self) -> Int {
+  claim 0 <= result < 64 * 64
+  claim @x == @tile().x * 64 + result % 64 and @y == @tile().y * 64 + result / 64
+
   @y.floor_mod(tile_side) * tile_side + @x.floor_mod(tile_side)
 }
 

@@ -13,8 +13,17 @@ pub type Tile = loaded(Heights) | missing(reason: Text)
 
 pub data Terrain { tiles: Map<TileId, Tile> = Map() }
 
+// Whether this has every height that the other has.
+pub spec fn Terrain.extends(self, other: Terrain) -> Bool {
+  every cell: Cell {
+    other.height(cell) is none or @height(cell) == other.height(cell)
+  }
+}
+
 // `fetch` returns a tile for each id, in order.
 pub fn Terrain.load(edit self, ids: [TileId], fetch: fn([TileId]) -> List<Tile>) {
+  claim if every id in ids { not (old @tiles).has(id) } { @extends(old self) }
+
   fetched = fetch(ids)
   for at, id in ids { @tiles[id] = fetched[at] }
 }
@@ -36,7 +45,32 @@ const compass: [(Int, Int); 8] = [
   (-1, -1),
 ]
 
+pub spec fn are_neighbours(a: Cell, b: Cell) -> Bool {
+  a != b and -1 <= a.x - b.x <= 1 and -1 <= a.y - b.y <= 1
+}
+
+// Whether `to` is one step from `from`, in this direction.
+pub spec fn is_step(from: Cell, to: Cell, direction: Int) -> Bool {
+  (east, south) = (to.x - from.x, to.y - from.y)
+  match direction {
+    0 => east == 0 and south == -1
+    1 => east == 1 and south == -1
+    2 => east == 1 and south == 0
+    3 => east == 1 and south == 1
+    4 => east == 0 and south == 1
+    5 => east == -1 and south == 1
+    6 => east == -1 and south == 0
+    7 => east == -1 and south == -1
+    else => false
+  }
+}
+
 pub fn neighbours(cell: Cell) -> [Cell; 8] {
+  claim every direction, other in result { is_step(cell, other, direction) }
+  claim every other: Cell {
+    if are_neighbours(cell, other) { result.has(other) }
+  }
+
   var cells = [cell; 8]
   for at, (east, south) in compass { cells[at] = Cell { x: cell.x + east, y: cell.y + south } }
   cells
