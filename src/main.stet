@@ -54,6 +54,11 @@ fn make_report(options: Options) -> report.Report {
 }
 
 fn main() -> u8 {
+  // **The exit code is 0 only if the whole report was printed, and all of today is known.**
+  claim if result == 0 and make_report called {
+    any make_report(_) returned made { not made.has_unknowns and io.printed() == made.text.bytes }
+  }
+
   options = cli.read<Options>("approach") catch e { return cli.report(e) }
   made = make_report(options) catch e { return io.report(exit_no_report, "approach: {e}") }
   io.write_stdout(made.text) catch e {

@@ -36,10 +36,11 @@ fn feature(kind: Str, coordinates: Str, properties: Str) -> Text {
 
 fn collection(features: [Text]) -> Text { json.object().raw_list("features", features).finish() }
 
-fn route_file(name: Str) -> Text {
-  properties = json.object().put("name", name).finish()
-  collection([feature("LineString", line_through([(10, 35), (10, 5)]), properties)])
+fn route(name: Str, points: [(Int, Int)]) -> Text {
+  feature("LineString", line_through(points), json.object().put("name", name).finish())
 }
+
+fn route_file(name: Str) -> Text { collection([route(name, [(10, 35), (10, 5)])]) }
 
 // ## The fake servers
 
@@ -137,6 +138,44 @@ test "each stretch is rated by the slopes above it, in their own regions" {
     since = checkpoint()
     expect run_command("routes") == CommandResult { stdout: whole_report }
     expect since.outgoing_calls("GET /tiles").size == 2
+  })
+}
+
+test "stretches with the same rating but different problems are printed apart" {
+  with_servers(() => {
+    body = bulletins_at(Clock.now(), 24h).replace("moderate", "low").replace("high", "low")
+    set_peer_behavior("bulletins", Behavior { body })
+    run = run_command("routes")
+    expect headlines(run) == ["Wall Creek: 1 LOW", "0 to 500 m: 1 LOW", "500 to 719 m: 1 LOW"]
+    expect run.stdout.contains("719 m: 1 LOW\n    Wind slab above the route in Summit: alpine W\n")
+  })
+}
+
+test "a route that climbs the wall has problems on it, as well as above it" {
+  with_servers(() => {
+    write_file("routes", collection([route("Wall Creek", [(70, 5), (75, 5)])]))
+    run = run_command("routes")
+    expect run.stdout.contains("\n    Wind slab on the route in Summit: alpine W\n")
+    expect run.stdout.contains("\n    Wind slab above the route in Summit: alpine W\n")
+  })
+}
+
+test "one unknown route among several sets the exit code, and leaves the others rated"
+    with Peers = Servers { summit_lasts: 1h } {
+  with_servers(() => {
+    doubtful = each(0, 1, 2)
+    features = List.filled_by(3, at => {
+      y = if at == doubtful { 5 } else { 30 + at }
+      route("Wall Creek {at}", [(10, y), (12, y)])
+    })
+
+    write_file("routes", collection(features))
+    run = run_command("routes")
+    expect run.exit_code == 1
+    expect headlines(run) == [0, 1, 2].flat_map(at => {
+      label = if at == doubtful { "UNKNOWN, treat as at least 4 HIGH" } else { "2 MODERATE" }
+      ["Wall Creek {at}: {label}", "0 to 48 m: {label}"]
+    })
   })
 }
 

@@ -17,6 +17,17 @@ const closing = [
 pub data Report { text: Text, has_unknowns: Bool }
 
 pub fn write(found: Findings, now: Moment, local: Zone) -> Report {
+  // **One unknown stretch is enough,** on any route.
+  claim every route in found.routes {
+    every stretch in route.stretches {
+      if rating.rate(stretch.today, now).is_unknown { result.has_unknowns }
+    }
+  }
+
+  claim not result.has_unknowns or any route in found.routes {
+    any stretch in route.stretches { rating.rate(stretch.today, now).is_unknown }
+  }
+
   var lines: List<Text> = ["Approach report, {local_time(now, local)}"]
   for outage in found.outages { lines.push("Warning: {outage}") }
   for region in regions_touched(found) { lines += region_lines(region, now, local) }
@@ -64,26 +75,67 @@ fn region_lines(region: Region, now: Moment, local: Zone) -> List<Text> {
 }
 
 fn route_rating(route: RouteFindings, now: Moment) -> Rating {
+  claim every stretch in route.stretches {
+    rating.level(rating.rate(stretch.today, now).highest) <= rating.level(result.highest)
+  }
+
+  claim result.highest is none
+    or route.stretches.any(stretch => rating.rate(stretch.today, now).highest == result.highest)
+  claim result.is_unknown
+    == route.stretches.any(stretch => rating.rate(stretch.today, now).is_unknown)
+
   rating.worst(route.stretches.map(stretch => rating.rate(stretch.today, now)))
 }
 
 // What the report says of the route from `start` to `end`.
 data Passage { start: Int, end: Int, label: Text, details: List<Text> }
 
-fn route_lines(route: RouteFindings, found: Findings, now: Moment) -> List<Text> {
-  // Stretches in a row that read the same are printed as one.
-  var passages = List<Passage>()
-  for stretch in route.stretches {
-    next = passage(stretch, found, now)
-    if passages.last() is some(last) and last.label == next.label and last.details == next.details {
-      passages[passages.size - 1].end = next.end
-    } else {
-      passages.push(next)
+spec fn is_in_order(passages: [Passage]) -> Bool {
+  every at, each in passages {
+    each.start <= each.end and (at == 0 or passages[at - 1].end == each.start)
+  }
+}
+
+// Whether `run` covers all of the other's ground, and says just what it says.
+spec fn speaks_for(run: Passage, other: Passage) -> Bool {
+  run.label == other.label
+    and run.details == other.details
+    and run.start <= other.start
+    and other.end <= run.end
+}
+
+// Stretches in a row that read the same are printed as one.
+fn merged(passages: [Passage]) -> List<Passage> {
+  // **Merging loses nothing.** Each stretch keeps its own words, and no two runs overlap.
+  claim if is_in_order(passages) {
+    is_in_order(result) and every each in passages {
+      any run in result { speaks_for(run, each) }
     }
   }
 
+  var runs = List<Passage>()
+  for at, next in passages {
+    invariant if is_in_order(passages) {
+      is_in_order(runs)
+        and runs.last()?.end == passages[..at].last()?.end
+        and every each in passages[..at] {
+          any run in runs { speaks_for(run, each) }
+        }
+    }
+
+    if runs.last() is some(last) and last.label == next.label and last.details == next.details {
+      runs[runs.size - 1].end = next.end
+    } else {
+      runs.push(next)
+    }
+  }
+
+  runs
+}
+
+fn route_lines(route: RouteFindings, found: Findings, now: Moment) -> List<Text> {
   var lines: List<Text> = ["", "{route.name}: {wording.label(route_rating(route, now))}"]
-  for each in passages {
+  for each in merged(route.stretches.map(stretch => passage(stretch, found, now))) {
     lines.push("  {each.start.with_commas()} to {each.end.with_commas()} m: {each.label}")
     for detail in each.details { lines.push("    {detail}") }
   }
