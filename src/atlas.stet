@@ -130,7 +130,7 @@ spec fn is_uncovered(areas: [Area], window: Window) -> Bool {
 }
 
 // The survey has the class of each traced cell and each class that a gap could hide, and no others.
-spec fn is_survey_of(
+pub spec fn is_survey_of(
   found: Survey,
   areas: [Area],
   on_route: Set<Cell>,

@@ -1,22 +1,24 @@
 // Calls both servers, and surveys each stretch of each route.
 import ./atlas { Atlas }
 import ./bulletin_server { BulletinServer }
-import ./catchment
+import ./catchment { Catchment }
 import ./drainage { Sills }
 import ./grid { TileId, Window, zoom }
-import ./routes { Route }
+import ./routes { Route, Stretch }
 import ./survey { Survey }
 import ./terrain { Terrain }
 import ./terrain_server { TerrainServer }
 
-pub data StretchFindings {
-  start: Int,
-  end: Int,
-  today: Survey,
-  yesterday: Survey,
-  gaps: List<Text>,  // Each names a tile, and says what was wrong with it.
-  is_cut_off: Bool,
+pub type StretchFindings {
+  pub readonly start: Int,
+  pub readonly end: Int,
+  pub readonly today: Survey,
+  pub readonly yesterday: Survey,
+  pub readonly gaps: List<Text>,  // Each names a tile, and says what was wrong with it.
+  pub readonly is_cut_off: Bool,
 }
+  // Both days' surveys know of a gap in the terrain.
+  claim if @gaps.size > 0 or @is_cut_off { @today.has_blind_spot() and @yesterday.has_blind_spot() }
 
 pub data RouteFindings { name: Text, stretches: List<StretchFindings> }
 
@@ -35,6 +37,11 @@ pub fn gather(
   edit tiles: TerrainServer,
   now: Moment,
 ) -> Findings {
+  // No route or stretch is dropped.
+  claim result.routes.size == approaches.size and every at, route in result.routes {
+    route.name == approaches[at].name and route.stretches.size == approaches[at].stretches.size
+  }
+
   var outages = List<Text>()
   day_before = now - 24h
   var today = atlas_at(bulletins, now, "today", edit outages)
@@ -48,20 +55,35 @@ pub fn gather(
       window = Window.around(stretch.cells.keys(), reach_km * 1000)
       traced =
         catchment.trace(stretch.cells, window, edit land, edit sills, ids => tiles.tiles(ids))
-      stretches.push(StretchFindings {
-        start: stretch.start,
-        end: stretch.end,
-        today: today.survey(stretch.cells, traced, land),
-        yesterday: yesterday.survey(stretch.cells, traced, land),
-        gaps: traced.gaps.map(id => describe_gap(id, land)).sorted(),
-        is_cut_off: traced.is_cut_off,
-      })
+      stretches.push(surveyed(stretch, traced, land, edit today, edit yesterday))
     }
 
     found.push(RouteFindings { name: route.name, stretches })
   }
 
   Findings { routes: found, reach_km, yesterday: day_before, outages }
+}
+
+fn surveyed(
+  stretch: Stretch,
+  traced: Catchment,
+  land: Terrain,
+  edit today: Atlas,
+  edit yesterday: Atlas,
+) -> StretchFindings {
+  claim result.start == stretch.start and result.end == stretch.end
+  claim (result.gaps.size > 0 or result.is_cut_off) == traced.has_gap()
+  claim atlas.is_survey_of(result.today, today.areas, stretch.cells, traced, land)
+  claim atlas.is_survey_of(result.yesterday, yesterday.areas, stretch.cells, traced, land)
+
+  StretchFindings {
+    start: stretch.start,
+    end: stretch.end,
+    today: today.survey(stretch.cells, traced, land),
+    yesterday: yesterday.survey(stretch.cells, traced, land),
+    gaps: traced.gaps.map(id => describe_gap(id, land)).sorted(),
+    is_cut_off: traced.is_cut_off,
+  }
 }
 
 // If the server fails, the atlas has no regions, so all ground is unknown by it.

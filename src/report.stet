@@ -133,10 +133,25 @@ fn merged(passages: [Passage]) -> List<Passage> {
   runs
 }
 
+fn Passage.heading(self) -> Text {
+  "  {@start.with_commas()} to {@end.with_commas()} m: {@label}"
+}
+
+fn passages_of(route: RouteFindings, found: Findings, now: Moment) -> List<Passage> {
+  merged(route.stretches.map(stretch => passage(stretch, found, now)))
+}
+
 fn route_lines(route: RouteFindings, found: Findings, now: Moment) -> List<Text> {
+  claim result[1].ends_with(wording.label(route_rating(route, now)))
+  claim every each in passages_of(route, found, now) {
+    result.has(each.heading())
+      and each.heading().ends_with(each.label)
+      and every detail in each.details { result.has("    {detail}") }
+  }
+
   var lines: List<Text> = ["", "{route.name}: {wording.label(route_rating(route, now))}"]
-  for each in merged(route.stretches.map(stretch => passage(stretch, found, now))) {
-    lines.push("  {each.start.with_commas()} to {each.end.with_commas()} m: {each.label}")
+  for each in passages_of(route, found, now) {
+    lines.push(each.heading())
     for detail in each.details { lines.push("    {detail}") }
   }
 
@@ -144,6 +159,20 @@ fn route_lines(route: RouteFindings, found: Findings, now: Moment) -> List<Text>
 }
 
 fn passage(stretch: StretchFindings, found: Findings, now: Moment) -> Passage {
+  claim result.start == stretch.start and result.end == stretch.end
+  claim result.label == wording.label(rating.rate(stretch.today, now))
+  claim every line in wording.problem_lines(rating.touches(stretch.today), stretch.today.regions) {
+    result.details.has(line)
+  }
+
+  // **Missing terrain and an expired bulletin say UNKNOWN.**
+  claim if stretch.gaps.size > 0 or stretch.is_cut_off { result.label.starts_with("UNKNOWN") }
+  claim every slope in stretch.today.slopes {
+    if stretch.today.regions[slope.region].bulletin is some(issue) and issue.expires <= now {
+      result.label.starts_with("UNKNOWN")
+    }
+  }
+
   today = outlook(stretch.today, now)
   yesterday = outlook(stretch.yesterday, found.yesterday)
   var details = wording.doubt_lines(stretch.today, now)

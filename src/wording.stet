@@ -108,6 +108,8 @@ pub fn change_lines(
   yesterday: [Region],
   today: [Region],
 ) -> List<Text> {
+  claim if change.trend is :unknown { result[0].starts_with("Since yesterday: can't tell") }
+
   details = prefixed("New", change.new, today)
     + prefixed("Perhaps new", change.perhaps_new, today)
     + prefixed("No longer listed", change.gone, yesterday)
