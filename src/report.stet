@@ -17,6 +17,13 @@ const closing = [
 pub data Report { text: Text, has_unknowns: Bool }
 
 pub fn write(found: Findings, now: Moment, local: Zone) -> Report {
+  // Every line about every route is in the text.
+  claim every route in found.routes {
+    every line in route_lines(route, found, now) {
+      result.text.contains(printf.replace_control_chars(line))
+    }
+  }
+
   // **One unknown stretch is enough,** on any route.
   claim every route in found.routes {
     every stretch in route.stretches {
@@ -28,18 +35,31 @@ pub fn write(found: Findings, now: Moment, local: Zone) -> Report {
     any stretch in route.stretches { rating.rate(stretch.today, now).is_unknown }
   }
 
+  Report {
+    text: printable(report_lines(found, now, local)),
+    has_unknowns: found.routes.any(route => route_rating(route, now).is_unknown),
+  }
+}
+
+fn report_lines(found: Findings, now: Moment, local: Zone) -> List<Text> {
+  claim every route in found.routes {
+    every line in route_lines(route, found, now) { result.has(line) }
+  }
+
   var lines: List<Text> = ["Approach report, {local_time(now, local)}"]
   for outage in found.outages { lines.push("Warning: {outage}") }
   for region in regions_touched(found) { lines += region_lines(region, now, local) }
   for route in found.routes { lines += route_lines(route, found, now) }
   lines.push("")
   for line in closing { lines.push(line) }
+  lines
+}
 
-  Report {
-    // Names come from outside, and mustn't be able to add a line or rewrite one on a terminal.
-    text: lines.map(line => printf.replace_control_chars(line) + "\n").join(""),
-    has_unknowns: found.routes.any(route => route_rating(route, now).is_unknown),
-  }
+// Names come from outside, and mustn't be able to add a line or rewrite one on a terminal.
+fn printable(lines: [Text]) -> Text {
+  claim every line in lines { result.contains(printf.replace_control_chars(line)) }
+
+  lines.map(line => printf.replace_control_chars(line) + "\n").join("")
 }
 
 fn local_time(at: Moment, local: Zone) -> Text { local.format("%a %-d %b %Y %H:%M %Z", at) }
