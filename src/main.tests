@@ -1,6 +1,7 @@
 // These tests run the real main against two fake servers, on a simulated network and clock. Each
 // begins on 2027-03-01 at 09:00 UTC.
 import json
+import random
 import time
 import server/scenarios {
   Behavior, CommandResult, FakeResponse, PeerRequest, Peers, checkpoint, peer_address, run_command,
@@ -74,31 +75,40 @@ fn bulletins_at(at: Moment, summit_lasts: Duration) -> Text {
     bulletin(issued, summit_lasts, "high", [problem("Wind slab", "alpine", "w")])
   }
 
-  collection([
-    region(
-      "Valley",
-      `{"bottom": 1900, "top": 2300}`,
-      [(-50, -50), (60, -50), (60, 11), (200, 11), (200, 99), (-50, 99)],
-      valley,
-    ),
-    region(
-      "Summit",
-      `{"bottom": 1600, "top": 1900}`,
-      [(60, -50), (200, -50), (200, 11), (60, 11)],
-      summit,
-    ),
-  ])
+  collection([valley_with(valley), summit_with(summit)])
 }
 
-shared type Servers { summit_lasts: Duration = 24h, keeps_history: Bool = true }
+fn valley_with(issue: Str) -> Text {
+  edge = [(-50, -50), (60, -50), (60, 11), (200, 11), (200, 99), (-50, 99)]
+  region("Valley", `{"bottom": 1900, "top": 2300}`, edge, issue)
+}
+
+fn summit_with(issue: Str) -> Text {
+  edge = [(60, -50), (200, -50), (200, 11), (60, 11)]
+  region("Summit", `{"bottom": 1600, "top": 1900}`, edge, issue)
+}
+
+// `published` has today's and yesterday's answers, in place of those above.
+shared type Servers {
+  summit_lasts: Duration = 24h,
+  keeps_history: Bool = true,
+  published: (Text, Text)? = none,
+}
+
+fn Servers.publish(edit self, today: Str, yesterday: Str) {
+  @published = ("{today}", "{yesterday}")
+}
 
 Servers is Peers {
   fn respond(edit self, request: PeerRequest) -> FakeResponse {
     match request.route {
       ["GET", "bulletins"] if request.peer == "bulletins" => {
         at = time.parse(request.query["at"]) else return FakeResponse { status: 400 }
-        if at < request.at - 1h and not @keeps_history { return FakeResponse { status: 404 } }
-        FakeResponse { body: bulletins_at(at, @summit_lasts) }
+        is_past = at < request.at - 1h
+        if is_past and not @keeps_history { return FakeResponse { status: 404 } }
+        (today, yesterday) = @published
+          else return FakeResponse { body: bulletins_at(at, @summit_lasts) }
+        FakeResponse { body: if is_past { yesterday } else { today } }
       }
       ["GET", "tiles", "14", column, _] if request.peer == "terrain" => {
         west = (column.to_int() else return FakeResponse { status: 400 }) * 64 - corner.x
@@ -329,5 +339,162 @@ test "a mistake in the arguments, the routes or the settings gives no report" {
     run = run_command(each("", "absent", "empty", "routes --reach 0", "TERRAIN_URL= routes"))
     expect run.exit_code == 2 and run.stdout == "" and run.stderr.starts_with("approach: ")
     expect run_command("empty").stderr.starts_with("approach: can't read the routes: ")
+  })
+}
+
+// ## A plain model of the report
+// It's written from the spec, and shares no code with the program. All of the wall faces west.
+
+type Elevation = alpine | treeline | below_treeline
+type Level = Int where 0 <= it <= 5  // 0 leaves a band unrated.
+type Facing = w | e
+
+const scale: [Str; 6] = ["unrated", "low", "moderate", "considerable", "high", "extreme"]
+
+// One region's bulletin. A slab may name a band, an aspect, both or neither.
+data Forecast { levels: [Level; 3], is_expired: Bool, slab: (Elevation?, Facing?)? }
+data Day { valley: Forecast, summit: Forecast }
+
+// Most generated days would be unknown, so these are drawn to make that the exception.
+fn drawn_forecast(edit rng: random.Rng) -> Forecast {
+  var levels: [Level; 3] = [0; 3]
+  for edit level in levels {
+    if rng.below(16) > 0 { level = 1 + rng.below(5) }
+  }
+
+  slab = (Elevation.all.get(rng.below(4)), Facing.all.get(rng.below(3)))
+  Forecast {
+    levels,
+    is_expired: rng.below(8) == 0,
+    slab: if rng.below(4) > 0 { slab } else { none },
+  }
+}
+
+fn Forecast.published(self, at: Moment) -> Text {
+  var ratings = json.object(), problems = List<Text>()
+  for band in Elevation.all { ratings = ratings.put(band.name, scale[@levels[Int(band)]]) }
+  if @slab is some((band, facing)) {
+    bands = Elevation.all.filter(one => one == band).map(one => "{one.name}")
+    aspects = Facing.all.filter(one => one == facing).map(one => "{one.name}")
+    problems.push(
+      json.object().put("kind", "Slab").put("bands", bands).put("aspects", aspects).finish()
+    )
+  }
+
+  json.object()
+    .put("issued", at - 10h)
+    .put("expires", if @is_expired { at - 1h } else { at + 1h })
+    .raw("ratings", ratings.finish())
+    .raw_list("problems", problems)
+    .finish()
+}
+
+// The bands of the wall above a route. Only the northern route has Summit above it.
+fn Day.wall(self, is_north: Bool) -> List<(Str, Forecast, Elevation)> {
+  top: (Str, Forecast, Elevation) = if is_north {
+    ("Summit", @summit, :alpine)
+  } else {
+    ("Valley", @valley, :alpine)
+  }
+
+  [("Valley", @valley, :below_treeline), ("Valley", @valley, :treeline), top]
+}
+
+fn Day.level(self, is_north: Bool) -> Int {
+  @wall(is_north).map(((_, forecast, band)) => Int(forecast.levels[Int(band)])).max() else 0
+}
+
+fn Day.is_known(self, is_north: Bool) -> Bool {
+  @wall(is_north)
+    .all(((_, forecast, band)) => not forecast.is_expired and forecast.levels[Int(band)] > 0)
+}
+
+fn Day.label(self, is_north: Bool) -> Text {
+  level = @level(is_north)
+  rated = "{level} {scale[level].upper_ascii()}"
+  if @is_known(is_north) {
+    rated
+  } else if level > 1 {
+    "UNKNOWN, treat as at least {rated}"
+  } else {
+    "UNKNOWN"
+  }
+}
+
+// The region and band of each part of the wall that has a slab.
+fn Day.slabs(self, is_north: Bool) -> List<(Text, Elevation)> {
+  @wall(is_north).filter_map(((name, forecast, band)) => {
+    (named_band, facing) = try forecast.slab
+    if (named_band else band) != band or facing == :e { return none }
+    some(("{name}", band))
+  })
+}
+
+// Reads back the slabs above a route from the lines that begin with this heading.
+fn slabs_in(section: Str, heading: Str) -> Set<(Text, Elevation)> {
+  Set.of(section.lines().flat_map(line => {
+    rest = line.trim().strip_prefix("{heading}Slab above the route in ") else return []
+    (name, some(bands)) = rest.cut_text(": ") else return []
+    Elevation.all
+      .filter(band => bands.split_text("; ").has("{band.name.replace("_", " ")} W"))
+      .map(band => ("{name}", band))
+  }))
+}
+
+test "the report agrees with a plain model, and never says safe" (seed: u64) {
+  var rng = random.new(seed)
+  today = Day { valley: drawn_forecast(edit rng), summit: drawn_forecast(edit rng) }
+  before = Day { valley: drawn_forecast(edit rng), summit: drawn_forecast(edit rng) }
+  with_servers(() => {
+    // The regions come in a different order each day, as they may when they're redrawn.
+    (now, then) = (Clock.now(), Clock.now() - 24h)
+    Peers.publish(
+      collection([
+        valley_with(today.valley.published(now)),
+        summit_with(today.summit.published(now)),
+      ]),
+      collection([
+        summit_with(before.summit.published(then)),
+        valley_with(before.valley.published(then)),
+      ]),
+    )
+    write_file("routes", collection([
+      route("North", [(10, 5), (12, 5)]),
+      route("South", [(10, 30), (12, 30)]),
+    ]))
+    run = run_command("routes")
+    expect run.exit_code == if today.is_known(true) and today.is_known(false) { 0 } else { 1 }
+    expect run.stderr == "" and not run.stdout.lower_ascii().contains("safe")
+
+    for (name, is_north) in [("North", true), ("South", false)] {
+      section = run.stdout.split_text("\n\n").first_where(part => part.starts_with(name)) else ""
+      (label, was) = (today.label(is_north), before.label(is_north))
+      expect section.starts_with("{name}: {label}\n  0 to 48 m: {label}\n")
+
+      (is_known, was_known) = (today.is_known(is_north), before.is_known(is_north))
+      rise = today.level(is_north) - before.level(is_north)
+      trend = if not (is_known and was_known) {
+        "can't tell (yesterday: {was})"
+      } else if rise == 0 {
+        "same rating"
+      } else if rise > 0 {
+        "UP from {was}"
+      } else {
+        "down from {was}"
+      }
+
+      expect section.contains("Since yesterday: {trend}")
+      expect section.contains("Unknown: ") == not is_known
+
+      (slabs, old_slabs) = (today.slabs(is_north), before.slabs(is_north))
+      expect slabs_in(section, "") == Set.of(slabs)
+      expect section.contains("No listed problem") == (is_known and slabs.is_empty())
+      expect slabs_in(section, if was_known { "New: " } else { "Perhaps new: " })
+        == Set.of(slabs).difference(Set.of(old_slabs))
+      expect slabs_in(
+        section,
+        if is_known { "No longer listed: " } else { "Perhaps still there: " },
+      ) == Set.of(old_slabs).difference(Set.of(slabs))
+    }
   })
 }
