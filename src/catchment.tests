@@ -138,6 +138,15 @@ test "a hollow of 200 cells overflows, and a larger basin keeps what falls into 
   expect run.found.cells.has(Cell { x: 100, y: 30 }) == (length == 200)
 }
 
+// The rim is lowest in the west, and the route is on the east wall, where no ground is level.
+test "the floor of a small hollow doesn't drain toward its own wall" {
+  run = traced(Cell { x: 32, y: 30 }, wide, (x, y) => {
+    2000_00 - (max((x - 30).abs(), (y - 30).abs()) - 4).abs() * 5_00 + (y - 30).abs() * 10 + x
+  })
+
+  expect run.found.cells.keys().map(cell => cell.x).min() == 32
+}
+
 // ## Rough ground
 // An island of 8 by 8 random heights on the corner of four tiles, in a sea that falls away from it.
 

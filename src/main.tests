@@ -227,6 +227,15 @@ test "a missing tile above the route is unknown, and lowers nothing" {
   })
 }
 
+test "several missing tiles are counted" {
+  with_servers(() => {
+    write_file("routes", collection([route("Wall Creek", [(66, 30), (62, 30)])]))
+    set_peer("terrain", :status(404))
+    expect run_command("routes").stdout
+      .contains("Unknown: terrain is missing in tile 14/2932/5471 (status 404), and 1 more\n")
+  })
+}
+
 test "a tile full of holes is unknown, and lowers nothing" {
   with_servers(() => {
     holes = json.object().put("heights", List.filled(64 * 64, -9999)).finish()
@@ -273,6 +282,12 @@ test "a slope that goes on beyond the reach is unknown" {
   })
 }
 
+test "the widest reach changes nothing below a ridge" {
+  with_servers(() => {
+    expect run_command("routes --reach 100") == CommandResult { stdout: whole_report }
+  })
+}
+
 test "there's still a report when a server is down" {
   with_servers(() => {
     server = each("bulletins", "terrain")
@@ -281,6 +296,7 @@ test "there's still a report when a server is down" {
     label = if server == "terrain" { "UNKNOWN, treat as at least 4 HIGH" } else { "UNKNOWN" }
     expect run.exit_code == 1 and headlines(run) == ["Wall Creek: {label}", "0 to 719 m: {label}"]
     expect run.stdout.contains("Warning: today's bulletins") == (server == "bulletins")
+    expect run.stderr == "" and not run.stdout.lower_ascii().contains("safe")
   })
 }
 
@@ -336,7 +352,17 @@ test "a name can't add a line to the report" {
 test "a mistake in the arguments, the routes or the settings gives no report" {
   with_servers(() => {
     write_file("empty", collection([]))
-    run = run_command(each("", "absent", "empty", "routes --reach 0", "TERRAIN_URL= routes"))
+    run = run_command(
+      each(
+        "",
+        "absent",
+        "empty",
+        "routes --reach 0",
+        "routes --reach 101",
+        "TERRAIN_URL= routes",
+        "BULLETIN_URL= routes",
+      )
+    )
     expect run.exit_code == 2 and run.stdout == "" and run.stderr.starts_with("approach: ")
     expect run_command("empty").stderr.starts_with("approach: can't read the routes: ")
   })

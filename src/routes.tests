@@ -59,3 +59,24 @@ test "every corner is walked, and a stretch has no diagonal gaps" (corners: Corn
     expect joined == stretch.cells
   }
 }
+
+type Length = Int where 0 <= it <= 2000
+
+test "a stretch has the cells along its own part of the route, and no others" (length: Length) {
+  west = Point { x: 187_000.5, y: 350_000.5 }
+  width = grid.cell_metres(west.y)
+  stretches = walk([west, Point { ..west, x: west.x + F64(length) / width }])
+  expect stretches[0].start == 0 and stretches[stretches.size - 1].end == length
+  for at, stretch in stretches {
+    expect at == 0 or stretches[at - 1].end == stretch.start
+    for column in -2..100 {
+      centre = F64(column) * width
+      distance = max(F64(stretch.start) - centre, centre - F64(stretch.end))
+      is_included = stretch.cells.has(Cell { x: 187_000 + column, y: 350_000 })
+
+      // A footstep is up to half a cell, and one that crosses an end is in both stretches.
+      if distance < width * 0.49 { expect is_included }
+      if distance > width * 1.01 { expect not is_included }
+    }
+  }
+}

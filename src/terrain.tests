@@ -22,6 +22,15 @@ test aspect_of_plane {
   0, 0       => none
 }
 
+// The east side is 3 m up and the south-west corner 1.5 m up. Equal weights would give north-west.
+test "an aspect weighs the sides twice as much as the corners" {
+  land = first_tile((x, y) => {
+    if (x, y) == (31, 30) { 3_00 } else if (x, y) == (29, 31) { 1_50 } else { 0 }
+  })
+
+  expect land.aspect(middle) == :w
+}
+
 test "a hole, a tile that failed and one that wasn't fetched have no heights" {
   var land = first_tile((x, y) => if x == 31 and y == 30 { none } else { x * 100 + y })
   land.tiles[TileId { x: 1, y: 0 }] = :missing("not found")

@@ -19,6 +19,10 @@ fn first_height(written: Str) -> Height? {
 test first_height {
   "2134"    => 2134_00
   "2134.57" => 2134_57
+  "-500"    => -500_00
+  "-500.01" => none
+  "9000"    => 9000_00
+  "9000.01" => none
   "null"    => none
   "-9999"   => none
   "32767"   => none
@@ -43,4 +47,35 @@ test "tiles that the server doesn't have are no reason to stop asking" {
   var server = TerrainServer.new("https://terrain.example")
   tiles = with Http = web.FakeHttp {} { server.tiles(ids(20)) }
   expect tiles == List.filled(20, Tile.missing("status 404"))
+}
+
+test "each tile is matched with its own id, across batches" {
+  by_url = Map.of(ids(20), id => {
+    ("https://terrain.example/tiles/14/{id.x}/7", web.reply(200, tile_starting("{id.x}")))
+  })
+
+  var server = TerrainServer.new("https://terrain.example")
+  tiles = with Http = web.FakeHttp { by_url } { server.tiles(ids(20)) }
+  for id in ids(20) {
+    expect tiles[id.x] is :loaded(heights) and heights[0] == Height(id.x * 100)
+  }
+}
+
+test "a tile is tried three times" {
+  failures = each(2, 3)
+  replies = List.filled(failures, web.reply(503)) + [web.reply(200, tile_starting("1"))]
+  var server = TerrainServer.new("https://terrain.example")
+  tiles = with Http = web.FakeHttp { replies } { server.tiles(ids(1)) }
+  expect (tiles[0] is :loaded(_)) == (failures == 2)
+}
+
+test "an answer starts the count of unanswered tiles again" {
+  by_url = Map.of(ids(40), id => {
+    reply = if id.x % 8 == 3 { web.reply(404) } else { web.SendResult.timed_out }
+    ("https://terrain.example/tiles/14/{id.x}/7", reply)
+  })
+
+  var server = TerrainServer.new("https://terrain.example")
+  tiles = with Http = web.FakeHttp { by_url } { server.tiles(ids(40)) }
+  expect tiles[35] == :missing("status 404")
 }

@@ -51,6 +51,16 @@ test "a problem has a line for each place, with the bands and aspects that it to
   ]
 }
 
+test "problems are in order of name, and level ground is named beside the aspects in its band" {
+  var found = sample()
+  found.add(Ground { is_on_route: false, height_cm: 2500_00, aspect: none }, [0])
+  expect problem_lines(rating.touches(found), found.regions) == [
+    "Cornice above the route in East: alpine (no clear aspect)",
+    "Wind slab on the route in East: treeline N",
+    "Wind slab above the route in East: alpine N E (no clear aspect); treeline (no clear aspect)",
+  ]
+}
+
 test "the rating names the slopes that it comes from" {
   expect source_lines(sample(), rating.rate(sample(), issued))
     == ["Rating is from slopes above the route in East: alpine N E"]
@@ -65,6 +75,7 @@ test "each doubt is explained once" {
     == ["Unknown: the bulletin for East has expired, so what's shown from it is old"]
 
   forest = Ground { is_on_route: true, height_cm: 1500_00, aspect: :n }
+  found.add(Ground { is_on_route: false, height_cm: none, aspect: none }, [0])
   found.add(forest, [0, 1])
   found.add(forest, [])
   expect doubt_lines(found, issued) == [
