@@ -22,7 +22,7 @@ fn fetched(take replies: List<web.SendResult>) -> List<Area> {
 }
 
 test "a region is read with its bulletin" {
-  areas = fetched([web.reply(503), web.reply(200, sample)])
+  areas = fetched([web.reply(503), web.reply(503), web.reply(200, sample)])
   expect areas.size == 1 and areas[0].outline[0][0].size == 4
   expect areas[0].region == Region {
     name: "Front Ranges",

@@ -22,6 +22,14 @@ spec fn is_traced(cell: Cell, cells: Set<Cell>, land: Terrain) -> Bool {
   }
 }
 
+// **No slope is left out silently.** Unless a trace reports a gap, it has seen the ground all
+// around each of its cells, and has each neighbour that sheds toward one.
+pub spec fn is_trace_of(found: Catchment, start: Set<Cell>, land: Terrain) -> Bool {
+  every cell in start { found.cells.has(cell) }
+    and every cell in found.cells { found.window.has(cell) }
+    and (found.has_gap() or every cell in found.cells { is_traced(cell, found.cells, land) })
+}
+
 // Whether `pending` has each cell whose slopes are still to be traced. A gap settles the matter.
 spec fn Catchment.is_traced_but_for(self, pending: [Cell], land: Terrain) -> Bool {
   @has_gap() or every cell in @cells { pending.has(cell) or is_traced(cell, @cells, land) }
@@ -35,13 +43,9 @@ pub fn trace(
   edit sills: Sills,
   fetch: fn([TileId]) -> List<Tile>,
 ) -> Catchment {
-  // **No slope is left out silently.** Unless the trace reports a gap, it has seen the ground all
-  // around each of its cells, and has each neighbour that sheds toward one.
-  claim every cell in start { result.cells.has(cell) }
-  claim result.has_gap() or every cell in result.cells { is_traced(cell, result.cells, land) }
-
+  proved require every cell in start { window.has(cell) }
+  claim is_trace_of(result, start, land)
   claim result.window == window
-  claim every cell in result.cells { start.has(cell) or window.has(cell) }
 
   var found = Catchment { cells: copy start, window }
   var pending = start.keys()

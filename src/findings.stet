@@ -71,6 +71,9 @@ fn surveyed(
   edit today: Atlas,
   edit yesterday: Atlas,
 ) -> StretchFindings {
+  // What's surveyed is a finished trace from all of this stretch's cells, and they're all in reach.
+  proved require catchment.is_trace_of(traced, stretch.cells, land)
+
   claim result.start == stretch.start and result.end == stretch.end
   claim (result.gaps.size > 0 or result.is_cut_off) == traced.has_gap()
   claim atlas.is_survey_of(result.today, today.areas, stretch.cells, traced, land)

@@ -85,9 +85,10 @@ pub fn Window.of(cell: Cell) -> Window {
 // The window that reaches this far beyond the cells on each side.
 pub fn Window.around(cells: [Cell], metres: Int) -> Window {
   require not cells.is_empty()
+  claim every cell in cells { result.has(cell) }
 
-  margin =
-    (F64(metres) / cell_metres(F64(cells[0].y))).ceil().to_int() else panic("a cell has a width")
+  margin = (F64(metres) / cell_metres(F64(cells[0].y))).ceil().to_int(0, Int.max_value())
+    else panic("a cell has a width")
   var tight = Window.of(cells[0])
   for cell in cells {
     tight.west = min(tight.west, cell.x)

@@ -148,6 +148,7 @@ test "each stretch is rated by the slopes above it, in their own regions" {
     since = checkpoint()
     expect run_command("routes") == CommandResult { stdout: whole_report }
     expect since.outgoing_calls("GET /tiles").size == 2
+    expect since.outgoing_calls("GET /tiles/14/2933/5471").size == 1
   })
 }
 
@@ -274,11 +275,74 @@ test "a damaged bulletin is unknown, and leaves the other region's alone" {
   })
 }
 
+test "an unrated band is unknown, and so is a region with no bulletin" {
+  with_servers(() => {
+    valley = bulletin(Clock.now() - 1h, 24h, "early_season", [])
+    set_peer_behavior("bulletins", Behavior {
+      body: collection([valley_with(valley), summit_with("null")]),
+    })
+
+    run = run_command("routes")
+    expect run.exit_code == 1 and run.stderr == ""
+    expect headlines(run).all(line => line.ends_with(": UNKNOWN"))
+    expect run.stdout.contains(
+      "Bulletin for Valley: alpine UNKNOWN, treeline 1 LOW, below treeline 1 LOW\n"
+    )
+    expect run.stdout.contains("Bulletin for Summit: UNKNOWN\n")
+  })
+}
+
+test "a slope in no region is unknown, though the route is in one" {
+  with_servers(() => {
+    valley = bulletin(Clock.now() - 1h, 24h, "moderate", [])
+    set_peer_behavior("bulletins", Behavior { body: collection([valley_with(valley)]) })
+    run = run_command("routes")
+    expect run.exit_code == 1
+      and headlines(run)[1..]
+        == ["0 to 500 m: 2 MODERATE", "500 to 719 m: UNKNOWN, treat as at least 2 MODERATE"]
+    expect run.stdout.contains("Unknown: no bulletin covers some of this ground\n")
+  })
+}
+
+test "a third region that overlaps the others counts too" {
+  with_servers(() => {
+    (mild, severe) =
+      (bulletin(Clock.now() - 1h, 24h, "low", []), bulletin(Clock.now() - 1h, 24h, "extreme", []))
+    crest = region(
+      "Crest",
+      `{"bottom": 1900, "top": 2300}`,
+      [(100, 20), (120, 20), (120, 22), (100, 22)],
+      severe,
+    )
+    set_peer_behavior("bulletins", Behavior {
+      body: collection([valley_with(mild), summit_with(mild), crest]),
+    })
+
+    expect headlines(run_command("routes")) == [
+      "Wall Creek: 5 EXTREME",
+      "0 to 250 m: 1 LOW",
+      "250 to 500 m: 5 EXTREME",
+      "500 to 719 m: 1 LOW",
+    ]
+  })
+}
+
 test "a slope that goes on beyond the reach is unknown" {
   with_servers(() => {
     run = run_command("routes --reach 1")
     expect run.exit_code == 1 and headlines(run).all(line => line.contains("UNKNOWN"))
-    expect run.stdout.contains("Unknown: ground more than 1 km away drains here")
+    expect run.stdout.contains(
+      "Unknown: ground more than 1 km away drains here, and wasn't traced\n"
+    )
+  })
+}
+
+// The ridge is at x = 110, and a kilometre is 42 cells.
+test "the reach is measured from the nearest end of a stretch" {
+  with_servers(() => {
+    east_end = each(67, 68)
+    write_file("routes", collection([route("Wall Creek", [(62, 30), (east_end, 30)])]))
+    expect run_command("routes --reach 1").exit_code == if east_end == 68 { 0 } else { 1 }
   })
 }
 

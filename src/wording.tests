@@ -91,6 +91,10 @@ test "a fall is named, and so is a change in the problems alone" {
   expect change_lines(Change { trend: :down }, was, regions, regions)
     == ["Since yesterday: down from 4 HIGH"]
 
+  added = Change { trend: :same, new: copy rating.touches(sample()).first_items(1) }
+  expect change_lines(added, was, [], regions)
+    == ["Since yesterday: same rating", "  New: Wind slab above the route in East: alpine E"]
+
   change = Change { trend: :same, gone: copy rating.touches(sample()).first_items(1) }
   expect change_lines(change, was, regions, []) == [
     "Since yesterday: same rating",
