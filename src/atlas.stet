@@ -224,5 +224,4 @@ proof fn a_window_meets_its_cells_regions(areas: [Area], window: Window, cell: C
 
   grid.longitude_grows(window.west, cell.x)
   grid.longitude_grows(cell.x, window.east)
-  prove row_meets(spans(areas, cell.y), window, region)
 }

@@ -111,11 +111,6 @@ proof fn sliding_is_shedding(land: Terrain, from: Cell, to: Cell, drops: Drops, 
   require neighbours(from) returns _
   require are_drops(drops, land, from), is_step(from, to, direction)
   claim if sheds_toward(drops, direction) returns sheds { sheds or not slides(land, from, to) }
-
-  prove neighbours(from)[direction] == to
-  prove every at, other in neighbours(from) {
-    are_neighbours(from, other) and steepness(drops[at], at) == grade(land, from, other)
-  }
 }
 
 // Whether the cell has lower ground on one side, and a separate way out on another.

@@ -55,8 +55,6 @@ pub spec fn is_column(x: Int) -> Bool { -1_000_000 <= x <= 2_000_000 }
 pub proof fn longitude_grows(west: Int, east: Int) {
   require is_column(west), is_column(east), west <= east
   claim longitude_of(west) <= longitude_of(east)
-
-  if west < east { prove F64(west) + 1.0 <= F64(east) }
 }
 
 // The longitude and latitude of the cell's centre.
