@@ -31,6 +31,7 @@ test first_height {
 
 test "a tile that's absent, damaged or the wrong size is missing" {
   expect fetched(web.reply(404)) == :missing("status 404")
+  expect fetched(web.reply(302, tile_starting("1"))) == :missing("status 302")
   expect fetched(web.reply(200, tile_starting("1, 2"))) == :missing("it has 4097 heights")
   expect fetched(web.reply(200, tile_starting("1").first_bytes(900))) is :missing(_)
 }

@@ -101,3 +101,13 @@ test "a fall is named, and so is a change in the problems alone" {
     "  No longer listed: Wind slab above the route in East: alpine E",
   ]
 }
+
+test "a problem that may still be there is named by yesterday's regions" {
+  touches = copy rating.touches(sample()).first_items(1)
+  was = Rating { highest: :high, is_unknown: false }
+  expect change_lines(Change { trend: :unknown, perhaps_still: touches }, was, sample().regions, [])
+    == [
+      "Since yesterday: can't tell (yesterday: 4 HIGH)",
+      "  Perhaps still there: Wind slab above the route in East: alpine E",
+    ]
+}
