@@ -12,6 +12,7 @@
 - **Is "unknown" enough to keep a rating from being lowered?** We took the stricter reading. The
   stretch says UNKNOWN, and also keeps a number: an expired bulletin's ratings still count, and
   missing ground counts as every height band and direction of every region within the trace's reach.
+  A region beyond the reach isn't counted, so a shorter `--reach` can give a lower number.
 
 ## Rules that must always hold
 1. The report never calls a route safe.
@@ -25,6 +26,8 @@
 ## Other rules
 - A cell drains toward each neighbour that's at least three quarters as steep as its steepest one.
   Level ground drains toward all of its level neighbours.
+- A level neighbour counts as a way out of a small hollow. So a route inside one may also be rated
+  by the hollow's floor, and by the slopes on its far side.
 - A height exactly on the boundary between two bands is in both.
 - Level ground, and ground at or beside a missing height, faces every direction.
 - A problem that names no bands, or no directions, applies to all of them.

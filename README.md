@@ -65,23 +65,48 @@ rows of 64 heights in metres, from the north-west corner, with null for no data.
 24 m wide in Alberta, so smaller features can't be seen.
 
 ## What's proved
-These hold for any ground and bulletins, once the ground has been traced and its regions found:
-- Each piece of ground gets its height band from its own height and its own region's treeline, and
-  no height falls between bands. Ground with no height counts as every band.
+These hold for any routes, heights and bulletins, once they've been read and the routes cut into
+stretches. They're about runs that finish: it isn't proved that the program can't hang or crash.
+
+**The trace**
+- It starts from all of a stretch's cells. Either it reports a gap, or it has seen the ground all
+  around each cell that it found, and has found each neighbour that sheds toward one, in whichever
+  tile. Slopes that only get there by overflowing a hollow aren't covered.
+- Each cell that it finds is judged by its own height, direction and regions, and is "on the route"
+  just when the stretch crosses it. Nothing else is counted, apart from what a gap could hide.
+
+**Ratings and problems**
+- Each piece of ground gets its height band from its own region's treeline, and no height falls
+  between bands. Ground with no height counts as every band and direction.
 - A stretch's rating is the highest that those regions give to those bands, and a route's is the
   highest of its stretches'. Adding ground never lowers it, and nor does a bulletin's expiry.
-- A stretch is rated unknown exactly when it has no ground, or some has no height, no region, no
-  bulletin in force or no rating.
-- A problem is found if it names the band and direction of some ground in its region, and isn't
-  found if it names only others.
+- A trace with a gap is rated at least as high as it would be with any other heights, at the same
+  `--reach`. That says nothing of a region beyond the reach, which a longer one could bring in.
+- A stretch is rated unknown exactly when its survey has no ground, or some that's unseen, in no
+  region, or has no bulletin in force or no rating. A gap in the trace always makes it so, and so
+  does a cell that's in no region.
+- A problem is found on some ground in its region exactly when it isn't ruled out, by naming only
+  other bands or only other directions.
 - No trend is given if either day is unknown, and no problem is called gone if today is. Each
   problem that came or went is among the changes.
 
+**The report**
+- A label begins with UNKNOWN exactly when its rating is unknown, and ends with the rating, except
+  that an unknown LOW is just UNKNOWN. No label has the word "safe".
+- Each stretch's label and its lines about problems are in the printed text. Stretches that follow
+  on from each other are only printed as one if they read the same.
+- Once a report is made, the exit code is 0 only if it was all printed and no stretch is unknown.
+
 ## What's only tested
 - Reading the routes and the servers' answers, and what happens when a server fails.
-- The trace, each slope's direction, and which regions it's in. On random terrain, the trace has to
-  find every slope whose fall line meets the route, and a hole has to be reported or change nothing.
-- That a gap in the trace is counted as missing ground, so that it can't lower a rating.
-- The report's wording, including that it says UNKNOWN and never calls a route safe.
+- Cutting a route into stretches that follow on from each other, and which cells each one crosses.
+- That small hollows overflow, and that the trace doesn't take in ground that drains elsewhere or
+  report a gap for no reason. On random terrain it's compared with a plain model, no small pit may
+  hide anything, and a hole has to be reported or change nothing.
+- The geometry that the proofs take as given: which way a slope faces, where an outline crosses a row
+  of cells, and how many cells the reach is.
+- The order of the report's lines, and the words of all but the labels. That includes naming each
+  problem's bands and directions, the changes since yesterday, and never saying "safe" outside a
+  label. The whole report is compared with a plain model, on random bulletins for both days.
 
 It has only been run on made-up terrain and bulletins. NOTES.md has the open questions.
