@@ -93,12 +93,13 @@ stretches. They're about runs that finish: it isn't proved that the program can'
 **The report**
 - A label begins with UNKNOWN exactly when its rating is unknown, and ends with the rating, except
   that an unknown LOW is just UNKNOWN. No label has the word "safe".
-- Each stretch's label and its lines about problems are in the printed text. Stretches that follow
-  on from each other are only printed as one if they read the same.
+- If a route's stretches follow on from each other, each one's label and its lines about problems
+  are in the printed text, and two are only printed as one if they read the same.
 - Once a report is made, the exit code is 0 only if it was all printed and no stretch is unknown.
 
 ## What's only tested
 - Reading the routes and the servers' answers, and what happens when a server fails.
+- That each day gets its own bulletins, and that expiry is judged by the time of printing.
 - Cutting a route into stretches that follow on from each other, and which cells each one crosses.
 - That small hollows overflow, and that the trace doesn't take in ground that drains elsewhere or
   report a gap for no reason. On random terrain it's compared with a plain model, no small pit may

@@ -155,6 +155,10 @@ pub fn Atlas.survey(edit self, on_route: Set<Cell>, traced: Catchment, land: Ter
     if is_uncovered(@areas, Window.of(cell)) { result.is_partly_uncovered }
   }
 
+  claim not result.is_partly_uncovered
+    or traced.has_gap()
+    or any cell in traced.cells { is_uncovered(@areas, Window.of(cell)) }
+
   var found = Survey.new(@areas.map(area => area.region))
   for cell in traced.cells {
     invariant every slope: Slope {
@@ -166,6 +170,9 @@ pub fn Atlas.survey(edit self, on_route: Set<Cell>, traced: Catchment, land: Ter
     invariant every done in traced.cells {
       if not _rest.has(done) and is_uncovered(@areas, Window.of(done)) { found.is_partly_uncovered }
     }
+
+    invariant not found.is_partly_uncovered
+      or any done in traced.cells { is_uncovered(@areas, Window.of(done)) }
 
     ground = Ground {
       is_on_route: on_route.has(cell),

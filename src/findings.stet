@@ -22,6 +22,13 @@ pub type StretchFindings {
 
 pub data RouteFindings { name: Text, stretches: List<StretchFindings> }
 
+// Whether each stretch starts where the one before it ended.
+pub spec fn RouteFindings.is_in_order(self) -> Bool {
+  every at, stretch in @stretches {
+    stretch.start <= stretch.end and (at == 0 or @stretches[at - 1].end == stretch.start)
+  }
+}
+
 pub data Findings {
   routes: List<RouteFindings>,
   reach_km: Int,

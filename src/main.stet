@@ -34,6 +34,12 @@ Mistake is Shown {
 }
 
 fn make_report(options: Options) -> report.Report {
+  // The report is the one that was written, from all that was gathered.
+  claim if succeeds { last report.write returned made and made == result }
+  claim before report.write(written, _, _) {
+    last findings.gather returned gathered and identical(gathered, written)
+  }
+
   bulletin_url = settings.url("BULLETIN_URL")
     else fail Mistake { message: "BULLETIN_URL isn't set" }
   terrain_url = settings.url("TERRAIN_URL") else fail Mistake { message: "TERRAIN_URL isn't set" }

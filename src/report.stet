@@ -158,6 +158,12 @@ fn Passage.heading(self) -> Text {
 }
 
 fn passages_of(route: RouteFindings, found: Findings, now: Moment) -> List<Passage> {
+  claim if route.is_in_order() {
+    every stretch in route.stretches {
+      any run in result { speaks_for(run, passage(stretch, found, now)) }
+    }
+  }
+
   merged(route.stretches.map(stretch => passage(stretch, found, now)))
 }
 
