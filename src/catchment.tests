@@ -27,6 +27,11 @@ test "the trace climbs to the ridge, and fetches just the tiles on its way" {
   expect run.fetched == [TileId { x: 0, y: 0 }, TileId { x: 1, y: 0 }, TileId { x: 2, y: 0 }]
 }
 
+test "a slope that faces three degrees off the grid is traced up its own fall line" {
+  run = traced(foot, wide, (x, y) => 3000_00 - (20 * (x - 150) + y - 30).abs() * 50)
+  expect run.found.cells.has(Cell { x: foot.x + 100, y: foot.y + 5 })
+}
+
 test "both walls of a gully drain into it, but not the ground beyond their crests" {
   run = traced(foot, wide, (x, y) => {
     3000_00 - (x - 40).abs() * 3_00 - ((y - 30).abs() - 5).abs() * 15_00
