@@ -32,6 +32,26 @@ test "a slope that faces three degrees off the grid is traced up its own fall li
   expect run.found.cells.has(Cell { x: foot.x + 100, y: foot.y + 5 })
 }
 
+// This knows nothing of steps between cells, so it can't share their bias.
+test "on a plane that faces any way, the trace has the fall line and stays within 45° of it" {
+  middle = Cell { x: 32, y: 32 }
+  uphill = F64(each(0..360)).to_radians()
+  (east, south) = (nearest(1000.0 * uphill.cos()), nearest(1000.0 * uphill.sin()))
+  window = Window { west: 2, east: 61, north: 2, south: 61 }
+  cells = traced(middle, window, (x, y) => 2000_00 + east * x + south * y).found.cells
+  for distance in 1..30 {
+    (x, y) = (F64(distance) * uphill.cos(), F64(distance) * uphill.sin())
+    expect cells.has(Cell { x: middle.x + nearest(x), y: middle.y + nearest(y) })
+  }
+
+  expect cells.all(cell => {
+    (x, y) = (cell.x - middle.x, cell.y - middle.y)
+    (x * south - y * east).abs() <= x * east + y * south
+  })
+}
+
+fn nearest(number: F64) -> Int { number.round().to_int() else panic("it should be finite") }
+
 test "both walls of a gully drain into it, but not the ground beyond their crests" {
   run = traced(foot, wide, (x, y) => {
     3000_00 - (x - 40).abs() * 3_00 - ((y - 30).abs() - 5).abs() * 15_00
