@@ -24,8 +24,9 @@
 6. No slope that drains toward the route is left out silently, whichever tile it's in.
 
 ## Other rules
-- A cell drains toward each neighbour that's at least three quarters as steep as its steepest one.
-  Level ground drains toward all of its level neighbours.
+- A cell drains toward each neighbour that's more than 0.707 (cos 45°) times as steep as its
+  steepest one, so the trace covers both sides of the fall line. Level ground drains toward all of
+  its level neighbours.
 - A level neighbour counts as a way out of a small hollow. So a route inside one may also be rated
   by the hollow's floor, and by the slopes on its far side.
 - A height exactly on the boundary between two bands is in both.

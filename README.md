@@ -14,11 +14,11 @@ This builds it, and runs it against two demo servers whose data is made up:
 The report includes:
 
     Morning Pillar: 4 HIGH
-      0 to 651 m: 4 HIGH
-        Rating is from slopes above the route in Demo Front: alpine S W
-        Wind slab above the route in Demo Front: alpine W; treeline W
+      0 to 250 m: 4 HIGH
+        Rating is from slopes above the route in Demo Front: alpine S SW W NW
+        Wind slab above the route in Demo Front: alpine W NW; treeline W
         Since yesterday: UP from 2 MODERATE
-          New: Wind slab above the route in Demo Front: alpine W; treeline W
+          New: Wind slab above the route in Demo Front: alpine W NW; treeline W
 
 For your own servers, set `BULLETIN_URL` and `TERRAIN_URL`, and run `tmp/main ROUTES`. It saves
 nothing, and prints times in the machine's zone, or in `TZ`.

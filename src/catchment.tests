@@ -136,14 +136,14 @@ fn summit_sheds(step: (Int, Int), drop_cm: Int) -> Bool {
   run.found.cells.has(Cell { x: 30, y: 30 })
 }
 
-// A diagonal neighbour is 1.414 times as far away, so three quarters as steep is a drop of 4.243 m.
+// 4 m times cos 45° is 2.828 m. A diagonal neighbour is further away, and needs more than 4 m.
 test summit_sheds {
-  (1, 0), 3_00  => true
-  (1, 0), 2_99  => false
-  (0, -1), 3_00 => true
-  (0, -1), 2_99 => false
-  (1, 1), 4_25  => true
-  (1, 1), 4_24  => false
+  (1, 0), 2_83  => true
+  (1, 0), 2_82  => false
+  (0, -1), 2_83 => true
+  (0, -1), 2_82 => false
+  (1, 1), 4_01  => true
+  (1, 1), 4_00  => false
 }
 
 test "a hollow of 200 cells overflows, and a larger basin keeps what falls into it" {
@@ -251,7 +251,10 @@ fn flows(island: Island, spills_anywhere: Bool) -> List<(Cell, Cell)> {
     })
 
     for at, to in ways_down {
-      if gradients.all(other => gradients[at] >= 0.75 * other - 1e-9) { steps.push((from, to)) }
+      if gradients.all(other => other == 0.0 or gradients[at] > 0.5.sqrt() * other + 1e-9) {
+        steps.push((from, to))
+      }
+
       if gradients[at] == 0.0 { continue }
       water = pond(island, to, height) else continue
       if spills_anywhere or ways_down.any(way => not water.has(way)) {

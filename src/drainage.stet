@@ -21,15 +21,17 @@ spec fn grade(land: Terrain, from: Cell, to: Cell) -> Int {
   if from.x == to.x or from.y == to.y { 2 * fall * fall } else { fall * fall }
 }
 
-// Whether snow slides straight from one cell to the next: the way isn't uphill, and is at least
-// three quarters as steep as any other.
+// Whether snow slides straight from one cell to the next: the way isn't uphill, and is more than
+// cos 45° times as steep as any other way down.
 pub spec fn slides(land: Terrain, from: Cell, to: Cell) -> Bool {
   are_neighbours(from, to)
     and land.height(from) is some(top)
     and land.height(to) is some(foot)
     and foot <= top
     and every other: Cell {
-      if are_neighbours(from, other) { 16 * grade(land, from, to) >= 9 * grade(land, from, other) }
+      if are_neighbours(from, other) and grade(land, from, other) > 0 {
+        2 * grade(land, from, to) > grade(land, from, other)
+      }
     }
 }
 
@@ -90,18 +92,21 @@ fn steepness(drop: Int?, direction: Int) -> Int {
   fall * fall * if direction % 2 == 0 { 2 } else { 1 }
 }
 
-// Snow spreads, so a cell sheds toward each neighbour that's at least three quarters as steep as
-// its steepest. Level ground sheds toward all of its level neighbours.
+// A cell sheds toward each neighbour that's more than cos 45° times as steep as its steepest. On a
+// plane, those are the neighbours on each side of the fall line. With any larger share, the trace
+// would follow the grid where a slope nearly does. Level ground sheds toward its level neighbours.
 fn sheds_toward(drops: Drops, direction: Int) -> Bool {
   claim result
     == (drops[direction] is some(drop) and drop >= 0 and every other, other_drop in drops {
-      16 * steepness(drop, direction) >= 9 * steepness(other_drop, other)
+      not is_lower(other_drop) or 2 * steepness(drop, direction) > steepness(other_drop, other)
     })
 
   drop = drops[direction] else return false
   if drop < 0 { return false }
   for other, other_drop in drops {
-    if 16 * steepness(drop, direction) < 9 * steepness(other_drop, other) { return false }
+    if is_lower(other_drop) and 2 * steepness(drop, direction) <= steepness(other_drop, other) {
+      return false
+    }
   }
 
   true

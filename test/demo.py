@@ -17,11 +17,21 @@ assert "safe" not in run.stdout.lower()
 # The first route is low down in Demo Park, under slopes in Demo Front.
 assert """
 Morning Pillar: 4 HIGH
-  0 to 651 m: 4 HIGH
-    Rating is from slopes above the route in Demo Front: alpine S W
+  0 to 250 m: 4 HIGH
+    Rating is from slopes above the route in Demo Front: alpine S SW W NW
+    Wind slab above the route in Demo Front: alpine W NW; treeline W
+    Since yesterday: UP from 2 MODERATE
+      New: Wind slab above the route in Demo Front: alpine W NW; treeline W
+  250 to 500 m: 4 HIGH
+    Rating is from slopes above the route in Demo Front: alpine S SW W
     Wind slab above the route in Demo Front: alpine W; treeline W
     Since yesterday: UP from 2 MODERATE
       New: Wind slab above the route in Demo Front: alpine W; treeline W
+  500 to 651 m: 4 HIGH
+    Rating is from slopes above the route in Demo Front: alpine S SW W NW
+    Wind slab above the route in Demo Front: alpine W NW; treeline W
+    Since yesterday: UP from 2 MODERATE
+      New: Wind slab above the route in Demo Front: alpine W NW; treeline W
 
 Shaded Curtain: 2 MODERATE
 """ in run.stdout, run.stdout
