@@ -162,6 +162,29 @@ test "stretches with the same rating but different problems are printed apart" {
   })
 }
 
+// Two regions with one treeline, which meet at this x. Each has a slab in the bands given.
+fn split_wall(at: Moment, border: Int, west: (Str, [Str]), east: (Str, [Str])) -> Text {
+  collection([strip(at, -50, border, west.0, west.1), strip(at, border, 200, east.0, east.1)])
+}
+
+fn strip(at: Moment, west: Int, east: Int, name: Str, slab_bands: [Str]) -> Text {
+  issue = bulletin(at - 1h, 2h, "high", slab_bands.map(band => problem("Slab", band, "w")))
+  edge = [(west, -50), (east, -50), (east, 99), (west, 99)]
+  region(name, `{"bottom": 1900, "top": 2300}`, edge, issue)
+}
+
+test "a problem that spreads to a second region above the route is new there" {
+  with_servers(() => {
+    Peers.publish(
+      split_wall(Clock.now(), 100, ("Valley", ["alpine"]), ("Summit", ["alpine"])),
+      split_wall(Clock.now() - 24h, 100, ("Valley", ["alpine"]), ("Summit", [])),
+    )
+    expect run_command("routes").stdout.contains(
+      "Since yesterday: same rating\n      New: Slab above the route in Summit: alpine W\n\n"
+    )
+  })
+}
+
 test "a route that climbs the wall has problems on it, as well as above it" {
   with_servers(() => {
     write_file("routes", collection([route("Wall Creek", [(70, 5), (75, 5)])]))
