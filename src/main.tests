@@ -611,3 +611,62 @@ test "the report agrees with a plain model, and never says safe" (seed: u64) {
     }
   })
 }
+
+// ## Changes, when the regions are redrawn
+// Two regions share the wall, and the border between them may move or the regions be renamed.
+
+data Side { name: Text, slab: List<Elevation> }
+data Split { border: Int, west: Side, east: Side }
+
+fn drawn_side(edit rng: random.Rng, name: Str) -> Side {
+  Side {
+    name: if rng.below(3) == 0 { "Upper {name}" } else { name },
+    slab: Elevation.all.filter(_ => rng.below(3) > 0),
+  }
+}
+
+// The border is in the forest, at treeline, or at one of two places in the alpine.
+fn drawn_split(edit rng: random.Rng) -> Split {
+  Split {
+    border: [30, 70, 95, 105][rng.below(4)],
+    west: drawn_side(edit rng, "Valley"),
+    east: drawn_side(edit rng, "Summit"),
+  }
+}
+
+fn Split.published(self, at: Moment) -> Text {
+  (west, east) = (@west.slab.map(band => band.name), @east.slab.map(band => band.name))
+  split_wall(at, @border, (@west.name, west), (@east.name, east))
+}
+
+// The region and bands by which there's a slab at this x.
+fn Split.slabs_at(self, x: Int) -> List<(Text, Elevation)> {
+  side = if x < @border { @west } else { @east }
+  side.slab
+    .filter(band => match band {
+      :alpine => height_at(x) >= 2300
+      :treeline => 1900 <= height_at(x) <= 2300
+      :below_treeline => height_at(x) <= 1900
+    })
+    .map(band => (side.name, band))
+}
+
+// The slabs on ground that had none on the other day, less any that it listed in the same words.
+fn Split.slabs_beyond(self, other: Split) -> Set<(Text, Elevation)> {
+  wall = List.filled_by(100, at => 11 + at)
+  Set.of(wall.filter(x => other.slabs_at(x).is_empty()).flat_map(x => @slabs_at(x)))
+    .difference(Set.of(wall.flat_map(x => other.slabs_at(x))))
+}
+
+test "a problem has changed if it came to some ground or left it, whatever the borders" (
+  seed: u64,
+) {
+  var rng = random.new(seed)
+  (today, before) = (drawn_split(edit rng), drawn_split(edit rng))
+  with_servers(() => {
+    Peers.publish(today.published(Clock.now()), before.published(Clock.now() - 24h))
+    report = run_command("routes").stdout
+    expect slabs_in(report, "New: ") == today.slabs_beyond(before)
+    expect slabs_in(report, "No longer listed: ") == before.slabs_beyond(today)
+  })
+}
