@@ -42,4 +42,7 @@
   That's judged when the report is printed. One that's dated in the future is treated as expired.
 - Control characters in names are printed as U+FFFD.
 - Yesterday is 24 hours before the run, on today's terrain. If either day is unknown for a stretch,
-  no trend is given. A problem that has only changed region, because borders moved, isn't a change.
+  no trend is given.
+- A problem has changed if it came to some ground or left it, unless both days list it in the same
+  words. So moving a border or renaming a region isn't a change. On unseen ground, only the words
+  are compared.

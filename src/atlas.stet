@@ -3,7 +3,7 @@ import ./bulletin { Region }
 import ./catchment { Catchment }
 import ./grid { Cell, Position, Window }
 import ./rating
-import ./survey { Ground, Slope, Survey }
+import ./survey { Ground, Patch, Slope, Survey }
 import ./terrain { Terrain }
 
 // A polygon's first ring is its edge, and any others are holes.
@@ -144,6 +144,14 @@ pub spec fn is_survey_of(
   }
 }
 
+fn ground_at(cell: Cell, on_route: Set<Cell>, land: Terrain) -> Ground {
+  Ground {
+    is_on_route: on_route.has(cell),
+    height_cm: land.height(cell).map(height => Int(height)),
+    aspect: land.aspect(cell),
+  }
+}
+
 // Surveys the catchment of the stretch whose own cells are `on_route`.
 pub fn Atlas.survey(edit self, on_route: Set<Cell>, traced: Catchment, land: Terrain) -> Survey {
   claim is_survey_of(result, @areas, on_route, traced, land)
@@ -174,13 +182,7 @@ pub fn Atlas.survey(edit self, on_route: Set<Cell>, traced: Catchment, land: Ter
     invariant not found.is_partly_uncovered
       or any done in traced.cells { is_uncovered(@areas, Window.of(done)) }
 
-    ground = Ground {
-      is_on_route: on_route.has(cell),
-      height_cm: land.height(cell).map(height => Int(height)),
-      aspect: land.aspect(cell),
-    }
-
-    found.add(ground, @regions_in(Window.of(cell)))
+    found.add(ground_at(cell, on_route, land), @regions_in(Window.of(cell)))
   }
 
   // A gap could hide any slope that the trace might have reached, even in another region.
@@ -190,6 +192,36 @@ pub fn Atlas.survey(edit self, on_route: Set<Cell>, traced: Catchment, land: Ter
   }
 
   found
+}
+
+// Returns each way in which the two days class a traced cell that has a height.
+pub fn patches(
+  edit yesterday: Atlas,
+  edit today: Atlas,
+  on_route: Set<Cell>,
+  traced: Catchment,
+  land: Terrain,
+) -> List<Patch> {
+  claim identical(yesterday.areas, old yesterday.areas) and identical(today.areas, old today.areas)
+
+  var found = Set<Patch>()
+  for cell in traced.cells {
+    ground = ground_at(cell, on_route, land)
+    if ground.height_cm is none { continue }
+    found.add(Patch {
+      yesterday: yesterday.classes(cell, ground),
+      today: today.classes(cell, ground),
+    })
+  }
+
+  found.keys()
+}
+
+fn Atlas.classes(edit self, cell: Cell, ground: Ground) -> List<Slope> {
+  claim identical(@areas, old @areas)
+
+  covering = @regions_in(Window.of(cell))
+  covering.flat_map(region => ground.classes(region, @areas[region].region.treeline))
 }
 
 // **Missing terrain never lowers a rating.** A trace with a gap is rated at least as high as any

@@ -1,6 +1,6 @@
 // Compares a stretch with the same ground under yesterday's bulletins.
 import ./rating { Rating, Touch, level }
-import ./survey { Slope }
+import ./survey { Day, Patch, Slope }
 
 pub type Trend = up | same | down | unknown
 
@@ -16,20 +16,8 @@ pub fn trend(yesterday: Rating, today: Rating) -> Trend {
   if level(today.highest) > level(yesterday.highest) { :up } else { :down }
 }
 
-// Regions are redrawn from day to day, so a problem that has only changed region is the same one.
-fn is_alike(a: Touch, b: Touch) -> Bool {
-  a.kind == b.kind
-    and a.slope.place == b.slope.place
-    and a.slope.band == b.slope.band
-    and a.slope.aspect == b.slope.aspect
-}
-
-fn only_in(these: [Touch], others: [Touch]) -> List<Touch> {
-  these.filter(touch => not others.any(other => is_alike(touch, other)))
-}
-
 // What one day's bulletins say of a stretch.
-pub data Outlook { rated: Rating, touches: List<Touch> }
+pub data Outlook { day: Day, rated: Rating, touches: List<Touch>, region_names: List<Text> }
 
 pub data Change {
   trend: Trend,
@@ -39,31 +27,71 @@ pub data Change {
   perhaps_still: List<Touch> = [],  // listed yesterday, and unknown today
 }
 
-spec fn lists(day: Outlook, touch: Touch) -> Bool {
-  any other in day.touches {
-    other == Touch { ..touch, slope: Slope { ..touch.slope, region: other.slope.region } }
+// Whether `other` lists this touch of `own`'s in the same words.
+spec fn is_repeated(touch: Touch, own: Outlook, other: Outlook) -> Bool {
+  any twin in other.touches {
+    twin == Touch { ..touch, slope: Slope { ..touch.slope, region: twin.slope.region } }
+      and other.region_names.get(twin.slope.region) == own.region_names.get(touch.slope.region)
   }
 }
 
-pub fn compare(yesterday: Outlook, today: Outlook) -> Change {
+// Whether this touch's ground was seen, and `other` has that kind of problem on all of it.
+spec fn is_redrawn(touch: Touch, own: Outlook, other: Outlook, patches: [Patch]) -> Bool {
+  (any patch in patches { patch.is_in(touch.slope, own.day) }) and every patch in patches {
+    if patch.is_in(touch.slope, own.day) {
+      any twin in other.touches {
+        twin.kind == touch.kind and patch.is_in(twin.slope, other.day)
+      }
+    }
+  }
+}
+
+spec fn is_only_in(touch: Touch, own: Outlook, other: Outlook, patches: [Patch]) -> Bool {
+  own.touches.has(touch)
+    and not is_repeated(touch, own, other)
+    and not is_redrawn(touch, own, other, patches)
+}
+
+// Regions are redrawn and renamed from day to day, so a problem is followed by the ground it's on.
+fn only_in(own: Outlook, other: Outlook, patches: [Patch]) -> List<Touch> {
+  claim every touch: Touch { result.has(touch) == is_only_in(touch, own, other, patches) }
+
+  own.touches.filter(touch => {
+    alike = other.touches.filter(twin => twin.kind == touch.kind)
+    is_listed = alike.any(twin => {
+      twin.slope == Slope { ..touch.slope, region: twin.slope.region }
+        and other.region_names[twin.slope.region] == own.region_names[touch.slope.region]
+    })
+
+    ground = patches.filter(patch => patch.is_in(touch.slope, own.day))
+    is_covered = ground.all(patch => alike.any(twin => patch.is_in(twin.slope, other.day)))
+    not is_listed and (ground.is_empty() or not is_covered)
+  })
+}
+
+pub fn compare(yesterday: Outlook, today: Outlook, patches: [Patch]) -> Change {
   claim result.trend == trend(yesterday.rated, today.rated)
 
-  // **A problem is only called gone if today is fully known,** and doesn't have it.
-  claim every touch in result.gone { not today.rated.is_unknown and not lists(today, touch) }
-
-  // No problem comes or goes without a mention.
-  claim every touch in yesterday.touches {
-    lists(today, touch) or result.gone.has(touch) or result.perhaps_still.has(touch)
+  // **Each problem that came or went is among the changes,** and nothing else is. It's only called
+  // gone if today is fully known, and only called new if yesterday is.
+  claim every touch: Touch {
+    result.gone.has(touch)
+        == (is_only_in(touch, yesterday, today, patches) and not today.rated.is_unknown)
+      and result.perhaps_still.has(touch)
+        == (is_only_in(touch, yesterday, today, patches) and today.rated.is_unknown)
   }
 
-  claim every touch in today.touches {
-    lists(yesterday, touch) or result.new.has(touch) or result.perhaps_new.has(touch)
+  claim every touch: Touch {
+    result.new.has(touch)
+        == (is_only_in(touch, today, yesterday, patches) and not yesterday.rated.is_unknown)
+      and result.perhaps_new.has(touch)
+        == (is_only_in(touch, today, yesterday, patches) and yesterday.rated.is_unknown)
   }
 
   var change = Change { trend: trend(yesterday.rated, today.rated) }
-  added = only_in(today.touches, yesterday.touches)
+  added = only_in(today, yesterday, patches)
   if yesterday.rated.is_unknown { change.perhaps_new = added } else { change.new = added }
-  dropped = only_in(yesterday.touches, today.touches)
+  dropped = only_in(yesterday, today, patches)
   if today.rated.is_unknown { change.perhaps_still = dropped } else { change.gone = dropped }
   change
 }

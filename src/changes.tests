@@ -5,24 +5,30 @@ fn slab(band: Band, region: Size = 0) -> Touch {
 }
 
 fn outlook(highest: Danger, take touches: List<Touch>, is_unknown: Bool = false) -> Outlook {
-  Outlook { rated: Rating { highest, is_unknown }, touches }
+  rated = Rating { highest, is_unknown }
+  Outlook { day: :today, rated, touches, region_names: ["East", "West"] }
+}
+
+fn compared(before: Outlook, today: Outlook, patches: [Patch] = []) -> Change {
+  compare(Outlook { ..before, day: :yesterday }, today, patches)
 }
 
 test "a problem that spreads to another band is new there" {
   narrow = outlook(:moderate, [slab(:alpine)])
   wide = outlook(:high, [slab(:alpine), slab(:treeline)])
-  expect compare(narrow, wide) == Change { trend: :up, new: [slab(:treeline)] }
-  expect compare(wide, narrow) == Change { trend: :down, gone: [slab(:treeline)] }
+  expect compared(narrow, wide) == Change { trend: :up, new: [slab(:treeline)] }
+  expect compared(wide, narrow) == Change { trend: :down, gone: [slab(:treeline)] }
 }
 
-test "redrawing the regions changes nothing" {
-  expect compare(outlook(:high, [slab(:alpine)]), outlook(:high, [slab(:alpine, 3)]))
-    == Change { trend: :same }
+test "redrawing the regions changes nothing, even if the ground is now in another band" {
+  (was, now) = (slab(:alpine), slab(each(:alpine, :treeline), 1))
+  bowl = Patch { yesterday: [was.slope], today: [now.slope] }
+  expect compared(outlook(:high, [was]), outlook(:high, [now]), [bowl]) == Change { trend: :same }
 }
 
 test "nothing has come, gone or improved on a day that's unknown" {
   known = outlook(:high, [slab(:alpine)])
   unknown = outlook(:low, [], is_unknown: true)
-  expect compare(known, unknown) == Change { trend: :unknown, perhaps_still: [slab(:alpine)] }
-  expect compare(unknown, known) == Change { trend: :unknown, perhaps_new: [slab(:alpine)] }
+  expect compared(known, unknown) == Change { trend: :unknown, perhaps_still: [slab(:alpine)] }
+  expect compared(unknown, known) == Change { trend: :unknown, perhaps_new: [slab(:alpine)] }
 }

@@ -5,7 +5,7 @@ import ./catchment { Catchment }
 import ./drainage { Sills }
 import ./grid { TileId, Window, zoom }
 import ./routes { Route, Stretch }
-import ./survey { Survey }
+import ./survey { Patch, Survey }
 import ./terrain { Terrain }
 import ./terrain_server { TerrainServer }
 
@@ -14,6 +14,7 @@ pub type StretchFindings {
   pub readonly end: Int,
   pub readonly today: Survey,
   pub readonly yesterday: Survey,
+  pub readonly patches: List<Patch>,
   pub readonly gaps: List<Text>,  // Each names a tile, and says what was wrong with it.
   pub readonly is_cut_off: Bool,
 }
@@ -91,6 +92,7 @@ fn surveyed(
     end: stretch.end,
     today: today.survey(stretch.cells, traced, land),
     yesterday: yesterday.survey(stretch.cells, traced, land),
+    patches: atlas.patches(edit yesterday, edit today, stretch.cells, traced, land),
     gaps: traced.gaps.map(id => describe_gap(id, land)).sorted(),
     is_cut_off: traced.is_cut_off,
   }

@@ -185,6 +185,20 @@ test "a problem that spreads to a second region above the route is new there" {
   })
 }
 
+test "on unseen ground, a problem is followed by its region's name and its band" {
+  with_servers(() => {
+    Peers.publish(
+      split_wall(Clock.now(), 100, ("Valley", ["alpine", "treeline"]), ("Summit", ["alpine"])),
+      split_wall(Clock.now() - 24h, 100, ("Valley", ["alpine"]), ("Summit", [])),
+    )
+    set_peer("terrain", :status(404))
+    expect run_command("routes").stdout.lines().filter(line => line.contains("Perhaps")) == [
+      "      Perhaps new: Slab perhaps on unseen ground in Valley: treeline",
+      "      Perhaps new: Slab perhaps on unseen ground in Summit: alpine",
+    ]
+  })
+}
+
 test "a route that climbs the wall has problems on it, as well as above it" {
   with_servers(() => {
     write_file("routes", collection([route("Wall Creek", [(70, 5), (75, 5)])]))

@@ -5,7 +5,7 @@ import ./bulletin { Band, Region }
 import ./changes { Outlook }
 import ./findings { Findings, RouteFindings, StretchFindings }
 import ./rating { Rating }
-import ./survey { Survey }
+import ./survey { Day, Survey }
 import ./wording
 
 const closing = [
@@ -199,8 +199,8 @@ fn passage(stretch: StretchFindings, found: Findings, now: Moment) -> Passage {
     }
   }
 
-  today = outlook(stretch.today, now)
-  yesterday = outlook(stretch.yesterday, found.yesterday)
+  today = outlook(:today, stretch.today, now)
+  yesterday = outlook(:yesterday, stretch.yesterday, found.yesterday)
   var details = wording.doubt_lines(stretch.today, now)
   if stretch.gaps.first() is some(gap) {
     more = if stretch.gaps.size > 1 { ", and {stretch.gaps.size - 1} more" } else { "" }
@@ -221,7 +221,7 @@ fn passage(stretch: StretchFindings, found: Findings, now: Moment) -> Passage {
 
   details += problems
   details += wording.change_lines(
-    changes.compare(yesterday, today),
+    changes.compare(yesterday, today, stretch.patches),
     yesterday.rated,
     stretch.yesterday.regions,
     stretch.today.regions,
@@ -229,6 +229,11 @@ fn passage(stretch: StretchFindings, found: Findings, now: Moment) -> Passage {
   Passage { start: stretch.start, end: stretch.end, label: wording.label(today.rated), details }
 }
 
-fn outlook(found: Survey, at: Moment) -> Outlook {
-  Outlook { rated: rating.rate(found, at), touches: rating.touches(found) }
+fn outlook(day: Day, found: Survey, at: Moment) -> Outlook {
+  Outlook {
+    day,
+    rated: rating.rate(found, at),
+    touches: rating.touches(found),
+    region_names: found.regions.map(region => region.name),
+  }
 }

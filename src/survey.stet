@@ -1,5 +1,5 @@
 // Sorts the ground that bears on a stretch into the classes that bulletins speak of.
-import ./bulletin { Aspect, Band, Region }
+import ./bulletin { Aspect, Band, Region, Treeline }
 
 pub table Place | title: Str {
   on_route      | "on the route"
@@ -20,17 +20,46 @@ pub fn Ground.place(self) -> Place {
 // A class of ground. `region` is a position in its survey's regions.
 pub data Slope { place: Place, region: Size, band: Band, aspect: Aspect? }
 
-// Whether this ground, which lies in the regions at `covering`, belongs to this class. Unseen
-// ground belongs to every band, so that losing terrain can't lower a rating.
+// The classes that ground belongs to in one region.
+pub fn Ground.classes(self, region: Size, treeline: Treeline) -> List<Slope> {
+  claim every slope: Slope {
+    result.has(slope) == (slope.region == region and is_of_class(self, treeline, slope))
+  }
+
+  var found = List<Slope>()
+  for band in Band.all {
+    if @height_cm is some(height) and not treeline.has_in_band(height, band) { continue }
+    found.push(Slope { place: @place(), region, band, aspect: @aspect })
+  }
+
+  found
+}
+
+// Unseen ground belongs to every band, so that losing terrain can't lower a rating.
+spec fn is_of_class(ground: Ground, treeline: Treeline, slope: Slope) -> Bool {
+  slope.place == ground.place() and slope.aspect == ground.aspect and match ground.height_cm {
+    some(height) => treeline.has_in_band(height, slope.band)
+    none => true
+  }
+}
+
+// Whether this ground, which lies in the regions at `covering`, belongs to this class.
 spec fn belongs(ground: Ground, covering: [Size], regions: [Region], slope: Slope) -> Bool {
-  slope.place == ground.place()
-    and slope.aspect == ground.aspect
-    and covering.has(slope.region)
+  covering.has(slope.region)
     and regions.get(slope.region) is some(region)
-    and match ground.height_cm {
-      some(height) => region.treeline.has_in_band(height, slope.band)
-      none => true
-    }
+    and is_of_class(ground, region.treeline, slope)
+}
+
+pub type Day = yesterday | today
+
+// Some ground that was seen, and its classes by each day's regions, which may have been redrawn.
+pub data Patch { yesterday: List<Slope>, today: List<Slope> }
+
+pub fn Patch.is_in(self, slope: Slope, day: Day) -> Bool {
+  match day {
+    :yesterday => @yesterday.has(slope)
+    :today => @today.has(slope)
+  }
 }
 
 // The ground that bears on one stretch, by one day's regions.
@@ -65,10 +94,6 @@ pub fn Survey.add(edit self, ground: Ground, covering: [Size]) {
 
   if covering.is_empty() { @is_partly_uncovered = true }
   for region in covering {
-    treeline = @regions[region].treeline
-    for band in Band.all {
-      if ground.height_cm is some(height) and not treeline.has_in_band(height, band) { continue }
-      @slopes.add(Slope { place: ground.place(), region, band, aspect: ground.aspect })
-    }
+    @slopes.extend(ground.classes(region, @regions[region].treeline))
   }
 }
