@@ -194,6 +194,21 @@ pub fn Atlas.survey(edit self, on_route: Set<Cell>, traced: Catchment, land: Ter
   found
 }
 
+// Whether the patch has just this cell's classes, by each day's regions.
+spec fn is_patch_of(
+  patch: Patch,
+  cell: Cell,
+  yesterday: [Area],
+  today: [Area],
+  on_route: Set<Cell>,
+  land: Terrain,
+) -> Bool {
+  land.height(cell) is not none and every slope: Slope {
+    patch.yesterday.has(slope) == is_of_class(cell, slope, yesterday, on_route, land)
+      and patch.today.has(slope) == is_of_class(cell, slope, today, on_route, land)
+  }
+}
+
 // Returns each way in which the two days class a traced cell that has a height.
 pub fn patches(
   edit yesterday: Atlas,
@@ -204,8 +219,21 @@ pub fn patches(
 ) -> List<Patch> {
   claim identical(yesterday.areas, old yesterday.areas) and identical(today.areas, old today.areas)
 
+  // No ground is left out of the comparison, where a change to it could hide.
+  claim every cell in traced.cells {
+    land.height(cell) is none or any patch in result {
+      is_patch_of(patch, cell, yesterday.areas, today.areas, on_route, land)
+    }
+  }
+
   var found = Set<Patch>()
   for cell in traced.cells {
+    invariant every done in traced.cells {
+      _rest.has(done) or land.height(done) is none or any patch in found {
+        is_patch_of(patch, done, yesterday.areas, today.areas, on_route, land)
+      }
+    }
+
     ground = ground_at(cell, on_route, land)
     if ground.height_cm is none { continue }
     found.add(Patch {
@@ -219,6 +247,12 @@ pub fn patches(
 
 fn Atlas.classes(edit self, cell: Cell, ground: Ground) -> List<Slope> {
   claim identical(@areas, old @areas)
+  claim every slope: Slope {
+    result.has(slope)
+      == (meets(@areas, Window.of(cell), slope.region)
+        and @areas.get(slope.region) is some(area)
+        and survey.is_of_class(ground, area.region.treeline, slope))
+  }
 
   covering = @regions_in(Window.of(cell))
   covering.flat_map(region => ground.classes(region, @areas[region].region.treeline))

@@ -36,7 +36,7 @@ pub fn Ground.classes(self, region: Size, treeline: Treeline) -> List<Slope> {
 }
 
 // Unseen ground belongs to every band, so that losing terrain can't lower a rating.
-spec fn is_of_class(ground: Ground, treeline: Treeline, slope: Slope) -> Bool {
+pub spec fn is_of_class(ground: Ground, treeline: Treeline, slope: Slope) -> Bool {
   slope.place == ground.place() and slope.aspect == ground.aspect and match ground.height_cm {
     some(height) => treeline.has_in_band(height, slope.band)
     none => true
