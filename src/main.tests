@@ -401,6 +401,26 @@ test "there's still a report when a server is down" {
   })
 }
 
+// How long a report takes for routes in 80 tiles, if the terrain server gives none of them.
+fn wait_for_report(failure: Behavior) -> Duration {
+  write_file("routes", collection(List.filled_by(80, at => {
+    route("Wall Creek", [(10, 30 + at * 64), (12, 30 + at * 64)])
+  })))
+
+  set_peer_behavior("terrain", failure)
+  started = Clock.now()
+  run = run_command("routes --reach 1")
+  expect run.exit_code == 1 and run.stdout.count("Unknown: terrain is missing") == 80
+  Clock.now() - started
+}
+
+test "a terrain server that's closed for maintenance doesn't hold up the report" {
+  with_servers(() => {
+    closed = Behavior { response: :status(503), headers: [("retry-after", "14")] }
+    expect wait_for_report(closed) < 1m
+  })
+}
+
 test "whatever fails, the report is the whole one or says what's unknown" {
   with_servers(() => {
     (bulletin_faults, terrain_faults) = (each(10, 30, 50), each(10, 50))
