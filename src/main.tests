@@ -421,6 +421,16 @@ test "a terrain server that's closed for maintenance doesn't hold up the report"
   })
 }
 
+test "however a terrain server fails, the report comes within a minute" {
+  failure = each(
+    Behavior { response: each(:down, :stall, :drop) },
+    Behavior { response: :status(each(403, 500, 504)), delay: each(0s, 2s, 9s) },
+    Behavior { response: :status(429), headers: [("retry-after", each("2", "9", "600"))] },
+    Behavior { body: "<html>", delay: 9s },
+  )
+  with_servers(() => { expect wait_for_report(failure) < 1m })
+}
+
 test "whatever fails, the report is the whole one or says what's unknown" {
   with_servers(() => {
     (bulletin_faults, terrain_faults) = (each(10, 30, 50), each(10, 50))
