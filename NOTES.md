@@ -34,8 +34,8 @@
 - A problem that names no bands, or no directions, applies to all of them.
 - A cell is in a region if its centre is. Where regions overlap, all of them apply.
 - A height below -500 m or above 9,000 m is a hole in the tile.
-- A call is tried up to three times. Once eight tiles in a row get no answer at all, the rest are
-  taken as missing without being asked for.
+- A call is tried up to three times. Once eight tiles in a row get no answer, or take 5 s or more
+  to fail with anything but a 404, the rest are taken as missing without being asked for.
 - A bulletin that can't be read in full isn't used. If a region's name, outline or treeline can't be
   read, none of that day's bulletins are.
 - A bulletin is in force from its issue time until, but not at, its expiry, however far off that is.

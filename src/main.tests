@@ -401,12 +401,15 @@ test "there's still a report when a server is down" {
   })
 }
 
+fn routes_in_tiles(count: Size) -> Text {
+  collection(List.filled_by(count, at => {
+    route("Wall Creek", [(10, 30 + at * 64), (12, 30 + at * 64)])
+  }))
+}
+
 // How long a report takes for routes in 80 tiles, if the terrain server gives none of them.
 fn wait_for_report(failure: Behavior) -> Duration {
-  write_file("routes", collection(List.filled_by(80, at => {
-    route("Wall Creek", [(10, 30 + at * 64), (12, 30 + at * 64)])
-  })))
-
+  write_file("routes", routes_in_tiles(80))
   set_peer_behavior("terrain", failure)
   started = Clock.now()
   run = run_command("routes --reach 1")
@@ -429,6 +432,19 @@ test "however a terrain server fails, the report comes within a minute" {
     Behavior { body: "<html>", delay: 9s },
   )
   with_servers(() => { expect wait_for_report(failure) < 1m })
+}
+
+test "slow tiles, slow 404s and quick errors are no reason to stop asking" {
+  behavior = each(
+    Behavior { delay: 9s },
+    Behavior { response: :status(404), delay: 9s },
+    Behavior { response: :status(500) },
+  )
+  with_servers(() => {
+    write_file("routes", routes_in_tiles(12))
+    set_peer_behavior("terrain", behavior)
+    expect not run_command("routes").stdout.contains("stopped answering")
+  })
 }
 
 test "whatever fails, the report is the whole one or says what's unknown" {

@@ -9,6 +9,7 @@ const calls_at_once = 8
 
 // Waiting out every tile of a dead server would hold the report up until after the meeting.
 const max_unanswered = 8
+const slow_failure = 5s
 
 pub type TerrainServer { api: web.Client, unanswered_in_a_row: Int = 0 }
 
@@ -27,16 +28,25 @@ pub fn TerrainServer.tiles(edit self, ids: [TileId]) -> List<Tile> {
     }
 
     replies = tasks.map(batch, id => {
-      @api.send("/tiles/{zoom}/{id.x}/{id.y}", web.Request { decompress: true })
+      started = Clock.monotonic()
+      reply = @api.send("/tiles/{zoom}/{id.x}/{id.y}", web.Request { decompress: true })
+      (reply, Clock.monotonic() - started)
     })
 
-    for reply in replies {
-      @unanswered_in_a_row = if reply is :response(_) { 0 } else { @unanswered_in_a_row + 1 }
-      tiles.push(tile_from(reply))
+    for (reply, took) in replies {
+      tile = tile_from(reply)
+      @unanswered_in_a_row = if is_answer(reply, tile, took) { 0 } else { @unanswered_in_a_row + 1 }
+      tiles.push(tile)
     }
   }
 
   tiles
+}
+
+// A slow failure holds up the report as silence does. A 404 says nothing about the other tiles.
+fn is_answer(reply: web.SendResult, tile: Tile, took: Duration) -> Bool {
+  :response(response) = reply else return false
+  tile is :loaded(_) or response.status == 404 or took < slow_failure
 }
 
 data TileBody is Json { heights: List<F64?> }
