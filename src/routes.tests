@@ -29,6 +29,11 @@ test "a route can have a title in place of a name, but needs one of them" {
   expect read(source.replace("name", "colour")) fails json.Error { .. }
 }
 
+test "a route with an empty title goes by its name" {
+  source = file([feature("LineString", "[[-116, 51], [-116, 51]]")])
+  expect read(source.replace(`"name"`, `"title": "", "name"`))[0].name == "Creek"
+}
+
 test "a file with no usable route is refused" {
   source = each(
     file([]),
