@@ -34,6 +34,21 @@ test "a route with an empty title goes by its name" {
   expect read(source.replace(`"name"`, `"title": "", "name"`))[0].name == "Creek"
 }
 
+test "a route is read just when its title or its name says something, and goes by that" {
+  blanks: List<Text?> = [none, "", " \t", "\u{a0}"]
+  (title, name) = (each(blanks + [some("Falls")]), each(blanks + [some("Creek")]))
+  properties = json.object().put("title", title).put("name", name).finish()
+  source = file([feature("LineString", "[[-116, 51], [-116, 51]]")])
+    .replace(`{"name": "Creek"}`, properties)
+  if title == "Falls" {
+    expect read(source)[0].name == "Falls"
+  } else if name == "Creek" {
+    expect read(source)[0].name == "Creek"
+  } else {
+    expect read(source) fails json.Error { .. }
+  }
+}
+
 test "a file with no usable route is refused" {
   source = each(
     file([]),
