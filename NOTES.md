@@ -40,6 +40,7 @@
   read, none of that day's bulletins are.
 - A bulletin is in force from its issue time until, but not at, its expiry, however far off that is.
   That's judged when the report is printed. One that's dated in the future is treated as expired.
+- A route goes by its title, or by its name if the title is absent or blank.
 - Control characters in names are printed as U+FFFD.
 - Yesterday is 24 hours before the run, on today's terrain. If either day is unknown for a stretch,
   no trend is given.

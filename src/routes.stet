@@ -1,5 +1,6 @@
 // Reads approach routes from GeoJSON, and cuts them into stretches.
 import json
+import unicode
 import ./grid { Cell, Point }
 
 const stretch_metres = 250
@@ -28,7 +29,13 @@ pub fn read(source: [u8]) -> List<Route> {
 }
 
 fn read_name(properties: json.Node) -> Text {
-  properties.at("title").opt_text(1) else properties.at("name").text(1)
+  for key in ["title", "name"] {
+    if properties.at(key).opt_text() is some(text) and not unicode.trim(text).is_empty() {
+      return text
+    }
+  }
+
+  fail properties.error("must have a title or a name")
 }
 
 fn read_lines(geometry: json.Node) -> List<List<Point>> {
