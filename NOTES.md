@@ -1,18 +1,35 @@
 # Notes
 
 ## Open questions
+- **Does a closed hollow stop the snow?** One of up to 200 cells (about 11 ha) overflows, so the
+  slopes behind it count. A larger one hides them, however shallow it is, and the report doesn't say
+  so. A 14 ha tarn that's level with its outlet passes a HIGH headwall on to the route below. If
+  it's 1 cm lower, that route reads 1 LOW. The size is our guess. A larger one, or a depth below
+  which any hollow overflows, would warn more, and would fetch more tiles and take longer.
 - **Which servers?** The spec names none, and gives no formats. README.md defines a small one for
   each. A real provider needs an adapter, or a change to the module that calls it.
+- **Can a height of 0 mean "no data"?** We take it as sea level, so a tile of zeros hides the slopes
+  in it and behind it, with no UNKNOWN. No ground in Alberta is that low, so it could count as a
+  hole, but then the program couldn't be used on a coast.
 - **How far can a slope reach?** The spec says "drain toward it", so every such slope counts,
   however gentle or distant. A route in a creek bed is therefore rated by the whole basin upstream.
-  A runout angle would report less, but choosing one is a guide's decision.
-- **Does a closed hollow stop the snow?** One of up to 200 cells (about 11 ha) overflows, so the
-  slopes behind it count. Slopes that drain into a larger one aren't taken to drain toward the
-  route, and the report doesn't mention them. That size is our guess.
+  The trace also fans out by up to 45° from the fall line, and a route inside a small hollow may be
+  rated by its far side. A runout angle would report less, but choosing one is a guide's decision.
 - **Is "unknown" enough to keep a rating from being lowered?** We took the stricter reading. The
   stretch says UNKNOWN, and also keeps a number: an expired bulletin's ratings still count, and
   missing ground counts as every height band and direction of every region within the trace's reach.
-  A region beyond the reach isn't counted, so a shorter `--reach` can give a lower number.
+  In three cases, the stretch says UNKNOWN with a number that may be too low:
+  - A region is beyond `--reach`. Counting every region instead would give any gap the worst rating
+    that the server has anywhere.
+  - A bulletin's ratings can be read, but one of its problems or times can't. We could keep those
+    ratings.
+  - A region has no bulletin today, or the server is down. We could keep yesterday's ratings.
+- **Is a change below the highest rating a change?** Only a stretch's highest rating is compared. If
+  the route's own band goes from LOW to HIGH, under a slope that was already HIGH, the report says
+  "same rating". It could list each band that changed, at the cost of more lines.
+- **Should a routes file be read more loosely, or more strictly?** A polygon, or a feature with no
+  geometry, means no report, and could be skipped as points are. A route may be any length, so a
+  stray GPS point at 0, 0 asks for some 8,000 tiles.
 
 ## Rules that must always hold
 1. The report never calls a route safe.
@@ -21,7 +38,8 @@
    since yesterday.
 4. A slope above the route is judged by its own region and height, not by the route's.
 5. Each stretch shows the highest rating that applies, and every problem that touches it.
-6. No slope that drains toward the route is left out silently, whichever tile it's in.
+6. No slope that drains toward the route is left out silently, whichever tile it's in. One
+   behind a large closed hollow isn't taken to drain toward it (see the first question).
 
 ## Other rules
 - A cell drains toward each neighbour that's more than 0.707 (cos 45°) times as steep as its
@@ -31,7 +49,8 @@
   by the hollow's floor, and by the slopes on its far side.
 - A height exactly on the boundary between two bands is in both.
 - Level ground, and ground at or beside a missing height, faces every direction.
-- A problem that names no bands, or no directions, applies to all of them.
+- A problem with an empty list of bands, or of directions, applies to all of them. If either list is
+  absent, its bulletin can't be read.
 - A cell is in a region if its centre is. Where regions overlap, all of them apply.
 - A height below -500 m or above 9,000 m is a hole in the tile.
 - A call is tried up to three times. Once eight tiles in a row get no answer, or take 5 s or more

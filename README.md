@@ -28,7 +28,9 @@ nothing, and prints times in the machine's zone, or in `TZ`.
 - **Stretches** are 250 m long on the map. Neighbours that read the same are printed as one.
 - **UNKNOWN** means that a bulletin is expired, absent or unrated, or that terrain is missing. The
   next lines say which. In `UNKNOWN, treat as at least 4 HIGH`, the number includes expired
-  bulletins, and the worst that missing ground could be.
+  bulletins, and the worst that missing ground within the reach could be.
+- **A closed hollow of more than about 11 ha hides the slopes behind it,** even if it's only a tarn
+  that lies just below its outlet. The report doesn't say so.
 - **`--reach KM`** is how far the trace goes north, south, east and west of a stretch: 10 by default,
   and at most 100. If ground beyond that drains toward the stretch, it counts as missing. Mountain
   routes take about a second each. If all the ground in reach drains toward a stretch, that stretch
@@ -87,8 +89,10 @@ stretches. They're about runs that finish: it isn't proved that the program can'
   does a cell that's in no region.
 - A problem is found on some ground in its region exactly when it isn't ruled out, by naming only
   other bands or only other directions.
-- No trend is given if either day is unknown, and no problem is called gone if today is. Each
-  problem that came or went is among the changes.
+- No trend is given if either day is unknown, and no problem is called gone if today is.
+- Each traced cell that has a height is classed by both days' regions. Given those classes, a problem
+  is among the changes exactly when only one day lists it in those words, unless its ground was seen
+  and the other day has that kind of problem on all of it.
 
 **The report**
 - A label begins with UNKNOWN exactly when its rating is unknown, and ends with the rating, except
@@ -99,11 +103,13 @@ stretches. They're about runs that finish: it isn't proved that the program can'
 
 ## What's only tested
 - Reading the routes and the servers' answers, and what happens when a server fails.
-- That each day gets its own bulletins, and that expiry is judged by the time of printing.
+- That each day gets its own bulletins and its own classes of ground, and that expiry is judged by
+  the time of printing.
 - Cutting a route into stretches that follow on from each other, and which cells each one crosses.
 - That small hollows overflow, and that the trace doesn't take in ground that drains elsewhere or
   report a gap for no reason. On random terrain it's compared with a plain model, no small pit may
   hide anything, and a hole has to be reported or change nothing.
+- That steps between cells follow the real fall line. That's tested on planes that face every way.
 - The geometry that the proofs take as given: which way a slope faces, where an outline crosses a row
   of cells, and how many cells the reach is.
 - The order of the report's lines, and the words of all but the labels. That includes naming each
