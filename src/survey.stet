@@ -56,6 +56,8 @@ pub type Day = yesterday | today
 pub data Patch { yesterday: List<Slope>, today: List<Slope> }
 
 pub fn Patch.is_in(self, slope: Slope, day: Day) -> Bool {
+  claim result == (if day is :today { @today.has(slope) } else { @yesterday.has(slope) })
+
   match day {
     :yesterday => @yesterday.has(slope)
     :today => @today.has(slope)
