@@ -23,6 +23,21 @@ fn height_at(x: Int) -> Int {
   if x <= 110 { 1400 + x * 10 } else { 2500 - (x - 110) * 9 }
 }
 
+// Some tests put other ground in the wall's place. A tarn has 2,000 cells, and `inlet` more.
+type Landscape = wall | tarn(inlet: Int)
+
+fn Landscape.height(self, x: Int, y: Int) -> F64 {
+  match self {
+    :wall => F64(height_at(x))
+    :tarn(inlet) => {
+      if (21 <= x <= 60 and -12 <= y <= 37) or (y == 12 and 60 < x <= 60 + inlet) { return 1699.7 }
+      floor = if x <= 20 { 1500 + 10 * x } else { 1700 + 18 * max(0, x - 60) }
+      bowl = floor + 9 * max(0, max(-12 - y, y - 37))
+      F64(min(bowl, min(2600 - 15 * (x - 110), 2600 - 30 * ((y - 12).abs() - 45))))
+    }
+  }
+}
+
 fn line_through(points: [(Int, Int)]) -> Text {
   json.encode(points.map(((x, y)) => {
     cell = Cell { x: corner.x + x, y: corner.y + y }
@@ -90,6 +105,7 @@ fn summit_with(issue: Str) -> Text {
 
 // `published` has today's and yesterday's answers, in place of those above.
 shared type Servers {
+  landscape: Landscape = :wall,
   summit_lasts: Duration = 24h,
   keeps_history: Bool = true,
   published: (Text, Text)? = none,
@@ -110,9 +126,10 @@ Servers is Peers {
           else return FakeResponse { body: bulletins_at(at, @summit_lasts) }
         FakeResponse { body: if is_past { yesterday } else { today } }
       }
-      ["GET", "tiles", "14", column, _] if request.peer == "terrain" => {
+      ["GET", "tiles", "14", column, row] if request.peer == "terrain" => {
         west = (column.to_int() else return FakeResponse { status: 400 }) * 64 - corner.x
-        heights = List.filled_by(64 * 64, at => height_at(west + at % 64))
+        north = (row.to_int() else return FakeResponse { status: 400 }) * 64 - corner.y
+        heights = List.filled_by(64 * 64, at => @landscape.height(west + at % 64, north + at / 64))
         FakeResponse { body: json.object().put("heights", heights).finish() }
       }
       else => FakeResponse { status: 404 }
@@ -512,6 +529,53 @@ test "a mistake in the arguments, the routes or the settings gives no report" {
     )
     expect run.exit_code == 2 and run.stdout == "" and run.stderr.starts_with("approach: ")
     expect run_command("empty").stderr.starts_with("approach: can't read the routes: ")
+  })
+}
+
+// ## One region, and one short route
+// Front covers everything, and the route Foot is below its treeline.
+
+const usual: [Str; 3] = ["high", "considerable", "low"]
+
+fn wind_slab() -> Text { problem("Wind slab", "alpine", "w") }
+
+// The ratings are from alpine down.
+fn front_bulletin(at: Moment, ratings: [Str; 3], problems: [Text]) -> Text {
+  bands = json.object()
+    .put("alpine", ratings[0])
+    .put("treeline", ratings[1])
+    .put("below_treeline", ratings[2])
+  json.object()
+    .put("issued", at - 10h)
+    .put("expires", at + 14h)
+    .raw("ratings", bands.finish())
+    .raw_list("problems", problems)
+    .finish()
+}
+
+fn front_with(issue: Str) -> Text {
+  edge = [(-9000, -9000), (9000, -9000), (9000, 9000), (-9000, 9000)]
+  collection([region("Front", `{"bottom": 1900, "top": 2300}`, edge, issue)])
+}
+
+fn usual_front(at: Moment) -> Text { front_with(front_bulletin(at, usual, [wind_slab()])) }
+
+fn foot() -> Text { route("Foot", [(10, 15), (10, 10)]) }
+
+fn with_front(scene: fn()) {
+  with_servers(() => {
+    Peers.publish(usual_front(Clock.now()), usual_front(Clock.now() - 24h))
+    write_file("routes", collection([foot()]))
+    scene()
+  })
+}
+
+test "a shallow tarn of 2,000 cells doesn't hide the bowl behind it"
+    with Peers = Servers { landscape: :tarn(0) } {
+  with_front(() => {
+    run = run_command("routes")
+    expect run.exit_code == 0 and run.stdout.contains("\nFoot: 4 HIGH\n")
+    expect run.stdout.contains("\n    Wind slab above the route in Front: alpine W\n")
   })
 }
 
