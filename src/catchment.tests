@@ -163,6 +163,29 @@ test "a hollow of 200 cells overflows, and a larger basin keeps what falls into 
   expect run.found.cells.has(Cell { x: 100, y: 30 }) == (length == 200)
 }
 
+// A gully climbs east along y = 0 to a sill at x = 29. The hollow behind it has a rough bed, and
+// its cells fill one column after another.
+test "a hollow of any shape or depth hides the wall behind it just if it has over 2,000 cells" (
+  seed: u64,
+) {
+  var rng = random.new(seed)
+  (width, depth_cm) = (10 + rng.below(60), [1, 30, 80_00][rng.below(3)])
+  size = each(1 + rng.below(2000), 2000, 2001 + rng.below(3) * rng.below(500))
+  bed = List.filled_by(size, _ => 1029_00 - 1 - rng.below(depth_cm))
+  run = traced(
+    Cell { x: 20, y: 0 },
+    Window { west: 0, east: 400, north: -9, south: 80 },
+    (x, y) => {
+      if y == 0 and x < 30 { return 1000_00 + x * 1_00 }
+      if 0 <= y < width and bed.get((x - 30) * width + y) is some(height) { return height }
+      2000_00 - (x.abs() + y.abs()) * 50
+    },
+  )
+
+  far_wall = Cell { x: 30 + size.ceil_div(width), y: 0 }
+  expect run.found.cells.has(far_wall) == (size <= 2000)
+}
+
 // The rim is lowest in the west, and the route is on the east wall, where no ground is level.
 test "the floor of a small hollow doesn't drain toward its own wall" {
   run = traced(Cell { x: 32, y: 30 }, wide, (x, y) => {

@@ -579,6 +579,16 @@ test "a shallow tarn of 2,000 cells doesn't hide the bowl behind it"
   })
 }
 
+test "a tarn of 2,001 cells hides the bowl, and the report's last line warns of that"
+    with Peers = Servers { landscape: :tarn(1) } {
+  with_front(() => {
+    run = run_command("routes")
+    expect run.exit_code == 0 and run.stdout.contains("\nFoot: 1 LOW\n")
+    expect run.stdout.lines().last()
+      == "Slopes behind a closed hollow of more than about 1 square km aren't traced."
+  })
+}
+
 // ## A plain model of the report
 // It's written from the spec, and shares no code with the program. All of the wall faces west.
 
