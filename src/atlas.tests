@@ -1,5 +1,5 @@
 import ./bulletin { Bulletin, Danger, Ratings, Treeline }
-import ./drainage { Sills }
+import ./hollows { Floods }
 import ./landscapes { first_tile, tile_of }
 import ./rating { Rating }
 
@@ -93,13 +93,13 @@ fn rating_below_border(west: (Danger, Danger), east: (Danger, Danger), hole: Int
     area_of([[square(-70, 0, 100)]], west.0, west.1),
     area_of([[square(30, 0, 100)]], east.0, east.1),
   ])
-  var land = Terrain {}, sills = Sills.new()
+  var land = Terrain {}, floods = Floods.new()
   start = Set.of([Cell { x: 10, y: 30 }])
   traced = catchment.trace(
     start,
     Window { west: 0, east: 60, north: 0, south: 60 },
     edit land,
-    edit sills,
+    edit floods,
     ids => {
       ids.map(id => tile_of(id, (x, _) => if hole == x {
         none

@@ -1,6 +1,7 @@
 // Traces uphill from a stretch, and fetches tiles as the trace reaches them.
-import ./drainage { Probe, Sills, is_in_view, slides }
+import ./drainage { Probe, is_in_view, slides }
 import ./grid { Cell, TileId, Window }
+import ./hollows { Floods, Overflow }
 import ./terrain { Terrain, Tile }
 
 pub data Catchment {
@@ -40,7 +41,7 @@ pub fn trace(
   start: Set<Cell>,
   window: Window,
   edit land: Terrain,
-  edit sills: Sills,
+  edit floods: Floods,
   fetch: fn([TileId]) -> List<Tile>,
 ) -> Catchment {
   proved require every cell in start { window.has(cell) }
@@ -52,7 +53,7 @@ pub fn trace(
   while not pending.is_empty() {
     invariant found.is_traced_but_for(pending, land)
 
-    wanted = found.extend(edit pending, land, edit sills).keys()
+    wanted = found.extend(edit pending, land, edit floods).keys()
     land.load(wanted, fetch)
   }
 
@@ -65,7 +66,7 @@ fn Catchment.extend(
   edit self,
   edit pending: List<Cell>,
   land: Terrain,
-  edit sills: Sills,
+  edit floods: Floods,
 ) -> Set<TileId> {
   proved require @is_traced_but_for(pending, land)
   claim @is_traced_but_for(pending, land)
@@ -74,12 +75,12 @@ fn Catchment.extend(
   claim every cell in old @cells { @cells.has(cell) }
   claim every cell in @cells { (old @cells).has(cell) or @window.has(cell) }
 
-  var waiting = List<Cell>(), wanted = Set<TileId>()
+  var waiting = List<Cell>(), wanted = Set<TileId>(), overflow = Overflow.new()
   while pending.pop() is some(cell) {
     invariant @is_traced_but_for(pending + waiting, land)
 
     var probe = Probe.new(land)
-    feeders = probe.feeders(cell, @cells, edit sills)
+    sources = probe.feeders(cell, @cells, edit floods)
     lacking = probe.unseen.map(unseen => unseen.tile())
     unfetched = lacking.filter(id => not land.tiles.has(id))
     if not unfetched.is_empty() {
@@ -90,6 +91,9 @@ fn Catchment.extend(
 
     @gaps.extend(lacking)
     prove if lacking.size > 0 { @gaps.has(lacking[0]) }
+
+    // This comes after any wait, since `overflow` may never return these cells again.
+    feeders = sources.slopes + overflow.add(sources.hollows, land, floods)
     spec (before, queued) = (self, pending)
     for at, feeder in feeders {
       invariant identical(@gaps, before.gaps) and (@is_cut_off or not before.is_cut_off)

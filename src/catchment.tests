@@ -6,8 +6,8 @@ const wide = Window { west: -200, east: 200, north: -200, south: 200 }
 data Traced { found: Catchment, fetched: List<TileId> }
 
 fn traced(start: Cell, window: Window, height_cm: fn(Int, Int) -> Int?) -> Traced {
-  var land = Terrain {}, sills = Sills.new(), fetched = List<TileId>()
-  found = trace(Set.of([start]), window, edit land, edit sills, ids => {
+  var land = Terrain {}, floods = Floods.new(), fetched = List<TileId>()
+  found = trace(Set.of([start]), window, edit land, edit floods, ids => {
     fetched.extend(ids)
     ids.map(id => tile_of(id, height_cm))
   })
@@ -325,8 +325,8 @@ test "no small pit hides anything: all of an island drains to its shore" (seed: 
   island = rough_island(seed, top)
   cells = List.filled_by(64, spot => spot_cell(spot))
   shore = Set.of(cells.flat_map(cell => around(cell))).difference(Set.of(cells))
-  var land = Terrain {}, sills = Sills.new()
-  found = trace(shore, wide, edit land, edit sills, ids => {
+  var land = Terrain {}, floods = Floods.new()
+  found = trace(shore, wide, edit land, edit floods, ids => {
     ids.map(id => tile_of(id, (x, y) => island_height(island, x, y)))
   })
 
@@ -345,9 +345,9 @@ test "a stretch's trace doesn't depend on those before it" (
   starts: [Spot; 3],
   hole: Spot?,
 ) {
-  var land = Terrain {}, sills = Sills.new()
+  var land = Terrain {}, floods = Floods.new()
   for start in starts {
-    shared_run = trace(Set.of([spot_cell(start)]), wide, edit land, edit sills, ids => {
+    shared_run = trace(Set.of([spot_cell(start)]), wide, edit land, edit floods, ids => {
       ids.map(id => tile_of(id, (x, y) => holed_height(island, hole, x, y)))
     })
 

@@ -1,17 +1,7 @@
 // Decides which ground drains into a cell.
 import ./grid { Cell }
+import ./hollows { Floods, Pond }
 import ./terrain { Height, Terrain, are_neighbours, is_step, neighbours }
-
-// A closed hollow of up to this many cells, about 11 ha, overflows at the lowest point of its rim.
-// Grids are full of small ones, most of all in narrow gullies, and each would otherwise hide the
-// whole bowl above it.
-const max_hollow_cells = 200
-
-// The hollows behind each possible sill that has been looked at. Flooding them is most of the work
-// on rough ground, and stretches share most of their slopes. Use it with just one Terrain.
-pub type Sills { hollows: Map<Cell, List<Cell>> = Map() }
-
-pub fn Sills.new() -> Sills { Sills {} }
 
 // The square of the gradient from one cell down to the next, doubled. It's 0 if there's no fall.
 spec fn grade(land: Terrain, from: Cell, to: Cell) -> Int {
@@ -133,64 +123,43 @@ fn may_be_sill(drops: Drops) -> Bool {
 
 fn is_lower(drop: Int?) -> Bool { drop is some(fall) and fall > 0 }
 
-// Floods the ground that's joined to `start` and is lower than `rim`. Returns none if that isn't a
-// small, closed hollow.
-fn Probe.hollow(edit self, start: Cell, rim: Height) -> List<Cell>? {
-  claim identical(@land, old @land) and @unseen.size >= old @unseen.size
-
-  var flooded = Set.of([start]), pending: List<Cell> = [start], lacking = List<Cell>()
-  while pending.pop() is some(cell) {
-    for neighbour in neighbours(cell) {
-      match @land.height(neighbour) {
-        some(height) => if height < rim and flooded.add(neighbour) { pending.push(neighbour) }
-        none => lacking.push(neighbour)
-      }
-    }
-
-    // It's too large whatever the heights that it lacked, so they aren't needed.
-    if flooded.size > max_hollow_cells { return none }
-  }
-
-  @unseen.extend(lacking)
-  if lacking.is_empty() { flooded.keys() } else { none }
-}
-
-// Returns the cells of the hollows that overflow across this one.
-fn Probe.hollows_behind(edit self, cell: Cell, drops: Drops, edit sills: Sills) -> List<Cell> {
+// Returns the hollows that overflow across this cell.
+fn Probe.hollows_behind(edit self, cell: Cell, drops: Drops, edit floods: Floods) -> List<Pond> {
   claim identical(@land, old @land) and @unseen.size >= old @unseen.size
 
   if not may_be_sill(drops) { return [] }
-  if sills.hollows.get(cell) is some(known) { return known }
   rim = @height(cell) else panic("a cell with drops has a height")
-  var found = List<Cell>()
+  var found = List<Pond>()
   for direction, neighbour in neighbours(cell) {
     if not is_lower(drops[direction]) { continue }
 
     // Lower neighbours that are side by side are in the same hollow, so one of them is enough.
     if is_lower(drops[(direction + 1) % 8]) { continue }
-    if @hollow(neighbour, rim) is some(cells) { found.extend(cells) }
+    pond = Pond { start: neighbour, rim }
+    if floods.overflows(pond, @land, edit @unseen) { found.push(pond) }
   }
 
-  // An answer that lacked a height may change when a tile arrives, or has a gap to report again.
-  if @unseen.is_empty() { sills.hollows[cell] = found }
   found
 }
 
-// Returns the cells that drain straight into this one. It may leave out any that are in `traced`.
-pub fn Probe.feeders(edit self, cell: Cell, traced: Set<Cell>, edit sills: Sills) -> List<Cell> {
+// The ground that drains straight into a cell.
+pub data Feeders { slopes: List<Cell> = [], hollows: List<Pond> = [] }
+
+// Returns this cell's feeders. It may leave out any slopes that are in `traced`.
+pub fn Probe.feeders(edit self, cell: Cell, traced: Set<Cell>, edit floods: Floods) -> Feeders {
   claim identical(@land, old @land)
 
   // **A missing height is noted,** and no neighbour that sheds this way is left out.
   claim if @unseen.is_empty() { is_in_view(@land, cell) }
   claim every other: Cell {
-    if slides(@land, other, cell) { result.has(other) or traced.has(other) }
+    if slides(@land, other, cell) { result.slopes.has(other) or traced.has(other) }
   }
 
-  drops = @drops(cell) else return []
-  var found = @hollows_behind(cell, drops, edit sills)
+  drops = @drops(cell) else return Feeders {}
+  var slopes = List<Cell>()
   for direction, neighbour in neighbours(cell) {
     invariant every other in neighbours(cell)[..direction] {
-      if slides(@land, other, cell) { found.has(other) or traced.has(other) }
+      if slides(@land, other, cell) { slopes.has(other) or traced.has(other) }
     }
 
     drop = drops[direction] else continue
@@ -201,9 +170,9 @@ pub fn Probe.feeders(edit self, cell: Cell, traced: Set<Cell>, edit sills: Sills
 
     // A sill overflows this way even if its steepest side is the one that faces its hollow.
     is_feeder = sheds_toward(drops_there, (direction + 4) % 8)
-      or not @hollows_behind(neighbour, drops_there, edit sills).is_empty()
-    if is_feeder { found.push(neighbour) }
+      or not @hollows_behind(neighbour, drops_there, edit floods).is_empty()
+    if is_feeder { slopes.push(neighbour) }
   }
 
-  found
+  Feeders { slopes, hollows: @hollows_behind(cell, drops, edit floods) }
 }

@@ -2,8 +2,8 @@
 import ./atlas { Atlas }
 import ./bulletin_server { BulletinServer }
 import ./catchment { Catchment }
-import ./drainage { Sills }
 import ./grid { TileId, Window, zoom }
+import ./hollows { Floods }
 import ./routes { Route, Stretch }
 import ./survey { Patch, Survey }
 import ./terrain { Terrain }
@@ -55,14 +55,14 @@ pub fn gather(
   var today = atlas_at(bulletins, now, "today", edit outages)
   var yesterday = atlas_at(bulletins, day_before, "yesterday", edit outages)
 
-  var land = terrain_under(approaches, edit tiles), sills = Sills.new()
+  var land = terrain_under(approaches, edit tiles), floods = Floods.new()
   var found = List<RouteFindings>()
   for route in approaches {
     var stretches = List<StretchFindings>()
     for stretch in route.stretches {
       window = Window.around(stretch.cells.keys(), reach_km * 1000)
       traced =
-        catchment.trace(stretch.cells, window, edit land, edit sills, ids => tiles.tiles(ids))
+        catchment.trace(stretch.cells, window, edit land, edit floods, ids => tiles.tiles(ids))
       stretches.push(surveyed(stretch, traced, land, edit today, edit yesterday))
     }
 
