@@ -1,11 +1,6 @@
 # Notes
 
 ## Open questions
-- **Does a closed hollow stop the snow?** One of up to 200 cells (about 11 ha) overflows, so the
-  slopes behind it count. A larger one hides them, however shallow it is, and the report doesn't say
-  so. A 14 ha tarn that's level with its outlet passes a HIGH headwall on to the route below. If
-  it's 1 cm lower, that route reads 1 LOW. The size is our guess. A larger one, or a depth below
-  which any hollow overflows, would warn more, and would fetch more tiles and take longer.
 - **Which servers?** The spec names none, and gives no formats. README.md defines a small one for
   each. A real provider needs an adapter, or a change to the module that calls it.
 - **Can a height of 0 mean "no data"?** We take it as sea level, so a tile of zeros hides the slopes
@@ -38,8 +33,8 @@
    since yesterday.
 4. A slope above the route is judged by its own region and height, not by the route's.
 5. Each stretch shows the highest rating that applies, and every problem that touches it.
-6. No slope that drains toward the route is left out silently, whichever tile it's in. One
-   behind a large closed hollow isn't taken to drain toward it (see the first question).
+6. No slope that drains toward the route is left out silently, whichever tile it's in. One behind a
+   closed hollow of more than 2,000 cells isn't traced, and every report says so.
 
 ## Other rules
 - A cell drains toward each neighbour that's more than 0.707 (cos 45°) times as steep as its

@@ -29,8 +29,9 @@ nothing, and prints times in the machine's zone, or in `TZ`.
 - **UNKNOWN** means that a bulletin is expired, absent or unrated, or that terrain is missing. The
   next lines say which. In `UNKNOWN, treat as at least 4 HIGH`, the number includes expired
   bulletins, and the worst that missing ground within the reach could be.
-- **A closed hollow of more than about 11 ha hides the slopes behind it,** even if it's only a tarn
-  that lies just below its outlet. The report doesn't say so.
+- **A closed hollow of more than 2,000 cells, about 1 square km, hides the slopes behind it,** even
+  if it's only a lake that lies just below its outlet. Every report ends with that warning. Any
+  smaller hollow overflows, whatever its depth.
 - **`--reach KM`** is how far the trace goes north, south, east and west of a stretch: 10 by default,
   and at most 100. If ground beyond that drains toward the stretch, it counts as missing. Mountain
   routes take about a second each. If all the ground in reach drains toward a stretch, that stretch
@@ -106,7 +107,7 @@ stretches. They're about runs that finish: it isn't proved that the program can'
 - That each day gets its own bulletins and its own classes of ground, and that expiry is judged by
   the time of printing.
 - Cutting a route into stretches that follow on from each other, and which cells each one crosses.
-- That small hollows overflow, and that the trace doesn't take in ground that drains elsewhere or
+- That hollows of up to 2,000 cells overflow, and that the trace doesn't take in ground that drains elsewhere or
   report a gap for no reason. On random terrain it's compared with a plain model, no small pit may
   hide anything, and a hole has to be reported or change nothing.
 - That steps between cells follow the real fall line. That's tested on planes that face every way.

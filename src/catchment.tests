@@ -20,11 +20,21 @@ fn ridge(x: Int, _y: Int) -> Int? { 3000_00 - (x - 150).abs() * 10_00 }
 
 const foot = Cell { x: 20, y: 30 }
 
-test "the trace climbs to the ridge, and fetches just the tiles on its way" {
-  run = traced(foot, wide, ridge)
-  expect run.found.cells == Set.of(List.filled_by(131, at => Cell { x: 20 + at, y: 30 }))
+// From x = 20, the first tile has too little lower ground to show that it isn't a small hollow.
+test "the trace climbs to the ridge, and fetches just the tiles that it needs" {
+  start_x = each(20, 40)
+  run = traced(Cell { x: start_x, y: 30 }, wide, ridge)
+  expect run.found.cells
+    == Set.of(List.filled_by(151 - start_x, at => Cell { x: start_x + at, y: 30 }))
   expect run.found.is_complete()
-  expect run.fetched == [TileId { x: 0, y: 0 }, TileId { x: 1, y: 0 }, TileId { x: 2, y: 0 }]
+
+  below: List<(Int, Int)> = if start_x == 20 {
+    [(-1, -1), (-1, 0), (-1, 1), (0, -1), (0, 1)]
+  } else {
+    []
+  }
+
+  expect run.fetched.map(id => (id.x, id.y)).sorted() == (below + [(0, 0), (1, 0), (2, 0)]).sorted()
 }
 
 test "a slope that faces three degrees off the grid is traced up its own fall line" {
@@ -146,13 +156,13 @@ test summit_sheds {
   (1, 1), 4_00  => false
 }
 
-test "a hollow of 200 cells overflows, and a larger basin keeps what falls into it" {
-  length = each(200, 201)
-  run = traced(foot, Window { ..wide, east: 300 }, (x, y) => {
+test "a hollow of 2,000 cells overflows, and a larger basin keeps what falls into it" {
+  length = each(2000, 2001)
+  run = traced(foot, Window { ..wide, east: 2100 }, (x, y) => {
     if y != 30 {
       2000_00 - (y - 30).abs() * 50
     } else if x < 30 {
-      1000_00 + x * 1_00
+      1029_00 + (x - 29) * 10
     } else if x < 30 + length {
       1000_00
     } else {
@@ -160,7 +170,7 @@ test "a hollow of 200 cells overflows, and a larger basin keeps what falls into 
     }
   })
 
-  expect run.found.cells.has(Cell { x: 100, y: 30 }) == (length == 200)
+  expect run.found.cells.has(Cell { x: 100, y: 30 }) == (length == 2000)
 }
 
 // A gully climbs east along y = 0 to a sill at x = 29. The hollow behind it has a rough bed, and
@@ -176,7 +186,7 @@ test "a hollow of any shape or depth hides the wall behind it just if it has ove
     Cell { x: 20, y: 0 },
     Window { west: 0, east: 400, north: -9, south: 80 },
     (x, y) => {
-      if y == 0 and x < 30 { return 1000_00 + x * 1_00 }
+      if y == 0 and x < 30 { return 1029_00 + (x - 29) * 10 }
       if 0 <= y < width and bed.get((x - 30) * width + y) is some(height) { return height }
       2000_00 - (x.abs() + y.abs()) * 50
     },

@@ -3,10 +3,10 @@
 import ./grid { Cell }
 import ./terrain { Height, Terrain, neighbours }
 
-// A closed hollow of up to this many cells, about 11 ha, overflows at the lowest point of its rim.
-// Grids are full of small ones, most of all in narrow gullies, and each would otherwise hide the
-// whole bowl above it.
-const max_hollow_cells = 200
+// A closed hollow of up to this many cells overflows at the lowest point of its rim. A tarn, or one
+// of the pits that grids are full of, would otherwise hide the whole bowl above it. The report's
+// last line gives this limit in square km.
+const max_hollow_cells = 2000
 
 // The ground that's joined to `start` and is lower than `rim`.
 pub data Pond { start: Cell, rim: Height }

@@ -164,7 +164,9 @@ test "each stretch is rated by the slopes above it, in their own regions" {
   with_servers(() => {
     since = checkpoint()
     expect run_command("routes") == CommandResult { stdout: whole_report }
-    expect since.outgoing_calls("GET /tiles").size == 2
+
+    // The wall is in two tiles. Five more on each side show that the ground below is no hollow.
+    expect since.outgoing_calls("GET /tiles").size == 12
     expect since.outgoing_calls("GET /tiles/14/2933/5471").size == 1
   })
 }

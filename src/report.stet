@@ -11,6 +11,7 @@ import ./wording
 const closing = [
   "This report clears no route. It maps a regional forecast onto a coarse grid, and avalanches",
   "can happen at any rating. Read the full bulletins, and judge the conditions in the field.",
+  "Slopes behind a closed hollow of more than about 1 square km aren't traced.",
 ]
 
 // `has_unknowns` is about today. Not knowing yesterday takes nothing from today's ratings.

@@ -3,6 +3,8 @@
 import json
 import os
 import pathlib
+import random
+import resource
 import sys
 
 sys.dont_write_bytecode = True
@@ -32,5 +34,25 @@ run = report(tracks, rough_mountains)
 assert (run.returncode, run.stderr) == (0, ""), run
 assert all(f"\nRoute {n}: 4 HIGH\n" in run.stdout for n in range(30)), run.stdout
 
-run = report([[[-115.6, 51.2], [-115.6, 51.202]]], lambda x, y: 1500)
+
+def timed_report(lines, height):
+    """Also returns the program's own processor time, which other scripts hardly affect."""
+    before = resource.getrusage(resource.RUSAGE_CHILDREN).ru_utime
+    run = report(lines, height)
+    return run, resource.getrusage(resource.RUSAGE_CHILDREN).ru_utime - before
+
+
+run, plain_seconds = timed_report([[[-115.6, 51.2], [-115.6, 51.202]]], lambda x, y: 1500)
 assert run.returncode == 1 and "ground more than 10 km away drains here" in run.stdout, run
+
+
+def rough_valley(x, y):
+    wall = 960 - abs(max(abs(x + 70) - 60, 0) - 80) * 12
+    return 1500 + wall - abs(y + 200) * 0.05 + 3 * random.Random(x * 9973 + y).random()
+
+
+# The plain has no hollows, so it measures the machine. The valley takes about as long, but would
+# take seven times as long if each of its sills were flooded afresh.
+run, valley_seconds = timed_report([[[-115.62, 51.17], [-115.58, 51.17]]], rough_valley)
+assert run.returncode == 0 and "\nRoute 0: 4 HIGH\n" in run.stdout, run
+assert valley_seconds < 3 * plain_seconds, (valley_seconds, plain_seconds)

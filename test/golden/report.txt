@@ -20,3 +20,4 @@ Wall Creek: 4 HIGH
 
 This report clears no route. It maps a regional forecast onto a coarse grid, and avalanches
 can happen at any rating. Read the full bulletins, and judge the conditions in the field.
+Slopes behind a closed hollow of more than about 1 square km aren't traced.
