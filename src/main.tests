@@ -24,11 +24,12 @@ fn height_at(x: Int) -> Int {
 }
 
 // Some tests put other ground in the wall's place. A tarn has 2,000 cells, and `inlet` more.
-type Landscape = wall | tarn(inlet: Int)
+type Landscape = wall | ridge | tarn(inlet: Int)
 
 fn Landscape.height(self, x: Int, y: Int) -> F64 {
   match self {
     :wall => F64(height_at(x))
+    :ridge => F64(2500 - 10 * (x - 100).abs())
     :tarn(inlet) => {
       if (21 <= x <= 60 and -12 <= y <= 37) or (y == 12 and 60 < x <= 60 + inlet) { return 1699.7 }
       floor = if x <= 20 { 1500 + 10 * x } else { 1700 + 18 * max(0, x - 60) }
@@ -588,6 +589,16 @@ test "a tarn of 2,001 cells hides the bowl, and the report's last line warns of 
     expect run.exit_code == 0 and run.stdout.contains("\nFoot: 1 LOW\n")
     expect run.stdout.lines().last()
       == "Slopes behind a closed hollow of more than about 1 square km aren't traced."
+  })
+}
+
+test "a tile of zeros is missing terrain" with Peers = Servers { landscape: :ridge } {
+  with_front(() => {
+    zeros = json.object().put("heights", List.filled(64 * 64, 0)).finish()
+    set_peer_behavior("terrain", Behavior { path: "/tiles/14/2933/5471", body: zeros })
+    run = run_command("routes")
+    expect run.stdout.contains("\nFoot: UNKNOWN, treat as at least 4 HIGH\n") and run.exit_code == 1
+    expect run.stdout.contains("Unknown: terrain is missing in tile 14/2933/5471 (it has holes)\n")
   })
 }
 
