@@ -52,6 +52,9 @@ fn is_answer(reply: web.SendResult, tile: Tile, took: Duration) -> Bool {
 data TileBody is Json { heights: List<F64?> }
 
 fn tile_from(reply: web.SendResult) -> Tile {
+  // **No ground is at a height of 0,** however the server wrote it.
+  claim if result is :loaded(heights) { not heights.has(0) }
+
   :response(response) = reply else return :missing(reply.describe())
   if response.status != 200 { return :missing("status {response.status}") }
   body = json.decode<TileBody>(response.body) catch e { return :missing("unreadable: {e.text()}") }

@@ -24,9 +24,20 @@ test first_height {
   "9000"    => 9000_00
   "9000.01" => none
   "null"    => none
+  "0"       => none
+  "-0.0"    => none
+  "1e-30"   => none
   "-9999"   => none
   "32767"   => none
   "3.4e38"  => none
+}
+
+test "a height is kept to the nearest centimetre, and is a hole just if that's 0" {
+  tenths_of_mm = each(-150..=150)
+  if tenths_of_mm.abs() % 100 == 50 { return }  // Halves could go either way.
+  nearest_cm = (tenths_of_mm + 50).floor_div(100)
+  expect first_height("{tenths_of_mm}e-4")
+    == if nearest_cm == 0 { none } else { Height(nearest_cm) }
 }
 
 test "a tile that's absent, damaged or the wrong size is missing" {
