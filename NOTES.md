@@ -3,9 +3,6 @@
 ## Open questions
 - **Which servers?** The spec names none, and gives no formats. README.md defines a small one for
   each. A real provider needs an adapter, or a change to the module that calls it.
-- **Can a height of 0 mean "no data"?** We take it as sea level, so a tile of zeros hides the slopes
-  in it and behind it, with no UNKNOWN. No ground in Alberta is that low, so it could count as a
-  hole, but then the program couldn't be used on a coast.
 - **How far can a slope reach?** The spec says "drain toward it", so every such slope counts,
   however gentle or distant. A route in a creek bed is therefore rated by the whole basin upstream.
   The trace also fans out by up to 45° from the fall line, and a route inside a small hollow may be

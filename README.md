@@ -64,8 +64,9 @@ FeatureCollection of Polygons and MultiPolygons, with properties like these:
 `considerable`, `high` or `extreme`, and anything else leaves its band unrated.
 
 `GET $TERRAIN_URL/tiles/14/X/Y` gives that web-map (Web Mercator) tile as `{"heights": [...]}`: 64
-rows of 64 heights in metres, from the north-west corner, with null for no data. A cell is about
-24 m wide in Alberta, so smaller features can't be seen.
+rows of 64 heights in metres, from the north-west corner, with null for no data. A height that's 0
+to the nearest centimetre is a hole too, so the program doesn't suit a coast. A cell is about 24 m
+wide in Alberta, so smaller features can't be seen.
 
 ## What's proved
 These hold for any routes, heights and bulletins, once they've been read and the routes cut into

@@ -63,5 +63,8 @@ fn tile_from(reply: web.SendResult) -> Tile {
   :loaded(heights)
 }
 
-// Grids often mark a hole with a number such as -9999, which mustn't be taken for a low height.
-fn height_from(metres: F64) -> Height? { Height.of(try (metres * 100.0).round().to_int()) }
+// Grids often mark a hole with 0 or a number such as -9999, which mustn't be taken for a height.
+fn height_from(metres: F64) -> Height? {
+  centimetres = try (metres * 100.0).round().to_int()
+  if centimetres == 0 { none } else { Height.of(centimetres) }
+}

@@ -63,13 +63,13 @@ test "tiles that the server doesn't have are no reason to stop asking" {
 
 test "each tile is matched with its own id, across batches" {
   by_url = Map.of(ids(20), id => {
-    ("https://terrain.example/tiles/14/{id.x}/7", web.reply(200, tile_starting("{id.x}")))
+    ("https://terrain.example/tiles/14/{id.x}/7", web.reply(200, tile_starting("{id.x + 1}")))
   })
 
   var server = TerrainServer.new("https://terrain.example")
   tiles = with Http = web.FakeHttp { by_url } { server.tiles(ids(20)) }
   for id in ids(20) {
-    expect tiles[id.x] is :loaded(heights) and heights[0] == Height(id.x * 100)
+    expect tiles[id.x] is :loaded(heights) and heights[0] == Height((id.x + 1) * 100)
   }
 }
 
