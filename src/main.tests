@@ -602,6 +602,39 @@ test "a tile of zeros is missing terrain" with Peers = Servers { landscape: :rid
   })
 }
 
+// The lines about Foot's one stretch.
+fn stretch_lines(run: CommandResult) -> List<Text> {
+  section = run.stdout.split_text("\n\n").first_where(part => part.starts_with("Foot: ")) else ""
+  section.lines().filter_map(line => line.strip_prefix("  ").map(rest => "{rest}"))
+}
+
+// The object with this member's value replaced, or left out.
+fn with_member(object: Str, name: Str, value: Str?) -> Text {
+  member = value.map(written => "\"{name}\":{written},") else ""
+  object.replace("\"{name}\":", "{member}\"unused_{name}\":")
+}
+
+test "an unreadable problem or time doesn't throw away a HIGH rating"
+    with Peers = Servers { landscape: :ridge } {
+  with_front(() => {
+    now = Clock.now()
+    issue = each(
+      front_bulletin(now, usual, [problem("Glide slab", "alpine", "lee"), wind_slab()]),
+      with_member(front_bulletin(now, usual, [wind_slab()]), "expires", `"tomorrow"`),
+    )
+    Peers.publish(front_with(issue), usual_front(now - 24h))
+    run = run_command("routes")
+    expect stretch_lines(run) == [
+      "0 to 120 m: UNKNOWN, treat as at least 4 HIGH",
+      "  Unknown: the bulletin for Front can't be read in full",
+      "  Rating is from slopes above the route in Front: alpine W (no clear aspect)",
+      "  Wind slab above the route in Front: alpine W (no clear aspect)",
+      "  Since yesterday: can't tell (yesterday: 4 HIGH)",
+    ]
+    expect run.exit_code == 1 and run.stdout.contains("\nBulletin for Front: UNKNOWN\n\n")
+  })
+}
+
 // ## A plain model of the report
 // It's written from the spec, and shares no code with the program. All of the wall faces west.
 
