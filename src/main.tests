@@ -635,6 +635,65 @@ test "an unreadable problem or time doesn't throw away a HIGH rating"
   })
 }
 
+// Spoils a time, the list of problems, or a problem that it adds to the list. Returns the bulletin,
+// and the problems that can still be read.
+fn drawn_damage(
+  edit rng: random.Rng,
+  at: Moment,
+  ratings: [Str; 3],
+  problems: [Text],
+) -> (Text, List<Text>) {
+  junk: [Str?] = [none, "null", "7", `""`, "true", `{"n": 1}`]
+  value = junk[rng.below(junk.size)]
+  part = ["issued", "expires", "problems", "kind", "bands", "aspects", "item"][rng.below(7)]
+  if ["issued", "expires", "problems"].has(part) {
+    issue = with_member(front_bulletin(at, ratings, problems), part, value)
+    return (issue, if part == "problems" { [] } else { copy problems })
+  }
+
+  var listed = copy problems
+  spoiled = if part == "item" {
+    "{value else "[]"}"
+  } else {
+    with_member(problem("Glide slab", "treeline", "w"), part, value)
+  }
+
+  listed.insert(rng.below(listed.size + 1), spoiled)
+  (front_bulletin(at, ratings, listed), copy problems)
+}
+
+test "what can be read of a damaged bulletin counts as an expired one does, on either day" (
+  seed: u64,
+) with Peers = Servers { landscape: :ridge } {
+  var rng = random.new(seed)
+  ratings = [scale[rng.below(6)], scale[rng.below(6)], scale[rng.below(6)]]
+  problems =
+    [wind_slab(), problem("Wet loose", "below_treeline", "w")].filter(_ => rng.below(4) > 0)
+  is_today = each(true, false)
+  with_front(() => {
+    (now, then) = (Clock.now(), Clock.now() - 24h)
+    at = if is_today { now } else { then }
+
+    // It may have expired too, which is then no reason for a second doubt.
+    (damaged, readable) = drawn_damage(edit rng, at - 24h * rng.below(2), ratings, problems)
+    runs = [damaged, front_bulletin(at - 24h, ratings, readable)].map(issue => {
+      if is_today {
+        Peers.publish(front_with(issue), usual_front(then))
+      } else {
+        Peers.publish(usual_front(now), front_with(issue))
+      }
+
+      run_command("routes")
+    })
+
+    expect runs[0].exit_code == if is_today { 1 } else { 0 }
+    expect runs[0].stdout.contains("\nBulletin for Front: UNKNOWN\n\n") == is_today
+    expect stretch_lines(runs[0]) == stretch_lines(runs[1]).map(line => {
+      line.replace("has expired, so what's shown from it is old", "can't be read in full")
+    })
+  })
+}
+
 // ## A plain model of the report
 // It's written from the spec, and shares no code with the program. All of the wall faces west.
 
