@@ -7,15 +7,6 @@
   however gentle or distant. A route in a creek bed is therefore rated by the whole basin upstream.
   The trace also fans out by up to 45° from the fall line, and a route inside a small hollow may be
   rated by its far side. A runout angle would report less, but choosing one is a guide's decision.
-- **Is "unknown" enough to keep a rating from being lowered?** We took the stricter reading. The
-  stretch says UNKNOWN, and also keeps a number: an expired bulletin's ratings still count, and
-  missing ground counts as every height band and direction of every region within the trace's reach.
-  In three cases, the stretch says UNKNOWN with a number that may be too low:
-  - A region is beyond `--reach`. Counting every region instead would give any gap the worst rating
-    that the server has anywhere.
-  - A bulletin's ratings can be read, but one of its problems or times can't. We could keep those
-    ratings.
-  - A region has no bulletin today, or the server is down. We could keep yesterday's ratings.
 - **Is a change below the highest rating a change?** Only a stretch's highest rating is compared. If
   the route's own band goes from LOW to HIGH, under a slope that was already HIGH, the report says
   "same rating". It could list each band that changed, at the cost of more lines.
@@ -32,8 +23,11 @@
 5. Each stretch shows the highest rating that applies, and every problem that touches it.
 6. No slope that drains toward the route is left out silently, whichever tile it's in. One behind a
    closed hollow of more than 2,000 cells isn't traced, and every report says so.
+7. A bulletin that can't be read in full is shown as unknown, and lowers no rating that can be read.
 
 ## Other rules
+- A region beyond `--reach` doesn't count toward "treat as at least", and yesterday's ratings don't
+  stand in for an absent bulletin. So that number may be too low, though the stretch says UNKNOWN.
 - A cell drains toward each neighbour that's more than 0.707 (cos 45°) times as steep as its
   steepest one, so the trace covers both sides of the fall line. Level ground drains toward all of
   its level neighbours.
@@ -42,13 +36,13 @@
 - A height exactly on the boundary between two bands is in both.
 - Level ground, and ground at or beside a missing height, faces every direction.
 - A problem with an empty list of bands, or of directions, applies to all of them. If either list is
-  absent, its bulletin can't be read.
+  absent, the problem can't be read.
 - A cell is in a region if its centre is. Where regions overlap, all of them apply.
 - A height below -500 m or above 9,000 m is a hole in the tile.
 - A call is tried up to three times. Once eight tiles in a row get no answer, or take 5 s or more
   to fail with anything but a 404, the rest are taken as missing without being asked for.
-- A bulletin that can't be read in full isn't used. If a region's name, outline or treeline can't be
-  read, none of that day's bulletins are.
+- A problem that can't be read is left out whole. A bulletin that isn't an object counts as absent.
+  If a region's name, outline or treeline can't be read, none of that day's bulletins are used.
 - A bulletin is in force from its issue time until, but not at, its expiry, however far off that is.
   That's judged when the report is printed. One that's dated in the future is treated as expired.
 - A route goes by its title, or by its name if the title is absent or blank.

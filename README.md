@@ -26,9 +26,9 @@ nothing, and prints times in the machine's zone, or in `TZ`.
 - **ROUTES** is a GeoJSON FeatureCollection. Each line is a route, and needs a `title` or a `name`.
   Each part of a MultiLineString is a route of its own, and points are skipped.
 - **Stretches** are 250 m long on the map. Neighbours that read the same are printed as one.
-- **UNKNOWN** means that a bulletin is expired, absent or unrated, or that terrain is missing. The
-  next lines say which. In `UNKNOWN, treat as at least 4 HIGH`, the number includes expired
-  bulletins, and the worst that missing ground within the reach could be.
+- **UNKNOWN** means that a bulletin is expired, absent, unrated or can't be read in full, or that
+  terrain is missing. The next lines say which. In `UNKNOWN, treat as at least 4 HIGH`, the number
+  includes expired and damaged bulletins, and the worst that missing ground within the reach could be.
 - **A closed hollow of more than 2,000 cells, about 1 square km, hides the slopes behind it,** even
   if it's only a lake that lies just below its outlet. Every report ends with that warning. Any
   smaller hollow overflows, whatever its depth.
@@ -61,7 +61,9 @@ FeatureCollection of Polygons and MultiPolygons, with properties like these:
 ```
 
 `treeline` is in whole metres, and `bulletin` may be null. A rating is `low`, `moderate`,
-`considerable`, `high` or `extreme`, and anything else leaves its band unrated.
+`considerable`, `high` or `extreme`, and anything else leaves its band unrated. If a bulletin's
+times, its list of problems or one problem can't be read, its ratings and its other problems still
+count, as an expired bulletin's do.
 
 `GET $TERRAIN_URL/tiles/14/X/Y` gives that web-map (Web Mercator) tile as `{"heights": [...]}`: 64
 rows of 64 heights in metres, from the north-west corner, with null for no data. A height that's 0
@@ -69,8 +71,15 @@ to the nearest centimetre is a hole too, so the program doesn't suit a coast. A 
 wide in Alberta, so smaller features can't be seen.
 
 ## What's proved
-These hold for any routes, heights and bulletins, once they've been read and the routes cut into
-stretches. They're about runs that finish: it isn't proved that the program can't hang or crash.
+These hold for any routes, heights and bulletins. Apart from the first group, they begin once those
+have been read and the routes cut into stretches. They're about runs that finish: it isn't proved
+that the program can't hang or crash.
+
+**Reading**
+- No tile that's fetched has a height of 0.
+- A bulletin that's an object keeps each rating that can be read. If its times or any of its problems
+  can't be read, it's never in force, so a stretch that depends on it says UNKNOWN. That it keeps its
+  other problems is only tested.
 
 **The trace**
 - It starts from all of a stretch's cells. Either it reports a gap, or it has seen the ground all
@@ -104,7 +113,7 @@ stretches. They're about runs that finish: it isn't proved that the program can'
 - Once a report is made, the exit code is 0 only if it was all printed and no stretch is unknown.
 
 ## What's only tested
-- Reading the routes and the servers' answers, and what happens when a server fails.
+- The rest of reading the routes and the servers' answers, and what happens when a server fails.
 - That each day gets its own bulletins and its own classes of ground, and that expiry is judged by
   the time of printing.
 - Cutting a route into stretches that follow on from each other, and which cells each one crosses.

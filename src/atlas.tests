@@ -1,4 +1,4 @@
-import ./bulletin { Bulletin, Danger, Ratings, Treeline }
+import ./bulletin { Bulletin, Danger, Period, Ratings, Treeline }
 import ./hollows { Floods }
 import ./landscapes { first_tile, tile_of }
 import ./rating { Rating }
@@ -20,7 +20,8 @@ fn square(west: Int, north: Int, side: Int) -> Ring {
 
 fn area_of(take outline: List<Polygon>, alpine: Danger = :low, lower: Danger = :low) -> Area {
   ratings = Ratings { alpine, treeline: lower, below_treeline: lower }
-  issue = Bulletin { issued: Moment.epoch(), expires: Moment.epoch() + 24h, ratings, problems: [] }
+  period = Period { issued: Moment.epoch(), expires: Moment.epoch() + 24h }
+  issue = Bulletin { period, ratings, problems: [] }
   treeline = Treeline { bottom: 1900, top: 2300 }
   Area { region: Region { name: "", treeline, bulletin: issue }, outline }
 }

@@ -68,8 +68,12 @@ pub fn Ratings.of(self, band: Band) -> Danger? {
   }
 }
 
-pub data Bulletin { issued: Moment, expires: Moment, ratings: Ratings, problems: List<Problem> }
+pub data Period { issued: Moment, expires: Moment }
 
-pub fn Bulletin.is_in_force(self, now: Moment) -> Bool { @issued <= now < @expires }
+// A bulletin that couldn't be read in full has no period, so it's never in force. It keeps the
+// ratings and problems that could be read.
+pub data Bulletin { period: Period?, ratings: Ratings, problems: List<Problem> }
+
+pub fn Period.has(self, now: Moment) -> Bool { @issued <= now < @expires }
 
 pub data Region { name: Text, treeline: Treeline, bulletin: Bulletin? }

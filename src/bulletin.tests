@@ -40,9 +40,9 @@ test "a problem that names only bands faces every way" {
 test "a bulletin is in force from its issue until, but not at, its expiry" {
   issued = Moment.epoch()
   ratings = Ratings { alpine: :high, treeline: :moderate, below_treeline: none }
-  bulletin = Bulletin { issued, expires: issued + 24h, ratings, problems: [] }
-  expect not bulletin.is_in_force(issued - 1ms)
-  expect bulletin.is_in_force(issued) and bulletin.is_in_force(issued + 24h - 1ms)
-  expect not bulletin.is_in_force(issued + 24h)
+  period = Period { issued, expires: issued + 24h }
+  expect not period.has(issued - 1ms)
+  expect period.has(issued) and period.has(issued + 24h - 1ms)
+  expect not period.has(issued + 24h)
   expect Band.all.map(band => ratings.of(band)) == [some(Danger.high), some(:moderate), none]
 }

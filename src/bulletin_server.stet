@@ -2,7 +2,7 @@
 import json
 import web
 import ./atlas { Area, Polygon }
-import ./bulletin { Aspect, Band, Bulletin, Danger, Problem, Ratings, Region, Treeline }
+import ./bulletin { Aspect, Band, Bulletin, Danger, Period, Problem, Ratings, Region, Treeline }
 import ./grid
 
 pub type BulletinServer { api: web.Client }
@@ -56,27 +56,79 @@ fn read_region(node: json.Node) -> Region {
   top = node.at("treeline").at("top").int(min: bottom)
 
   // A damaged bulletin only makes its own region unknown.
-  issue = read_bulletin(node.at("bulletin")) catch e {
-    Log.line("approach: can't read the bulletin for {name}: {e}")
-    none
+  var flaws = List<json.Error>()
+  issue = read_bulletin(node.at("bulletin"), edit flaws)
+  if flaws.first() is some(flaw) {
+    Log.line("approach: can't read the bulletin for {name}: {flaw}")
   }
 
   Region { name, treeline: Treeline { bottom, top }, bulletin: issue }
 }
 
-fn read_bulletin(node: json.Node) -> Bulletin? {
+// Keeps all that it can read, and adds what it can't to `flaws`.
+fn read_bulletin(node: json.Node, edit flaws: List<json.Error>) -> Bulletin? {
+  // **Damage loses no rating.** Any object is a bulletin, with each rating that can be read.
+  claim if node.has_value() and node.entries() succeeds {
+    result is some(issue) and every band in Band.all {
+      issue.ratings.of(band) == read_danger(node.at("ratings").at(band.name))
+    }
+  }
+
+  // **Damage is never hidden.** There's only a period if the times and every problem were read.
+  claim if result is some(issue) and issue.period is not none {
+    read_period(node) succeeds and has_every_problem(issue.problems, node.at("problems"))
+  }
+
   if not node.has_value() { return none }
+  _ = node.entries() catch e {
+    flaws.push(e)
+    return none
+  }
+
+  period = some(read_period(node)) catch e {
+    flaws.push(e)
+    none
+  }
+
+  problems = read_problems(node.at("problems"), edit flaws)
   ratings = node.at("ratings")
   Bulletin {
-    issued: node.at("issued").decode<Moment>(),
-    expires: node.at("expires").decode<Moment>(),
+    period: if flaws.is_empty() { period } else { none },
     ratings: Ratings {
       alpine: read_danger(ratings.at("alpine")),
       treeline: read_danger(ratings.at("treeline")),
       below_treeline: read_danger(ratings.at("below_treeline")),
     },
-    problems: node.at("problems").list(problem => read_problem(problem)),
+    problems,
   }
+}
+
+fn read_period(node: json.Node) -> Period {
+  Period {
+    issued: node.at("issued").decode<Moment>(),
+    expires: node.at("expires").decode<Moment>(),
+  }
+}
+
+spec fn has_every_problem(problems: [Problem], node: json.Node) -> Bool {
+  node.items() returns items and problems.size == items.list().size
+}
+
+fn read_problems(node: json.Node, edit flaws: List<json.Error>) -> List<Problem> {
+  claim flaws.size > old flaws.size
+    or (flaws.size == old flaws.size and has_every_problem(result, node))
+
+  items = node.items() catch e {
+    flaws.push(e)
+    return []
+  }
+
+  var problems = List<Problem>()
+  for item in items.list() {
+    problems.push(read_problem(item)) catch e { flaws.push(e) }
+  }
+
+  problems
 }
 
 // Anything that isn't on the danger scale, such as "early_season", leaves the band unrated.

@@ -28,17 +28,28 @@ test "a region is read with its bulletin" {
     name: "Front Ranges",
     treeline: Treeline { bottom: 1900, top: 2300 },
     bulletin: Bulletin {
-      issued: Moment.epoch() + 23h,
-      expires: Moment.epoch() + 47h,
+      period: Period { issued: Moment.epoch() + 23h, expires: Moment.epoch() + 47h },
       ratings: Ratings { alpine: :high, treeline: :moderate, below_treeline: none },
       problems: [Problem { kind: "Wind slab", bands: [:alpine], aspects: [:n, :ne] }],
     },
   }
 }
 
-test "a bulletin that's only partly understood isn't used" {
-  word = each(`"ne"`, `"expires"`, `"problems"`, `"aspects"`, `"bulletin"`)
+test "a bulletin that's only partly understood keeps its ratings, and is never in force" {
+  word = each(`"ne"`, `"expires"`, `"problems"`, `"aspects"`)
   areas = fetched([web.reply(200, sample.replace(word, `"other"`))])
+  slab = Problem { kind: "Wind slab", bands: [:alpine], aspects: [:n, :ne] }
+  expect areas.size == 1
+    and areas[0].region.bulletin == Bulletin {
+      period: none,
+      ratings: Ratings { alpine: :high, treeline: :moderate, below_treeline: none },
+      problems: if word == `"expires"` { [slab] } else { [] },
+    }
+}
+
+test "a bulletin that's absent, or isn't an object, isn't used" {
+  member = each("", `"bulletin": ` + each("null", "[]", `"high"`, "4") + ",")
+  areas = fetched([web.reply(200, sample.replace(`"bulletin"`, member + `"other"`))])
   expect areas.size == 1 and areas[0].region.bulletin is none
 }
 

@@ -324,7 +324,7 @@ test "a damaged bulletin is unknown, and leaves the other region's alone" {
     expect run.exit_code == 1
       and headlines(run) == [
         "Wall Creek: UNKNOWN, treat as at least 4 HIGH",
-        "0 to 500 m: UNKNOWN",
+        "0 to 500 m: UNKNOWN, treat as at least 2 MODERATE",
         "500 to 719 m: UNKNOWN, treat as at least 4 HIGH",
       ]
     expect run.stdout.contains("Bulletin for Valley: UNKNOWN\n")

@@ -2,17 +2,18 @@
 import ./bulletin { Danger, Region }
 import ./survey { Slope, Survey }
 
-// `highest` includes expired bulletins and the worst case for unseen ground. So when `is_unknown`
-// is set, it's the least that the stretch should be treated as.
+// `highest` includes expired and damaged bulletins, and the worst case for unseen ground. So when
+// `is_unknown` is set, it's the least that the stretch should be treated as.
 pub data Rating { highest: Danger?, is_unknown: Bool }
 
 // Why a slope's danger isn't known.
-pub type Doubt = unseen | no_bulletin | expired | premature | unrated
+pub type Doubt = unseen | no_bulletin | damaged | expired | premature | unrated
 
 pub fn doubt(slope: Slope, region: Region, now: Moment) -> Doubt? {
   issue = region.bulletin else return :no_bulletin
-  if not issue.is_in_force(now) {
-    return if now < issue.issued { :premature } else { :expired }
+  period = issue.period else return :damaged
+  if not period.has(now) {
+    return if now < period.issued { :premature } else { :expired }
   }
 
   if issue.ratings.of(slope.band) is none { return :unrated }
@@ -51,7 +52,8 @@ spec fn is_known(slope: Slope, regions: [Region], now: Moment) -> Bool {
     and published_level(slope, regions) > 0
     and regions.get(slope.region) is some(region)
     and region.bulletin is some(issue)
-    and issue.issued <= now < issue.expires
+    and issue.period is some(period)
+    and period.issued <= now < period.expires
 }
 
 pub fn rate(found: Survey, now: Moment) -> Rating {

@@ -1,4 +1,4 @@
-import ./bulletin { Bulletin, Problem, Ratings, Treeline }
+import ./bulletin { Bulletin, Period, Problem, Ratings, Treeline }
 import ./survey { Ground }
 
 const issued = Moment.epoch()
@@ -7,7 +7,7 @@ fn region(ratings: Ratings, lasts: Duration, take problems: List<Problem> = []) 
   Region {
     name: "",
     treeline: Treeline { bottom: 1900, top: 2300 },
-    bulletin: Bulletin { issued, expires: issued + lasts, ratings, problems },
+    bulletin: Bulletin { period: Period { issued, expires: issued + lasts }, ratings, problems },
   }
 }
 

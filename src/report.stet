@@ -1,7 +1,7 @@
 // Lays out the report.
 import printf
 import zone { Zone }
-import ./bulletin { Band, Region }
+import ./bulletin { Band, Bulletin, Region }
 import ./changes { Outlook }
 import ./findings { Findings, RouteFindings, StretchFindings }
 import ./rating { Rating }
@@ -77,11 +77,12 @@ fn regions_touched(found: Findings) -> List<Region> {
 }
 
 fn region_lines(region: Region, now: Moment, local: Zone) -> List<Text> {
-  issue = region.bulletin else return ["", "Bulletin for {region.name}: UNKNOWN"]
-  ratings = if issue.is_in_force(now) {
+  some(Bulletin { period: some(period), ratings, .. }) =
+    region.bulletin else return ["", "Bulletin for {region.name}: UNKNOWN"]
+  summary = if period.has(now) {
     Band.all
       .map(band => {
-        "{band.title} {wording.label(Rating { highest: issue.ratings.of(band), is_unknown: false })}"
+        "{band.title} {wording.label(Rating { highest: ratings.of(band), is_unknown: false })}"
       })
       .join(", ")
   } else {
@@ -90,8 +91,8 @@ fn region_lines(region: Region, now: Moment, local: Zone) -> List<Text> {
 
   [
     "",
-    "Bulletin for {region.name}: {ratings}",
-    "  Issued {local_time(issue.issued, local)}, valid until {local_time(issue.expires, local)}",
+    "Bulletin for {region.name}: {summary}",
+    "  Issued {local_time(period.issued, local)}, valid until {local_time(period.expires, local)}",
   ]
 }
 
@@ -192,11 +193,11 @@ fn passage(stretch: StretchFindings, found: Findings, now: Moment) -> Passage {
     result.details.has(line)
   }
 
-  // **Missing terrain and an expired bulletin say UNKNOWN.**
+  // **Missing terrain says UNKNOWN,** and so does a bulletin that's expired or damaged.
   claim if stretch.gaps.size > 0 or stretch.is_cut_off { result.label.starts_with("UNKNOWN") }
   claim every slope in stretch.today.slopes {
-    if stretch.today.regions[slope.region].bulletin is some(issue) and issue.expires <= now {
-      result.label.starts_with("UNKNOWN")
+    if stretch.today.regions[slope.region].bulletin is some(issue) {
+      result.label.starts_with("UNKNOWN") or (issue.period is some(period) and now < period.expires)
     }
   }
 

@@ -92,6 +92,7 @@ pub fn doubt_lines(found: Survey, now: Moment) -> List<Text> {
     lines.add(match rating.doubt(slope, region, now) else continue {
       :unseen => continue
       :no_bulletin => "{region.name} has no usable bulletin"
+      :damaged => "the bulletin for {region.name} can't be read in full"
       :expired => "the bulletin for {region.name} has expired, so what's shown from it is old"
       :premature => "the bulletin for {region.name} is dated in the future"
       :unrated => "{region.name} has no {slope.band.title} rating"

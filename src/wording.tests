@@ -1,4 +1,4 @@
-import ./bulletin { Bulletin, Danger, Problem, Ratings, Treeline }
+import ./bulletin { Bulletin, Danger, Period, Problem, Ratings, Treeline }
 import ./survey { Ground }
 
 fn label_of(highest: Danger?, is_unknown: Bool) -> Text { label(Rating { highest, is_unknown }) }
@@ -24,8 +24,7 @@ const issued = Moment.epoch()
 fn sample() -> Survey {
   treeline = Treeline { bottom: 1900, top: 2300 }
   issue = Bulletin {
-    issued,
-    expires: issued + 24h,
+    period: Period { issued, expires: issued + 24h },
     ratings: Ratings { alpine: :high, treeline: :moderate, below_treeline: none },
     problems: [
       Problem { kind: "Wind slab", bands: [:alpine, :treeline], aspects: [:n, :e] },
