@@ -694,6 +694,36 @@ test "what can be read of a damaged bulletin counts as an expired one does, on e
   })
 }
 
+fn front_after_rise() -> Text {
+  front_with(front_bulletin(Clock.now(), ["high", "moderate", "high"], [wind_slab()]))
+}
+
+test "a rise in the route's own band is shown, under a slope that was already HIGH"
+    with Peers = Servers { landscape: :ridge } {
+  with_front(() => {
+    Peers.publish(front_after_rise(), usual_front(Clock.now() - 24h))
+    lines = stretch_lines(run_command("routes"))
+    expect lines[0] == "0 to 120 m: 4 HIGH"
+      and lines.last_items(4) == [
+        "  Since yesterday: same rating",
+        "    Below treeline on the route: UP from 1 LOW to 4 HIGH",
+        "    Treeline above the route: down from 3 CONSIDERABLE to 2 MODERATE",
+        "    Below treeline above the route: UP from 1 LOW to 4 HIGH",
+      ]
+  })
+}
+
+test "no band is compared with a bulletin that had expired"
+    with Peers = Servers { landscape: :ridge } {
+  with_front(() => {
+    Peers.publish(front_after_rise(), usual_front(Clock.now() - 48h))
+    lines = stretch_lines(run_command("routes"))
+    expect lines.last()
+      == "  Since yesterday: can't tell (yesterday: UNKNOWN, treat as at least 4 HIGH)"
+    expect not lines.any(line => line.contains("the route: "))
+  })
+}
+
 // ## A plain model of the report
 // It's written from the spec, and shares no code with the program. All of the wall faces west.
 
