@@ -1,5 +1,6 @@
 // These tests run the real main against two fake servers, on a simulated network and clock. Each
 // begins on 2027-03-01 at 09:00 UTC.
+import arrays
 import json
 import random
 import time
@@ -937,5 +938,87 @@ test "a problem has changed if it came to some ground or left it, whatever the b
     report = run_command("routes").stdout
     expect slabs_in(report, "New: ") == today.slabs_beyond(before)
     expect slabs_in(report, "No longer listed: ") == before.slabs_beyond(today)
+  })
+}
+
+// ## Changes in each band
+// Two regions share the wall, and their border, treelines and ratings may all change overnight.
+
+data Zone { bottom: Int, top: Int, levels: [Level; 3] }
+data Zones { border: Int, west: Zone, east: Zone }
+
+// With the lowest treeline, the route is in the alpine. With the highest, the wall has no alpine.
+fn drawn_zone(edit rng: random.Rng) -> Zone {
+  (bottom, top) =
+    [(1900, 2300), (1900, 2300), (1200, 1400), (1520, 2000), (2200, 2600)][rng.below(5)]
+  Zone { bottom, top, levels: [1 + rng.below(5), 1 + rng.below(5), 1 + rng.below(5)] }
+}
+
+fn Zone.published(self, at: Moment, name: Str, west: Int, east: Int) -> Text {
+  issue = front_bulletin(at, arrays.map(@levels, level => scale[level]), [])
+  treeline = json.object().put("bottom", @bottom).put("top", @top).finish()
+  region(name, treeline, [(west, -50), (east, -50), (east, 99), (west, 99)], issue)
+}
+
+fn Zones.published(self, at: Moment) -> Text {
+  collection([@west.published(at, "West", -50, @border), @east.published(at, "East", @border, 200)])
+}
+
+// The highest level of this band on the wall, from one x to another.
+fn Zones.highest(self, band: Elevation, from: Int, to: Int) -> Int? {
+  List
+    .filled_by(to - from + 1, at => from + at)
+    .filter_map(x => {
+      zone = if x < @border { @west } else { @east }
+      is_in_band = match band {
+        :alpine => height_at(x) >= zone.top
+        :treeline => zone.bottom <= height_at(x) <= zone.top
+        :below_treeline => height_at(x) <= zone.bottom
+      }
+
+      if is_in_band { Int(zone.levels[Int(band)]) } else { none }
+    })
+    .max()
+}
+
+fn level_words(level: Int) -> Text { "{level} {scale[level].upper_ascii()}" }
+
+test "each band whose highest rating changed has a line, whatever the borders and treelines" (
+  seed: u64,
+) {
+  var rng = random.new(seed)
+  borders = [12, 30, 70, 105]
+  before = Zones {
+    border: borders[rng.below(4)],
+    west: drawn_zone(edit rng),
+    east: drawn_zone(edit rng),
+  }
+
+  var today = copy before
+  if rng.below(2) == 0 { today.border = borders[rng.below(4)] }
+  if rng.below(2) == 0 { today.west = drawn_zone(edit rng) }
+  if rng.below(2) == 0 { today.east = drawn_zone(edit rng) }
+
+  var expected = List<Text>()
+  for (place, from, to) in [("on the route", 10, 14), ("above the route", 15, 110)] {
+    for band in Elevation.all {
+      (some(was), some(now)) =
+        (before.highest(band, from, to), today.highest(band, from, to)) else continue
+      if was == now { continue }
+      title = ["Alpine", "Treeline", "Below treeline"][Int(band)]
+      way = if now > was { "UP" } else { "down" }
+      expected.push("    {title} {place}: {way} from {level_words(was)} to {level_words(now)}")
+    }
+  }
+
+  with_servers(() => {
+    Peers.publish(today.published(Clock.now()), before.published(Clock.now() - 24h))
+    write_file("routes", collection([route("Foot", [(10, 30), (14, 30)])]))
+    lines = stretch_lines(run_command("routes"))
+    since =
+      lines.find_where(line => line.contains("Since yesterday")) else panic("it's always there")
+    expect lines[since + 1..] == expected
+    expect lines[since].ends_with("same rating and problems")
+      == (expected.is_empty() and lines[since].contains("same"))
   })
 }

@@ -47,6 +47,28 @@ spec fn published_level(slope: Slope, regions: [Region]) -> Int {
   rated?.level else 0
 }
 
+// Whether no slope in the same place and band is rated higher.
+spec fn tops_its_band(slope: Slope, found: Survey) -> Bool {
+  every other in found.slopes {
+    if other.place == slope.place and other.band == slope.band {
+      published_level(other, found.regions) <= published_level(slope, found.regions)
+    }
+  }
+}
+
+// Whether some place has a band in both surveys, and its highest rating isn't the same in them.
+pub spec fn differ_in_a_band(before: Survey, after: Survey) -> Bool {
+  any was in before.slopes {
+    any now in after.slopes {
+      was.place == now.place
+        and was.band == now.band
+        and tops_its_band(was, before)
+        and tops_its_band(now, after)
+        and published_level(was, before.regions) != published_level(now, after.regions)
+    }
+  }
+}
+
 spec fn is_known(slope: Slope, regions: [Region], now: Moment) -> Bool {
   slope.place != :unseen
     and published_level(slope, regions) > 0

@@ -193,6 +193,8 @@ fn passage(stretch: StretchFindings, found: Findings, now: Moment) -> Passage {
     result.details.has(line)
   }
 
+  claim every line in since_yesterday(stretch, found.yesterday, now) { result.details.has(line) }
+
   // **Missing terrain says UNKNOWN,** and so does a bulletin that's expired or damaged.
   claim if stretch.gaps.size > 0 or stretch.is_cut_off { result.label.starts_with("UNKNOWN") }
   claim every slope in stretch.today.slopes {
@@ -202,7 +204,6 @@ fn passage(stretch: StretchFindings, found: Findings, now: Moment) -> Passage {
   }
 
   today = outlook(:today, stretch.today, now)
-  yesterday = outlook(:yesterday, stretch.yesterday, found.yesterday)
   var details = wording.doubt_lines(stretch.today, now)
   if stretch.gaps.first() is some(gap) {
     more = if stretch.gaps.size > 1 { ", and {stretch.gaps.size - 1} more" } else { "" }
@@ -222,13 +223,23 @@ fn passage(stretch: StretchFindings, found: Findings, now: Moment) -> Passage {
   }
 
   details += problems
-  details += wording.change_lines(
-    changes.compare(yesterday, today, stretch.patches),
+  details += since_yesterday(stretch, found.yesterday, now)
+  Passage { start: stretch.start, end: stretch.end, label: wording.label(today.rated), details }
+}
+
+fn since_yesterday(stretch: StretchFindings, then: Moment, now: Moment) -> List<Text> {
+  // **A change in a band is never passed off as no change.**
+  claim if rating.differ_in_a_band(stretch.yesterday, stretch.today) {
+    not result[0].ends_with("same rating and problems")
+  }
+
+  yesterday = outlook(:yesterday, stretch.yesterday, then)
+  wording.change_lines(
+    changes.compare(yesterday, outlook(:today, stretch.today, now), stretch.patches),
     yesterday.rated,
     stretch.yesterday.regions,
     stretch.today.regions,
   )
-  Passage { start: stretch.start, end: stretch.end, label: wording.label(today.rated), details }
 }
 
 fn outlook(day: Day, found: Survey, at: Moment) -> Outlook {
