@@ -7,9 +7,6 @@
   however gentle or distant. A route in a creek bed is therefore rated by the whole basin upstream.
   The trace also fans out by up to 45° from the fall line, and a route inside a small hollow may be
   rated by its far side. A runout angle would report less, but choosing one is a guide's decision.
-- **Is a change below the highest rating a change?** Only a stretch's highest rating is compared. If
-  the route's own band goes from LOW to HIGH, under a slope that was already HIGH, the report says
-  "same rating". It could list each band that changed, at the cost of more lines.
 - **Should a routes file be read more loosely, or more strictly?** A polygon, or a feature with no
   geometry, means no report, and could be skipped as points are. A route may be any length, so a
   stray GPS point at 0, 0 asks for some 8,000 tiles.
@@ -24,6 +21,8 @@
 6. No slope that drains toward the route is left out silently, whichever tile it's in. One behind a
    closed hollow of more than 2,000 cells isn't traced, and every report says so.
 7. A bulletin that can't be read in full is shown as unknown, and lowers no rating that can be read.
+8. "Same rating and problems" is never said when a band's highest rating changed, on the route or
+   above it.
 
 ## Other rules
 - A region beyond `--reach` doesn't count toward "treat as at least", and yesterday's ratings don't

@@ -18,6 +18,8 @@ The report includes:
         Rating is from slopes above the route in Demo Front: alpine S SW W NW
         Wind slab above the route in Demo Front: alpine W NW; treeline W
         Since yesterday: UP from 2 MODERATE
+          Alpine above the route: UP from 2 MODERATE to 4 HIGH
+          Treeline above the route: UP from 2 MODERATE to 3 CONSIDERABLE
           New: Wind slab above the route in Demo Front: alpine W NW; treeline W
 
 For your own servers, set `BULLETIN_URL` and `TERRAIN_URL`, and run `tmp/main ROUTES`. It saves
@@ -29,6 +31,9 @@ nothing, and prints times in the machine's zone, or in `TZ`.
 - **UNKNOWN** means that a bulletin is expired, absent, unrated or can't be read in full, or that
   terrain is missing. The next lines say which. In `UNKNOWN, treat as at least 4 HIGH`, the number
   includes expired and damaged bulletins, and the worst that missing ground within the reach could be.
+- **Since yesterday** compares the stretch's rating. If both days are known, it then has a line for
+  each height band whose highest rating changed, on the route and above it. Each day goes by its own
+  regions and treelines, and a band that the place has on only one day is left out.
 - **A closed hollow of more than 2,000 cells, about 1 square km, hides the slopes behind it,** even
   if it's only a lake that lies just below its outlet. Every report ends with that warning. Any
   smaller hollow overflows, whatever its depth.
@@ -101,6 +106,8 @@ that the program can't hang or crash.
 - A problem is found on some ground in its region exactly when it isn't ruled out, by naming only
   other bands or only other directions.
 - No trend is given if either day is unknown, and no problem is called gone if today is.
+- If both days are known, a band is among the changes exactly when a place has it on both, with a
+  different highest rating. A stretch with such a band never reads "same rating and problems".
 - Each traced cell that has a height is classed by both days' regions. Given those classes, a problem
   is among the changes exactly when only one day lists it in those words, unless its ground was seen
   and the other day has that kind of problem on all of it.

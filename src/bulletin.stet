@@ -9,10 +9,10 @@ pub table Danger | level: Int | title: Str {
   extreme        | 5          | "EXTREME"
 }
 
-pub table Band   | title: Str {
-  alpine         | "alpine"
-  treeline       | "treeline"
-  below_treeline | "below treeline"
+pub table Band   | title: Str       | heading: Str {
+  alpine         | "alpine"         | "Alpine"
+  treeline       | "treeline"       | "Treeline"
+  below_treeline | "below treeline" | "Below treeline"
 }
 
 // The direction that a slope faces, clockwise from north.

@@ -1,6 +1,7 @@
 // Compares a stretch with the same ground under yesterday's bulletins.
-import ./rating { Rating, Touch, level }
-import ./survey { Day, Patch, Slope }
+import ./bulletin { Band, Danger }
+import ./rating { BandRatings, Rating, Touch, level }
+import ./survey { Day, Patch, Place, Slope }
 
 pub type Trend = up | same | down | unknown
 
@@ -17,10 +18,19 @@ pub fn trend(yesterday: Rating, today: Rating) -> Trend {
 }
 
 // What one day's bulletins say of a stretch.
-pub data Outlook { day: Day, rated: Rating, touches: List<Touch>, region_names: List<Text> }
+pub data Outlook {
+  day: Day,
+  rated: Rating,
+  bands: BandRatings,
+  touches: List<Touch>,
+  region_names: List<Text>,
+}
+
+pub data BandChange { place: Place, band: Band, was: Danger, now: Danger }
 
 pub data Change {
   trend: Trend,
+  bands: List<BandChange> = [],
   new: List<Touch> = [],
   perhaps_new: List<Touch> = [],  // listed today, and unknown yesterday
   gone: List<Touch> = [],
@@ -69,8 +79,32 @@ fn only_in(own: Outlook, other: Outlook, patches: [Patch]) -> List<Touch> {
   })
 }
 
+spec fn is_band_change(change: BandChange, yesterday: BandRatings, today: BandRatings) -> Bool {
+  yesterday.get((change.place, change.band)) == change.was
+    and today.get((change.place, change.band)) == change.now
+    and change.was != change.now
+}
+
+// A band that a place has on only one day is left out.
+fn band_changes(yesterday: BandRatings, today: BandRatings) -> List<BandChange> {
+  claim every change: BandChange {
+    result.has(change) == is_band_change(change, yesterday, today)
+  }
+
+  Place.all.flat_map(place => Band.all.filter_map(band => {
+    (was, now) = (try yesterday.get((place, band)), try today.get((place, band)))
+    if was == now { none } else { BandChange { place, band, was, now } }
+  }))
+}
+
 pub fn compare(yesterday: Outlook, today: Outlook, patches: [Patch]) -> Change {
   claim result.trend == trend(yesterday.rated, today.rated)
+
+  // **Each band whose highest rating changed is among the changes,** if both days are known.
+  claim every band: BandChange {
+    result.bands.has(band)
+      == (result.trend != :unknown and is_band_change(band, yesterday.bands, today.bands))
+  }
 
   // **Each problem that came or went is among the changes,** and nothing else is. It's only called
   // gone if today is fully known, and only called new if yesterday is.
@@ -89,6 +123,7 @@ pub fn compare(yesterday: Outlook, today: Outlook, patches: [Patch]) -> Change {
   }
 
   var change = Change { trend: trend(yesterday.rated, today.rated) }
+  if change.trend != :unknown { change.bands = band_changes(yesterday.bands, today.bands) }
   added = only_in(today, yesterday, patches)
   if yesterday.rated.is_unknown { change.perhaps_new = added } else { change.new = added }
   dropped = only_in(yesterday, today, patches)

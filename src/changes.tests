@@ -6,7 +6,7 @@ fn slab(band: Band, region: Size = 0) -> Touch {
 
 fn outlook(highest: Danger, take touches: List<Touch>, is_unknown: Bool = false) -> Outlook {
   rated = Rating { highest, is_unknown }
-  Outlook { day: :today, rated, touches, region_names: ["East", "West"] }
+  Outlook { day: :today, rated, bands: Map(), touches, region_names: ["East", "West"] }
 }
 
 fn compared(before: Outlook, today: Outlook, patches: [Patch] = []) -> Change {

@@ -813,6 +813,28 @@ fn Day.slabs(self, is_north: Bool) -> List<(Text, Elevation)> {
   })
 }
 
+fn band_line(band: Elevation, place: Str, was: Int, now: Int) -> Text {
+  title = ["Alpine", "Treeline", "Below treeline"][Int(band)]
+  way = if now > was { "UP" } else { "down" }
+  "{title} {place}: {way} from {was} {scale[was].upper_ascii()} to {now} {scale[now].upper_ascii()}"
+}
+
+// The route is in the wall's lowest band.
+fn Day.band_lines(self, before: Day, is_north: Bool) -> List<Text> {
+  if not (@is_known(is_north) and before.is_known(is_north)) { return [] }
+  parts = [
+    ("on the route", 0),
+    ("above the route", 2),
+    ("above the route", 1),
+    ("above the route", 0),
+  ]
+  parts.filter_map(((place, at)) => {
+    (_, forecast, band) = @wall(is_north)[at]
+    (was, now) = (before.wall(is_north)[at].1.levels[Int(band)], forecast.levels[Int(band)])
+    if was == now { none } else { band_line(band, place, was, now) }
+  })
+}
+
 // Reads back the slabs above a route from the lines that begin with this heading.
 fn slabs_in(section: Str, heading: Str) -> Set<(Text, Elevation)> {
   Set.of(section.lines().flat_map(line => {
@@ -867,6 +889,10 @@ test "the report agrees with a plain model, and never says safe" (seed: u64) {
       }
 
       expect section.contains("Since yesterday: {trend}")
+      bands = today.band_lines(before, is_north)
+      after_trend = section.cut_text("Since yesterday").1 else ""
+      expect after_trend.lines()[1..].first_items(bands.size).map(line => "{line.trim()}") == bands
+      expect section.count("the route: ") == bands.size
       expect section.contains("Unknown: ") == not is_known
 
       (slabs, old_slabs) = (today.slabs(is_north), before.slabs(is_north))
@@ -964,24 +990,26 @@ fn Zones.published(self, at: Moment) -> Text {
   collection([@west.published(at, "West", -50, @border), @east.published(at, "East", @border, 200)])
 }
 
-// The highest level of this band on the wall, from one x to another.
-fn Zones.highest(self, band: Elevation, from: Int, to: Int) -> Int? {
-  List
-    .filled_by(to - from + 1, at => from + at)
-    .filter_map(x => {
-      zone = if x < @border { @west } else { @east }
-      is_in_band = match band {
-        :alpine => height_at(x) >= zone.top
-        :treeline => zone.bottom <= height_at(x) <= zone.top
-        :below_treeline => height_at(x) <= zone.bottom
-      }
+fn Zone.highest(self, band: Elevation, from: Int, to: Int) -> Int? {
+  for x in from..=to {
+    is_in_band = match band {
+      :alpine => height_at(x) >= @top
+      :treeline => @bottom <= height_at(x) <= @top
+      :below_treeline => height_at(x) <= @bottom
+    }
 
-      if is_in_band { Int(zone.levels[Int(band)]) } else { none }
-    })
-    .max()
+    if is_in_band { return @levels[Int(band)] }
+  }
+
+  none
 }
 
-fn level_words(level: Int) -> Text { "{level} {scale[level].upper_ascii()}" }
+// The highest level of this band on the wall, from one x to another. The border runs through the
+// centres of its cells, so they're in both regions.
+fn Zones.highest(self, band: Elevation, from: Int, to: Int) -> Int? {
+  sides = [@west.highest(band, from, min(to, @border)), @east.highest(band, max(from, @border), to)]
+  sides.filter_map(level => level).max()
+}
 
 test "each band whose highest rating changed has a line, whatever the borders and treelines" (
   seed: u64,
@@ -1005,9 +1033,7 @@ test "each band whose highest rating changed has a line, whatever the borders an
       (some(was), some(now)) =
         (before.highest(band, from, to), today.highest(band, from, to)) else continue
       if was == now { continue }
-      title = ["Alpine", "Treeline", "Below treeline"][Int(band)]
-      way = if now > was { "UP" } else { "down" }
-      expected.push("    {title} {place}: {way} from {level_words(was)} to {level_words(now)}")
+      expected.push("    {band_line(band, place, was, now)}")
     }
   }
 

@@ -1,6 +1,6 @@
 // Applies a day's bulletins to the survey of one stretch.
-import ./bulletin { Danger, Region }
-import ./survey { Slope, Survey }
+import ./bulletin { Band, Danger, Region }
+import ./survey { Place, Slope, Survey }
 
 // `highest` includes expired and damaged bulletins, and the worst case for unseen ground. So when
 // `is_unknown` is set, it's the least that the stretch should be treated as.
@@ -117,6 +117,30 @@ pub proof fn ground_lowers_nothing(some_of: Survey, all_of: Survey, now: Moment)
   require some_of.regions == all_of.regions
   require every slope in some_of.slopes { all_of.slopes.has(slope) }
   claim level(rate(all_of, now).highest) >= level(rate(some_of, now).highest)
+}
+
+// The highest rating of each band that a place has.
+pub type BandRatings = Map<(Place, Band), Danger>
+
+pub fn rate_bands(found: Survey) -> BandRatings {
+  claim every slope in found.slopes {
+    published_level(slope, found.regions) <= level(result.get((slope.place, slope.band)))
+  }
+
+  claim every key, highest in result {
+    any slope in found.slopes {
+      (slope.place, slope.band) == key and published_level(slope, found.regions) == highest.level
+    }
+  }
+
+  var highest = BandRatings()
+  for slope in found.slopes {
+    rated = danger(slope, found.regions[slope.region]) else continue
+    key = (slope.place, slope.band)
+    if rated.level > level(highest.get(key)) { highest[key] = rated }
+  }
+
+  highest
 }
 
 // The rating of a whole route.

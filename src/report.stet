@@ -230,22 +230,23 @@ fn passage(stretch: StretchFindings, found: Findings, now: Moment) -> Passage {
 fn since_yesterday(stretch: StretchFindings, then: Moment, now: Moment) -> List<Text> {
   // **A change in a band is never passed off as no change.**
   claim if rating.differ_in_a_band(stretch.yesterday, stretch.today) {
-    not result[0].ends_with("same rating and problems")
+    result[0] != "Since yesterday: same rating and problems"
   }
 
   yesterday = outlook(:yesterday, stretch.yesterday, then)
-  wording.change_lines(
-    changes.compare(yesterday, outlook(:today, stretch.today, now), stretch.patches),
-    yesterday.rated,
-    stretch.yesterday.regions,
-    stretch.today.regions,
-  )
+  change = changes.compare(yesterday, outlook(:today, stretch.today, now), stretch.patches)
+  prove if rating.differ_in_a_band(stretch.yesterday, stretch.today) {
+    change.trend is :unknown or not change.bands.is_empty()
+  }
+
+  wording.change_lines(change, yesterday.rated, stretch.yesterday.regions, stretch.today.regions)
 }
 
 fn outlook(day: Day, found: Survey, at: Moment) -> Outlook {
   Outlook {
     day,
     rated: rating.rate(found, at),
+    bands: rating.rate_bands(found),
     touches: rating.touches(found),
     region_names: found.regions.map(region => region.name),
   }

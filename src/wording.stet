@@ -1,6 +1,6 @@
 // The lines that describe one stretch.
 import ./bulletin { Aspect, Band, Region }
-import ./changes { Change }
+import ./changes { BandChange, Change }
 import ./rating { Rating }
 import ./survey { Place, Slope, Survey }
 
@@ -109,9 +109,13 @@ pub fn change_lines(
   yesterday: [Region],
   today: [Region],
 ) -> List<Text> {
+  claim result.size > 0
   claim if change.trend is :unknown { result[0].starts_with("Since yesterday: can't tell") }
+  claim result[0] != "Since yesterday: same rating and problems"
+    or (change.trend is :same and change.bands.is_empty())
 
-  details = prefixed("New", change.new, today)
+  details = change.bands.map(band => band_line(band))
+    + prefixed("New", change.new, today)
     + prefixed("Perhaps new", change.perhaps_new, today)
     + prefixed("No longer listed", change.gone, yesterday)
     + prefixed("Perhaps still there", change.perhaps_still, yesterday)
@@ -124,6 +128,12 @@ pub fn change_lines(
   }
 
   ["Since yesterday: {summary}"] + details
+}
+
+fn band_line(change: BandChange) -> Text {
+  BandChange { place, band, was, now } = change
+  way = if now.level > was.level { "UP" } else { "down" }
+  "  {band.heading} {place.title}: {way} from {was.level} {was.title} to {now.level} {now.title}"
 }
 
 fn prefixed(heading: Str, touches: [rating.Touch], regions: [Region]) -> List<Text> {

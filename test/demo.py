@@ -21,16 +21,22 @@ Morning Pillar: 4 HIGH
     Rating is from slopes above the route in Demo Front: alpine S SW W NW
     Wind slab above the route in Demo Front: alpine W NW; treeline W
     Since yesterday: UP from 2 MODERATE
+      Alpine above the route: UP from 2 MODERATE to 4 HIGH
+      Treeline above the route: UP from 2 MODERATE to 3 CONSIDERABLE
       New: Wind slab above the route in Demo Front: alpine W NW; treeline W
   250 to 500 m: 4 HIGH
     Rating is from slopes above the route in Demo Front: alpine S SW W
     Wind slab above the route in Demo Front: alpine W; treeline W
     Since yesterday: UP from 2 MODERATE
+      Alpine above the route: UP from 2 MODERATE to 4 HIGH
+      Treeline above the route: UP from 2 MODERATE to 3 CONSIDERABLE
       New: Wind slab above the route in Demo Front: alpine W; treeline W
   500 to 651 m: 4 HIGH
     Rating is from slopes above the route in Demo Front: alpine S SW W NW
     Wind slab above the route in Demo Front: alpine W NW; treeline W
     Since yesterday: UP from 2 MODERATE
+      Alpine above the route: UP from 2 MODERATE to 4 HIGH
+      Treeline above the route: UP from 2 MODERATE to 3 CONSIDERABLE
       New: Wind slab above the route in Demo Front: alpine W NW; treeline W
 
 Shaded Curtain: 2 MODERATE

@@ -15,6 +15,7 @@ Wall Creek: 4 HIGH
     Rating is from slopes above the route in Summit: alpine W
     Wind slab above the route in Summit: alpine W
     Since yesterday: UP from 3 CONSIDERABLE
+      Alpine above the route: UP from 3 CONSIDERABLE to 4 HIGH
       New: Wind slab above the route in Summit: alpine W
       No longer listed: Persistent slab above the route in Summit: alpine W
 
