@@ -725,6 +725,39 @@ test "no band is compared with a bulletin that had expired"
   })
 }
 
+test "a folder and an unnamed polygon in the routes file are skipped"
+    with Peers = Servers { landscape: :ridge } {
+  with_front(() => {
+    alone = run_command("routes").stdout
+    folder = `{"properties": {"title": "Folder"}, "geometry": null}`
+    area = feature("Polygon", "[{line_through([(0, 0), (5, 0), (5, 5), (0, 0)])}]", "\{\}")
+    write_file("routes", collection([folder, area, foot()]))
+    expect run_command("routes") == CommandResult { stdout: alone }
+
+    write_file("routes", collection([folder, area]))
+    run = run_command("routes")
+    expect run.exit_code == 2 and run.stdout == ""
+  })
+}
+
+fn long_route(end_latitude: Str) -> Text {
+  collection([
+    feature("LineString", "[[-115.6, 51], [-115.6, {end_latitude}]]", `{"name": "Long"}`),
+  ])
+}
+
+// test/large.py runs the longest route that's allowed.
+test "a route of more than 100 km is refused by name, before any call" {
+  with_front(() => {
+    write_file("routes", long_route("51.899"))
+    set_peer("terrain", :status(404))
+    since = checkpoint()
+    run = run_command("routes --reach 1")
+    expect run.exit_code == 2 and run.stdout == "" and since.outgoing_calls("").is_empty()
+    expect run.stderr == "approach: can't read the routes: Long is longer than 100,000 m\n"
+  })
+}
+
 // ## A plain model of the report
 // It's written from the spec, and shares no code with the program. All of the wall faces west.
 
