@@ -11,6 +11,13 @@ pub data Route { name: Text, stretches: List<Stretch> }
 
 // Each line in the file is a route. Points are skipped, since maps export their markers too.
 pub fn read(source: [u8]) -> List<Route> {
+  // **No route is longer than 100,000 m,** as the report prints it.
+  claim if succeeds {
+    every route in result {
+      every stretch in route.stretches { stretch.end <= 100_000 }
+    }
+  }
+
   doc = json.parse(source)
   var routes = List<Route>()
   for feature in doc.at("features").items() {

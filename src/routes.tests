@@ -60,6 +60,63 @@ test "a file with no usable route is refused" {
   expect read(source) fails json.Error { .. }
 }
 
+table Exported | written: Str {
+  folder       | `{"properties": {"title": "Folder"}, "geometry": null}`
+  note         | `{"properties": {"title": 7}}`
+  empty        | `{}`
+  marker       | `{"geometry": {"type": "Point", "coordinates": [0, 0]}}`
+  markers      | `{"geometry": {"type": "MultiPoint", "coordinates": [[0, 0]]}}`
+  area         | `{"geometry": {"type": "Polygon", "coordinates": [[[0, 0], [9, 0], [9, 9], [0, 0]]]}}`
+  areas        | `{"properties": null, "geometry": {"type": "MultiPolygon", "coordinates": []}}`
+}
+
+// Each none in `items` stands for a route.
+test "the rest of a map's export changes nothing about its routes" (items: List<Exported?>) {
+  creek = feature("LineString", "[[-116, 51], [-116, 51.001]]")
+  source = file(items.map(item => item?.written else creek[..]))
+  count = items.count(item => item is none)
+  if count == 0 {
+    expect read(source) fails json.Error { .. }
+  } else {
+    expect read(source) == List.filled(count, read(file([creek]))[0])
+  }
+}
+
+test "what might be a route, but can't be read, isn't skipped" {
+  item = each(
+    "null",
+    `"Creek"`,
+    `{"geometry": "LineString"}`,
+    `{"geometry": {}}`,
+    feature("GeometryCollection", "[]"),
+    feature("LineString", "null"),
+  )
+  creek = feature("LineString", "[[-116, 51], [-116, 51.001]]")
+  expect read(file([creek, item])) fails json.Error { .. }
+}
+
+// A line that goes to and fro along the equator, where a degree is 111,319.49 m.
+fn to_and_fro(metres: F64, legs: Size) -> Text {
+  json.encode(List.filled_by(legs + 1, at => [
+    F64(at % 2) * metres / F64(legs) / 111_319.4908,
+    0.0,
+  ]))
+}
+
+test "a line is refused just if its printed length would be over 100,000 m" {
+  (metres, legs) = (each(99_999.0, 100_000.4, 100_000.6, 900_000.0), each(1, 40))
+  long = to_and_fro(metres, legs)
+
+  // Only a part's own length counts.
+  parts = "[{to_and_fro(500.0, 1)}, {long}]"
+  source = file([each(feature("LineString", long), feature("MultiLineString", parts))])
+  if metres > 100_000.5 {
+    expect read(source) fails _
+  } else {
+    expect read(source).last()?.stretches.last()?.end == whole(metres)
+  }
+}
+
 type Corners = List<(u8, u8)> where 2 <= it.size <= 5
 
 test "every corner is walked, and a stretch has no diagonal gaps" (corners: Corners) {
