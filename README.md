@@ -26,7 +26,8 @@ For your own servers, set `BULLETIN_URL` and `TERRAIN_URL`, and run `tmp/main RO
 nothing, and prints times in the machine's zone, or in `TZ`.
 
 - **ROUTES** is a GeoJSON FeatureCollection. Each line is a route, and needs a `title` or a `name`.
-  Each part of a MultiLineString is a route of its own, and points are skipped.
+  Each part of a MultiLineString is a route of its own. Points, polygons and features with no
+  geometry are skipped.
 - **Stretches** are 250 m long on the map. Neighbours that read the same are printed as one.
 - **UNKNOWN** means that a bulletin is expired, absent, unrated or can't be read in full, or that
   terrain is missing. The next lines say which. In `UNKNOWN, treat as at least 4 HIGH`, the number

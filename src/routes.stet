@@ -9,7 +9,8 @@ const stretch_metres = 250
 pub data Stretch { start: Int, end: Int, cells: Set<Cell> }
 pub data Route { name: Text, stretches: List<Stretch> }
 
-// Each line in the file is a route. Points are skipped, since maps export their markers too.
+// Each line in the file is a route. Maps export their markers, areas and folders too, which are
+// skipped.
 pub fn read(source: [u8]) -> List<Route> {
   // **No route is longer than 100,000 m,** as the report prints it.
   claim if succeeds {
@@ -21,7 +22,7 @@ pub fn read(source: [u8]) -> List<Route> {
   doc = json.parse(source)
   var routes = List<Route>()
   for feature in doc.at("features").items() {
-    lines = read_lines(feature.at("geometry"))
+    lines = read_lines(feature)
     for index, line in lines {
       name = read_name(feature.at("properties"))
       routes.push(Route {
@@ -45,10 +46,13 @@ fn read_name(properties: json.Node) -> Text {
   fail properties.error("must have a title or a name")
 }
 
-fn read_lines(geometry: json.Node) -> List<List<Point>> {
+fn read_lines(feature: json.Node) -> List<List<Point>> {
+  if feature.as_object() is none { fail feature.error("must be an object") }
+  geometry = feature.at("geometry")
+  if not geometry.has_value() { return [] }
   coordinates = geometry.at("coordinates")
   match geometry.at("type").text() {
-    "Point" | "MultiPoint" => []
+    "Point" | "MultiPoint" | "Polygon" | "MultiPolygon" => []
     "LineString" => [read_line(coordinates)]
     "MultiLineString" => coordinates.list(min_items: 1, line => read_line(line))
     else => fail geometry.at("type").error("must be a LineString or a MultiLineString")
