@@ -7,9 +7,6 @@
   however gentle or distant. A route in a creek bed is therefore rated by the whole basin upstream.
   The trace also fans out by up to 45° from the fall line, and a route inside a small hollow may be
   rated by its far side. A runout angle would report less, but choosing one is a guide's decision.
-- **Should a routes file be read more loosely, or more strictly?** A polygon, or a feature with no
-  geometry, means no report, and could be skipped as points are. A route may be any length, so a
-  stray GPS point at 0, 0 asks for some 8,000 tiles.
 
 ## Rules that must always hold
 1. The report never calls a route safe.

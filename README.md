@@ -27,7 +27,8 @@ nothing, and prints times in the machine's zone, or in `TZ`.
 
 - **ROUTES** is a GeoJSON FeatureCollection. Each line is a route, and needs a `title` or a `name`.
   Each part of a MultiLineString is a route of its own. Points, polygons and features with no
-  geometry are skipped.
+  geometry are skipped. If a route is longer than 100,000 m, as a stray GPS point can make it, the
+  file is refused.
 - **Stretches** are 250 m long on the map. Neighbours that read the same are printed as one.
 - **UNKNOWN** means that a bulletin is expired, absent, unrated or can't be read in full, or that
   terrain is missing. The next lines say which. In `UNKNOWN, treat as at least 4 HIGH`, the number
@@ -82,7 +83,8 @@ have been read and the routes cut into stretches. They're about runs that finish
 that the program can't hang or crash.
 
 **Reading**
-- No tile that's fetched has a height of 0.
+- No route that's accepted is longer than 100,000 m. That shorter ones are accepted is only tested.
+- No tile is read as having a height of 0.
 - A bulletin that's an object keeps each rating that can be read. If its times or any of its problems
   can't be read, it's never in force, so a stretch that depends on it says UNKNOWN. That it keeps its
   other problems is only tested.

@@ -750,11 +750,10 @@ fn long_route(end_latitude: Str) -> Text {
 test "a route of more than 100 km is refused by name, before any call" {
   with_front(() => {
     write_file("routes", long_route("51.899"))
-    set_peer("terrain", :status(404))
     since = checkpoint()
-    run = run_command("routes --reach 1")
+    run = run_command("routes")
     expect run.exit_code == 2 and run.stdout == "" and since.outgoing_calls("").is_empty()
-    expect run.stderr == "approach: can't read the routes: Long is longer than 100,000 m\n"
+    expect run.stderr == "approach: can't read the routes: \"Long\" is longer than 100 km\n"
   })
 }
 

@@ -5,9 +5,18 @@ import ./grid { Cell, Point }
 
 const stretch_metres = 250
 
+// One stray GPS point can make a route that would ask for thousands of tiles.
+const max_route_metres = 100_000
+
 // `start` and `end` are in metres from the start of the route.
 pub data Stretch { start: Int, end: Int, cells: Set<Cell> }
 pub data Route { name: Text, stretches: List<Stretch> }
+
+pub data TooLong { name: Text }
+
+TooLong is Shown {
+  fn text(self) -> LogLine { "{@name} is longer than {max_route_metres / 1000} km" }
+}
 
 // Each line in the file is a route. Maps export their markers, areas and folders too, which are
 // skipped.
@@ -24,11 +33,10 @@ pub fn read(source: [u8]) -> List<Route> {
   for feature in doc.at("features").items() {
     lines = read_lines(feature)
     for index, line in lines {
-      name = read_name(feature.at("properties"))
-      routes.push(Route {
-        name: if lines.size == 1 { name } else { "{name} (part {index + 1})" },
-        stretches: walk(line),
-      })
+      title = read_name(feature.at("properties"))
+      name = if lines.size == 1 { title } else { "{title} (part {index + 1})" }
+      stretches = walk(line) else fail TooLong { name }
+      routes.push(Route { name, stretches })
     }
   }
 
@@ -66,8 +74,9 @@ fn read_line(node: json.Node) -> List<Point> {
 // A point on a route, and how many metres along the route it is.
 data Footstep { point: Point, metres: F64 }
 
-// Returns points along the line that are less than half a cell apart.
-fn footsteps(line: [Point]) -> List<Footstep> {
+// Returns points along the line that are less than half a cell apart, or none as soon as it's too
+// long.
+fn footsteps(line: [Point]) -> List<Footstep>? {
   var steps: List<Footstep> = [Footstep { point: line[0], metres: 0.0 }], metres = 0.0
   for at in 1..line.size {
     (a, b) = (line[at - 1], line[at])
@@ -77,6 +86,7 @@ fn footsteps(line: [Point]) -> List<Footstep> {
       share = F64(step) / F64(count)
       point = Point { x: a.x + (b.x - a.x) * share, y: a.y + (b.y - a.y) * share }
       metres += cells / F64(count) * grid.cell_metres(point.y)
+      if rounded(metres) > max_route_metres { return none }
       steps.push(Footstep { point, metres })
     }
   }
@@ -88,9 +98,16 @@ fn whole(distance: F64) -> Int {
   distance.floor().to_int() else panic("a distance on Earth is finite")
 }
 
-fn walk(line: [Point]) -> List<Stretch> {
-  steps = footsteps(line)
-  length = whole(steps[steps.size - 1].metres + 0.5)
+fn rounded(distance: F64) -> Int { whole(distance + 0.5) }
+
+// Returns none if the line is too long.
+fn walk(line: [Point]) -> List<Stretch>? {
+  claim if result is some(stretches) {
+    every stretch in stretches { stretch.end <= max_route_metres }
+  }
+
+  steps = try footsteps(line)
+  length = rounded(steps[steps.size - 1].metres)
   var stretches = List.filled_by(max(length.ceil_div(stretch_metres), 1), index => Stretch {
     start: index * stretch_metres,
     end: min((index + 1) * stretch_metres, length),

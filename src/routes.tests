@@ -109,9 +109,13 @@ test "a line is refused just if its printed length would be over 100,000 m" {
 
   // Only a part's own length counts.
   parts = "[{to_and_fro(500.0, 1)}, {long}]"
-  source = file([each(feature("LineString", long), feature("MultiLineString", parts))])
+  (name, written) = each(
+    ("Creek", feature("LineString", long)),
+    ("Creek (part 2)", feature("MultiLineString", parts)),
+  )
+  source = file([written])
   if metres > 100_000.5 {
-    expect read(source) fails _
+    expect read(source) fails TooLong { name: refused } and refused == name
   } else {
     expect read(source).last()?.stretches.last()?.end == whole(metres)
   }
@@ -121,7 +125,7 @@ type Corners = List<(u8, u8)> where 2 <= it.size <= 5
 
 test "every corner is walked, and a stretch has no diagonal gaps" (corners: Corners) {
   line = corners.map(((x, y)) => Point { x: 187_000.0 + F64(x) / 4.0, y: 350_000.0 + F64(y) / 4.0 })
-  stretches = walk(line)
+  stretches = walk(line) else panic("it's short")
   expect line.all(point => stretches.any(stretch => stretch.cells.has(point.cell())))
   for stretch in stretches {
     var joined = Set.of([stretch.cells.keys()[0]])
@@ -142,7 +146,8 @@ type Length = Int where 0 <= it <= 2000
 test "a stretch has the cells along its own part of the route, and no others" (length: Length) {
   west = Point { x: 187_000.5, y: 350_000.5 }
   width = grid.cell_metres(west.y)
-  stretches = walk([west, Point { ..west, x: west.x + F64(length) / width }])
+  stretches =
+    walk([west, Point { ..west, x: west.x + F64(length) / width }]) else panic("it's short")
   expect stretches[0].start == 0 and stretches[stretches.size - 1].end == length
   for at, stretch in stretches {
     expect at == 0 or stretches[at - 1].end == stretch.start

@@ -1,5 +1,5 @@
 #!/usr/bin/env python3
-# Runs the built program on a school's whole list of routes, and on ground that drains without end.
+# Runs the built program on the most routes, the longest route and the slowest kinds of ground.
 import json
 import os
 import pathlib
@@ -56,3 +56,9 @@ def rough_valley(x, y):
 run, valley_seconds = timed_report([[[-115.62, 51.17], [-115.58, 51.17]]], rough_valley)
 assert run.returncode == 0 and "\nRoute 0: 4 HIGH\n" in run.stdout, run
 assert valley_seconds < 3 * plain_seconds, (valley_seconds, plain_seconds)
+
+# The longest route that's allowed, and a track that keeps jumping to 0, 0.
+run = report([[[-115.6, 51], [-115.6, 51.898]]], rough_mountains)
+assert (run.returncode, run.stderr) == (0, "") and " to 99,965 m: " in run.stdout, run
+run = report([[[-115.6, 51], [-115.6, 51.01]], [[-115.6, 51], [0, 0]] * 5000], rough_mountains)
+assert (run.returncode, run.stdout) == (2, "") and "Route 1" in run.stderr, run
