@@ -1,12 +1,10 @@
 # Notes
 
 ## Open questions
-- **Which servers?** The spec names none, and gives no formats. README.md defines a small one for
-  each. A real provider needs an adapter, or a change to the module that calls it.
-- **How far can a slope reach?** The spec says "drain toward it", so every such slope counts,
-  however gentle or distant. A route in a creek bed is therefore rated by the whole basin upstream.
-  The trace also fans out by up to 45° from the fall line, and a route inside a small hollow may be
-  rated by its far side. A runout angle would report less, but choosing one is a guide's decision.
+- **Should a redrawn treeline be reported?** A band that a place has on only one day isn't compared.
+  So if the treeline moves down past a route, its own ground can go from LOW below treeline to
+  CONSIDERABLE at treeline, and under a HIGH slope it still reads "same rating and problems".
+  Comparing each place's highest rating too would show that.
 
 ## Rules that must always hold
 1. The report never calls a route safe.
@@ -24,11 +22,15 @@
 ## Other rules
 - A region beyond `--reach` doesn't count toward "treat as at least", and yesterday's ratings don't
   stand in for an absent bulletin. So that number may be too low, though the stretch says UNKNOWN.
+- Every slope that drains toward a route counts, however gentle or distant. So a route in a creek
+  bed is rated by the whole basin upstream.
 - A cell drains toward each neighbour that's more than 0.707 (cos 45°) times as steep as its
   steepest one, so the trace covers both sides of the fall line. Level ground drains toward all of
   its level neighbours.
 - A level neighbour counts as a way out of a small hollow. So a route inside one may also be rated
   by the hollow's floor, and by the slopes on its far side.
+- Lower ground is fetched until it's clear whether it's a small hollow. So a missing tile below a
+  route, or beyond a ridge, can make a stretch UNKNOWN.
 - A height exactly on the boundary between two bands is in both.
 - Level ground, and ground at or beside a missing height, faces every direction.
 - A problem with an empty list of bands, or of directions, applies to all of them. If either list is
@@ -41,6 +43,7 @@
   If a region's name, outline or treeline can't be read, none of that day's bulletins are used.
 - A bulletin is in force from its issue time until, but not at, its expiry, however far off that is.
   That's judged when the report is printed. One that's dated in the future is treated as expired.
+- A routes file is refused if it has a GeometryCollection, or a feature that isn't an object.
 - A route goes by its title, or by its name if the title is absent or blank.
 - Control characters in names are printed as U+FFFD.
 - Yesterday is 24 hours before the run, on today's terrain. If either day is unknown for a stretch,

@@ -32,13 +32,14 @@ nothing, and prints times in the machine's zone, or in `TZ`.
 - **Stretches** are 250 m long on the map. Neighbours that read the same are printed as one.
 - **UNKNOWN** means that a bulletin is expired, absent, unrated or can't be read in full, or that
   terrain is missing. The next lines say which. In `UNKNOWN, treat as at least 4 HIGH`, the number
-  includes expired and damaged bulletins, and the worst that missing ground within the reach could be.
+  includes expired and damaged bulletins, and the worst that missing ground within the reach could
+  be.
 - **Since yesterday** compares the stretch's rating. If both days are known, it then has a line for
   each height band whose highest rating changed, on the route and above it. Each day goes by its own
   regions and treelines, and a band that the place has on only one day is left out.
 - **A closed hollow of more than 2,000 cells, about 1 square km, hides the slopes behind it,** even
   if it's only a lake that lies just below its outlet. Every report ends with that warning. Any
-  smaller hollow overflows, whatever its depth.
+  other hollow overflows, whatever its depth.
 - **`--reach KM`** is how far the trace goes north, south, east and west of a stretch: 10 by default,
   and at most 100. If ground beyond that drains toward the stretch, it counts as missing. Mountain
   routes take about a second each. If all the ground in reach drains toward a stretch, that stretch
@@ -85,9 +86,9 @@ that the program can't hang or crash.
 **Reading**
 - No route that's accepted is longer than 100,000 m. That shorter ones are accepted is only tested.
 - No tile is read as having a height of 0.
-- A bulletin that's an object keeps each rating that can be read. If its times or any of its problems
-  can't be read, it's never in force, so a stretch that depends on it says UNKNOWN. That it keeps its
-  other problems is only tested.
+- A bulletin that's an object keeps each rating that can be read. If its times or any of its
+  problems can't be read, it's never in force, so a stretch that depends on it says UNKNOWN. That it
+  keeps its other problems, and that a sound bulletin comes into force, is only tested.
 
 **The trace**
 - It starts from all of a stretch's cells. Either it reports a gap, or it has seen the ground all
@@ -109,8 +110,9 @@ that the program can't hang or crash.
 - A problem is found on some ground in its region exactly when it isn't ruled out, by naming only
   other bands or only other directions.
 - No trend is given if either day is unknown, and no problem is called gone if today is.
-- If both days are known, a band is among the changes exactly when a place has it on both, with a
-  different highest rating. A stretch with such a band never reads "same rating and problems".
+- A stretch never reads "same rating and problems" if a place has a band on both days, with a
+  different highest rating. Given each day's highest ratings, just those bands are among the
+  changes, if both days are known.
 - Each traced cell that has a height is classed by both days' regions. Given those classes, a problem
   is among the changes exactly when only one day lists it in those words, unless its ground was seen
   and the other day has that kind of problem on all of it.
@@ -127,9 +129,9 @@ that the program can't hang or crash.
 - That each day gets its own bulletins and its own classes of ground, and that expiry is judged by
   the time of printing.
 - Cutting a route into stretches that follow on from each other, and which cells each one crosses.
-- That hollows of up to 2,000 cells overflow, and that the trace doesn't take in ground that drains elsewhere or
-  report a gap for no reason. On random terrain it's compared with a plain model, no small pit may
-  hide anything, and a hole has to be reported or change nothing.
+- That hollows of up to 2,000 cells overflow, and that the trace doesn't take in ground that drains
+  elsewhere or report a gap for no reason. On random terrain it's compared with a plain model, no
+  small pit may hide anything, and a hole has to be reported or change nothing.
 - That steps between cells follow the real fall line. That's tested on planes that face every way.
 - The geometry that the proofs take as given: which way a slope faces, where an outline crosses a row
   of cells, and how many cells the reach is.
