@@ -1,6 +1,5 @@
 // These tests run the real main against two fake servers, on a simulated network and clock. Each
 // begins on 2027-03-01 at 09:00 UTC.
-import arrays
 import json
 import random
 import time
@@ -47,12 +46,19 @@ fn line_through(points: [(Int, Int)]) -> Text {
   }))
 }
 
-fn feature(kind: Str, coordinates: Str, properties: Str) -> Text {
-  geometry = json.object().put("type", kind).raw("coordinates", coordinates).finish()
-  json.object().raw("geometry", geometry).raw("properties", properties).finish()
+// Each value is already JSON. json's writer would panic when a long search damages one of them.
+fn object(members: [(Str, Str)]) -> Text {
+  "\{" + members.map(((name, value)) => "\"{name}\":{value}").join(",") + "\}"
 }
 
-fn collection(features: [Text]) -> Text { json.object().raw_list("features", features).finish() }
+fn list(items: [Text]) -> Text { "[{items.join(",")}]" }
+
+fn feature(kind: Str, coordinates: Str, properties: Str) -> Text {
+  geometry = object([("type", json.quote(kind)), ("coordinates", coordinates)])
+  object([("geometry", geometry), ("properties", properties)])
+}
+
+fn collection(features: [Text]) -> Text { object([("features", list(features))]) }
 
 fn route(name: Str, points: [(Int, Int)]) -> Text {
   feature("LineString", line_through(points), json.object().put("name", name).finish())
@@ -66,19 +72,27 @@ fn problem(kind: Str, band: Str, aspect: Str) -> Text {
   json.object().put("kind", kind).put("bands", [band]).put("aspects", [aspect]).finish()
 }
 
+// The ratings are from alpine down.
+fn rated_bulletin(issued: Moment, expires: Moment, ratings: [Str; 3], problems: [Text]) -> Text {
+  bands = json.object()
+    .put("alpine", ratings[0])
+    .put("treeline", ratings[1])
+    .put("below_treeline", ratings[2])
+  object([
+    ("issued", json.encode(issued)),
+    ("expires", json.encode(expires)),
+    ("ratings", bands.finish()),
+    ("problems", list(problems)),
+  ])
+}
+
 fn bulletin(issued: Moment, lasts: Duration, alpine: Str, problems: [Text]) -> Text {
-  ratings = json.object().put("alpine", alpine).put("treeline", "low").put("below_treeline", "low")
-  json.object()
-    .put("issued", issued)
-    .put("expires", issued + lasts)
-    .raw("ratings", ratings.finish())
-    .raw_list("problems", problems)
-    .finish()
+  rated_bulletin(issued, issued + lasts, [alpine, "low", "low"], problems)
 }
 
 fn region(name: Str, treeline: Str, edge: [(Int, Int)], issue: Str) -> Text {
-  properties = json.object().put("name", name).raw("treeline", treeline).raw("bulletin", issue)
-  feature("Polygon", "[{line_through(edge)}]", properties.finish())
+  properties = object([("name", json.quote(name)), ("treeline", treeline), ("bulletin", issue)])
+  feature("Polygon", "[{line_through(edge)}]", properties)
 }
 
 // Bulletins come out at 23:00 UTC each day. On 28 February, a wind slab took the place of a
@@ -543,18 +557,8 @@ const usual: [Str; 3] = ["high", "considerable", "low"]
 
 fn wind_slab() -> Text { problem("Wind slab", "alpine", "w") }
 
-// The ratings are from alpine down.
 fn front_bulletin(at: Moment, ratings: [Str; 3], problems: [Text]) -> Text {
-  bands = json.object()
-    .put("alpine", ratings[0])
-    .put("treeline", ratings[1])
-    .put("below_treeline", ratings[2])
-  json.object()
-    .put("issued", at - 10h)
-    .put("expires", at + 14h)
-    .raw("ratings", bands.finish())
-    .raw_list("problems", problems)
-    .finish()
+  rated_bulletin(at - 10h, at + 14h, ratings, problems)
 }
 
 fn front_with(issue: Str) -> Text {
@@ -610,9 +614,9 @@ fn stretch_lines(run: CommandResult) -> List<Text> {
 }
 
 // The object with this member's value replaced, or left out.
-fn with_member(object: Str, name: Str, value: Str?) -> Text {
+fn with_member(source: Str, name: Str, value: Str?) -> Text {
   member = value.map(written => "\"{name}\":{written},") else ""
-  object.replace("\"{name}\":", "{member}\"unused_{name}\":")
+  source.replace("\"{name}\":", "{member}\"unused_{name}\":")
 }
 
 test "an unreadable problem or time doesn't throw away a HIGH rating"
@@ -766,6 +770,10 @@ type Facing = w | e
 
 const scale: [Str; 6] = ["unrated", "low", "moderate", "considerable", "high", "extreme"]
 
+fn rating_names(levels: [Level; 3]) -> [Str; 3] {
+  [scale[levels[0]], scale[levels[1]], scale[levels[2]]]
+}
+
 // One region's bulletin. A slab may name a band, an aspect, both or neither.
 data Forecast { levels: [Level; 3], is_expired: Bool, slab: (Elevation?, Facing?)? }
 data Day { valley: Forecast, summit: Forecast }
@@ -786,8 +794,7 @@ fn drawn_forecast(edit rng: random.Rng) -> Forecast {
 }
 
 fn Forecast.published(self, at: Moment) -> Text {
-  var ratings = json.object(), problems = List<Text>()
-  for band in Elevation.all { ratings = ratings.put(band.name, scale[@levels[Int(band)]]) }
+  var problems = List<Text>()
   if @slab is some((band, facing)) {
     bands = Elevation.all.filter(one => one == band).map(one => "{one.name}")
     aspects = Facing.all.filter(one => one == facing).map(one => "{one.name}")
@@ -796,12 +803,8 @@ fn Forecast.published(self, at: Moment) -> Text {
     )
   }
 
-  json.object()
-    .put("issued", at - 10h)
-    .put("expires", if @is_expired { at - 1h } else { at + 1h })
-    .raw("ratings", ratings.finish())
-    .raw_list("problems", problems)
-    .finish()
+  expires = if @is_expired { at - 1h } else { at + 1h }
+  rated_bulletin(at - 10h, expires, rating_names(@levels), problems)
 }
 
 // The bands of the wall above a route. Only the northern route has Summit above it.
@@ -1013,7 +1016,7 @@ fn drawn_zone(edit rng: random.Rng) -> Zone {
 }
 
 fn Zone.published(self, at: Moment, name: Str, west: Int, east: Int) -> Text {
-  issue = front_bulletin(at, arrays.map(@levels, level => scale[level]), [])
+  issue = front_bulletin(at, rating_names(@levels), [])
   treeline = json.object().put("bottom", @bottom).put("top", @top).finish()
   region(name, treeline, [(west, -50), (east, -50), (east, 99), (west, 99)], issue)
 }

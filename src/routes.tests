@@ -1,7 +1,7 @@
 fn file(features: [Str]) -> Text { `{"features": [` + features.join(",") + "]}" }
 
 fn feature(kind: Str, coordinates: Str) -> Text {
-  geometry = json.object().put("type", kind).raw("coordinates", coordinates).finish()
+  geometry = `{"type": "` + kind + `", "coordinates": ` + coordinates + "}"
   `{"properties": {"name": "Creek"}, "geometry": ` + geometry + "}"
 }
 
