@@ -1,10 +1,9 @@
 # Notes
 
 ## Open questions
-- **Should a redrawn treeline be reported?** A band that a place has on only one day isn't compared.
-  So if the treeline moves down past a route, its own ground can go from LOW below treeline to
-  CONSIDERABLE at treeline, and under a HIGH slope it still reads "same rating and problems".
-  Comparing each place's highest rating too would show that.
+- **Should a gap that only the wider trace meets count regions beyond 5 km?** The ticket says that it
+  makes the stretch UNKNOWN "as usual", so "treat as at least" takes in every region within
+  `--reach`, though such a gap could only hide a threat within 5 km. That errs high.
 
 ## Rules that must always hold
 1. The report never calls a route safe.
@@ -18,6 +17,9 @@
 7. A bulletin that can't be read in full is shown as unknown, and lowers no rating that can be read.
 8. "Same rating and problems" is never said when a band's highest rating changed, on the route or
    above it.
+9. A start zone that threatens a stretch always counts toward its rating and its problems.
+10. Looking for start zones never lowers a stretch's rating or drops a problem.
+11. An UNKNOWN stretch never says that no start zone was found.
 
 ## Other rules
 - A region beyond `--reach` doesn't count toward "treat as at least", and yesterday's ratings don't
@@ -31,6 +33,12 @@
   by the hollow's floor, and by the slopes on its far side.
 - Lower ground is fetched until it's clear whether it's a small hollow. So a missing tile below a
   route, or beyond a ridge, can make a stretch UNKNOWN.
+- A start zone's angle is taken in a straight line, even if higher ground hides it from the route.
+- `Overhead` measures its distance from the stretch's nearest cell, even one with no height. That
+  needn't be the cell that gives its angle.
+- In choosing the threat for `Overhead`, angles are compared in whole degrees, and heights to the
+  centimetre. A threat in two bands or two regions has the highest of their ratings.
+- A redrawn treeline isn't reported, even if it puts a route in a band with another rating.
 - A height exactly on the boundary between two bands is in both.
 - Level ground, and ground at or beside a missing height, faces every direction.
 - A problem with an empty list of bands, or of directions, applies to all of them. If either list is
