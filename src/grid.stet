@@ -61,6 +61,19 @@ pub proof fn longitude_grows(west: Int, east: Int) {
 pub fn Cell.longitude(self) -> F64 { longitude_of(@x) }
 pub fn Cell.latitude(self) -> F64 { northing(F64(@y) + 0.5).sinh().atan().to_degrees() }
 
+// The cell's width in metres, across its centre.
+pub fn Cell.width(self) -> F64 { cell_metres(F64(@y) + 0.5) }
+
+// The angle of a line that rises this much in each of this cell's widths, in whole degrees.
+pub fn Cell.degrees(self, rise_cm: F64) -> Int {
+  rounded((rise_cm / 100.0 / @width()).atan().to_degrees())
+}
+
+// Halves go up.
+pub fn rounded(number: F64) -> Int {
+  (number + 0.5).floor().to_int() else panic("an angle or a distance on Earth is finite")
+}
+
 pub fn Cell.tile(self) -> TileId {
   TileId { x: @x.floor_div(tile_side), y: @y.floor_div(tile_side) }
 }

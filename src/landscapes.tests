@@ -14,3 +14,11 @@ pub fn first_tile(height_cm: fn(Int, Int) -> Int?) -> Terrain {
   id = TileId { x: 0, y: 0 }
   Terrain { tiles: Map.of_pairs([(id, tile_of(id, height_cm))]) }
 }
+
+// A cell's width depends on its latitude, so tests of angles count from a tile near Banff.
+pub fn banff(x: Int, y: Int) -> Cell { Cell { x: 2932 * tile_side + x, y: 5471 * tile_side + y } }
+
+pub fn banff_tile(height_cm: fn(Int, Int) -> Int?) -> Terrain {
+  tile = tile_of(TileId { x: 0, y: 0 }, height_cm)
+  Terrain { tiles: Map.of_pairs([(banff(0, 0).tile(), tile)]) }
+}

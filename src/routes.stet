@@ -1,7 +1,7 @@
 // Reads approach routes from GeoJSON, and cuts them into stretches.
 import json
 import unicode
-import ./grid { Cell, Point }
+import ./grid { Cell, Point, rounded }
 
 const stretch_metres = 250
 
@@ -97,8 +97,6 @@ fn footsteps(line: [Point]) -> List<Footstep>? {
 fn whole(distance: F64) -> Int {
   distance.floor().to_int() else panic("a distance on Earth is finite")
 }
-
-fn rounded(distance: F64) -> Int { whole(distance + 0.5) }
 
 // Returns none if the line is too long.
 fn walk(line: [Point]) -> List<Stretch>? {

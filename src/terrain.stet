@@ -76,22 +76,38 @@ pub fn neighbours(cell: Cell) -> [Cell; 8] {
   cells
 }
 
-// The direction that the ground faces, by Horn's method. It's none if the ground is level, or if
-// its own height or a neighbour's is missing.
+// How far the ground falls to the east and to the north, in centimetres over eight cells.
+data Fall { east: Int, north: Int }
+
+// This is Horn's method. It's none if the cell's own height or a neighbour's is missing.
+fn Terrain.fall(self, cell: Cell) -> Fall? {
+  if @height(cell) is none { return none }
+  var east = 0, north = 0
+  for at, neighbour in neighbours(cell) {
+    weighted = Int(try @height(neighbour)) * if at % 2 == 0 { 2 } else { 1 }
+    east -= weighted * compass[at].0
+    north += weighted * compass[at].1
+  }
+
+  Fall { east, north }
+}
+
+// The direction that the ground faces. It's none if the ground is level, or if its own height or a
+// neighbour's is missing.
 pub fn Terrain.aspect(self, cell: Cell) -> Aspect? {
   // Unseen ground faces every way, though Horn's method never reads the cell's own height.
   claim if @height(cell) is none { result is none }
 
-  if @height(cell) is none { return none }
-  var fall_east = 0, fall_north = 0
-  for at, neighbour in neighbours(cell) {
-    weighted = Int(try @height(neighbour)) * if at % 2 == 0 { 2 } else { 1 }
-    fall_east -= weighted * compass[at].0
-    fall_north += weighted * compass[at].1
-  }
-
-  if fall_east == 0 and fall_north == 0 { return none }
-  turns = F64(fall_east).atan2(F64(fall_north)) / tau
+  fall = try @fall(cell)
+  if fall.east == 0 and fall.north == 0 { return none }
+  turns = F64(fall.east).atan2(F64(fall.north)) / tau
   eighths = (turns * 8.0).round().to_int() else panic("an angle is finite")
   Aspect.all[eighths.floor_mod(8)]
+}
+
+// How steep the ground is, in whole degrees. It's none at or beside a missing height.
+pub fn Terrain.incline(self, cell: Cell) -> Int? {
+  fall = try @fall(cell)
+  fall_cm = F64(fall.east * fall.east + fall.north * fall.north).sqrt() / 8.0
+  cell.degrees(fall_cm)
 }
