@@ -64,6 +64,12 @@ pub fn Cell.latitude(self) -> F64 { northing(F64(@y) + 0.5).sinh().atan().to_deg
 // The cell's width in metres, across its centre.
 pub fn Cell.width(self) -> F64 { cell_metres(F64(@y) + 0.5) }
 
+// The distance on the map between two cells' centres, in cells.
+pub fn Cell.widths_from(self, other: Cell) -> F64 {
+  (east, south) = (@x - other.x, @y - other.y)
+  F64(east * east + south * south).sqrt()
+}
+
 // The angle of a line that rises this much in each of this cell's widths, in whole degrees.
 pub fn Cell.degrees(self, rise_cm: F64) -> Int {
   rounded((rise_cm / 100.0 / @width()).atan().to_degrees())
