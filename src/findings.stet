@@ -5,6 +5,7 @@ import ./catchment { Catchment }
 import ./grid { TileId, Window, zoom }
 import ./hollows { Floods }
 import ./routes { Route, Stretch }
+import ./start_zones
 import ./survey { Patch, Survey }
 import ./terrain { Terrain }
 import ./terrain_server { TerrainServer }
@@ -63,7 +64,14 @@ pub fn gather(
       window = Window.around(stretch.cells.keys(), reach_km * 1000)
       traced =
         catchment.trace(stretch.cells, window, edit land, edit floods, ids => tiles.tiles(ids))
-      stretches.push(surveyed(stretch, traced, land, edit today, edit yesterday))
+      wider = catchment.trace(
+        start_zones.nearby(stretch.cells),
+        start_zones.search_window(stretch.cells, window),
+        edit land,
+        edit floods,
+        ids => tiles.tiles(ids),
+      )
+      stretches.push(surveyed(stretch, traced, wider, reach_km, land, edit today, edit yesterday))
     }
 
     found.push(RouteFindings { name: route.name, stretches })
@@ -75,6 +83,8 @@ pub fn gather(
 fn surveyed(
   stretch: Stretch,
   traced: Catchment,
+  wider: Catchment,
+  reach_km: Int,
   land: Terrain,
   edit today: Atlas,
   edit yesterday: Atlas,
@@ -83,18 +93,27 @@ fn surveyed(
   proved require catchment.is_trace_of(traced, stretch.cells, land)
 
   claim result.start == stretch.start and result.end == stretch.end
-  claim (result.gaps.size > 0 or result.is_cut_off) == traced.has_gap()
-  claim atlas.is_survey_of(result.today, today.areas, stretch.cells, traced, land)
-  claim atlas.is_survey_of(result.yesterday, yesterday.areas, stretch.cells, traced, land)
 
+  spec ground = start_zones.counted(
+    traced,
+    wider,
+    start_zones.threats(stretch.cells, wider.cells, land),
+    reach_km,
+  )
+  claim (result.gaps.size > 0 or result.is_cut_off) == ground.has_gap()
+  claim atlas.is_survey_of(result.today, today.areas, stretch.cells, ground, land)
+  claim atlas.is_survey_of(result.yesterday, yesterday.areas, stretch.cells, ground, land)
+
+  threats = start_zones.threats(stretch.cells, wider.cells, land)
+  counted = start_zones.counted(traced, wider, threats, reach_km)
   StretchFindings {
     start: stretch.start,
     end: stretch.end,
-    today: today.survey(stretch.cells, traced, land),
-    yesterday: yesterday.survey(stretch.cells, traced, land),
-    patches: atlas.patches(edit yesterday, edit today, stretch.cells, traced, land),
-    gaps: traced.gaps.map(id => describe_gap(id, land)).sorted(),
-    is_cut_off: traced.is_cut_off,
+    today: today.survey(stretch.cells, counted, land),
+    yesterday: yesterday.survey(stretch.cells, counted, land),
+    patches: atlas.patches(edit yesterday, edit today, stretch.cells, counted, land),
+    gaps: counted.gaps.map(id => describe_gap(id, land)).sorted(),
+    is_cut_off: counted.is_cut_off,
   }
 }
 

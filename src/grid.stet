@@ -125,3 +125,13 @@ pub fn Window.around(cells: [Cell], metres: Int) -> Window {
 pub fn Window.has(self, cell: Cell) -> Bool {
   @west <= cell.x <= @east and @north <= cell.y <= @south
 }
+
+// The part of this window that's in the other.
+pub fn Window.within(self, other: Window) -> Window {
+  Window {
+    west: max(@west, other.west),
+    east: min(@east, other.east),
+    north: max(@north, other.north),
+    south: min(@south, other.south),
+  }
+}

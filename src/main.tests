@@ -24,7 +24,12 @@ fn height_at(x: Int) -> Int {
 }
 
 // Some tests put other ground in the wall's place. A tarn has 2,000 cells, and `inlet` more.
-type Landscape = wall | ridge | tarn(inlet: Int)
+type Landscape = wall | ridge | tarn(inlet: Int) | face(rise: F64) | gully | bank | creek
+
+// Flats, and then a west face from x = 40 up to a ridge at x = 100.
+fn face_height(x: Int, rise: F64) -> F64 {
+  min(F64(1500 + x) + (rise - 1.0) * F64(max(0, x - 40)), 1540.0 + rise * F64(160 - x))
+}
 
 fn Landscape.height(self, x: Int, y: Int) -> F64 {
   match self {
@@ -36,6 +41,10 @@ fn Landscape.height(self, x: Int, y: Int) -> F64 {
       bowl = floor + 9 * max(0, max(-12 - y, y - 37))
       F64(min(bowl, min(2600 - 15 * (x - 110), 2600 - 30 * ((y - 12).abs() - 45))))
     }
+    :face(rise) => face_height(x, rise)
+    :gully => face_height(x, 18.0) - F64(2 * (y.abs() - 1).abs())
+    :bank => face_height(x, 18.0) + F64(20 * (x - 11).clamp(0, 4))
+    :creek => F64(1500 + min(x.abs(), 100 - x.abs())) - F64(y) / 10.0
   }
 }
 
@@ -122,6 +131,7 @@ fn summit_with(issue: Str) -> Text {
 // `published` has today's and yesterday's answers, in place of those above.
 shared type Servers {
   landscape: Landscape = :wall,
+  hole: (Int, Int)? = none,
   summit_lasts: Duration = 24h,
   keeps_history: Bool = true,
   published: (Text, Text)? = none,
@@ -145,7 +155,11 @@ Servers is Peers {
       ["GET", "tiles", "14", column, row] if request.peer == "terrain" => {
         west = (column.to_int() else return FakeResponse { status: 400 }) * 64 - corner.x
         north = (row.to_int() else return FakeResponse { status: 400 }) * 64 - corner.y
-        heights = List.filled_by(64 * 64, at => @landscape.height(west + at % 64, north + at / 64))
+        heights = List.filled_by(64 * 64, at => {
+          (x, y) = (west + at % 64, north + at / 64)
+          if @hole == (x, y) { none } else { some(@landscape.height(x, y)) }
+        })
+
         FakeResponse { body: json.object().put("heights", heights).finish() }
       }
       else => FakeResponse { status: 404 }
@@ -498,7 +512,12 @@ test "whatever fails, the report is the whole one or says what's unknown" {
     } else if run.exit_code == 0 {
       expect run.stdout.lines()[1..] == whole_report.lines()[1..]
     } else {
-      expect run.exit_code == 1 and headlines(run).all(line => line.contains("UNKNOWN"))
+      // Only the last stretch's wider trace has to see the row of tiles to the north.
+      is_only_last = run.stdout.contains("/5470 (")
+        and headlines(run)[1..]
+          == ["0 to 500 m: 2 MODERATE", "500 to 719 m: UNKNOWN, treat as at least 4 HIGH"]
+      expect run.exit_code == 1 and headlines(run)[0].contains("UNKNOWN")
+      expect is_only_last or headlines(run).all(line => line.contains("UNKNOWN"))
       expect run.stdout.contains("Warning: today's") or headlines(run)[0].ends_with("4 HIGH")
     }
   })
@@ -561,10 +580,12 @@ fn front_bulletin(at: Moment, ratings: [Str; 3], problems: [Text]) -> Text {
   rated_bulletin(at - 10h, at + 14h, ratings, problems)
 }
 
-fn front_with(issue: Str) -> Text {
+fn front_region(issue: Str) -> Text {
   edge = [(-9000, -9000), (9000, -9000), (9000, 9000), (-9000, 9000)]
-  collection([region("Front", `{"bottom": 1900, "top": 2300}`, edge, issue)])
+  region("Front", `{"bottom": 1900, "top": 2300}`, edge, issue)
 }
+
+fn front_with(issue: Str) -> Text { collection([front_region(issue)]) }
 
 fn usual_front(at: Moment) -> Text { front_with(front_bulletin(at, usual, [wind_slab()])) }
 
@@ -758,6 +779,116 @@ test "a route of more than 100 km is refused by name, before any call" {
     run = run_command("routes")
     expect run.exit_code == 2 and run.stdout == "" and since.outgoing_calls("").is_empty()
     expect run.stderr == "approach: can't read the routes: \"Long\" is longer than 100 km\n"
+  })
+}
+
+// ## Start zones
+
+fn run_foot(from: (Int, Int), to: (Int, Int), options: Str = "") -> CommandResult {
+  write_file("routes", collection([route("Foot", [from, to])]))
+  run_command("routes {options}")
+}
+
+fn run_along(x: Int, options: Str = "") -> CommandResult { run_foot((x, 15), (x, 10), options) }
+
+test "a route within four cells of a gully is rated by the start zones above the gully"
+    with Peers = Servers { landscape: :gully } {
+  with_front(() => {
+    (near, far) = (run_foot((10, 9), (10, 4)), run_foot((10, 10), (10, 5)))
+    expect near.exit_code == 0 and far.exit_code == 0
+    expect stretch_lines(near) == [
+      "0 to 120 m: 4 HIGH",
+      "  Rating is from slopes above the route in Front: alpine W",
+      "  Wind slab above the route in Front: alpine W",
+      "  Since yesterday: same rating and problems",
+    ]
+    expect stretch_lines(far) == [
+      "0 to 120 m: 1 LOW",
+      "  No listed problem matches this ground, which doesn't rule one out",
+      "  Since yesterday: same rating and problems",
+    ]
+  })
+}
+
+// Back covers the cells from x = 60 and from this y, as well as Front. A region takes in the
+// centres on its southern edge but not those on its northern one.
+fn front_and_back(at: Moment, north: Int, ratings: [Str; 3]) -> Text {
+  cornice = `{"kind": "Cornice", "bands": ["alpine"], "aspects": []}`
+  edge = [(60, north - 1), (9000, north - 1), (9000, 9000), (60, 9000)]
+  collection([
+    front_region(front_bulletin(at, usual, [wind_slab()])),
+    region("Back", `{"bottom": 1500, "top": 2000}`, edge, front_bulletin(at, ratings, [cornice])),
+  ])
+}
+
+fn run_beside_back(north: Int) -> CommandResult {
+  Peers.publish(
+    front_and_back(Clock.now(), north, ["extreme", "high", "low"]),
+    front_and_back(Clock.now() - 24h, north, ["moderate", "moderate", "moderate"]),
+  )
+  run_command("routes")
+}
+
+test "a threat counts by its own region on both days, and the ground around it doesn't"
+    with Peers = Servers { landscape: :face(18.0) } {
+  with_front(() => {
+    alone = run_command("routes")
+    expect run_beside_back(20) == alone
+
+    run = run_beside_back(19)
+    expect run.exit_code == 0
+    expect stretch_lines(run) == [
+      "0 to 120 m: 5 EXTREME",
+      "  Rating is from slopes above the route in Back: alpine W",
+      "  Cornice above the route in Back: alpine W",
+      "  Wind slab above the route in Front: alpine W (no clear aspect)",
+      "  Since yesterday: UP from 4 HIGH",
+      "    Alpine above the route: UP from 4 HIGH to 5 EXTREME",
+      "    Treeline above the route: UP from 3 CONSIDERABLE to 4 HIGH",
+    ]
+  })
+}
+
+test "a hole that only the wider trace meets is missing terrain"
+    with Peers = Servers { landscape: :face(18.0), hole: (70, 19) } {
+  with_front(() => {
+    run = run_command("routes")
+    expect run.exit_code == 1
+    expect stretch_lines(run) == [
+      "0 to 120 m: UNKNOWN, treat as at least 4 HIGH",
+      "  Unknown: terrain is missing in tile 14/2933/5471 (it has holes)",
+      "  Rating is from slopes above the route in Front: alpine W (no clear aspect)",
+      "  Rating is from slopes perhaps on unseen ground in Front: alpine",
+      "  Wind slab above the route in Front: alpine W (no clear aspect)",
+      "  Wind slab perhaps on unseen ground in Front: alpine",
+      "  Since yesterday: can't tell (yesterday: UNKNOWN, treat as at least 4 HIGH)",
+    ]
+  })
+}
+
+test "a creek beside the route is only unknown if the reach stops its trace short of 5 km"
+    with Peers = Servers { landscape: :creek } {
+  with_front(() => {
+    reach = each(10, 5, 4)
+    run = run_along(3, "--reach {reach}")
+    lines = stretch_lines(run)
+    if reach == 4 {
+      expect run.exit_code == 1
+        and lines[..2] == [
+          "0 to 120 m: UNKNOWN, treat as at least 4 HIGH",
+          "  Unknown: ground more than 4 km away drains here, and wasn't traced",
+        ]
+    } else {
+      expect run.exit_code == 0 and lines[0] == "0 to 120 m: 1 LOW"
+    }
+  })
+}
+
+// Five kilometres are 209 cells, so the trace ends at y = -199, and looks two cells beyond that.
+test "the wider trace stops at 5 km, however long the reach"
+    with Peers = Servers { landscape: :creek, hole: (0, each(-201, -202)) } {
+  with_front(() => {
+    expect run_along(3, "--reach 100").exit_code == if Peers.hole == (0, -201) { 1 } else { 0 }
   })
 }
 

@@ -1,10 +1,32 @@
 // Finds the start zones that threaten a stretch. The limits here are rules of thumb.
-import ./grid { Cell }
+import ./catchment { Catchment }
+import ./grid { Cell, Window }
 import ./terrain { Height, Terrain }
 
 // These are in whole degrees.
 const min_incline = 30
 const min_angle = 20
+
+// A slide can leave its gully, so the wider trace starts from this many cells around the stretch.
+const spread = 4
+const search_km = 5
+
+// The cells that the wider trace starts from.
+pub fn nearby(on_route: Set<Cell>) -> Set<Cell> {
+  var cells = Set<Cell>()
+  for cell in on_route {
+    for south in -spread..spread + 1 {
+      for east in -spread..spread + 1 { cells.add(Cell { x: cell.x + east, y: cell.y + south }) }
+    }
+  }
+
+  cells
+}
+
+// How far the wider trace goes.
+pub fn search_window(on_route: Set<Cell>, reach: Window) -> Window {
+  Window.around(on_route.keys(), search_km * 1000).within(reach)
+}
 
 // A start zone that threatens a stretch. It has an angle unless the stretch crosses it.
 pub data Threat { cell: Cell, height: Height, incline: Int, angle: Int? }
@@ -30,4 +52,12 @@ fn footing(on_route: Set<Cell>, land: Terrain) -> List<(Cell, Height)> {
 fn angle_up_to(cell: Cell, height: Height, feet: [(Cell, Height)]) -> Int? {
   rises = feet.map(((foot, base)) => F64(Int(height) - base) / cell.widths_from(foot))
   cell.degrees(try rises.max_by(rise => rise))
+}
+
+// All that counts toward a stretch: its own trace, its threats, and any gap that could hide one.
+pub fn counted(take own: Catchment, wider: Catchment, found: [Threat], reach_km: Int) -> Catchment {
+  own.cells.extend(found.map(threat => threat.cell))
+  own.gaps.add_all(wider.gaps)
+  if wider.is_cut_off and reach_km < search_km { own.is_cut_off = true }
+  own
 }

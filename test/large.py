@@ -57,6 +57,16 @@ run, valley_seconds = timed_report([[[-115.62, 51.17], [-115.58, 51.17]]], rough
 assert run.returncode == 0 and "\nRoute 0: 4 HIGH\n" in run.stdout, run
 assert valley_seconds < 3 * plain_seconds, (valley_seconds, plain_seconds)
 
+
+def river(x, y):
+    return 1500 + 15 * min(abs(x), 400 - abs(x)) - y / 10
+
+
+# Each stretch's wider trace takes in the river, and 5 km of steep walls on both sides of it.
+run, bank_seconds = timed_report([[[-115.5753, 51.149], [-115.5753, 51.194]]], river)
+assert run.returncode == 0 and " to 5,009 m: 4 HIGH\n" in run.stdout, run
+assert bank_seconds < 10 * plain_seconds, (bank_seconds, plain_seconds)
+
 # The longest route that's allowed, and a track that keeps jumping to 0, 0.
 run = report([[[-115.6, 51], [-115.6, 51.898]]], rough_mountains)
 assert (run.returncode, run.stderr) == (0, "") and " to 99,965 m: " in run.stdout, run

@@ -12,4 +12,7 @@ END
 code=0
 BULLETIN_URL=$URL TERRAIN_URL=$URL "$PROGRAM" routes > out || code=$?
 test "$code" = 1
-grep -qxF '  0 to 1,113 m: UNKNOWN' out
+
+# The route starts near the edge of its tile, so its first stretch lacks a second tile.
+test "$(grep ' m: ' out)" = '  0 to 250 m: UNKNOWN
+  250 to 1,113 m: UNKNOWN'
