@@ -2,8 +2,8 @@
 
 A command for a guides' morning meeting. It fetches avalanche bulletins and terrain, walks each
 approach route, and traces uphill into the slopes that drain toward it. For each stretch it prints
-the highest danger rating, the problems that touch it, and what changed since yesterday. It never
-calls a route safe.
+the highest danger rating, the problems that touch it, the start zones that threaten it, and what
+changed since yesterday. It never calls a route safe.
 
 ## Running it
 This builds it, and runs it against two demo servers whose data is made up:
@@ -17,6 +17,8 @@ The report includes:
       0 to 250 m: 4 HIGH
         Rating is from slopes above the route in Demo Front: alpine S SW W NW
         Wind slab above the route in Demo Front: alpine W NW; treeline W
+        Start zones: 4 HIGH
+          Overhead: W slope at 2,762 m, 1,978 m away and 32° above (51.1915, -115.5420)
         Since yesterday: UP from 2 MODERATE
           Alpine above the route: UP from 2 MODERATE to 4 HIGH
           Treeline above the route: UP from 2 MODERATE to 3 CONSIDERABLE
@@ -34,6 +36,21 @@ nothing, and prints times in the machine's zone, or in `TZ`.
   terrain is missing. The next lines say which. In `UNKNOWN, treat as at least 4 HIGH`, the number
   includes expired and damaged bulletins, and the worst that missing ground within the reach could
   be.
+- **A start zone** is a cell that's inclined 30° or more, and isn't at or beside a missing height.
+  They're looked for by a wider trace, which goes uphill from every cell within four cells of the
+  stretch, for 5 km or to the reach if that's less. One that it finds is a **threat** if the stretch
+  crosses it, or if it's 20° or more above any of the stretch's cells. Both angles are rounded to
+  whole degrees first. A threat counts toward the stretch's rating and problems, as the slopes that
+  drain toward it do. **30°, 20°, four cells and 5 km are rules of thumb.** Slides can start on
+  gentler ground, and run wider and further.
+- **Start zones** gives today's highest rating among the threats, or says that none was found, which
+  doesn't rule out a slide. On an UNKNOWN stretch, it repeats the stretch's label instead. It and
+  the two lines under it aren't compared with yesterday's.
+  - **On the route** gives the greatest incline of the start zones that the stretch crosses.
+  - **Overhead** describes the threat off the route that's rated highest today, even by an expired
+    or damaged bulletin. Ties go to the greatest angle, then the greatest height, the northmost and
+    the westmost. It gives the direction that the cell faces, its height, its distance on the map
+    from the stretch's nearest cell, its angle, and its latitude and longitude.
 - **Since yesterday** compares the stretch's rating. If both days are known, it then has a line for
   each height band whose highest rating changed, on the route and above it. Each day goes by its own
   regions and treelines, and a band that the place has on only one day is left out.
@@ -41,9 +58,10 @@ nothing, and prints times in the machine's zone, or in `TZ`.
   if it's only a lake that lies just below its outlet. Every report ends with that warning. Any
   other hollow overflows, whatever its depth.
 - **`--reach KM`** is how far the trace goes north, south, east and west of a stretch: 10 by default,
-  and at most 100. If ground beyond that drains toward the stretch, it counts as missing. Mountain
-  routes take about a second each. If all the ground in reach drains toward a stretch, that stretch
-  takes a few seconds at the default, and minutes and gigabytes at 100.
+  and at most 100. If ground beyond that drains toward the stretch, it counts as missing. Below
+  5 km, so does ground beyond it that the wider trace would take in. Mountain routes take about a
+  second each, and 5 km along a river bank takes a few. If all the ground in reach drains toward a
+  stretch, that stretch takes a few seconds at the default, and minutes and gigabytes at 100.
 - **The exit code** is 0 if all of today is known, whatever the danger, 1 if a stretch is UNKNOWN,
   and 2 if there's no report.
 

@@ -1,5 +1,5 @@
 // One day's regions, and where each of them lies.
-import ./bulletin { Region }
+import ./bulletin { Danger, Region }
 import ./catchment { Catchment }
 import ./grid { Cell, Position, Window }
 import ./rating
@@ -256,6 +256,13 @@ fn Atlas.classes(edit self, cell: Cell, ground: Ground) -> List<Slope> {
 
   covering = @regions_in(Window.of(cell))
   covering.flat_map(region => ground.classes(region, @areas[region].region.treeline))
+}
+
+// The highest rating that this cell's regions give to its bands, whether or not they're in force.
+pub fn Atlas.danger_at(edit self, cell: Cell, land: Terrain) -> Danger? {
+  @classes(cell, ground_at(cell, Set(), land))
+    .filter_map(slope => rating.danger(slope, @areas[slope.region].region))
+    .max_by(danger => danger.level)
 }
 
 // **Missing terrain never lowers a rating.** A trace with a gap is rated at least as high as any

@@ -16,6 +16,7 @@ pub type StretchFindings {
   pub readonly today: Survey,
   pub readonly yesterday: Survey,
   pub readonly patches: List<Patch>,
+  pub readonly threats: start_zones.Summary,
   pub readonly gaps: List<Text>,  // Each names a tile, and says what was wrong with it.
   pub readonly is_cut_off: Bool,
 }
@@ -112,6 +113,7 @@ fn surveyed(
     today: today.survey(stretch.cells, counted, land),
     yesterday: yesterday.survey(stretch.cells, counted, land),
     patches: atlas.patches(edit yesterday, edit today, stretch.cells, counted, land),
+    threats: start_zones.summarize(threats, stretch.cells, land, edit today),
     gaps: counted.gaps.map(id => describe_gap(id, land)).sorted(),
     is_cut_off: counted.is_cut_off,
   }

@@ -655,6 +655,7 @@ test "an unreadable problem or time doesn't throw away a HIGH rating"
       "  Unknown: the bulletin for Front can't be read in full",
       "  Rating is from slopes above the route in Front: alpine W (no clear aspect)",
       "  Wind slab above the route in Front: alpine W (no clear aspect)",
+      "  Start zones: UNKNOWN, treat as at least 4 HIGH",
       "  Since yesterday: can't tell (yesterday: 4 HIGH)",
     ]
     expect run.exit_code == 1 and run.stdout.contains("\nBulletin for Front: UNKNOWN\n\n")
@@ -791,6 +792,109 @@ fn run_foot(from: (Int, Int), to: (Int, Int), options: Str = "") -> CommandResul
 
 fn run_along(x: Int, options: Str = "") -> CommandResult { run_foot((x, 15), (x, 10), options) }
 
+// The lines from `Start zones` up to `Since yesterday`.
+fn zone_lines(run: CommandResult) -> List<Text> {
+  lines = stretch_lines(run)
+  first = lines.find_where(line => line.contains("Start zones")) else panic("it's always there")
+  since = lines.find_where(line => line.contains("Since yesterday")) else panic("it's always there")
+  copy lines[first..since]
+}
+
+const none_found = "  Start zones: none found, which doesn't rule out a slide"
+
+const ridge_overhead =
+  "    Overhead: W slope at 2,602 m, 2,134 m away and 27° above (51.1917, -115.5420)"
+
+test "a stretch names the worst start zone overhead, and the steepest that it crosses"
+    with Peers = Servers { landscape: :face(18.0) } {
+  with_front(() => {
+    (flats, face) = (run_along(10), run_along(50))
+    expect flats.exit_code == 0 and face.exit_code == 0
+    expect stretch_lines(flats) == [
+      "0 to 120 m: 4 HIGH",
+      "  Rating is from slopes above the route in Front: alpine W (no clear aspect)",
+      "  Wind slab above the route in Front: alpine W (no clear aspect)",
+      "  Start zones: 4 HIGH",
+      ridge_overhead,
+      "  Since yesterday: same rating and problems",
+    ]
+    expect zone_lines(face) == [
+      "  Start zones: 4 HIGH",
+      "    On the route: up to 37°",
+      "    Overhead: W slope at 2,602 m, 1,178 m away and 37° above (51.1917, -115.5420)",
+    ]
+  })
+}
+
+test "a face that's less than 20° above is no threat, but still rates what it drains toward"
+    with Peers = Servers { landscape: :face(18.0) } {
+  with_front(() => {
+    (near, far) = (run_along(-35), run_along(-36))
+    expect near.exit_code == 0 and far.exit_code == 0
+    expect zone_lines(near) == [
+      "  Start zones: 4 HIGH",
+      "    Overhead: W slope at 2,602 m, 3,210 m away and 20° above (51.1915, -115.5420)",
+    ]
+    expect stretch_lines(far) == [
+      "0 to 120 m: 4 HIGH",
+      "  Rating is from slopes above the route in Front: alpine W (no clear aspect)",
+      "  Wind slab above the route in Front: alpine W (no clear aspect)",
+      none_found,
+      "  Since yesterday: same rating and problems",
+    ]
+  })
+}
+
+test "a face is only a start zone if its incline rounds to 30°"
+    with Peers = Servers { landscape: :face(each(13.5, 13.6)) } {
+  with_front(() => {
+    run = run_along(30)
+    expect run.exit_code == 0
+    if Peers.landscape == :face(13.5) {
+      expect zone_lines(run) == [none_found]
+    } else {
+      expect zone_lines(run) == [
+        "  Start zones: 4 HIGH",
+        "    Overhead: W slope at 2,342 m, 1,655 m away and 26° above (51.1917, -115.5420)",
+      ]
+    }
+  })
+}
+
+test "the threat that's named is the one rated highest, and then the one at the greatest angle"
+    with Peers = Servers { landscape: :bank } {
+  with_front(() => {
+    run = run_command("routes")
+    expect run.exit_code == 0
+      and zone_lines(run) == [
+        "  Start zones: 4 HIGH",
+        "    Overhead: W slope at 2,682 m, 2,134 m away and 29° above (51.1917, -115.5420)",
+      ]
+
+    days = [Clock.now(), Clock.now() - 24h].map(at => {
+      front_with(front_bulletin(at, ["moderate", "moderate", "moderate"], [wind_slab()]))
+    })
+
+    Peers.publish(days[0], days[1])
+    even = run_command("routes")
+    expect even.exit_code == 0
+      and zone_lines(even) == [
+        "  Start zones: 2 MODERATE",
+        "    Overhead: W slope at 1,574 m, 96 m away and 34° above (51.1909, -115.5712)",
+      ]
+  })
+}
+
+test "under an expired bulletin, a stretch with no threat doesn't say that none was found"
+    with Peers = Servers { landscape: :face(18.0) } {
+  with_front(() => {
+    Peers.publish(usual_front(Clock.now() - 24h), usual_front(Clock.now() - 24h))
+    run = run_along(-36)
+    expect run.exit_code == 1
+      and zone_lines(run) == ["  Start zones: UNKNOWN, treat as at least 4 HIGH"]
+  })
+}
+
 test "a route within four cells of a gully is rated by the start zones above the gully"
     with Peers = Servers { landscape: :gully } {
   with_front(() => {
@@ -800,11 +904,14 @@ test "a route within four cells of a gully is rated by the start zones above the
       "0 to 120 m: 4 HIGH",
       "  Rating is from slopes above the route in Front: alpine W",
       "  Wind slab above the route in Front: alpine W",
+      "  Start zones: 4 HIGH",
+      "    Overhead: W slope at 2,602 m, 2,135 m away and 27° above (51.1932, -115.5420)",
       "  Since yesterday: same rating and problems",
     ]
     expect stretch_lines(far) == [
       "0 to 120 m: 1 LOW",
       "  No listed problem matches this ground, which doesn't rule one out",
+      none_found,
       "  Since yesterday: same rating and problems",
     ]
   })
@@ -842,6 +949,8 @@ test "a threat counts by its own region on both days, and the ground around it d
       "  Rating is from slopes above the route in Back: alpine W",
       "  Cornice above the route in Back: alpine W",
       "  Wind slab above the route in Front: alpine W (no clear aspect)",
+      "  Start zones: 5 EXTREME",
+      "    Overhead: W slope at 2,602 m, 2,134 m away and 27° above (51.1889, -115.5420)",
       "  Since yesterday: UP from 4 HIGH",
       "    Alpine above the route: UP from 4 HIGH to 5 EXTREME",
       "    Treeline above the route: UP from 3 CONSIDERABLE to 4 HIGH",
@@ -861,6 +970,8 @@ test "a hole that only the wider trace meets is missing terrain"
       "  Rating is from slopes perhaps on unseen ground in Front: alpine",
       "  Wind slab above the route in Front: alpine W (no clear aspect)",
       "  Wind slab perhaps on unseen ground in Front: alpine",
+      "  Start zones: UNKNOWN, treat as at least 4 HIGH",
+      ridge_overhead,
       "  Since yesterday: can't tell (yesterday: UNKNOWN, treat as at least 4 HIGH)",
     ]
   })
@@ -878,8 +989,10 @@ test "a creek beside the route is only unknown if the reach stops its trace shor
           "0 to 120 m: UNKNOWN, treat as at least 4 HIGH",
           "  Unknown: ground more than 4 km away drains here, and wasn't traced",
         ]
+      expect zone_lines(run) == ["  Start zones: UNKNOWN, treat as at least 4 HIGH"]
     } else {
       expect run.exit_code == 0 and lines[0] == "0 to 120 m: 1 LOW"
+      expect zone_lines(run) == [none_found]
     }
   })
 }
@@ -1060,6 +1173,10 @@ test "the report agrees with a plain model, and never says safe" (seed: u64) {
       expect after_trend.lines()[1..].first_items(bands.size).map(line => "{line.trim()}") == bands
       expect section.count("the route: ") == bands.size
       expect section.contains("Unknown: ") == not is_known
+
+      // The wall is inclined 23°, so it has no start zones.
+      zones = if is_known { "none found, which doesn't rule out a slide" } else { label }
+      expect section.contains("\n    Start zones: {zones}\n    Since yesterday: ")
 
       (slabs, old_slabs) = (today.slabs(is_north), before.slabs(is_north))
       expect slabs_in(section, "") == Set.of(slabs)

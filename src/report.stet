@@ -223,6 +223,7 @@ fn passage(stretch: StretchFindings, found: Findings, now: Moment) -> Passage {
   }
 
   details += problems
+  details += wording.start_zone_lines(stretch.threats, today.rated)
   details += since_yesterday(stretch, found.yesterday, now)
   Passage { start: stretch.start, end: stretch.end, label: wording.label(today.rated), details }
 }

@@ -1,6 +1,9 @@
 // Finds the start zones that threaten a stretch. The limits here are rules of thumb.
+import ./atlas { Atlas }
+import ./bulletin { Aspect, Danger }
 import ./catchment { Catchment }
 import ./grid { Cell, Window }
+import ./rating { level }
 import ./terrain { Height, Terrain }
 
 // These are in whole degrees.
@@ -60,4 +63,52 @@ pub fn counted(take own: Catchment, wider: Catchment, found: [Threat], reach_km:
   own.gaps.add_all(wider.gaps)
   if wider.is_cut_off and reach_km < search_km { own.is_cut_off = true }
   own
+}
+
+// What the report says of a stretch's threats.
+pub data Summary {
+  highest: Danger?,     // Today's highest rating among them.
+  incline: Int?,        // The greatest incline of those on the route.
+  overhead: Overhead?,  // The worst of those off it.
+}
+
+pub data Overhead { cell: Cell, aspect: Aspect, height: Height, angle: Int, metres_away: Int }
+
+data Rated { threat: Threat, danger: Danger? }
+
+pub fn summarize(
+  found: [Threat],
+  on_route: Set<Cell>,
+  land: Terrain,
+  edit today: Atlas,
+) -> Summary {
+  var rated = List<Rated>()
+  for threat in found {
+    rated.push(Rated { threat, danger: today.danger_at(threat.cell, land) })
+  }
+
+  worst = rated.filter(one => one.threat.angle is not none).max_by(one => one.rank())
+  Summary {
+    highest: rated.max_by(one => level(one.danger))?.danger,
+    incline: found.filter(threat => threat.angle is none).map(threat => threat.incline).max(),
+    overhead: worst.map(one => one.threat.seen_from(on_route, land)),
+  }
+}
+
+// Threats off the route go by rating, angle and height, and then the northmost and westmost win.
+fn Rated.rank(self) -> (Int, Int, Int, Int, Int) {
+  Threat { cell, height, angle, .. } = @threat
+  (level(@danger), angle else panic("it's off the route"), Int(height), -cell.y, -cell.x)
+}
+
+fn Threat.seen_from(self, on_route: Set<Cell>, land: Terrain) -> Overhead {
+  widths = on_route.map(foot => @cell.widths_from(foot)).min_by(distance => distance)
+    else panic("a threat has an angle from some cell")
+  Overhead {
+    cell: @cell,
+    aspect: land.aspect(@cell) else panic("a start zone isn't level"),
+    height: @height,
+    angle: @angle else panic("it's off the route"),
+    metres_away: grid.rounded(widths * @cell.width()),
+  }
 }

@@ -2,6 +2,7 @@
 import ./bulletin { Aspect, Band, Region }
 import ./changes { BandChange, Change }
 import ./rating { Rating }
+import ./start_zones { Overhead, Summary }
 import ./survey { Place, Slope, Survey }
 
 // "At least LOW" would say nothing, and could still reassure.
@@ -100,6 +101,30 @@ pub fn doubt_lines(found: Survey, now: Moment) -> List<Text> {
   }
 
   lines.keys().sorted().map(line => "Unknown: {line}")
+}
+
+// `rated` is the stretch's own rating.
+pub fn start_zone_lines(threats: Summary, rated: Rating) -> List<Text> {
+  verdict = if rated.is_unknown {
+    label(rated)
+  } else if threats.incline is none and threats.overhead is none {
+    "none found, which doesn't rule out a slide"
+  } else {
+    label(Rating { highest: threats.highest, is_unknown: false })
+  }
+
+  var lines: List<Text> = ["Start zones: {verdict}"]
+  if threats.incline is some(degrees) { lines.push("  On the route: up to {degrees}°") }
+  if threats.overhead is some(worst) { lines.push(overhead_line(worst)) }
+  lines
+}
+
+fn overhead_line(worst: Overhead) -> Text {
+  metres_high = (Int(worst.height) + 50).floor_div(100)
+  slope = "{worst.aspect.name.upper_ascii()} slope at {metres_high.with_commas()} m"
+  sight = "{worst.metres_away.with_commas()} m away and {worst.angle}° above"
+  place = "{worst.cell.latitude().to_fixed(4)}, {worst.cell.longitude().to_fixed(4)}"
+  "  Overhead: {slope}, {sight} ({place})"
 }
 
 // `was` is yesterday's rating. Each day's problems are named by that day's regions.

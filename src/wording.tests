@@ -1,4 +1,5 @@
 import ./bulletin { Bulletin, Danger, Period, Problem, Ratings, Treeline }
+import ./grid { Cell }
 import ./survey { Ground }
 
 fn label_of(highest: Danger?, is_unknown: Bool) -> Text { label(Rating { highest, is_unknown }) }
@@ -109,4 +110,23 @@ test "a problem that may still be there is named by yesterday's regions" {
       "Since yesterday: can't tell (yesterday: 4 HIGH)",
       "  Perhaps still there: Wind slab above the route in East: alpine E",
     ]
+}
+
+fn overhead_at(height_cm: Int) -> Overhead {
+  cell = Cell { x: 1_000_000, y: 660_000 }
+  Overhead { cell, aspect: :se, height: i32(height_cm), angle: 20, metres_away: 24 }
+}
+
+test "an overhead height is rounded to metres, with halves up" {
+  (height_cm, metres) = each((999_49, "999"), (999_50, "1,000"), (-2_50, "-2"), (-2_51, "-3"))
+  expect overhead_line(overhead_at(height_cm))
+    == "  Overhead: SE slope at {metres} m, 24 m away and 20° above (-42.1717, 163.3229)"
+}
+
+test "a start zone on the route needs none overhead, and is still named on an UNKNOWN stretch" {
+  crossed = Summary { highest: :low, incline: 31, overhead: none }
+  expect start_zone_lines(crossed, Rating { highest: :high, is_unknown: false })
+    == ["Start zones: 1 LOW", "  On the route: up to 31°"]
+  expect start_zone_lines(crossed, Rating { highest: :low, is_unknown: true })
+    == ["Start zones: UNKNOWN", "  On the route: up to 31°"]
 }

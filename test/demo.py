@@ -20,6 +20,8 @@ Morning Pillar: 4 HIGH
   0 to 250 m: 4 HIGH
     Rating is from slopes above the route in Demo Front: alpine S SW W NW
     Wind slab above the route in Demo Front: alpine W NW; treeline W
+    Start zones: 4 HIGH
+      Overhead: W slope at 2,762 m, 1,978 m away and 32° above (51.1915, -115.5420)
     Since yesterday: UP from 2 MODERATE
       Alpine above the route: UP from 2 MODERATE to 4 HIGH
       Treeline above the route: UP from 2 MODERATE to 3 CONSIDERABLE
@@ -27,6 +29,8 @@ Morning Pillar: 4 HIGH
   250 to 500 m: 4 HIGH
     Rating is from slopes above the route in Demo Front: alpine S SW W
     Wind slab above the route in Demo Front: alpine W; treeline W
+    Start zones: 4 HIGH
+      Overhead: W slope at 2,762 m, 1,738 m away and 33° above (51.1915, -115.5420)
     Since yesterday: UP from 2 MODERATE
       Alpine above the route: UP from 2 MODERATE to 4 HIGH
       Treeline above the route: UP from 2 MODERATE to 3 CONSIDERABLE
@@ -34,6 +38,8 @@ Morning Pillar: 4 HIGH
   500 to 651 m: 4 HIGH
     Rating is from slopes above the route in Demo Front: alpine S SW W NW
     Wind slab above the route in Demo Front: alpine W NW; treeline W
+    Start zones: 4 HIGH
+      Overhead: W slope at 2,762 m, 1,588 m away and 34° above (51.1915, -115.5420)
     Since yesterday: UP from 2 MODERATE
       Alpine above the route: UP from 2 MODERATE to 4 HIGH
       Treeline above the route: UP from 2 MODERATE to 3 CONSIDERABLE

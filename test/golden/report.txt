@@ -10,10 +10,12 @@ Wall Creek: 4 HIGH
   0 to 500 m: 2 MODERATE
     Rating is from slopes above the route in Valley: alpine W
     No listed problem matches this ground, which doesn't rule one out
+    Start zones: none found, which doesn't rule out a slide
     Since yesterday: same rating and problems
   500 to 719 m: 4 HIGH
     Rating is from slopes above the route in Summit: alpine W
     Wind slab above the route in Summit: alpine W
+    Start zones: none found, which doesn't rule out a slide
     Since yesterday: UP from 3 CONSIDERABLE
       Alpine above the route: UP from 3 CONSIDERABLE to 4 HIGH
       New: Wind slab above the route in Summit: alpine W
