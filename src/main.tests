@@ -958,6 +958,21 @@ test "a threat counts by its own region on both days, and the ground around it d
   })
 }
 
+// The stretch's own trace stays within the rows from y = 9 to 16, and the face begins at x = 40.
+test "ground in the wider trace needs a region just if it's a threat"
+    with Peers = Servers { landscape: :face(18.0) } {
+  with_front(() => {
+    corner_x = each(30, 70)
+    edge = [(-50, 8), (corner_x, 8), (corner_x, 0), (200, 0), (200, 99), (-50, 99)]
+    issue = front_bulletin(Clock.now(), usual, [wind_slab()])
+    today = collection([region("Front", `{"bottom": 1900, "top": 2300}`, edge, issue)])
+    Peers.publish(today, usual_front(Clock.now() - 24h))
+    run = run_command("routes")
+    expect run.exit_code == if corner_x == 30 { 0 } else { 1 }
+    expect run.stdout.contains("no bulletin covers some of this ground") == (corner_x == 70)
+  })
+}
+
 test "a hole that only the wider trace meets is missing terrain"
     with Peers = Servers { landscape: :face(18.0), hole: (70, 19) } {
   with_front(() => {

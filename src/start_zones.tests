@@ -1,3 +1,7 @@
+import random
+import ./atlas { Area }
+import ./bulletin { Bulletin, Ratings, Region, Treeline }
+import ./grid { Position }
 import ./landscapes { banff, banff_tile }
 
 // The threats in a tile to a stretch that crosses these cells.
@@ -51,4 +55,156 @@ test "ground at or beside a hole is no start zone" {
   found = threats_to([(10, 30)], (x, y) => if (x, y) == (20, 30) { none } else { x * 18_00 })
   expect threat_at(each(19, 20, 21), each(29, 30, 31), found) is none
   expect threat_at(22, 30, found) is not none
+}
+
+// ## A plain model
+// It's written from the ticket. The ground is a patch of 12 by 12 cells, with few different heights
+// and ratings, so that ties are common.
+
+const side = 12
+
+// A zone covers some whole columns. Its ratings are from alpine down.
+data Zone { west: Int, east: Int, bottom: Int, top: Int, dangers: [Danger?; 3] }
+data Scene { heights: List<Int?>, stretch: List<(Int, Int)>, zones: List<Zone> }
+
+fn drawn_zone(edit rng: random.Rng) -> Zone {
+  dangers: [Danger?] = [none, :low, :high, :high]
+  (west, bottom) = (rng.below(6), 1000 + 10 * rng.below(4))
+  Zone {
+    west,
+    east: west + rng.below(2 * side),
+    bottom,
+    top: bottom + 10 * rng.below(4),
+    dangers: [dangers[rng.below(4)], dangers[rng.below(4)], dangers[rng.below(4)]],
+  }
+}
+
+fn drawn_scene(seed: u64) -> Scene {
+  var rng = random.new(seed)
+  (step_cm, levels) = ([10_00, 30_00, 20_01][rng.below(3)], 2 + rng.below(7))
+  var heights = List.filled_by(side * side, _ => some(1000_00 + step_cm * rng.below(levels)))
+  stretch = List.filled_by(1 + rng.below(4), _ => (rng.below(side), rng.below(side)))
+  for _ in 0..rng.below(3) { heights[rng.below(heights.size)] = none }
+  if rng.below(4) == 0 { heights[stretch[0].1 * side + stretch[0].0] = none }
+  Scene { heights, stretch, zones: List.filled_by(rng.below(4), _ => drawn_zone(edit rng)) }
+}
+
+fn Zone.area(self) -> Area {
+  edge = [(@west, -1), (@east, -1), (@east, side), (@west, side)].map(((x, y)) => {
+    Position { longitude: banff(x, y).longitude(), latitude: banff(x, y).latitude() }
+  })
+
+  // With no period, the bulletin is a damaged one.
+  ratings = Ratings { alpine: @dangers[0], treeline: @dangers[1], below_treeline: @dangers[2] }
+  issue = Bulletin { period: none, ratings, problems: [] }
+  treeline = Treeline { bottom: @bottom, top: @top }
+  Area { region: Region { name: "", treeline, bulletin: issue }, outline: [[edge]] }
+}
+
+fn Scene.height(self, x: Int, y: Int) -> Int? {
+  if 0 <= x < side and 0 <= y < side { @heights[y * side + x] } else { none }
+}
+
+fn Scene.metres(self, x: Int, y: Int) -> F64? { F64(try @height(x, y)) / 100.0 }
+
+fn width_at(y: Int) -> F64 {
+  40_075_016.686 / 1_048_576.0 * banff(0, y).latitude().to_radians().cos()
+}
+
+fn nearest(number: F64) -> Int { number.round().to_int() else panic("it should be finite") }
+
+fn Scene.incline(self, x: Int, y: Int) -> Int? {
+  var east = 0.0, south = 0.0
+  _ = try @height(x, y)
+  for (across, weight) in [(-1, 1.0), (0, 2.0), (1, 1.0)] {
+    east += weight * ((try @metres(x + 1, y + across)) - (try @metres(x - 1, y + across)))
+    south += weight * ((try @metres(x + across, y + 1)) - (try @metres(x + across, y - 1)))
+  }
+
+  nearest(east.hypot(south).atan2(8.0 * width_at(y)).to_degrees())
+}
+
+fn metres_apart(x: Int, y: Int, foot: (Int, Int)) -> F64 {
+  F64(x - foot.0).hypot(F64(y - foot.1)) * width_at(y)
+}
+
+fn Scene.angle(self, x: Int, y: Int) -> Int? {
+  @stretch
+    .filter_map(foot => {
+      rise = (try @metres(x, y)) - (try @metres(foot.0, foot.1))
+      some(nearest(rise.atan2(metres_apart(x, y, foot)).to_degrees()))
+    })
+    .max()
+}
+
+fn Scene.level(self, x: Int, height: Int) -> Int {
+  @zones
+      .filter(zone => zone.west <= x <= zone.east)
+      .flat_map(zone => {
+        (bottom, top) = (zone.bottom * 100, zone.top * 100)
+        is_in_band = [height >= top, bottom <= height <= top, height <= bottom]
+        [0, 1, 2].filter(band => is_in_band[band]).map(band => zone.dangers[band]?.level else 0)
+      })
+      .max()
+    else 0
+}
+
+test "the threats and their summary agree with a plain model" (seed: u64) {
+  scene = drawn_scene(seed)
+  land = banff_tile((x, y) => scene.height(x, y))
+
+  // It goes from north to south and from west to east, so the first of equals is kept.
+  var cells = List<Cell>(), highest = 0, steepest = List<Int>()
+  var best = (-1, 0, 0), overhead: Overhead? = none
+  for at in 0..side * side {
+    (x, y) = (at % side, at / side)
+    (some(height), some(incline)) = (scene.height(x, y), scene.incline(x, y)) else continue
+    if incline < 30 { continue }
+    if scene.stretch.has((x, y)) {
+      steepest.push(incline)
+    } else {
+      angle = scene.angle(x, y) else continue
+      if angle < 20 { continue }
+      if (scene.level(x, height), angle, height) > best {
+        best = (scene.level(x, height), angle, height)
+        overhead = Overhead {
+          cell: banff(x, y),
+          aspect: land.aspect(banff(x, y)) else panic("it's steep"),
+          height: Height(height),
+          angle,
+          metres_away: scene.stretch.map(foot => nearest(metres_apart(x, y, foot))).min()
+            else panic("a stretch has cells"),
+        }
+      }
+    }
+
+    cells.push(banff(x, y))
+    highest = max(highest, scene.level(x, height))
+  }
+
+  // A trace finds its cells in no special order.
+  var ground = List.filled_by(side * side, at => banff(at % side, at / side))
+  var rng = random.new(seed)
+  rng.shuffle(edit ground)
+  on_route = Set.of(scene.stretch.map(((x, y)) => banff(x, y)))
+  found = threats(on_route, Set.of(ground), land)
+  expect Set.of(found.map(threat => threat.cell)) == Set.of(cells)
+
+  var today = Atlas.new(scene.zones.map(zone => zone.area()))
+  summary = summarize(found, on_route, land, edit today)
+  expect level(summary.highest) == highest
+  expect summary.incline == steepest.max() and summary.overhead == overhead
+}
+
+// Two towers stand at the same distance from the route, and are equal in every other way.
+test "of equal threats, the northmost is named, and then the westmost" {
+  (first, second) = each(((40, 25), (20, 35)), ((20, 25), (40, 25)))
+  land =
+    banff_tile((x, y) => if [first, second].has((x, y)) { 1900_00 } else { 1000_00 + 20_00 * y })
+  on_route = Set.of([banff(30, 30)])
+  towers = [banff(first.0, first.1), banff(second.0, second.1)]
+  found = threats(on_route, Set.of(each(copy towers[..], towers.reversed())), land)
+  var today = Atlas.new([])
+  expect found.size == 2
+    and summarize(found, on_route, land, edit today).overhead?.cell == towers[0]
 }
