@@ -113,7 +113,23 @@ that the program can't hang or crash.
   around each cell that it found, and has found each neighbour that sheds toward one, in whichever
   tile. Slopes that only get there by overflowing a hollow aren't covered.
 - Each cell that it finds is judged by its own height, direction and regions, and is "on the route"
-  just when the stretch crosses it. Nothing else is counted, apart from what a gap could hide.
+  just when the stretch crosses it. Nothing else is counted, apart from threats and what a gap could
+  hide.
+
+**Start zones**
+- The wider trace starts from just the cells within four columns and rows of the stretch's. Either
+  it reports missing terrain, or it has found each neighbour that sheds toward a cell that it found,
+  up to the edge of its search. Hollows aren't covered here either. That its first cells are within
+  that edge is checked on every call.
+- Given each cell's incline and angle, the threats are just the cells in that trace that are
+  inclined 30° or more, and are on the route or 20° or more above it.
+- Each threat counts toward the stretch's rating and problems on both days, by its own height,
+  direction and regions. Nothing else from the wider trace does, apart from its gaps.
+- Missing terrain in the wider trace is always a gap. Being cut off is one just if the reach is under
+  5 km.
+- On the same terrain, adding what the wider trace found never lowers a rating or drops a problem.
+- The `Start zones` line says that none was found exactly when the stretch has no threat and isn't
+  UNKNOWN. If it's UNKNOWN, that line repeats its label.
 
 **Ratings and problems**
 - Each piece of ground gets its height band from its own region's treeline, and no height falls
@@ -138,8 +154,8 @@ that the program can't hang or crash.
 **The report**
 - A label begins with UNKNOWN exactly when its rating is unknown, and ends with the rating, except
   that an unknown LOW is just UNKNOWN. No label has the word "safe".
-- If a route's stretches follow on from each other, each one's label and its lines about problems
-  are in the printed text, and two are only printed as one if they read the same.
+- If a route's stretches follow on from each other, each one's label and its lines about problems and
+  start zones are in the printed text, and two are only printed as one if they read the same.
 - Once a report is made, the exit code is 0 only if it was all printed and no stretch is unknown.
 
 ## What's only tested
@@ -151,8 +167,10 @@ that the program can't hang or crash.
   elsewhere or report a gap for no reason. On random terrain it's compared with a plain model, no
   small pit may hide anything, and a hole has to be reported or change nothing.
 - That steps between cells follow the real fall line. That's tested on planes that face every way.
-- The geometry that the proofs take as given: which way a slope faces, where an outline crosses a row
-  of cells, and how many cells the reach is.
+- The geometry that the proofs take as given: which way a slope faces, its incline, its angle above
+  a stretch, where an outline crosses a row of cells, and how many cells the reach and 5 km are.
+- The rating that `Start zones` gives on a known stretch, which threat `Overhead` names, and the
+  numbers in the lines under it. They're compared with a plain model, on random ground and regions.
 - The order of the report's lines, and the words of all but the labels. That includes naming each
   problem's bands and directions, the changes since yesterday, and never saying "safe" outside a
   label. The whole report is compared with a plain model, on random bulletins for both days.

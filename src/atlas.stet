@@ -99,7 +99,7 @@ fn add_regions(edit found: List<Size>, row: [Span], window: Window) {
 }
 
 // Whether this traced cell is ground of this class, by its own place, region, height and aspect.
-spec fn is_of_class(
+pub spec fn is_of_class(
   cell: Cell,
   slope: Slope,
   areas: [Area],
@@ -260,6 +260,8 @@ fn Atlas.classes(edit self, cell: Cell, ground: Ground) -> List<Slope> {
 
 // The highest rating that this cell's regions give to its bands, whether or not they're in force.
 pub fn Atlas.danger_at(edit self, cell: Cell, land: Terrain) -> Danger? {
+  claim identical(@areas, old @areas)
+
   @classes(cell, ground_at(cell, Set(), land))
     .filter_map(slope => rating.danger(slope, @areas[slope.region].region))
     .max_by(danger => danger.level)

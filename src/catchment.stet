@@ -16,24 +16,37 @@ pub fn Catchment.is_complete(self) -> Bool { not @is_cut_off and @gaps.is_empty(
 // Claims use this, so that a slip in `is_complete` can't change them too.
 pub spec fn Catchment.has_gap(self) -> Bool { @is_cut_off or @gaps.size > 0 }
 
-// Whether the ground around this cell can be seen, and `cells` has all of it that sheds this way.
-spec fn is_traced(cell: Cell, cells: Set<Cell>, land: Terrain) -> Bool {
+// Whether the trace has this cell, or says that it was cut off from it.
+spec fn Catchment.accounts_for(self, cell: Cell) -> Bool {
+  @cells.has(cell) or (@is_cut_off and not @window.has(cell))
+}
+
+// Whether the ground around this cell can be seen, and all of it that sheds this way is accounted
+// for.
+spec fn is_traced(cell: Cell, found: Catchment, land: Terrain) -> Bool {
   is_in_view(land, cell) and every other: Cell {
-    if slides(land, other, cell) { cells.has(other) }
+    if slides(land, other, cell) { found.accounts_for(other) }
   }
 }
 
-// **No slope is left out silently.** Unless a trace reports a gap, it has seen the ground all
-// around each of its cells, and has each neighbour that sheds toward one.
+// **No slope is left out silently.** Unless a trace reports missing terrain, it has seen the ground
+// all around each of its cells, and has each neighbour that sheds toward one. Being cut off excuses
+// only those outside its window.
 pub spec fn is_trace_of(found: Catchment, start: Set<Cell>, land: Terrain) -> Bool {
   every cell in start { found.cells.has(cell) }
     and every cell in found.cells { found.window.has(cell) }
-    and (found.has_gap() or every cell in found.cells { is_traced(cell, found.cells, land) })
+    and (found.gaps.size > 0 or every cell in found.cells { is_traced(cell, found, land) })
+}
+
+// A trace still stands once a later one has fetched more tiles.
+pub proof fn still_stands(found: Catchment, start: Set<Cell>, land: Terrain, later: Terrain) {
+  require is_trace_of(found, start, land), later.extends(land)
+  claim is_trace_of(found, start, later)
 }
 
 // Whether `pending` has each cell whose slopes are still to be traced. A gap settles the matter.
 spec fn Catchment.is_traced_but_for(self, pending: [Cell], land: Terrain) -> Bool {
-  @has_gap() or every cell in @cells { pending.has(cell) or is_traced(cell, @cells, land) }
+  @gaps.size > 0 or every cell in @cells { pending.has(cell) or is_traced(cell, self, land) }
 }
 
 // `fetch` returns a tile for each id, in order, and is never asked for one that `land` has.
@@ -47,11 +60,13 @@ pub fn trace(
   proved require every cell in start { window.has(cell) }
   claim is_trace_of(result, start, land)
   claim result.window == window
+  claim land.extends(old land)
 
   var found = Catchment { cells: copy start, window }
   var pending = start.keys()
   while not pending.is_empty() {
     invariant found.is_traced_but_for(pending, land)
+    invariant land.extends(old land)
 
     wanted = found.extend(edit pending, land, edit floods).keys()
     land.load(wanted, fetch)
@@ -100,7 +115,7 @@ fn Catchment.extend(
       invariant every other in before.cells { @cells.has(other) }
       invariant every other in queued { pending.has(other) }
       invariant every other in @cells { before.cells.has(other) or pending.has(other) }
-      invariant @is_cut_off or every other in feeders[..at] { @cells.has(other) }
+      invariant every other in feeders[..at] { @accounts_for(other) }
 
       if not @window.has(feeder) {
         @is_cut_off = true
@@ -109,7 +124,7 @@ fn Catchment.extend(
       }
     }
 
-    prove @has_gap() or is_traced(cell, @cells, land)
+    prove @gaps.size > 0 or is_traced(cell, self, land)
   }
 
   pending = waiting

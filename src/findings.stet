@@ -6,7 +6,7 @@ import ./grid { TileId, Window, zoom }
 import ./hollows { Floods }
 import ./routes { Route, Stretch }
 import ./start_zones
-import ./survey { Patch, Survey }
+import ./survey { Patch, Slope, Survey }
 import ./terrain { Terrain }
 import ./terrain_server { TerrainServer }
 
@@ -65,13 +65,15 @@ pub fn gather(
       window = Window.around(stretch.cells.keys(), reach_km * 1000)
       traced =
         catchment.trace(stretch.cells, window, edit land, edit floods, ids => tiles.tiles(ids))
-      wider = catchment.trace(
-        start_zones.nearby(stretch.cells),
-        start_zones.search_window(stretch.cells, window),
+      spec land_so_far = land
+      wider = start_zones.trace_wider(
+        stretch.cells,
+        window,
         edit land,
         edit floods,
         ids => tiles.tiles(ids),
       )
+      proof catchment.still_stands(traced, stretch.cells, land_so_far, land)
       stretches.push(surveyed(stretch, traced, wider, reach_km, land, edit today, edit yesterday))
     }
 
@@ -92,6 +94,8 @@ fn surveyed(
 ) -> StretchFindings {
   // What's surveyed is a finished trace from all of this stretch's cells, and they're all in reach.
   proved require catchment.is_trace_of(traced, stretch.cells, land)
+  proved require catchment.is_trace_of(wider, start_zones.nearby(stretch.cells), land)
+  proved require every cell in wider.cells { traced.window.has(cell) }
 
   claim result.start == stretch.start and result.end == stretch.end
 
@@ -104,6 +108,22 @@ fn surveyed(
   claim (result.gaps.size > 0 or result.is_cut_off) == ground.has_gap()
   claim atlas.is_survey_of(result.today, today.areas, stretch.cells, ground, land)
   claim atlas.is_survey_of(result.yesterday, yesterday.areas, stretch.cells, ground, land)
+  claim every cell in ground.cells { ground.window.has(cell) }
+
+  // **A start zone that threatens a stretch always counts,** on both days.
+  claim every cell in wider.cells {
+    if start_zones.threatens(cell, stretch.cells, land) {
+      every slope: Slope {
+        (result.today.slopes.has(slope)
+            or not atlas.is_of_class(cell, slope, today.areas, stretch.cells, land))
+          and (result.yesterday.slopes.has(slope)
+            or not atlas.is_of_class(cell, slope, yesterday.areas, stretch.cells, land))
+      }
+    }
+  }
+
+  claim (result.threats.incline is not none or result.threats.overhead is not none)
+    == any cell in wider.cells { start_zones.threatens(cell, stretch.cells, land) }
 
   threats = start_zones.threats(stretch.cells, wider.cells, land)
   counted = start_zones.counted(traced, wider, threats, reach_km)

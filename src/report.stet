@@ -193,6 +193,10 @@ fn passage(stretch: StretchFindings, found: Findings, now: Moment) -> Passage {
     result.details.has(line)
   }
 
+  claim every line in wording.start_zone_lines(stretch.threats, rating.rate(stretch.today, now)) {
+    result.details.has(line)
+  }
+
   claim every line in since_yesterday(stretch, found.yesterday, now) { result.details.has(line) }
 
   // **Missing terrain says UNKNOWN,** and so does a bulletin that's expired or damaged.

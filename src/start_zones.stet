@@ -1,10 +1,12 @@
 // Finds the start zones that threaten a stretch. The limits here are rules of thumb.
-import ./atlas { Atlas }
+import ./atlas { Area, Atlas }
 import ./bulletin { Aspect, Danger }
 import ./catchment { Catchment }
-import ./grid { Cell, Window }
+import ./grid { Cell, TileId, Window }
+import ./hollows { Floods }
 import ./rating { level }
-import ./terrain { Height, Terrain }
+import ./survey { Survey }
+import ./terrain { Height, Terrain, Tile }
 
 // These are in whole degrees.
 const min_incline = 30
@@ -14,28 +16,86 @@ const min_angle = 20
 const spread = 4
 const search_km = 5
 
+spec fn is_near(cell: Cell, foot: Cell) -> Bool {
+  -4 <= cell.x - foot.x <= 4 and -4 <= cell.y - foot.y <= 4
+}
+
 // The cells that the wider trace starts from.
 pub fn nearby(on_route: Set<Cell>) -> Set<Cell> {
+  claim every cell: Cell {
+    result.has(cell) == any foot in on_route { is_near(cell, foot) }
+  }
+
   var cells = Set<Cell>()
-  for cell in on_route {
-    for south in -spread..spread + 1 {
-      for east in -spread..spread + 1 { cells.add(Cell { x: cell.x + east, y: cell.y + south }) }
+  for foot in on_route { cells.add_all(square_around(foot)) }
+  cells
+}
+
+fn square_around(foot: Cell) -> Set<Cell> {
+  claim every cell: Cell { result.has(cell) == is_near(cell, foot) }
+
+  var cells = Set<Cell>()
+  for y in foot.y - spread..foot.y + spread + 1 {
+    invariant every cell: Cell { cells.has(cell) == (is_near(cell, foot) and cell.y < y) }
+
+    for x in foot.x - spread..foot.x + spread + 1 {
+      invariant every cell: Cell {
+        cells.has(cell) == (is_near(cell, foot) and (cell.y < y or (cell.y == y and cell.x < x)))
+      }
+
+      cells.add(Cell { x, y })
     }
   }
 
   cells
 }
 
-// How far the wider trace goes.
-pub fn search_window(on_route: Set<Cell>, reach: Window) -> Window {
-  Window.around(on_route.keys(), search_km * 1000).within(reach)
+// Traces uphill from around the stretch, for 5 km or to its reach if that's less.
+pub fn trace_wider(
+  on_route: Set<Cell>,
+  reach: Window,
+  edit land: Terrain,
+  edit floods: Floods,
+  fetch: fn([TileId]) -> List<Tile>,
+) -> Catchment {
+  claim catchment.is_trace_of(result, nearby(on_route), land) and land.extends(old land)
+  claim every cell in result.cells { reach.has(cell) }
+
+  start = nearby(on_route)
+  window = Window.around(on_route.keys(), search_km * 1000).within(reach)
+  for cell in start {
+    if not window.has(cell) { panic("the shortest reach is more than four cells") }
+  }
+
+  catchment.trace(start, window, edit land, edit floods, fetch)
 }
 
 // A start zone that threatens a stretch. It has an angle unless the stretch crosses it.
 pub data Threat { cell: Cell, height: Height, incline: Int, angle: Int? }
 
+// Whether this is a start zone that the stretch crosses, or that's steeply enough above it.
+pub spec fn threatens(cell: Cell, on_route: Set<Cell>, land: Terrain) -> Bool {
+  land.height(cell) is some(height)
+    and land.incline(cell) is some(incline)
+    and incline >= 30
+    and (on_route.has(cell)
+      or (angle_up_to(cell, height, footing(on_route, land)) is some(angle) and angle >= 20))
+}
+
 // Returns the threats that `ground` holds for the stretch whose own cells are `on_route`.
 pub fn threats(on_route: Set<Cell>, ground: Set<Cell>, land: Terrain) -> List<Threat> {
+  claim every threat in result {
+    ground.has(threat.cell)
+      and threatens(threat.cell, on_route, land)
+      and (threat.angle is none) == on_route.has(threat.cell)
+  }
+
+  claim every cell in ground {
+    if threatens(cell, on_route, land) {
+      any threat in result { threat.cell == cell }
+    }
+  }
+
   feet = footing(on_route, land)
   ground.filter_map(cell => {
     (height, incline) = (try land.height(cell), try land.incline(cell))
@@ -59,10 +119,40 @@ fn angle_up_to(cell: Cell, height: Height, feet: [(Cell, Height)]) -> Int? {
 
 // All that counts toward a stretch: its own trace, its threats, and any gap that could hide one.
 pub fn counted(take own: Catchment, wider: Catchment, found: [Threat], reach_km: Int) -> Catchment {
+  claim every cell: Cell {
+    result.cells.has(cell)
+      == ((old own).cells.has(cell) or any threat in found { threat.cell == cell })
+  }
+
+  claim result.window == (old own).window
+  claim result.has_gap()
+    == ((old own).has_gap() or wider.gaps.size > 0 or (wider.is_cut_off and reach_km < 5))
+
   own.cells.extend(found.map(threat => threat.cell))
   own.gaps.add_all(wider.gaps)
   if wider.is_cut_off and reach_km < search_km { own.is_cut_off = true }
   own
+}
+
+// **Looking for start zones never lowers a rating or drops a problem,** whatever it finds.
+pub proof fn looking_loses_nothing(
+  areas: [Area],
+  on_route: Set<Cell>,
+  land: Terrain,
+  own: Catchment,
+  wider: Catchment,
+  found: [Threat],
+  reach_km: Int,
+  plain: Survey,
+  searched: Survey,
+  now: Moment,
+) {
+  require atlas.is_survey_of(plain, areas, on_route, own, land)
+  require atlas.is_survey_of(searched, areas, on_route, counted(own, wider, found, reach_km), land)
+  claim level(rating.rate(searched, now).highest) >= level(rating.rate(plain, now).highest)
+  claim every touch in rating.touches(plain) { rating.touches(searched).has(touch) }
+
+  prove every slope in plain.slopes { searched.slopes.has(slope) }
 }
 
 // What the report says of a stretch's threats.
@@ -82,8 +172,16 @@ pub fn summarize(
   land: Terrain,
   edit today: Atlas,
 ) -> Summary {
+  claim identical(today.areas, old today.areas)
+
+  // No threat goes unmentioned.
+  claim (result.incline is not none) == any threat in found { threat.angle is none }
+  claim (result.overhead is not none) == any threat in found { threat.angle is not none }
+
   var rated = List<Rated>()
-  for threat in found {
+  for at, threat in found {
+    invariant rated.size == at and every done in 0..at { rated[done].threat == found[done] }
+
     rated.push(Rated { threat, danger: today.danger_at(threat.cell, land) })
   }
 

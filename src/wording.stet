@@ -105,6 +105,12 @@ pub fn doubt_lines(found: Survey, now: Moment) -> List<Text> {
 
 // `rated` is the stretch's own rating.
 pub fn start_zone_lines(threats: Summary, rated: Rating) -> List<Text> {
+  // **An UNKNOWN stretch never says that none was found,** and nor does one with a threat.
+  claim result.size > 0
+  claim if rated.is_unknown { result[0] == "Start zones: {label(rated)}" }
+  claim result.any(line => line.starts_with("Start zones: none"))
+    == (not rated.is_unknown and threats.incline is none and threats.overhead is none)
+
   verdict = if rated.is_unknown {
     label(rated)
   } else if threats.incline is none and threats.overhead is none {
