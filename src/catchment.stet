@@ -66,7 +66,6 @@ pub fn trace(
   var pending = start.keys()
   while not pending.is_empty() {
     invariant found.is_traced_but_for(pending, land)
-    invariant land.extends(old land)
 
     wanted = found.extend(edit pending, land, edit floods).keys()
     land.load(wanted, fetch)

@@ -36,8 +36,6 @@ fn square_around(foot: Cell) -> Set<Cell> {
 
   var cells = Set<Cell>()
   for y in foot.y - spread..foot.y + spread + 1 {
-    invariant every cell: Cell { cells.has(cell) == (is_near(cell, foot) and cell.y < y) }
-
     for x in foot.x - spread..foot.x + spread + 1 {
       invariant every cell: Cell {
         cells.has(cell) == (is_near(cell, foot) and (cell.y < y or (cell.y == y and cell.x < x)))
