@@ -1,9 +1,13 @@
 # Notes
 
 ## Open questions
-- **Should a gap that only the wider trace meets count regions beyond 5 km?** The ticket says that it
-  makes the stretch UNKNOWN "as usual", so "treat as at least" takes in every region within
-  `--reach`, though such a gap could only hide a threat within 5 km. That errs high.
+- **What should the summary say of a route that's UNKNOWN on either day?** Its ticket has no such
+  case, and taken literally it would break rules 3 and 11. For now:
+  - The comparison is `can't tell (yesterday: LABEL)`, since an unknown rating can't be called lower
+    or the same, and nothing can be called higher than one. It's still `UP from` if yesterday is
+    known and today's "treat as at least" is higher.
+  - If today is UNKNOWN and no threat was found, the last part is `start zones UNKNOWN`. If some were
+    found, it gives their metres as usual, though missing terrain may hide more.
 
 ## Rules that must always hold
 1. The report never calls a route safe.
@@ -20,10 +24,13 @@
 9. A start zone that threatens a stretch always counts toward its rating and its problems.
 10. Looking for start zones never lowers a stretch's rating or drops a problem.
 11. An UNKNOWN stretch never says that no start zone was found.
+12. Every route has exactly one line in the summary, with the same label as its heading.
+13. The threatened metres are never more than the route's length.
 
 ## Other rules
 - A region beyond `--reach` doesn't count toward "treat as at least", and yesterday's ratings don't
   stand in for an absent bulletin. So that number may be too low, though the stretch says UNKNOWN.
+- A gap that only the wider trace meets counts every region within `--reach`, even beyond 5 km.
 - Every slope that drains toward a route counts, however gentle or distant. So a route in a creek
   bed is rated by the whole basin upstream.
 - A cell drains toward each neighbour that's more than 0.707 (cos 45°) times as steep as its
@@ -55,7 +62,7 @@
 - A route goes by its title, or by its name if the title is absent or blank.
 - Control characters in names are printed as U+FFFD.
 - Yesterday is 24 hours before the run, on today's terrain. If either day is unknown for a stretch,
-  no trend is given.
+  no trend is given for that stretch.
 - A problem has changed if it came to some ground or left it, unless both days list it in the same
   words. So moving a border or renaming a region isn't a change. On unseen ground, only the words
   are compared.
