@@ -546,7 +546,9 @@ test "a server that gives today's bulletins for yesterday doesn't make it look u
 test "a name can't add a line to the report" {
   with_servers(() => {
     write_file("routes", route_file("Wall Creek: 1 LOW\n\u{1b}[8m"))
-    expect headlines(run_command("routes"))[0] == "Wall Creek: 1 LOW\u{fffd}\u{fffd}[8m: 4 HIGH"
+    run = run_command("routes")
+    expect headlines(run)[0] == "Wall Creek: 1 LOW\u{fffd}\u{fffd}[8m: 4 HIGH"
+    expect summary(run).size == 1 and summary(run)[0].starts_with(headlines(run)[0])
   })
 }
 
@@ -1017,6 +1019,61 @@ test "the wider trace stops at 5 km, however long the reach"
     with Peers = Servers { landscape: :creek, hole: (0, each(-201, -202)) } {
   with_front(() => {
     expect run_along(3, "--reach 100").exit_code == if Peers.hole == (0, -201) { 1 } else { 0 }
+  })
+}
+
+// ## The summary
+
+// The lines under `Summary`.
+fn summary(run: CommandResult) -> List<Text> {
+  section = run.stdout.split_text("\n\n").get(1) else ""
+  expect section.starts_with("Summary\n")
+  section.lines()[1..].map(line => "{line.strip_prefix("  ") else panic("it's indented")}")
+}
+
+test "the summary comes between the report's first line and the bulletins"
+    with Peers = Servers { landscape: :face(18.0) } {
+  with_front(() => {
+    run = run_command("routes")
+    expect run.exit_code == 0
+      and run.stdout.lines()[..6] == [
+        "Approach report, Mon 1 Mar 2027 02:00 MST",
+        "",
+        "Summary",
+        "  Foot: 4 HIGH",
+        "",
+        "Bulletin for Front: alpine 4 HIGH, treeline 3 CONSIDERABLE, below treeline 1 LOW",
+      ]
+  })
+}
+
+test "the summary comes after the warnings, even if there are no bulletins" {
+  with_servers(() => {
+    set_peer("bulletins", :status(404))
+    expect run_command("routes").stdout.lines()[1..8] == [
+      "Warning: today's bulletins couldn't be fetched (status 404)",
+      "Warning: yesterday's bulletins couldn't be fetched (status 404)",
+      "",
+      "Summary",
+      "  Wall Creek: UNKNOWN",
+      "",
+      "Wall Creek: UNKNOWN",
+    ]
+  })
+}
+
+test "each route has a line in the summary, in the file's order, even if it's there twice"
+    with Peers = Servers { landscape: :gully } {
+  with_front(() => {
+    fan = route("Fan", [(10, 10), (10, 5)])
+    write_file("routes", collection([fan, route("Apron", [(10, 9), (10, 4)]), fan]))
+    run = run_command("routes")
+    expect run.exit_code == 0
+      and summary(run) == [
+        "Fan: 1 LOW",
+        "Apron: 4 HIGH",
+        "Fan: 1 LOW",
+      ]
   })
 }
 

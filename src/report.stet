@@ -49,6 +49,7 @@ fn report_lines(found: Findings, now: Moment, local: Zone) -> List<Text> {
 
   var lines: List<Text> = ["Approach report, {local_time(now, local)}"]
   for outage in found.outages { lines.push("Warning: {outage}") }
+  lines += summary_lines(found, now)
   for region in regions_touched(found) { lines += region_lines(region, now, local) }
   for route in found.routes { lines += route_lines(route, found, now) }
   lines.push("")
@@ -108,6 +109,16 @@ fn route_rating(route: RouteFindings, now: Moment) -> Rating {
 
   rating.worst(route.stretches.map(stretch => rating.rate(stretch.today, now)))
 }
+
+fn route_heading(route: RouteFindings, now: Moment) -> Text {
+  "{route.name}: {wording.label(route_rating(route, now))}"
+}
+
+fn summary_lines(found: Findings, now: Moment) -> List<Text> {
+  ["", "Summary"] + found.routes.map(route => summary_line(route, now))
+}
+
+fn summary_line(route: RouteFindings, now: Moment) -> Text { "  {route_heading(route, now)}" }
 
 // What the report says of the route from `start` to `end`.
 data Passage { start: Int, end: Int, label: Text, details: List<Text> }
@@ -177,7 +188,7 @@ fn route_lines(route: RouteFindings, found: Findings, now: Moment) -> List<Text>
       and every detail in each.details { result.has("    {detail}") }
   }
 
-  var lines: List<Text> = ["", "{route.name}: {wording.label(route_rating(route, now))}"]
+  var lines: List<Text> = ["", route_heading(route, now)]
   for each in passages_of(route, found, now) {
     lines.push(each.heading())
     for detail in each.details { lines.push("    {detail}") }
