@@ -17,6 +17,12 @@ pub fn trend(yesterday: Rating, today: Rating) -> Trend {
   if level(today.highest) > level(yesterday.highest) { :up } else { :down }
 }
 
+// As for a stretch, but one unknown stretch doesn't hide a rise on the rest of a route.
+pub fn route_trend(yesterday: Rating, today: Rating) -> Trend {
+  if not yesterday.is_unknown and level(today.highest) > level(yesterday.highest) { return :up }
+  trend(yesterday, today)
+}
+
 // What one day's bulletins say of a stretch.
 pub data Outlook {
   day: Day,

@@ -1040,7 +1040,7 @@ test "the summary comes between the report's first line and the bulletins"
         "Approach report, Mon 1 Mar 2027 02:00 MST",
         "",
         "Summary",
-        "  Foot: 4 HIGH",
+        "  Foot: 4 HIGH; same highest rating",
         "",
         "Bulletin for Front: alpine 4 HIGH, treeline 3 CONSIDERABLE, below treeline 1 LOW",
       ]
@@ -1055,7 +1055,7 @@ test "the summary comes after the warnings, even if there are no bulletins" {
       "Warning: yesterday's bulletins couldn't be fetched (status 404)",
       "",
       "Summary",
-      "  Wall Creek: UNKNOWN",
+      "  Wall Creek: UNKNOWN; can't tell (yesterday: UNKNOWN)",
       "",
       "Wall Creek: UNKNOWN",
     ]
@@ -1070,10 +1070,85 @@ test "each route has a line in the summary, in the file's order, even if it's th
     run = run_command("routes")
     expect run.exit_code == 0
       and summary(run) == [
-        "Fan: 1 LOW",
-        "Apron: 4 HIGH",
-        "Fan: 1 LOW",
+        "Fan: 1 LOW; same highest rating",
+        "Apron: 4 HIGH; same highest rating",
+        "Fan: 1 LOW; same highest rating",
       ]
+  })
+}
+
+test "the summary says what the route's rating has risen or fallen from"
+    with Peers = Servers { landscape: :face(18.0) } {
+  with_front(() => {
+    days: [([Str; 3], Str)] = [
+      (["moderate", "moderate", "moderate"], "UP from 2 MODERATE"),
+      (["extreme", "high", "low"], "down from 5 EXTREME"),
+    ]
+    for (ratings, change) in days {
+      yesterday = front_with(front_bulletin(Clock.now() - 24h, ratings, [wind_slab()]))
+      Peers.publish(usual_front(Clock.now()), yesterday)
+      run = run_command("routes")
+      expect run.exit_code == 0 and summary(run) == ["Foot: 4 HIGH; {change}"]
+    }
+  })
+}
+
+fn even_bulletin(at: Moment, rated: Str) -> Text { front_bulletin(at, [rated, rated, rated], []) }
+
+// North covers the cells with y < 0, and South covers the rest.
+fn north_and_south(north: Str, south: Str) -> Text {
+  treeline = `{"bottom": 1900, "top": 2300}`
+  collection([
+    region("North", treeline, [(-9000, -9000), (9000, -9000), (9000, -1), (-9000, -1)], north),
+    region("South", treeline, [(-9000, -1), (9000, -1), (9000, 9000), (-9000, 9000)], south),
+  ])
+}
+
+// Yesterday North was moderate and South was high.
+fn run_traverse(north: Str, south: Str) -> CommandResult {
+  then = Clock.now() - 24h
+  Peers.publish(
+    north_and_south(north, south),
+    north_and_south(even_bulletin(then, "moderate"), even_bulletin(then, "high")),
+  )
+  write_file("routes", collection([route("Traverse", [(10, 30), (10, -30)])]))
+  run_command("routes")
+}
+
+test "the summary compares each day's highest rating, whichever stretch had it"
+    with Peers = Servers { landscape: :face(18.0) } {
+  with_servers(() => {
+    south = even_bulletin(Clock.now(), "moderate")
+    moved = run_traverse(even_bulletin(Clock.now(), "high"), south)
+    eased = run_traverse(even_bulletin(Clock.now(), "considerable"), south)
+    expect moved.exit_code == 0 and eased.exit_code == 0
+    expect summary(moved) == ["Traverse: 4 HIGH; same highest rating"]
+    expect summary(eased) == ["Traverse: 3 CONSIDERABLE; down from 4 HIGH"]
+  })
+}
+
+test "a lost bulletin doesn't read as a fall or as no change, and doesn't hide a rise elsewhere"
+    with Peers = Servers { landscape: :face(18.0) } {
+  with_servers(() => {
+    (north, label, change) = each(
+      ("moderate", "2 MODERATE", "can't tell (yesterday: 4 HIGH)"),
+      ("high", "4 HIGH", "can't tell (yesterday: 4 HIGH)"),
+      ("extreme", "5 EXTREME", "UP from 4 HIGH"),
+    )
+    run = run_traverse(even_bulletin(Clock.now(), north), "null")
+    expect run.exit_code == 1
+      and summary(run) == ["Traverse: UNKNOWN, treat as at least {label}; {change}"]
+  })
+}
+
+test "the summary doesn't compare today with a bulletin that had expired"
+    with Peers = Servers { landscape: :face(18.0) } {
+  with_front(() => {
+    (rated, label) = each(("moderate", "2 MODERATE"), ("high", "4 HIGH"), ("extreme", "5 EXTREME"))
+    Peers.publish(usual_front(Clock.now()), front_with(even_bulletin(Clock.now() - 48h, rated)))
+    run = run_command("routes")
+    change = "can't tell (yesterday: UNKNOWN, treat as at least {label})"
+    expect run.exit_code == 0 and summary(run) == ["Foot: 4 HIGH; {change}"]
   })
 }
 
@@ -1240,6 +1315,13 @@ test "the report agrees with a plain model, and never says safe" (seed: u64) {
       }
 
       expect section.contains("Since yesterday: {trend}")
+      overall = if was_known and rise > 0 {
+        "UP from {was}"
+      } else {
+        trend.replace("same rating", "same highest rating")
+      }
+
+      expect summary(run)[if is_north { 0 } else { 1 }] == "{name}: {label}; {overall}"
       bands = today.band_lines(before, is_north)
       after_trend = section.cut_text("Since yesterday").1 else ""
       expect after_trend.lines()[1..].first_items(bands.size).map(line => "{line.trim()}") == bands

@@ -110,15 +110,23 @@ fn route_rating(route: RouteFindings, now: Moment) -> Rating {
   rating.worst(route.stretches.map(stretch => rating.rate(stretch.today, now)))
 }
 
+fn route_rating_yesterday(route: RouteFindings, then: Moment) -> Rating {
+  rating.worst(route.stretches.map(stretch => rating.rate(stretch.yesterday, then)))
+}
+
 fn route_heading(route: RouteFindings, now: Moment) -> Text {
   "{route.name}: {wording.label(route_rating(route, now))}"
 }
 
 fn summary_lines(found: Findings, now: Moment) -> List<Text> {
-  ["", "Summary"] + found.routes.map(route => summary_line(route, now))
+  ["", "Summary"] + found.routes.map(route => summary_line(route, found.yesterday, now))
 }
 
-fn summary_line(route: RouteFindings, now: Moment) -> Text { "  {route_heading(route, now)}" }
+fn summary_line(route: RouteFindings, then: Moment, now: Moment) -> Text {
+  (was, rated) = (route_rating_yesterday(route, then), route_rating(route, now))
+  change = wording.route_change(changes.route_trend(was, rated), was)
+  "  {route_heading(route, now)}; {change}"
+}
 
 // What the report says of the route from `start` to `end`.
 data Passage { start: Int, end: Int, label: Text, details: List<Text> }

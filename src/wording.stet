@@ -1,6 +1,6 @@
-// The lines that describe one stretch.
+// The lines that describe one stretch, and the phrases that sum up a route.
 import ./bulletin { Aspect, Band, Region }
-import ./changes { BandChange, Change }
+import ./changes { BandChange, Change, Trend }
 import ./rating { Rating }
 import ./start_zones { Overhead, Summary }
 import ./survey { Place, Slope, Survey }
@@ -169,4 +169,14 @@ fn band_line(change: BandChange) -> Text {
 
 fn prefixed(heading: Str, touches: [rating.Touch], regions: [Region]) -> List<Text> {
   problem_lines(touches, regions).map(line => "  {heading}: {line}")
+}
+
+// `was` is the route's highest rating yesterday.
+pub fn route_change(trend: Trend, was: Rating) -> Text {
+  match trend {
+    :up => "UP from {label(was)}"
+    :down => "down from {label(was)}"
+    :same => "same highest rating"
+    :unknown => "can't tell (yesterday: {label(was)})"
+  }
 }
