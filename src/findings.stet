@@ -32,6 +32,20 @@ pub spec fn RouteFindings.is_in_order(self) -> Bool {
   }
 }
 
+pub fn RouteFindings.length(self) -> Int {
+  @stretches.last()?.end else panic("a route has a stretch")
+}
+
+// Returns none if no stretch has a threat. One that has a threat may still be 0 m long.
+pub fn RouteFindings.threatened_metres(self) -> Int? {
+  var metres: Int? = none
+  for stretch in @stretches {
+    if stretch.threats.has_threat() { metres = (metres else 0) + stretch.end - stretch.start }
+  }
+
+  metres
+}
+
 pub data Findings {
   routes: List<RouteFindings>,
   reach_km: Int,

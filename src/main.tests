@@ -1040,7 +1040,7 @@ test "the summary comes between the report's first line and the bulletins"
         "Approach report, Mon 1 Mar 2027 02:00 MST",
         "",
         "Summary",
-        "  Foot: 4 HIGH; same highest rating",
+        "  Foot: 4 HIGH; same highest rating; start zones threaten 120 of 120 m",
         "",
         "Bulletin for Front: alpine 4 HIGH, treeline 3 CONSIDERABLE, below treeline 1 LOW",
       ]
@@ -1055,7 +1055,7 @@ test "the summary comes after the warnings, even if there are no bulletins" {
       "Warning: yesterday's bulletins couldn't be fetched (status 404)",
       "",
       "Summary",
-      "  Wall Creek: UNKNOWN; can't tell (yesterday: UNKNOWN)",
+      "  Wall Creek: UNKNOWN; can't tell (yesterday: UNKNOWN); start zones UNKNOWN",
       "",
       "Wall Creek: UNKNOWN",
     ]
@@ -1070,9 +1070,9 @@ test "each route has a line in the summary, in the file's order, even if it's th
     run = run_command("routes")
     expect run.exit_code == 0
       and summary(run) == [
-        "Fan: 1 LOW; same highest rating",
-        "Apron: 4 HIGH; same highest rating",
-        "Fan: 1 LOW; same highest rating",
+        "Fan: 1 LOW; same highest rating; no start zone found, which doesn't rule out a slide",
+        "Apron: 4 HIGH; same highest rating; start zones threaten 120 of 120 m",
+        "Fan: 1 LOW; same highest rating; no start zone found, which doesn't rule out a slide",
       ]
   })
 }
@@ -1088,7 +1088,8 @@ test "the summary says what the route's rating has risen or fallen from"
       yesterday = front_with(front_bulletin(Clock.now() - 24h, ratings, [wind_slab()]))
       Peers.publish(usual_front(Clock.now()), yesterday)
       run = run_command("routes")
-      expect run.exit_code == 0 and summary(run) == ["Foot: 4 HIGH; {change}"]
+      expect run.exit_code == 0
+        and summary(run) == ["Foot: 4 HIGH; {change}; start zones threaten 120 of 120 m"]
     }
   })
 }
@@ -1103,6 +1104,8 @@ fn north_and_south(north: Str, south: Str) -> Text {
     region("South", treeline, [(-9000, -1), (9000, -1), (9000, 9000), (-9000, 9000)], south),
   ])
 }
+
+const all_of_traverse = "start zones threaten 1,437 of 1,437 m"
 
 // Yesterday North was moderate and South was high.
 fn run_traverse(north: Str, south: Str) -> CommandResult {
@@ -1122,8 +1125,8 @@ test "the summary compares each day's highest rating, whichever stretch had it"
     moved = run_traverse(even_bulletin(Clock.now(), "high"), south)
     eased = run_traverse(even_bulletin(Clock.now(), "considerable"), south)
     expect moved.exit_code == 0 and eased.exit_code == 0
-    expect summary(moved) == ["Traverse: 4 HIGH; same highest rating"]
-    expect summary(eased) == ["Traverse: 3 CONSIDERABLE; down from 4 HIGH"]
+    expect summary(moved) == ["Traverse: 4 HIGH; same highest rating; {all_of_traverse}"]
+    expect summary(eased) == ["Traverse: 3 CONSIDERABLE; down from 4 HIGH; {all_of_traverse}"]
   })
 }
 
@@ -1137,7 +1140,8 @@ test "a lost bulletin doesn't read as a fall or as no change, and doesn't hide a
     )
     run = run_traverse(even_bulletin(Clock.now(), north), "null")
     expect run.exit_code == 1
-      and summary(run) == ["Traverse: UNKNOWN, treat as at least {label}; {change}"]
+      and summary(run)
+        == ["Traverse: UNKNOWN, treat as at least {label}; {change}; {all_of_traverse}"]
   })
 }
 
@@ -1148,7 +1152,51 @@ test "the summary doesn't compare today with a bulletin that had expired"
     Peers.publish(usual_front(Clock.now()), front_with(even_bulletin(Clock.now() - 48h, rated)))
     run = run_command("routes")
     change = "can't tell (yesterday: UNKNOWN, treat as at least {label})"
-    expect run.exit_code == 0 and summary(run) == ["Foot: 4 HIGH; {change}"]
+    expect run.exit_code == 0
+      and summary(run) == ["Foot: 4 HIGH; {change}; start zones threaten 120 of 120 m"]
+  })
+}
+
+const no_start_zone = "no start zone found, which doesn't rule out a slide"
+
+test "the summary adds up the stretches that have a threat, even one that's 0 m long"
+    with Peers = Servers { landscape: :face(18.0) } {
+  with_front(() => {
+    write_file("routes", collection([
+      route("Foot", [(-36, 15), (-36, 10)]),
+      route("Across", [(-80, 10), (20, 10)]),
+      route("Loop", [(-20, 10), (-70, 10), (-70, 30), (-20, 30)]),
+      route("Foot", [(10, 10), (10, 10)]),
+    ]))
+    run = run_command("routes")
+    expect run.exit_code == 0
+      and summary(run) == [
+        "Foot: 4 HIGH; same highest rating; {no_start_zone}",
+        "Across: 4 HIGH; same highest rating; start zones threaten 1,395 of 2,395 m",
+        "Loop: 4 HIGH; same highest rating; start zones threaten 1,124 of 2,874 m",
+        "Foot: 4 HIGH; same highest rating; start zones threaten 0 of 0 m",
+      ]
+  })
+}
+
+// The route is just below the ridge, which isn't steep enough to be a start zone.
+test "a start zone on the route counts in the summary, with none overhead"
+    with Peers = Servers { landscape: :face(18.0) } {
+  with_front(() => {
+    run = run_along(99)
+    expect zone_lines(run) == ["  Start zones: 4 HIGH", "    On the route: up to 37°"]
+    expect summary(run) == ["Foot: 4 HIGH; same highest rating; start zones threaten 120 of 120 m"]
+  })
+}
+
+test "the summary doesn't say that no start zone was found, if a missing tile hides the face"
+    with Peers = Servers { landscape: :face(18.0) } {
+  with_front(() => {
+    set_peer_behavior("terrain", Behavior { path: "/tiles/14/2932", response: :status(404) })
+    run = run_along(-20)
+    label = "UNKNOWN, treat as at least 4 HIGH"
+    expect run.exit_code == 1
+      and summary(run) == ["Foot: {label}; can't tell (yesterday: {label}); start zones UNKNOWN"]
   })
 }
 
@@ -1321,7 +1369,8 @@ test "the report agrees with a plain model, and never says safe" (seed: u64) {
         trend.replace("same rating", "same highest rating")
       }
 
-      expect summary(run)[if is_north { 0 } else { 1 }] == "{name}: {label}; {overall}"
+      threats = if is_known { no_start_zone } else { "start zones UNKNOWN" }
+      expect summary(run)[if is_north { 0 } else { 1 }] == "{name}: {label}; {overall}; {threats}"
       bands = today.band_lines(before, is_north)
       after_trend = section.cut_text("Since yesterday").1 else ""
       expect after_trend.lines()[1..].first_items(bands.size).map(line => "{line.trim()}") == bands

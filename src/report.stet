@@ -125,7 +125,8 @@ fn summary_lines(found: Findings, now: Moment) -> List<Text> {
 fn summary_line(route: RouteFindings, then: Moment, now: Moment) -> Text {
   (was, rated) = (route_rating_yesterday(route, then), route_rating(route, now))
   change = wording.route_change(changes.route_trend(was, rated), was)
-  "  {route_heading(route, now)}; {change}"
+  threats = wording.route_threats(route.threatened_metres(), route.length(), rated)
+  "  {route_heading(route, now)}; {change}; {threats}"
 }
 
 // What the report says of the route from `start` to `end`.

@@ -160,6 +160,8 @@ pub data Summary {
   overhead: Overhead?,  // The worst of those off it.
 }
 
+pub fn Summary.has_threat(self) -> Bool { @incline is not none or @overhead is not none }
+
 pub data Overhead { cell: Cell, aspect: Aspect, height: Height, angle: Int, metres_away: Int }
 
 data Rated { threat: Threat, danger: Danger? }

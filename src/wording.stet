@@ -113,7 +113,7 @@ pub fn start_zone_lines(threats: Summary, rated: Rating) -> List<Text> {
 
   verdict = if rated.is_unknown {
     label(rated)
-  } else if threats.incline is none and threats.overhead is none {
+  } else if not threats.has_threat() {
     "none found, which doesn't rule out a slide"
   } else {
     label(Rating { highest: threats.highest, is_unknown: false })
@@ -178,5 +178,14 @@ pub fn route_change(trend: Trend, was: Rating) -> Text {
     :down => "down from {label(was)}"
     :same => "same highest rating"
     :unknown => "can't tell (yesterday: {label(was)})"
+  }
+}
+
+// `metres` is none if no stretch has a threat, and `rated` is the route's own rating.
+pub fn route_threats(metres: Int?, length: Int, rated: Rating) -> Text {
+  match metres {
+    some(sum) => "start zones threaten {sum.with_commas()} of {length.with_commas()} m"
+    none if rated.is_unknown => "start zones UNKNOWN"
+    none => "no start zone found, which doesn't rule out a slide"
   }
 }

@@ -14,6 +14,14 @@ run = servers.run_beside_servers(command, capture_output=True, text=True, timeou
 assert (run.returncode, run.stderr) == (0, ""), run
 assert "safe" not in run.stdout.lower()
 
+assert """
+
+Summary
+  Morning Pillar: 4 HIGH; UP from 2 MODERATE; start zones threaten 651 of 651 m
+  Shaded Curtain: 2 MODERATE; same highest rating; start zones threaten 654 of 654 m
+
+Bulletin for Demo Front: """ in run.stdout, run.stdout
+
 # The first route is low down in Demo Park, under slopes in Demo Front.
 assert """
 Morning Pillar: 4 HIGH

@@ -1,7 +1,7 @@
 Approach report, Mon 1 Mar 2027 02:00 MST
 
 Summary
-  Wall Creek: 4 HIGH; UP from 3 CONSIDERABLE
+  Wall Creek: 4 HIGH; UP from 3 CONSIDERABLE; no start zone found, which doesn't rule out a slide
 
 Bulletin for Summit: alpine 4 HIGH, treeline 1 LOW, below treeline 1 LOW
   Issued Sun 28 Feb 2027 16:00 MST, valid until Mon 1 Mar 2027 16:00 MST
