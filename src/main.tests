@@ -1200,6 +1200,105 @@ test "the summary doesn't say that no start zone was found, if a missing tile hi
   })
 }
 
+// One stretch as the report prints it, with its label on each day.
+data Printed { start: Int, end: Int, today: Text, yesterday: Text, has_threat: Bool }
+
+fn printed_metres(text: Str) -> Int { text.replace(",", "").to_int() else panic("it's a number") }
+
+fn printed_stretches(section: Str) -> List<Printed> {
+  var stretches = List<Printed>()
+  for line in section.lines()[1..] {
+    if line.trim().cut_text(" m: ") is (span, some(today)) {
+      (start, some(end)) = span.cut_text(" to ") else panic("a stretch has two ends")
+      stretches.push(Printed {
+        start: printed_metres(start),
+        end: printed_metres(end),
+        today,
+        yesterday: today,
+        has_threat: false,
+      })
+    }
+
+    edit last = stretches[stretches.size - 1]
+    if line.contains("On the route: ") or line.contains("Overhead: ") { last.has_threat = true }
+    if line.trim().strip_prefix("Since yesterday: ") is some(change) {
+      was = change.cut_text("from ").1 else change.cut_text("yesterday: ").1 else continue
+      last.yesterday = was.trim_suffix(")")
+    }
+  }
+
+  stretches
+}
+
+// The highest level in these labels, and whether they're all known. No band is rated low here, so a
+// label never hides its level.
+fn highest_of(labels: [Text]) -> (Int, Bool) {
+  levels = labels.flat_map(label => label.words().filter_map(word => word.to_int()))
+  (levels.max() else 0, not labels.any(label => label.contains("UNKNOWN")))
+}
+
+// Adds up a route's part of the report, as a guide would by hand.
+fn summed_up(section: Str) -> Text {
+  stretches = printed_stretches(section)
+  (today, is_known) = highest_of(stretches.map(one => one.today))
+  (before, was_known) = highest_of(stretches.map(one => one.yesterday))
+  doubt = if was_known { "" } else { "UNKNOWN, treat as at least " }
+  was = if before == 0 { "UNKNOWN" } else { "{doubt}{before} {scale[before].upper_ascii()}" }
+  change = if was_known and today > before {
+    "UP from {was}"
+  } else if not (is_known and was_known) {
+    "can't tell (yesterday: {was})"
+  } else if today < before {
+    "down from {was}"
+  } else {
+    "same highest rating"
+  }
+
+  threatened = stretches.filter(one => one.has_threat)
+  (metres, length) = (threatened.sum(one => one.end - one.start), stretches[stretches.size - 1].end)
+  expect metres <= length
+  threats = if not threatened.is_empty() {
+    "start zones threaten {metres.with_commas()} of {length.with_commas()} m"
+  } else if is_known {
+    no_start_zone
+  } else {
+    "start zones UNKNOWN"
+  }
+
+  "{section.lines()[0]}; {change}; {threats}"
+}
+
+// It's sometimes absent or expired.
+fn drawn_even_bulletin(edit rng: random.Rng, at: Moment) -> Text {
+  rated = scale[2 + rng.below(4)]
+  match rng.below(8) {
+    0 => "null"
+    1 => even_bulletin(at - 24h, rated)
+    else => even_bulletin(at, rated)
+  }
+}
+
+// The routes wander over the border, and in and out of the face's reach.
+test "the summary agrees with what the rest of the report adds up to" (seed: u64)
+    with Peers = Servers { landscape: :face(18.0) } {
+  var rng = random.new(seed)
+  routes = List.filled_by(2, at => {
+    route("Walk {at}", List.filled_by(3, _ => (rng.below(30) - 55, rng.below(20) - 10)))
+  })
+
+  with_servers(() => {
+    days = [Clock.now(), Clock.now() - 24h].map(at => {
+      north_and_south(drawn_even_bulletin(edit rng, at), drawn_even_bulletin(edit rng, at))
+    })
+
+    Peers.publish(days[0], days[1])
+    write_file("routes", collection(routes))
+    run = run_command("routes")
+    sections = run.stdout.split_text("\n\n").filter(part => part.starts_with("Walk "))
+    expect sections.size == 2 and summary(run) == sections.map(section => summed_up(section))
+  })
+}
+
 // ## A plain model of the report
 // It's written from the spec, and shares no code with the program. All of the wall faces west.
 
