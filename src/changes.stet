@@ -19,6 +19,12 @@ pub fn trend(yesterday: Rating, today: Rating) -> Trend {
 
 // As for a stretch, but one unknown stretch doesn't hide a rise on the rest of a route.
 pub fn route_trend(yesterday: Rating, today: Rating) -> Trend {
+  spec was = level(yesterday.highest)
+  spec now = level(today.highest)
+  claim (result is :up) == (not yesterday.is_unknown and now > was)
+  claim (result is :same) == (not yesterday.is_unknown and not today.is_unknown and now == was)
+  claim (result is :down) == (not yesterday.is_unknown and not today.is_unknown and now < was)
+
   if not yesterday.is_unknown and level(today.highest) > level(yesterday.highest) { return :up }
   trend(yesterday, today)
 }

@@ -25,10 +25,11 @@ pub type StretchFindings {
 
 pub data RouteFindings { name: Text, stretches: List<StretchFindings> }
 
-// Whether each stretch starts where the one before it ended.
+// Whether the first stretch starts at 0, and each of the others where the one before it ended.
 pub spec fn RouteFindings.is_in_order(self) -> Bool {
   every at, stretch in @stretches {
-    stretch.start <= stretch.end and (at == 0 or @stretches[at - 1].end == stretch.start)
+    stretch.start <= stretch.end
+      and stretch.start == if at == 0 { 0 } else { @stretches[at - 1].end }
   }
 }
 
@@ -36,10 +37,29 @@ pub fn RouteFindings.length(self) -> Int {
   @stretches.last()?.end else panic("a route has a stretch")
 }
 
+spec fn threatened_in(stretches: [StretchFindings]) -> Int {
+  stretches.sum(stretch => if stretch.threats.has_threat() {
+    stretch.end - stretch.start
+  } else {
+    0
+  })
+}
+
 // Returns none if no stretch has a threat. One that has a threat may still be 0 m long.
 pub fn RouteFindings.threatened_metres(self) -> Int? {
+  claim (result is none) == every stretch in @stretches { not stretch.threats.has_threat() }
+  claim (result else 0) == threatened_in(@stretches)
+
+  // **The threatened metres are never more than the route's length.**
+  claim if @is_in_order() and result is some(metres) { 0 <= metres <= @length() }
+
   var metres: Int? = none
-  for stretch in @stretches {
+  for at, stretch in @stretches {
+    invariant (metres else 0) == threatened_in(@stretches[..at])
+    invariant if @is_in_order() {
+      0 <= (metres else 0) <= (@stretches[..at].last()?.end else 0)
+    }
+
     if stretch.threats.has_threat() { metres = (metres else 0) + stretch.end - stretch.start }
   }
 
@@ -64,6 +84,10 @@ pub fn gather(
   // No route or stretch is dropped.
   claim result.routes.size == approaches.size and every at, route in result.routes {
     route.name == approaches[at].name and route.stretches.size == approaches[at].stretches.size
+  }
+
+  claim every at, route in result.routes {
+    if routes.follow_on(approaches[at].stretches) { route.is_in_order() }
   }
 
   var outages = List<Text>()

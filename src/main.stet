@@ -40,6 +40,11 @@ fn make_report(options: Options) -> report.Report {
     last findings.gather returned gathered and identical(gathered, written)
   }
 
+  // Each route's stretches follow on from 0 m, which the claims about its lines depend on.
+  claim before report.write(written, _, _) {
+    every route in written.routes { route.is_in_order() }
+  }
+
   bulletin_url = settings.url("BULLETIN_URL")
     else fail Mistake { message: "BULLETIN_URL isn't set" }
   terrain_url = settings.url("TERRAIN_URL") else fail Mistake { message: "TERRAIN_URL isn't set" }

@@ -25,6 +25,10 @@ pub fn write(found: Findings, now: Moment, local: Zone) -> Report {
     }
   }
 
+  claim every line in summary_lines(found, now) {
+    result.text.contains(printf.replace_control_chars(line))
+  }
+
   // **One unknown stretch is enough,** on any route.
   claim every route in found.routes {
     every stretch in route.stretches {
@@ -46,6 +50,9 @@ fn report_lines(found: Findings, now: Moment, local: Zone) -> List<Text> {
   claim every route in found.routes {
     every line in route_lines(route, found, now) { result.has(line) }
   }
+
+  // The summary is whole, and comes straight after the warnings.
+  claim result[1 + found.outages.size..].starts_with(summary_lines(found, now))
 
   var lines: List<Text> = ["Approach report, {local_time(now, local)}"]
   for outage in found.outages { lines.push("Warning: {outage}") }
@@ -111,6 +118,17 @@ fn route_rating(route: RouteFindings, now: Moment) -> Rating {
 }
 
 fn route_rating_yesterday(route: RouteFindings, then: Moment) -> Rating {
+  claim every stretch in route.stretches {
+    rating.level(rating.rate(stretch.yesterday, then).highest) <= rating.level(result.highest)
+  }
+
+  claim result.highest is none
+    or route.stretches.any(
+      stretch => rating.rate(stretch.yesterday, then).highest == result.highest
+    )
+  claim result.is_unknown
+    == route.stretches.any(stretch => rating.rate(stretch.yesterday, then).is_unknown)
+
   rating.worst(route.stretches.map(stretch => rating.rate(stretch.yesterday, then)))
 }
 
@@ -119,14 +137,44 @@ fn route_heading(route: RouteFindings, now: Moment) -> Text {
 }
 
 fn summary_lines(found: Findings, now: Moment) -> List<Text> {
+  // **Every route has exactly one line,** in order, which begins with its heading.
+  claim result.size == 2 + found.routes.size
+  claim every at, route in found.routes {
+    result[2 + at] == summary_line(route, found.yesterday, now)
+      and result[2 + at].starts_with("  {route_heading(route, now)}; ")
+  }
+
   ["", "Summary"] + found.routes.map(route => summary_line(route, found.yesterday, now))
 }
 
 fn summary_line(route: RouteFindings, then: Moment, now: Moment) -> Text {
-  (was, rated) = (route_rating_yesterday(route, then), route_rating(route, now))
-  change = wording.route_change(changes.route_trend(was, rated), was)
-  threats = wording.route_threats(route.threatened_metres(), route.length(), rated)
-  "  {route_heading(route, now)}; {change}; {threats}"
+  claim result.ends_with("; {summary_change(route, then, now)}; {summary_threats(route, now)}")
+
+  "  {route_heading(route, now)}; {summary_change(route, then, now)}; {summary_threats(route, now)}"
+}
+
+fn summary_change(route: RouteFindings, then: Moment, now: Moment) -> Text {
+  // **Not knowing one stretch never reads as an improvement,** or as no change, on either day.
+  claim every stretch in route.stretches {
+    if rating.rate(stretch.today, now).is_unknown
+        or rating.rate(stretch.yesterday, then).is_unknown {
+      result.starts_with("can't tell") or result.starts_with("UP from ")
+    }
+  }
+
+  was = route_rating_yesterday(route, then)
+  wording.route_change(changes.route_trend(was, route_rating(route, now)), was)
+}
+
+fn summary_threats(route: RouteFindings, now: Moment) -> Text {
+  // **One stretch that's UNKNOWN or has a threat is enough** not to say that none was found.
+  claim result.starts_with("no start zone") == every stretch in route.stretches {
+    not rating.rate(stretch.today, now).is_unknown
+      and stretch.threats.incline is none
+      and stretch.threats.overhead is none
+  }
+
+  wording.route_threats(route.threatened_metres(), route.length(), route_rating(route, now))
 }
 
 // What the report says of the route from `start` to `end`.
@@ -190,6 +238,7 @@ fn passages_of(route: RouteFindings, found: Findings, now: Moment) -> List<Passa
 }
 
 fn route_lines(route: RouteFindings, found: Findings, now: Moment) -> List<Text> {
+  claim result[1] == route_heading(route, now)
   claim result[1].ends_with(wording.label(route_rating(route, now)))
   claim every each in passages_of(route, found, now) {
     result.has(each.heading())

@@ -12,6 +12,14 @@ const max_route_metres = 100_000
 pub data Stretch { start: Int, end: Int, cells: Set<Cell> }
 pub data Route { name: Text, stretches: List<Stretch> }
 
+// Whether the first stretch starts at 0, and each of the others where the one before it ended.
+pub spec fn follow_on(stretches: [Stretch]) -> Bool {
+  every at, stretch in stretches {
+    stretch.start <= stretch.end
+      and stretch.start == if at == 0 { 0 } else { stretches[at - 1].end }
+  }
+}
+
 pub data TooLong { name: Text }
 
 TooLong is Shown {
@@ -26,6 +34,10 @@ pub fn read(source: [u8]) -> List<Route> {
     every route in result {
       every stretch in route.stretches { stretch.end <= 100_000 }
     }
+  }
+
+  claim if succeeds {
+    every route in result { follow_on(route.stretches) }
   }
 
   doc = json.parse(source)
@@ -104,8 +116,10 @@ fn walk(line: [Point]) -> List<Stretch>? {
     every stretch in stretches { stretch.end <= max_route_metres }
   }
 
+  claim if result is some(stretches) { follow_on(stretches) }
+
   steps = try footsteps(line)
-  length = rounded(steps[steps.size - 1].metres)
+  length: Size = rounded(steps[steps.size - 1].metres)
   var stretches = List.filled_by(max(length.ceil_div(stretch_metres), 1), index => Stretch {
     start: index * stretch_metres,
     end: min((index + 1) * stretch_metres, length),

@@ -173,6 +173,10 @@ fn prefixed(heading: Str, touches: [rating.Touch], regions: [Region]) -> List<Te
 
 // `was` is the route's highest rating yesterday.
 pub fn route_change(trend: Trend, was: Rating) -> Text {
+  claim result.starts_with("UP from ") == (trend is :up)
+  claim result.starts_with("down from ") == (trend is :down)
+  claim result.starts_with("same ") == (trend is :same)
+
   match trend {
     :up => "UP from {label(was)}"
     :down => "down from {label(was)}"
@@ -183,6 +187,8 @@ pub fn route_change(trend: Trend, was: Rating) -> Text {
 
 // `metres` is none if no stretch has a threat, and `rated` is the route's own rating.
 pub fn route_threats(metres: Int?, length: Int, rated: Rating) -> Text {
+  claim result.starts_with("no start zone") == (metres is none and not rated.is_unknown)
+
   match metres {
     some(sum) => "start zones threaten {sum.with_commas()} of {length.with_commas()} m"
     none if rated.is_unknown => "start zones UNKNOWN"
