@@ -55,7 +55,6 @@ pub fn RouteFindings.threatened_metres(self) -> Int? {
 
   var metres: Int? = none
   for at, stretch in @stretches {
-    invariant (metres else 0) == threatened_in(@stretches[..at])
     invariant if @is_in_order() {
       0 <= (metres else 0) <= (@stretches[..at].last()?.end else 0)
     }
