@@ -33,6 +33,8 @@ tracks = [
 run = report(tracks, rough_mountains)
 assert (run.returncode, run.stderr) == (0, ""), run
 assert all(f"\nRoute {n}: 4 HIGH\n" in run.stdout for n in range(30)), run.stdout
+summary = run.stdout.split("\n\n")[1].splitlines()
+assert [line.split(";")[0] for line in summary[1:]] == [f"  Route {n}: 4 HIGH" for n in range(30)], summary
 
 
 def timed_report(lines, height):
@@ -70,5 +72,6 @@ assert bank_seconds < 10 * plain_seconds, (bank_seconds, plain_seconds)
 # The longest route that's allowed, and a track that keeps jumping to 0, 0.
 run = report([[[-115.6, 51], [-115.6, 51.898]]], rough_mountains)
 assert (run.returncode, run.stderr) == (0, "") and " to 99,965 m: " in run.stdout, run
+assert run.stdout.splitlines()[3].endswith(" of 99,965 m"), run.stdout[:500]
 run = report([[[-115.6, 51], [-115.6, 51.01]], [[-115.6, 51], [0, 0]] * 5000], rough_mountains)
 assert (run.returncode, run.stdout) == (2, "") and "Route 1" in run.stderr, run
