@@ -11,7 +11,13 @@ This builds it, and runs it against two demo servers whose data is made up:
     stet build
     python3 demo/servers.py tmp/main demo/routes.geojson
 
-The report includes:
+The report opens with a line for each route:
+
+    Summary
+      Morning Pillar: 4 HIGH; UP from 2 MODERATE; start zones threaten 651 of 651 m
+      Shaded Curtain: 2 MODERATE; same highest rating; start zones threaten 654 of 654 m
+
+The bulletins come next, and then each route's stretches:
 
     Morning Pillar: 4 HIGH
       0 to 250 m: 4 HIGH
@@ -31,6 +37,16 @@ nothing, and prints times in the machine's zone, or in `TZ`.
   Each part of a MultiLineString is a route of its own. Points, polygons and features with no
   geometry are skipped. If a route is longer than 100,000 m, as a stray GPS point can make it, the
   file is refused.
+- **The summary** has the routes in the report's order, and each line has three parts.
+  - The route's name and label, as in its heading.
+  - Its highest rating today against its highest yesterday, which may have been on another stretch:
+    `UP from`, `down from` or `same highest rating`. So a stretch's rating or problems may have
+    changed even if this hasn't. If a stretch is unknown on either day, it says `can't tell`, unless
+    yesterday is known and today's "treat as at least" is higher, which is `UP from`.
+  - The metres that start zones threaten, out of the route's length. A stretch with a threat, on the
+    route or overhead, counts whole. With no threat, it says `no start zone found, which doesn't
+    rule out a slide`, or `start zones UNKNOWN` if the route is UNKNOWN. Missing terrain can hide
+    threats, so an UNKNOWN route may have more threatened metres than it shows.
 - **Stretches** are 250 m long on the map. Neighbours that read the same are printed as one.
 - **UNKNOWN** means that a bulletin is expired, absent, unrated or can't be read in full, or that
   terrain is missing. The next lines say which. In `UNKNOWN, treat as at least 4 HIGH`, the number
@@ -103,6 +119,8 @@ that the program can't hang or crash.
 
 **Reading**
 - No route that's accepted is longer than 100,000 m. That shorter ones are accepted is only tested.
+- A route's stretches follow on from each other, from 0 m. That its length isn't negative is checked
+  on every call.
 - No tile is read as having a height of 0.
 - A bulletin that's an object keeps each rating that can be read. If its times or any of its
   problems can't be read, it's never in force, so a stretch that depends on it says UNKNOWN. That it
@@ -143,7 +161,7 @@ that the program can't hang or crash.
   does a cell that's in no region.
 - A problem is found on some ground in its region exactly when it isn't ruled out, by naming only
   other bands or only other directions.
-- No trend is given if either day is unknown, and no problem is called gone if today is.
+- A stretch has no trend if either day is unknown, and no problem is called gone if today is.
 - A stretch never reads "same rating and problems" if a place has a band on both days, with a
   different highest rating. Given each day's highest ratings, just those bands are among the
   changes, if both days are known.
@@ -154,15 +172,24 @@ that the program can't hang or crash.
 **The report**
 - A label begins with UNKNOWN exactly when its rating is unknown, and ends with the rating, except
   that an unknown LOW is just UNKNOWN. No label has the word "safe".
-- If a route's stretches follow on from each other, each one's label and its lines about problems and
-  start zones are in the printed text, and two are only printed as one if they read the same.
+- Each stretch's label and its lines about problems and start zones are in the printed text, and two
+  stretches are only printed as one if they read the same.
 - Once a report is made, the exit code is 0 only if it was all printed and no stretch is unknown.
+
+**The summary**
+- Every route has exactly one line, in order, which begins with the route's heading. Each of those
+  lines is in the printed text.
+- If a stretch is unknown on either day, its route's line never says `down from` or `same highest
+  rating`.
+- It says that no start zone was found exactly when no stretch is UNKNOWN or has a threat.
+- The threatened metres are the sum of the threatened stretches' lengths, and never more than the
+  route's length. Putting those two numbers into the line is only tested.
 
 ## What's only tested
 - The rest of reading the routes and the servers' answers, and what happens when a server fails.
 - That each day gets its own bulletins and its own classes of ground, and that expiry is judged by
   the time of printing.
-- Cutting a route into stretches that follow on from each other, and which cells each one crosses.
+- Measuring a route, and which cells each of its stretches crosses.
 - That hollows of up to 2,000 cells overflow, and that the trace doesn't take in ground that drains
   elsewhere or report a gap for no reason. On random terrain it's compared with a plain model, no
   small pit may hide anything, and a hole has to be reported or change nothing.
@@ -174,5 +201,7 @@ that the program can't hang or crash.
 - The order of the report's lines, and the words of all but the labels. That includes naming each
   problem's bands and directions, the changes since yesterday, and never saying "safe" outside a
   label. The whole report is compared with a plain model, on random bulletins for both days.
+- The rest of the summary's wording, including yesterday's label. It's compared with what the rest of
+  the report adds up to, on random routes and bulletins.
 
 It has only been run on made-up terrain and bulletins. NOTES.md has the open questions.
