@@ -113,95 +113,98 @@ to the nearest centimetre is a hole too, so the program doesn't suit a coast. A 
 wide in Alberta, so smaller features can't be seen.
 
 ## What's proved
-These hold for any routes, heights and bulletins. Apart from the first group, they begin once those
-have been read and the routes cut into stretches. They're about runs that finish: it isn't proved
-that the program can't hang or crash.
+These hold for any routes, heights and bulletins, with three limits that they all share:
+- **They take the measurements as given.** It's only tested that the program finds the right cells
+  for a stretch, the right regions for a cell, and the right distances, directions and angles.
+- **Most are about what the program works out, and not what it prints.** What's proved of the
+  printed words is under "The report" and "The summary".
+- **They're about runs that finish.** It isn't proved that the program can't hang or crash.
+
+Below, a **gap** is terrain that a trace needed, but that was missing or beyond the reach.
 
 **Reading**
-- No route that's accepted is longer than 100,000 m. That shorter ones are accepted is only tested.
+- A route of more than 100,000 m is never accepted.
 - A route's stretches follow on from each other, from 0 m. That its length isn't negative is checked
   on every call.
-- No tile is read as having a height of 0.
-- A bulletin that's an object keeps each rating that can be read. If its times or any of its
-  problems can't be read, it's never in force, so a stretch that depends on it says UNKNOWN. That it
-  keeps its other problems, and that a sound bulletin comes into force, is only tested.
+- A height of 0 is never taken for real ground.
+- A bulletin with unreadable times or problems keeps its ratings, but a stretch that depends on it
+  says UNKNOWN. Reading each rating and problem correctly is only tested.
 
 **The trace**
-- It starts from all of a stretch's cells. Either it reports a gap, or it has seen the ground all
-  around each cell that it found, and has found each neighbour that sheds toward one, in whichever
-  tile. Slopes that only get there by overflowing a hollow aren't covered.
-- Each cell that it finds is judged by its own height, direction and regions, and is "on the route"
-  just when the stretch crosses it. Nothing else is counted, apart from threats and what a gap could
-  hide.
+- Unless it reports a gap, it finds every slope that drains to the stretch from cell to cell, in
+  whichever tile. Finding the slopes behind a hollow is only tested.
+- Each cell that it finds is judged by its own height, direction and regions. It's "on the route"
+  just when the stretch crosses it.
+- Only those cells, the threats, and whatever a gap could hide count toward a stretch.
 
 **Start zones**
-- The wider trace starts from just the cells within four columns and rows of the stretch's. Either
-  it reports missing terrain, or it has found each neighbour that sheds toward a cell that it found,
-  up to the edge of its search. Hollows aren't covered here either. That its first cells are within
-  that edge is checked on every call.
-- Given each cell's incline and angle, the threats are just the cells in that trace that are
-  inclined 30° or more, and are on the route or 20° or more above it.
-- Each threat counts toward the stretch's rating and problems on both days, by its own height,
-  direction and regions. Nothing else from the wider trace does, apart from its gaps.
-- Missing terrain in the wider trace is always a gap. Being cut off is one just if the reach is under
-  5 km.
-- On the same terrain, adding what the wider trace found never lowers a rating or drops a problem.
-- The `Start zones` line says that none was found exactly when the stretch has no threat and isn't
-  UNKNOWN. If it's UNKNOWN, that line repeats its label.
+- The wider trace starts from the cells within four columns and rows of the stretch. Unless it
+  reports missing terrain, it finds every slope that drains to them from cell to cell without
+  leaving its search area. That this area reaches 5 km is only tested, and that it holds the
+  starting cells is checked on every call.
+- The threats are just the cells in that trace that are inclined 30° or more, and are on the route
+  or 20° or more above it.
+- Every threat counts toward the stretch's rating and problems, on both days.
+- Missing terrain in the wider trace is always a gap. Ground beyond its search area is a gap just
+  when it drains into that trace and `--reach` is under 5 km.
+- On the same terrain, looking for start zones never lowers a rating or drops a problem.
 
 **Ratings and problems**
-- Each piece of ground gets its height band from its own region's treeline, and no height falls
-  between bands. Ground with no height counts as every band and direction.
-- A stretch's rating is the highest that those regions give to those bands, and a route's is the
-  highest of its stretches'. Adding ground never lowers it, and nor does a bulletin's expiry.
-- A trace with a gap is rated at least as high as it would be with any other heights, at the same
-  `--reach`. That says nothing of a region beyond the reach, which a longer one could bring in.
-- A stretch is rated unknown exactly when its survey has no ground, or some that's unseen, in no
-  region, or has no bulletin in force or no rating. A gap in the trace always makes it so, and so
-  does a cell that's in no region.
-- A problem is found on some ground in its region exactly when it isn't ruled out, by naming only
-  other bands or only other directions.
-- A stretch has no trend if either day is unknown, and no problem is called gone if today is.
-- A stretch never reads "same rating and problems" if a place has a band on both days, with a
-  different highest rating. Given each day's highest ratings, just those bands are among the
-  changes, if both days are known.
-- Each traced cell that has a height is classed by both days' regions. Given those classes, a problem
-  is among the changes exactly when only one day lists it in those words, unless its ground was seen
-  and the other day has that kind of problem on all of it.
+- Ground gets its height band from its own region's treeline, and no height falls between bands.
+  Ground with no height counts as every band and direction.
+- A stretch has the highest rating of any ground that counts toward it, and a route has the highest
+  of its stretches'. More ground never lowers a rating, and nor does a bulletin's expiry.
+- A gap never lowers a rating, whatever the missing heights were. But a longer `--reach` could bring
+  in a region that's rated higher.
+- A stretch is unknown just when it has a gap, or some of its ground is in no region, has no
+  bulletin in force, or is unrated.
+- A problem is found on all the ground that counts in its region, except where it names only other
+  bands or only other directions.
+
+**Changes since yesterday**
+- If either day is unknown, a stretch's rating isn't compared. If today is, no problem counts as
+  gone.
+- If both days are known, the bands that count as changed are just those whose highest rating
+  changed, on the route or above it. A band that's there on only one day is left out.
+- A problem counts as a change just when the two days don't list it in the same words. The exception
+  is seen ground that has that kind of problem all over it on both days, as when a region is only
+  renamed.
 
 **The report**
-- A label begins with UNKNOWN exactly when its rating is unknown, and ends with the rating, except
-  that an unknown LOW is just UNKNOWN. No label has the word "safe".
-- Each stretch's label and its lines about problems and start zones are in the printed text, and two
-  stretches are only printed as one if they read the same.
-- Once a report is made, the exit code is 0 only if it was all printed and no stretch is unknown.
+- A label begins with UNKNOWN just when its rating is unknown. It ends with the rating, except that
+  an unknown LOW is only UNKNOWN. No label has the word "safe".
+- Every stretch's label and `Start zones` line are printed, and two stretches are only printed as
+  one if they read the same. **That every problem that was found gets a line is only tested.**
+- `Start zones` says that none was found just when the stretch has no threat and isn't UNKNOWN. On
+  an UNKNOWN stretch, it repeats the label.
+- A stretch never reads "same rating and problems" if a band's highest rating changed.
+- Once a report is made, the exit code is 0 only if it was all printed, and no stretch is UNKNOWN.
 
 **The summary**
-- Every route has exactly one line, in order, which begins with the route's heading. Each of those
-  lines is in the printed text.
+- Every route has exactly one line, in order, which begins with the route's heading.
 - If a stretch is unknown on either day, its route's line never says `down from` or `same highest
-  rating`.
-- It says that no start zone was found exactly when no stretch is UNKNOWN or has a threat.
+  rating`. **That the line otherwise picks rightly among up, down and the same is only tested.**
+- It says that no start zone was found just when no stretch is UNKNOWN or has a threat.
 - The threatened metres are the sum of the threatened stretches' lengths, and never more than the
-  route's length. Putting those two numbers into the line is only tested.
+  route's length. Printing those two numbers is only tested.
 
 ## What's only tested
-- The rest of reading the routes and the servers' answers, and what happens when a server fails.
-- That each day gets its own bulletins and its own classes of ground, and that expiry is judged by
-  the time of printing.
-- Measuring a route, and which cells each of its stretches crosses.
+Besides what's named above:
+- The rest of reading the routes and the servers' answers, including that sound ones are accepted,
+  and what happens when a server fails.
+- That each day is judged by its own bulletins and regions, and expiry by the time of printing.
 - That hollows of up to 2,000 cells overflow, and that the trace doesn't take in ground that drains
   elsewhere or report a gap for no reason. On random terrain it's compared with a plain model, no
   small pit may hide anything, and a hole has to be reported or change nothing.
 - That steps between cells follow the real fall line. That's tested on planes that face every way.
-- The geometry that the proofs take as given: which way a slope faces, its incline, its angle above
-  a stretch, where an outline crosses a row of cells, and how many cells the reach and 5 km are.
 - The rating that `Start zones` gives on a known stretch, which threat `Overhead` names, and the
   numbers in the lines under it. They're compared with a plain model, on random ground and regions.
-- The order of the report's lines, and the words of all but the labels. That includes naming each
-  problem's bands and directions, the changes since yesterday, and never saying "safe" outside a
-  label. The whole report is compared with a plain model, on random bulletins for both days.
+- The rest of what's printed: that each line is under the right route and stretch, each stretch's
+  metres, each problem's bands and directions, the changes since yesterday, and never saying "safe"
+  outside a label. The whole report is compared with a plain model, on random bulletins for both
+  days.
 - The rest of the summary's wording, including yesterday's label. It's compared with what the rest of
   the report adds up to, on random routes and bulletins.
 
-It has only been run on made-up terrain and bulletins. NOTES.md has the open questions.
+It has only been run on made-up terrain and bulletins. NOTES.md has the open questions, and
+REVIEWS.md has cases that could mislead a guide.
