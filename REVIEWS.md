@@ -45,3 +45,51 @@ the heights F, Front, Foot, North, South and Traverse are those of the summary t
 
 Two more gaps behave as the owner has already settled. A treeline that's redrawn past a route can
 read `same rating and problems`, and a HIGH region beyond `--reach` leaves a plain `UNKNOWN`.
+
+## 2027-01-09, a second review, at b7d2921: no bug found
+
+### What was tried
+It looked where the first didn't, again with the built program and made-up servers.
+- **Long routes, several to a file.** On eroded mountains with noise and holes, and three regions
+  redrawn overnight, 360 routes each read the same alone, together, in the opposite order, moved
+  across tile edges, and mirrored east to west. One that was known at two reaches read the same at
+  both.
+- **Which stretch crosses which cell,** and each route's length, agreed with separate geometry on
+  150 winding routes, with 734 stretches.
+- **Slow ground:** 5 km up a creek bed or along a lake, a river that's all holes, moraines and rough
+  plains. Nothing took over 11 s.
+- **Working servers of other kinds:** HTTPS, HTTP/1.0 with no length, chunked, one call at a time,
+  dropping kept connections, and rate-limited. Addresses with a path or a key, which isn't printed.
+- **Other input:** 16 values of `TZ`, 15 ways to write an expiry, odd numbers in tiles, control
+  characters in regions' and problems' names, wrong arguments, and a full disk.
+
+### For the owner to decide
+These go on from the list above, with the same cells, F, Front and Foot. In 7 to 10, the exit code
+is 0, and nothing marks the answer as doubtful.
+
+7. **A route 120 m from the foot of a 1,000 m HIGH face can read LOW.** Take F, but
+   1540 + min(40 − x, x) / 100 for x < 40, so the flats rise 1 cm a cell away from the face. From
+   (35, 15) to (35, 10), Foot is 5 cm above the foot of the face, and reads `1 LOW; same highest
+   rating; no start zone found…`. On plain F, it's `4 HIGH`, with a start zone 35° overhead. This is
+   the rule of four cells, and it would apply to any trail on the far bank of a creek. Should a start
+   zone that's so steeply overhead count, even if the last of the way is slightly uphill?
+8. **A region that drops out of the answer reads as an improvement.** Front is low in every band on
+   both days. Yesterday, Back also covered x ≥ 60, with high, considerable and low, and a Wind slab.
+   If today's answer leaves Back out, Foot reads `1 LOW; down from 4 HIGH`, and the slab is `No
+   longer listed`. If Back is there with a null bulletin, Foot is UNKNOWN. It takes overlapping
+   regions, and the program can't tell it from a redrawing. Should the report name a region that's
+   gone?
+9. **A tile that's filled with −1, −99 or 255 passes for ground.** With 14/2933/5471 filled so, Foot
+   goes from `4 HIGH` and threatened all the way to `3 CONSIDERABLE; same highest rating; no start
+   zone found…`. That's the harm that was mended for zeros. Should any height that's too low for the
+   school's mountains be a hole?
+10. **A mistyped expiry keeps an old bulletin in force.** One that's low in every band, issued on
+    2026-12-01 and expiring on 2027-12-02, still gave `1 LOW; same highest rating` 39 days later.
+    Only its `Issued` line shows its age. Should one that's more than a few days old get a warning?
+11. **Two more things blank the day, as in 6, and neither document names them.** One is a key that's
+    written twice, even `"kind": "Wind slab"` inside one problem. The other is an answer of over
+    16 MiB, such as one with 420,000 corners. Foot is then plain `UNKNOWN`, with a warning, and
+    without Front's HIGH. The first is close to breaking rule 7 in NOTES.md. It isn't counted as a
+    bug, since it's fair to refuse JSON that could be read in two ways.
+12. **README.md's "64 rows of 64 heights" means one flat list of 4,096.** An adapter that sends 64
+    lists has every tile refused, with `"heights[0]": must be a number`.
