@@ -1107,15 +1107,17 @@ fn north_and_south(north: Str, south: Str) -> Text {
 
 const all_of_traverse = "start zones threaten 1,437 of 1,437 m"
 
+fn run_traverse_after(yesterday: Str, north: Str, south: Str) -> CommandResult {
+  Peers.publish(north_and_south(north, south), yesterday)
+  write_file("routes", collection([route("Traverse", [(10, 30), (10, -30)])]))
+  run_command("routes")
+}
+
 // Yesterday North was moderate and South was high.
 fn run_traverse(north: Str, south: Str) -> CommandResult {
   then = Clock.now() - 24h
-  Peers.publish(
-    north_and_south(north, south),
-    north_and_south(even_bulletin(then, "moderate"), even_bulletin(then, "high")),
-  )
-  write_file("routes", collection([route("Traverse", [(10, 30), (10, -30)])]))
-  run_command("routes")
+  yesterday = north_and_south(even_bulletin(then, "moderate"), even_bulletin(then, "high"))
+  run_traverse_after(yesterday, north, south)
 }
 
 test "the summary compares each day's highest rating, whichever stretch had it"
@@ -1127,6 +1129,47 @@ test "the summary compares each day's highest rating, whichever stretch had it"
     expect moved.exit_code == 0 and eased.exit_code == 0
     expect summary(moved) == ["Traverse: 4 HIGH; same highest rating; {all_of_traverse}"]
     expect summary(eased) == ["Traverse: 3 CONSIDERABLE; down from 4 HIGH; {all_of_traverse}"]
+  })
+}
+
+test "the summary shows a rise on part of a route whose highest rating fell"
+    with Peers = Servers { landscape: :face(18.0) } {
+  with_servers(() => {
+    (now, then) = (Clock.now(), Clock.now() - 24h)
+    yesterday = north_and_south(even_bulletin(then, "low"), even_bulletin(then, "extreme"))
+    run = run_traverse_after(yesterday, even_bulletin(now, "high"), even_bulletin(now, "low"))
+    expect run.exit_code == 0
+      and summary(run)
+        == ["Traverse: 4 HIGH; down from 5 EXTREME, but UP on 687 m; {all_of_traverse}"]
+  })
+}
+
+test "the summary shows a rise on part of a route that was partly unknown yesterday"
+    with Peers = Servers { landscape: :face(18.0) } {
+  with_servers(() => {
+    (now, then) = (Clock.now(), Clock.now() - 24h)
+    yesterday = north_and_south(even_bulletin(then, "low"), even_bulletin(then - 24h, "low"))
+    run = run_traverse_after(yesterday, even_bulletin(now, "extreme"), even_bulletin(now, "low"))
+    change = "can't tell (yesterday: UNKNOWN), but UP on 437 m"
+    expect run.exit_code == 0
+      and summary(run) == ["Traverse: 5 EXTREME; {change}; {all_of_traverse}"]
+  })
+}
+
+test "the summary shows a rise in one band, even on a route that's 0 m long"
+    with Peers = Servers { landscape: :face(18.0) } {
+  with_front(() => {
+    Peers.publish(
+      front_with(front_bulletin(Clock.now(), ["high", "high", "high"], [wind_slab()])),
+      front_with(front_bulletin(Clock.now() - 24h, ["high", "low", "low"], [wind_slab()])),
+    )
+    write_file("routes", collection([foot(), route("Spot", [(10, 10), (10, 10)])]))
+    run = run_command("routes")
+    expect run.exit_code == 0
+      and summary(run) == [
+        "Foot: 4 HIGH; same highest rating, but UP on 120 m; start zones threaten 120 of 120 m",
+        "Spot: 4 HIGH; same highest rating, but UP on 0 m; start zones threaten 0 of 0 m",
+      ]
   })
 }
 
