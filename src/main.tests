@@ -1127,8 +1127,9 @@ test "the summary compares each day's highest rating, whichever stretch had it"
     moved = run_traverse(even_bulletin(Clock.now(), "high"), south)
     eased = run_traverse(even_bulletin(Clock.now(), "considerable"), south)
     expect moved.exit_code == 0 and eased.exit_code == 0
-    expect summary(moved) == ["Traverse: 4 HIGH; same highest rating; {all_of_traverse}"]
-    expect summary(eased) == ["Traverse: 3 CONSIDERABLE; down from 4 HIGH; {all_of_traverse}"]
+    rest = "but UP on 687 m; {all_of_traverse}"
+    expect summary(moved) == ["Traverse: 4 HIGH; same highest rating, {rest}"]
+    expect summary(eased) == ["Traverse: 3 CONSIDERABLE; down from 4 HIGH, {rest}"]
   })
 }
 
@@ -1178,7 +1179,7 @@ test "a lost bulletin doesn't read as a fall or as no change, and doesn't hide a
   with_servers(() => {
     (north, label, change) = each(
       ("moderate", "2 MODERATE", "can't tell (yesterday: 4 HIGH)"),
-      ("high", "4 HIGH", "can't tell (yesterday: 4 HIGH)"),
+      ("high", "4 HIGH", "can't tell (yesterday: 4 HIGH), but UP on 437 m"),
       ("extreme", "5 EXTREME", "UP from 4 HIGH"),
     )
     run = run_traverse(even_bulletin(Clock.now(), north), "null")
@@ -1244,7 +1245,7 @@ test "the summary doesn't say that no start zone was found, if a missing tile hi
 }
 
 // One stretch as the report prints it, with its label on each day.
-data Printed { start: Int, end: Int, today: Text, yesterday: Text, has_threat: Bool }
+data Printed { start: Int, end: Int, today: Text, yesterday: Text, has_threat: Bool, is_up: Bool }
 
 fn printed_metres(text: Str) -> Int { text.replace(",", "").to_int() else panic("it's a number") }
 
@@ -1259,11 +1260,13 @@ fn printed_stretches(section: Str) -> List<Printed> {
         today,
         yesterday: today,
         has_threat: false,
+        is_up: false,
       })
     }
 
     edit last = stretches[stretches.size - 1]
     if line.contains("On the route: ") or line.contains("Overhead: ") { last.has_threat = true }
+    if line.contains("UP") { last.is_up = true }
     if line.trim().strip_prefix("Since yesterday: ") is some(change) {
       was = change.cut_text("from ").1 else change.cut_text("yesterday: ").1 else continue
       last.yesterday = was.trim_suffix(")")
@@ -1297,6 +1300,13 @@ fn summed_up(section: Str) -> Text {
     "same highest rating"
   }
 
+  risen = stretches.filter(one => one.is_up)
+  rise = if risen.is_empty() or change.starts_with("UP from") {
+    ""
+  } else {
+    ", but UP on {risen.sum(one => one.end - one.start).with_commas()} m"
+  }
+
   threatened = stretches.filter(one => one.has_threat)
   (metres, length) = (threatened.sum(one => one.end - one.start), stretches[stretches.size - 1].end)
   expect metres <= length
@@ -1308,16 +1318,16 @@ fn summed_up(section: Str) -> Text {
     "start zones UNKNOWN"
   }
 
-  "{section.lines()[0]}; {change}; {threats}"
+  "{section.lines()[0]}; {change}{rise}; {threats}"
 }
 
 // It's sometimes absent or expired.
-fn drawn_even_bulletin(edit rng: random.Rng, at: Moment) -> Text {
-  rated = scale[2 + rng.below(4)]
+fn drawn_bulletin(edit rng: random.Rng, at: Moment) -> Text {
+  ratings = [scale[2 + rng.below(4)], scale[2 + rng.below(4)], scale[2 + rng.below(4)]]
   match rng.below(8) {
     0 => "null"
-    1 => even_bulletin(at - 24h, rated)
-    else => even_bulletin(at, rated)
+    1 => front_bulletin(at - 24h, ratings, [])
+    else => front_bulletin(at, ratings, [])
   }
 }
 
@@ -1331,7 +1341,7 @@ test "the summary agrees with what the rest of the report adds up to" (seed: u64
 
   with_servers(() => {
     days = [Clock.now(), Clock.now() - 24h].map(at => {
-      north_and_south(drawn_even_bulletin(edit rng, at), drawn_even_bulletin(edit rng, at))
+      north_and_south(drawn_bulletin(edit rng, at), drawn_bulletin(edit rng, at))
     })
 
     Peers.publish(days[0], days[1])
@@ -1505,15 +1515,16 @@ test "the report agrees with a plain model, and never says safe" (seed: u64) {
       }
 
       expect section.contains("Since yesterday: {trend}")
+      bands = today.band_lines(before, is_north)
+      but = if bands.any(line => line.contains("UP")) { ", but UP on 48 m" } else { "" }
       overall = if was_known and rise > 0 {
         "UP from {was}"
       } else {
-        trend.replace("same rating", "same highest rating")
+        trend.replace("same rating", "same highest rating") + but
       }
 
       threats = if is_known { no_start_zone } else { "start zones UNKNOWN" }
       expect summary(run)[if is_north { 0 } else { 1 }] == "{name}: {label}; {overall}; {threats}"
-      bands = today.band_lines(before, is_north)
       after_trend = section.cut_text("Since yesterday").1 else ""
       expect after_trend.lines()[1..].first_items(bands.size).map(line => "{line.trim()}") == bands
       expect section.count("the route: ") == bands.size

@@ -162,6 +162,13 @@ fn summary_change(route: RouteFindings, then: Moment, now: Moment) -> Text {
     }
   }
 
+  // **If a stretch says UP, so does its route's line.**
+  claim every stretch in route.stretches {
+    if any line in since_yesterday(stretch, then, now) { wording.says_up(line) } {
+      result.starts_with("UP from ") or result.contains(", but UP on ")
+    }
+  }
+
   was = route_rating_yesterday(route, then)
   wording.route_change(changes.route_trend(was, route_rating(route, now)), was)
 }

@@ -133,6 +133,13 @@ fn overhead_line(worst: Overhead) -> Text {
   "  Overhead: {slope}, {sight} ({place})"
 }
 
+// Whether this is a stretch's `Since yesterday` line, or a band's line under it, and says UP.
+pub spec fn says_up(line: Str) -> Bool {
+  line.starts_with("Since yesterday: UP") or any place in Place.all {
+    any band in Band.all { line.starts_with("  {band.heading} {place.title}: UP") }
+  }
+}
+
 // `was` is yesterday's rating. Each day's problems are named by that day's regions.
 pub fn change_lines(
   change: Change,
