@@ -26,6 +26,7 @@
 11. An UNKNOWN stretch never says that no start zone was found.
 12. Every route has exactly one line in the summary, with the same label as its heading.
 13. The threatened metres are never more than the route's length.
+14. If a stretch says UP, so does its route's line in the summary.
 
 ## Other rules
 - A region beyond `--reach` doesn't count toward "treat as at least", and yesterday's ratings don't

@@ -40,9 +40,10 @@ nothing, and prints times in the machine's zone, or in `TZ`.
 - **The summary** has the routes in the report's order, and each line has three parts.
   - The route's name and label, as in its heading.
   - Its highest rating today against its highest yesterday, which may have been on another stretch:
-    `UP from`, `down from` or `same highest rating`. So a stretch's rating or problems may have
-    changed even if this hasn't. If a stretch is unknown on either day, it says `can't tell`, unless
-    yesterday is known and today's "treat as at least" is higher, which is `UP from`.
+    `UP from`, `down from` or `same highest rating`. If a stretch is unknown on either day, it says
+    `can't tell`, unless yesterday is known and today's "treat as at least" is higher, which is
+    `UP from`. Any but `UP from` ends with `, but UP on N m` if some stretches say UP, for their
+    rating or for a band. N is their total length. Changes in the problems aren't in the summary.
   - The metres that start zones threaten, out of the route's length. A stretch with a threat, on the
     route or overhead, counts whole. With no threat, it says `no start zone found, which doesn't
     rule out a slide`, or `start zones UNKNOWN` if the route is UNKNOWN. Missing terrain can hide
@@ -184,6 +185,8 @@ Below, a **gap** is terrain that a trace needed, but that was missing or beyond 
 - Every route has exactly one line, in order, which begins with the route's heading.
 - If a stretch is unknown on either day, its route's line never says `down from` or `same highest
   rating`. **That the line otherwise picks rightly among up, down and the same is only tested.**
+- If a stretch's `Since yesterday` line or a band's line says UP, its route's line says `UP from` or
+  `but UP on`. The metres after that, and that it's never said without a rise, are only tested.
 - It says that no start zone was found just when no stretch is UNKNOWN or has a threat.
 - The threatened metres are the sum of the threatened stretches' lengths, and never more than the
   route's length. Printing those two numbers is only tested.

@@ -40,6 +40,8 @@ pub data Outlook {
 
 pub data BandChange { place: Place, band: Band, was: Danger, now: Danger }
 
+pub fn BandChange.is_rise(self) -> Bool { @now.level > @was.level }
+
 pub data Change {
   trend: Trend,
   bands: List<BandChange> = [],
@@ -48,6 +50,8 @@ pub data Change {
   gone: List<Touch> = [],
   perhaps_still: List<Touch> = [],  // listed yesterday, and unknown today
 }
+
+pub fn Change.has_rise(self) -> Bool { @trend is :up or @bands.any(band => band.is_rise()) }
 
 // Whether `other` lists this touch of `own`'s in the same words.
 spec fn is_repeated(touch: Touch, own: Outlook, other: Outlook) -> Bool {

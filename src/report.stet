@@ -2,7 +2,7 @@
 import printf
 import zone { Zone }
 import ./bulletin { Band, Bulletin, Region }
-import ./changes { Outlook }
+import ./changes { Change, Outlook }
 import ./findings { Findings, RouteFindings, StretchFindings }
 import ./rating { Rating }
 import ./survey { Day, Survey }
@@ -170,7 +170,14 @@ fn summary_change(route: RouteFindings, then: Moment, now: Moment) -> Text {
   }
 
   was = route_rating_yesterday(route, then)
-  wording.route_change(changes.route_trend(was, route_rating(route, now)), was)
+  trend = changes.route_trend(was, route_rating(route, now))
+  wording.route_change(trend, was, risen_metres(route, then, now))
+}
+
+// Returns none if no stretch has risen. One that has may still be 0 m long.
+fn risen_metres(route: RouteFindings, then: Moment, now: Moment) -> Int? {
+  risen = route.stretches.filter(stretch => change_in(stretch, then, now).has_rise())
+  if risen.is_empty() { none } else { risen.sum(stretch => stretch.end - stretch.start) }
 }
 
 fn summary_threats(route: RouteFindings, now: Moment) -> Text {
@@ -314,13 +321,18 @@ fn since_yesterday(stretch: StretchFindings, then: Moment, now: Moment) -> List<
     result[0] != "Since yesterday: same rating and problems"
   }
 
-  yesterday = outlook(:yesterday, stretch.yesterday, then)
-  change = changes.compare(yesterday, outlook(:today, stretch.today, now), stretch.patches)
+  change = change_in(stretch, then, now)
   prove if rating.differ_in_a_band(stretch.yesterday, stretch.today) {
     change.trend is :unknown or not change.bands.is_empty()
   }
 
-  wording.change_lines(change, yesterday.rated, stretch.yesterday.regions, stretch.today.regions)
+  was = rating.rate(stretch.yesterday, then)
+  wording.change_lines(change, was, stretch.yesterday.regions, stretch.today.regions)
+}
+
+fn change_in(stretch: StretchFindings, then: Moment, now: Moment) -> Change {
+  yesterday = outlook(:yesterday, stretch.yesterday, then)
+  changes.compare(yesterday, outlook(:today, stretch.today, now), stretch.patches)
 }
 
 fn outlook(day: Day, found: Survey, at: Moment) -> Outlook {

@@ -151,12 +151,19 @@ pub fn change_lines(
   claim if change.trend is :unknown { result[0].starts_with("Since yesterday: can't tell") }
   claim result[0] != "Since yesterday: same rating and problems"
     or (change.trend is :same and change.bands.is_empty())
+  claim every line in result {
+    if says_up(line) { change.has_rise() }
+  }
 
   details = change.bands.map(band => band_line(band))
     + prefixed("New", change.new, today)
     + prefixed("Perhaps new", change.perhaps_new, today)
     + prefixed("No longer listed", change.gone, yesterday)
     + prefixed("Perhaps still there", change.perhaps_still, yesterday)
+  prove every line in details {
+    if says_up(line) { change.has_rise() }
+  }
+
   summary = match change.trend {
     :up => "UP from {label(was)}"
     :down => "down from {label(was)}"
@@ -165,30 +172,41 @@ pub fn change_lines(
     :unknown => "can't tell (yesterday: {label(was)})"
   }
 
+  prove summary.starts_with("U") == (change.trend is :up)
+  prove if says_up("Since yesterday: {summary}") { summary[0] == 'U' }
   ["Since yesterday: {summary}"] + details
 }
 
 fn band_line(change: BandChange) -> Text {
+  claim says_up(result) == (change.now.level > change.was.level) by {
+    cases change.place
+    cases change.band
+  }
+
   BandChange { place, band, was, now } = change
-  way = if now.level > was.level { "UP" } else { "down" }
+  way = if change.is_rise() { "UP" } else { "down" }
   "  {band.heading} {place.title}: {way} from {was.level} {was.title} to {now.level} {now.title}"
 }
 
 fn prefixed(heading: Str, touches: [rating.Touch], regions: [Region]) -> List<Text> {
+  claim every line in result { line.starts_with("  {heading}: ") }
+
   problem_lines(touches, regions).map(line => "  {heading}: {line}")
 }
 
-// `was` is the route's highest rating yesterday.
-pub fn route_change(trend: Trend, was: Rating) -> Text {
+// `was` is the route's highest rating yesterday, and `risen` is none if no stretch has risen.
+pub fn route_change(trend: Trend, was: Rating, risen: Int?) -> Text {
   claim result.starts_with("UP from ") == (trend is :up)
   claim result.starts_with("down from ") == (trend is :down)
   claim result.starts_with("same ") == (trend is :same)
+  claim if risen is not none and trend is not :up { result.contains(", but UP on ") }
 
+  rise = if risen is some(metres) { ", but UP on {metres.with_commas()} m" } else { "" }
   match trend {
     :up => "UP from {label(was)}"
-    :down => "down from {label(was)}"
-    :same => "same highest rating"
-    :unknown => "can't tell (yesterday: {label(was)})"
+    :down => "down from {label(was)}{rise}"
+    :same => "same highest rating{rise}"
+    :unknown => "can't tell (yesterday: {label(was)}){rise}"
   }
 }
 
