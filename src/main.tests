@@ -636,6 +636,44 @@ fn stretch_lines(run: CommandResult) -> List<Text> {
   section.lines().filter_map(line => line.strip_prefix("  ").map(rest => "{rest}"))
 }
 
+// Its expiry is a year late.
+fn mistyped_front(issued: Moment) -> Text {
+  front_with(rated_bulletin(issued, issued + 24h * 366, usual, [wind_slab()]))
+}
+
+test "a bulletin with a mistyped expiry is in force after 71 hours, but not after 73"
+    with Peers = Servers { landscape: :face(18.0) } {
+  with_front(() => {
+    Peers.publish(mistyped_front(Clock.now() - 73h), usual_front(Clock.now() - 24h))
+    late = run_command("routes")
+    expect late.exit_code == 1
+      and stretch_lines(late)[..2] == [
+        "0 to 120 m: UNKNOWN, treat as at least 4 HIGH",
+        "  Unknown: the bulletin for Front has expired, so what's shown from it is old",
+      ]
+    expect late.stdout.contains("\nBulletin for Front: UNKNOWN\n")
+    expect late.stdout.contains(", valid until Mon 1 Mar 2027 01:00 MST\n")
+
+    Peers.publish(mistyped_front(Clock.now() - 71h), usual_front(Clock.now() - 24h))
+    early = run_command("routes")
+    expect early.exit_code == 0 and early.stdout.contains("\nFoot: 4 HIGH\n")
+    expect early.stdout.contains(", valid until Mon 1 Mar 2027 03:00 MST\n")
+  })
+}
+
+test "yesterday's bulletin is judged by its age yesterday"
+    with Peers = Servers { landscape: :face(18.0) } {
+  with_front(() => {
+    (age, change) = each(
+      (71h, "same highest rating"),
+      (73h, "can't tell (yesterday: UNKNOWN, treat as at least 4 HIGH)"),
+    )
+    Peers.publish(usual_front(Clock.now()), mistyped_front(Clock.now() - 24h - age))
+    run = run_command("routes")
+    expect run.exit_code == 0 and summary(run)[0].starts_with("Foot: 4 HIGH; {change}; ")
+  })
+}
+
 // The object with this member's value replaced, or left out.
 fn with_member(source: Str, name: Str, value: Str?) -> Text {
   member = value.map(written => "\"{name}\":{written},") else ""
