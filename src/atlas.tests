@@ -20,7 +20,7 @@ fn square(west: Int, north: Int, side: Int) -> Ring {
 
 fn area_of(take outline: List<Polygon>, alpine: Danger = :low, lower: Danger = :low) -> Area {
   ratings = Ratings { alpine, treeline: lower, below_treeline: lower }
-  period = Period { issued: Moment.epoch(), expires: Moment.epoch() + 24h }
+  period = Period(Moment.epoch(), Moment.epoch() + 24h)
   issue = Bulletin { period, ratings, problems: [] }
   treeline = Treeline { bottom: 1900, top: 2300 }
   Area { region: Region { name: "", treeline, bulletin: issue }, outline }

@@ -68,7 +68,17 @@ pub fn Ratings.of(self, band: Band) -> Danger? {
   }
 }
 
-pub data Period { issued: Moment, expires: Moment }
+pub type Period { pub readonly issued: Moment, pub readonly expires: Moment }
+  // **No bulletin lasts for more than 72 hours,** whatever it says.
+  claim @expires - @issued <= 72h
+
+pub fn Period.new(issued: Moment, expires: Moment) -> Period {
+  // It ends when it says, unless that's too late.
+  claim result.issued == issued and result.expires <= expires
+  claim result.expires == expires or result.expires - issued == 72h
+
+  Period { issued, expires }
+}
 
 // A bulletin that couldn't be read in full has no period, so it's never in force. It keeps the
 // ratings and problems that could be read.

@@ -40,9 +40,15 @@ test "a problem that names only bands faces every way" {
 test "a bulletin is in force from its issue until, but not at, its expiry" {
   issued = Moment.epoch()
   ratings = Ratings { alpine: :high, treeline: :moderate, below_treeline: none }
-  period = Period { issued, expires: issued + 24h }
+  period = Period(issued, issued + 24h)
   expect not period.has(issued - 1ms)
   expect period.has(issued) and period.has(issued + 24h - 1ms)
   expect not period.has(issued + 24h)
   expect Band.all.map(band => ratings.of(band)) == [some(Danger.high), some(:moderate), none]
+}
+
+test "a bulletin that claims 72 hours or more is in force until, but not at, the 72nd" {
+  issued = Moment.epoch()
+  period = Period(issued, issued + each(72h, 72h + 1ms, 24h * 366))
+  expect period.has(issued + 72h - 1ms) and not period.has(issued + 72h)
 }

@@ -104,10 +104,7 @@ fn read_bulletin(node: json.Node, edit flaws: List<json.Error>) -> Bulletin? {
 }
 
 fn read_period(node: json.Node) -> Period {
-  Period {
-    issued: node.at("issued").decode<Moment>(),
-    expires: node.at("expires").decode<Moment>(),
-  }
+  Period(node.at("issued").decode<Moment>(), node.at("expires").decode<Moment>())
 }
 
 spec fn has_every_problem(problems: [Problem], node: json.Node) -> Bool {

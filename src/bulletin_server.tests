@@ -28,7 +28,7 @@ test "a region is read with its bulletin" {
     name: "Front Ranges",
     treeline: Treeline { bottom: 1900, top: 2300 },
     bulletin: Bulletin {
-      period: Period { issued: Moment.epoch() + 23h, expires: Moment.epoch() + 47h },
+      period: Period(Moment.epoch() + 23h, Moment.epoch() + 47h),
       ratings: Ratings { alpine: :high, treeline: :moderate, below_treeline: none },
       problems: [Problem { kind: "Wind slab", bands: [:alpine], aspects: [:n, :ne] }],
     },

@@ -7,7 +7,7 @@ fn region(ratings: Ratings, lasts: Duration, take problems: List<Problem> = []) 
   Region {
     name: "",
     treeline: Treeline { bottom: 1900, top: 2300 },
-    bulletin: Bulletin { period: Period { issued, expires: issued + lasts }, ratings, problems },
+    bulletin: Bulletin { period: Period(issued, issued + lasts), ratings, problems },
   }
 }
 

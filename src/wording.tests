@@ -25,7 +25,7 @@ const issued = Moment.epoch()
 fn sample() -> Survey {
   treeline = Treeline { bottom: 1900, top: 2300 }
   issue = Bulletin {
-    period: Period { issued, expires: issued + 24h },
+    period: Period(issued, issued + 24h),
     ratings: Ratings { alpine: :high, treeline: :moderate, below_treeline: none },
     problems: [
       Problem { kind: "Wind slab", bands: [:alpine, :treeline], aspects: [:n, :e] },
