@@ -57,8 +57,9 @@
   to fail with anything but a 404, the rest are taken as missing without being asked for.
 - A problem that can't be read is left out whole. A bulletin that isn't an object counts as absent.
   If a region's name, outline or treeline can't be read, none of that day's bulletins are used.
-- A bulletin is in force from its issue time until, but not at, its expiry, however far off that is.
-  That's judged when the report is printed. One that's dated in the future is treated as expired.
+- A bulletin is in force from its issue time until, but not at, its expiry, or the 72nd hour if
+  that's sooner. That's judged when the report is printed. One that's dated in the future is treated
+  as expired.
 - A routes file is refused if it has a GeometryCollection, or a feature that isn't an object.
 - A route goes by its title, or by its name if the title is absent or blank.
 - Control characters in names are printed as U+FFFD.

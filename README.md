@@ -53,6 +53,8 @@ nothing, and prints times in the machine's zone, or in `TZ`.
   terrain is missing. The next lines say which. In `UNKNOWN, treat as at least 4 HIGH`, the number
   includes expired and damaged bulletins, and the worst that missing ground within the reach could
   be.
+- **A bulletin expires 72 hours after its issue,** if it hasn't by then, and `valid until` gives the
+  earlier of the two times. Yesterday's bulletins are judged as of yesterday.
 - **A start zone** is a cell that's inclined 30° or more, and isn't at or beside a missing height.
   They're looked for by a wider trace, which goes uphill from every cell within four cells of the
   stretch, for 5 km or to the reach if that's less. One that it finds is a **threat** if the stretch
@@ -128,6 +130,8 @@ Below, a **gap** is terrain that a trace needed, but that was missing or beyond 
 - A route's stretches follow on from each other, from 0 m. That its length isn't negative is checked
   on every call.
 - A height of 0 is never taken for real ground.
+- A bulletin expires at the time that it gives, or 72 hours after its issue if that's earlier.
+  Reading those times and printing them are only tested.
 - A bulletin with unreadable times or problems keeps its ratings, but a stretch that depends on it
   says UNKNOWN. Reading each rating and problem correctly is only tested.
 

@@ -68,6 +68,9 @@ pub fn Ratings.of(self, band: Band) -> Danger? {
   }
 }
 
+// A mistyped expiry would otherwise keep an old bulletin in force.
+const longest_period = 72h
+
 pub type Period { pub readonly issued: Moment, pub readonly expires: Moment }
   // **No bulletin lasts for more than 72 hours,** whatever it says.
   claim @expires - @issued <= 72h
@@ -77,7 +80,7 @@ pub fn Period.new(issued: Moment, expires: Moment) -> Period {
   claim result.issued == issued and result.expires <= expires
   claim result.expires == expires or result.expires - issued == 72h
 
-  Period { issued, expires }
+  Period { issued, expires: min(expires, issued + longest_period) }
 }
 
 // A bulletin that couldn't be read in full has no period, so it's never in force. It keeps the
