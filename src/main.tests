@@ -132,6 +132,7 @@ fn summit_with(issue: Str) -> Text {
 shared type Servers {
   landscape: Landscape = :wall,
   hole: (Int, Int)? = none,
+  missing_tiles: List<Text> = [],  // such as "2932/5471"
   summit_lasts: Duration = 24h,
   keeps_history: Bool = true,
   published: (Text, Text)? = none,
@@ -153,6 +154,7 @@ Servers is Peers {
         FakeResponse { body: if is_past { yesterday } else { today } }
       }
       ["GET", "tiles", "14", column, row] if request.peer == "terrain" => {
+        if @missing_tiles.has("{column}/{row}") { return FakeResponse { status: 404 } }
         west = (column.to_int() else return FakeResponse { status: 400 }) * 64 - corner.x
         north = (row.to_int() else return FakeResponse { status: 400 }) * 64 - corner.y
         heights = List.filled_by(64 * 64, at => {
@@ -1279,6 +1281,51 @@ test "the summary doesn't say that no start zone was found, if a missing tile hi
     label = "UNKNOWN, treat as at least 4 HIGH"
     expect run.exit_code == 1
       and summary(run) == ["Foot: {label}; can't tell (yesterday: {label}); start zones UNKNOWN"]
+  })
+}
+
+// The last part of the first route's line.
+fn summary_threats(run: CommandResult) -> Text {
+  "{summary(run)[0].split_text("; ").last() else panic("it has three parts")}"
+}
+
+fn run_across(options: Str = "") -> CommandResult { run_foot((-80, 10), (20, 10), options) }
+
+test "the threatened metres are a lower bound, if missing tiles may hide more"
+    with Peers = Servers {
+      landscape: :face(18.0),
+      missing_tiles: ["2932/5472", "2932/5473", "2932/5474"],
+    } {
+  with_front(() => {
+    run = run_foot((10, 10), (10, 250))
+    expect run.exit_code == 1
+      and summary_threats(run) == "start zones threaten at least 1,500 of 5,752 m"
+  })
+}
+
+test "the threatened metres are a lower bound, if ground beyond the reach may hide more"
+    with Peers = Servers { landscape: :face(18.0) } {
+  with_front(() => {
+    run = run_across("--reach 2")
+    expect run.exit_code == 1
+      and summary_threats(run) == "start zones threaten at least 895 of 2,395 m"
+  })
+}
+
+test "the threatened metres are exact, if the only hole is above a stretch that has a threat"
+    with Peers = Servers { landscape: :face(18.0), hole: (70, 19) } {
+  with_front(() => {
+    run = run_command("routes")
+    expect run.exit_code == 1 and summary_threats(run) == "start zones threaten 120 of 120 m"
+  })
+}
+
+test "the threatened metres are exact under an expired bulletin"
+    with Peers = Servers { landscape: :face(18.0) } {
+  with_front(() => {
+    Peers.publish(usual_front(Clock.now() - 24h), usual_front(Clock.now() - 24h))
+    run = run_across()
+    expect run.exit_code == 1 and summary_threats(run) == "start zones threaten 1,395 of 2,395 m"
   })
 }
 
