@@ -1330,7 +1330,15 @@ test "the threatened metres are exact under an expired bulletin"
 }
 
 // One stretch as the report prints it, with its label on each day.
-data Printed { start: Int, end: Int, today: Text, yesterday: Text, has_threat: Bool, is_up: Bool }
+data Printed {
+  start: Int,
+  end: Int,
+  today: Text,
+  yesterday: Text,
+  has_threat: Bool,
+  has_gap: Bool,
+  is_up: Bool,
+}
 
 fn printed_metres(text: Str) -> Int { text.replace(",", "").to_int() else panic("it's a number") }
 
@@ -1345,12 +1353,14 @@ fn printed_stretches(section: Str) -> List<Printed> {
         today,
         yesterday: today,
         has_threat: false,
+        has_gap: false,
         is_up: false,
       })
     }
 
     edit last = stretches[stretches.size - 1]
     if line.contains("On the route: ") or line.contains("Overhead: ") { last.has_threat = true }
+    if line.contains("terrain is missing") or line.contains("wasn't traced") { last.has_gap = true }
     if line.contains("UP") { last.is_up = true }
     if line.trim().strip_prefix("Since yesterday: ") is some(change) {
       was = change.cut_text("from ").1 else change.cut_text("yesterday: ").1 else continue
@@ -1396,7 +1406,8 @@ fn summed_up(section: Str) -> Text {
   (metres, length) = (threatened.sum(one => one.end - one.start), stretches[stretches.size - 1].end)
   expect metres <= length
   threats = if not threatened.is_empty() {
-    "start zones threaten {metres.with_commas()} of {length.with_commas()} m"
+    bound = if stretches.any(one => one.has_gap and not one.has_threat) { "at least " } else { "" }
+    "start zones threaten {bound}{metres.with_commas()} of {length.with_commas()} m"
   } else if is_known {
     no_start_zone
   } else {
@@ -1434,6 +1445,33 @@ test "the summary agrees with what the rest of the report adds up to" (seed: u64
     run = run_command("routes")
     sections = run.stdout.split_text("\n\n").filter(part => part.starts_with("Walk "))
     expect sections.size == 2 and summary(run) == sections.map(section => summed_up(section))
+  })
+}
+
+fn Servers.lose_terrain(edit self, edit rng: random.Rng) {
+  if rng.below(2) == 0 {
+    @hole = (rng.below(160) - 60, rng.below(40) + 44)
+  } else {
+    @missing_tiles = ["{2931 + rng.below(3)}/{5471 + rng.below(2)}"]
+  }
+}
+
+// The route runs south along the face, from one row of tiles into the next.
+test "missing terrain never lowers the threatened metres without the summary saying so" (seed: u64)
+    with Peers = Servers { landscape: :face(18.0) } {
+  var rng = random.new(seed)
+  from = (rng.below(70) - 50, 44)
+  to = (rng.below(70) - 50, 84)
+  with_front(() => {
+    whole = run_foot(from, to)
+    Peers.lose_terrain(edit rng)
+    run = run_foot(from, to, "--reach {[2, 3, 10, 10][rng.below(4)]}")
+    threats = summary_threats(run)
+    expect threats == summary_threats(whole)
+      or threats == "start zones UNKNOWN"
+      or threats.starts_with("start zones threaten at least ")
+    sections = run.stdout.split_text("\n\n").filter(part => part.starts_with("Foot: "))
+    expect whole.exit_code == 0 and summary(run) == sections.map(section => summed_up(section))
   })
 }
 

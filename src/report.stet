@@ -188,6 +188,15 @@ fn summary_threats(route: RouteFindings, now: Moment) -> Text {
       and stretch.threats.overhead is none
   }
 
+  // **Missing terrain never lowers the metres without the line saying so.**
+  claim every stretch in route.stretches {
+    if (stretch.gaps.size > 0 or stretch.is_cut_off)
+        and stretch.threats.incline is none
+        and stretch.threats.overhead is none {
+      result.starts_with("start zones threaten at least ") or result == "start zones UNKNOWN"
+    }
+  }
+
   wording.route_threats(route.threatened_metres(), route.length(), route_rating(route, now))
 }
 
