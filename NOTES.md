@@ -1,13 +1,7 @@
 # Notes
 
 ## Open questions
-- **What should the summary say of a route that's UNKNOWN on either day?** Its ticket has no such
-  case, and taken literally it would break rules 3 and 11. For now:
-  - The comparison is `can't tell (yesterday: LABEL)`, since an unknown rating can't be called lower
-    or the same, and nothing can be called higher than one. It's still `UP from` if yesterday is
-    known and today's "treat as at least" is higher.
-  - If today is UNKNOWN and no threat was found, the last part is `start zones UNKNOWN`. If some were
-    found, it gives their metres as usual, though missing terrain may hide more.
+None.
 
 ## Rules that must always hold
 1. The report never calls a route safe.
@@ -27,6 +21,7 @@
 12. Every route has exactly one line in the summary, with the same label as its heading.
 13. The threatened metres are never more than the route's length.
 14. If a stretch says UP, so does its route's line in the summary.
+15. Missing terrain never lowers the threatened metres without the summary saying so.
 
 ## Other rules
 - A region beyond `--reach` doesn't count toward "treat as at least", and yesterday's ratings don't

@@ -46,8 +46,8 @@ nothing, and prints times in the machine's zone, or in `TZ`.
     rating or for a band. N is their total length. Changes in the problems aren't in the summary.
   - The metres that start zones threaten, out of the route's length. A stretch with a threat, on the
     route or overhead, counts whole. With no threat, it says `no start zone found, which doesn't
-    rule out a slide`, or `start zones UNKNOWN` if the route is UNKNOWN. Missing terrain can hide
-    threats, so an UNKNOWN route may have more threatened metres than it shows.
+    rule out a slide`, or `start zones UNKNOWN` if the route is UNKNOWN. It says `at least N of M m`
+    if a stretch with no threat has missing terrain, or ground beyond the reach that wasn't traced.
 - **Stretches** are 250 m long on the map. Neighbours that read the same are printed as one.
 - **UNKNOWN** means that a bulletin is expired, absent, unrated or can't be read in full, or that
   terrain is missing. The next lines say which. In `UNKNOWN, treat as at least 4 HIGH`, the number
@@ -194,6 +194,8 @@ Below, a **gap** is terrain that a trace needed, but that was missing or beyond 
 - It says that no start zone was found just when no stretch is UNKNOWN or has a threat.
 - The threatened metres are the sum of the threatened stretches' lengths, and never more than the
   route's length. Printing those two numbers is only tested.
+- If a stretch has a gap and no threat, the line says `at least` or `start zones UNKNOWN`. That
+  `at least` isn't said otherwise is only tested.
 
 ## What's only tested
 Besides what's named above:

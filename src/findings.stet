@@ -65,6 +65,13 @@ pub fn RouteFindings.threatened_metres(self) -> Int? {
   metres
 }
 
+// Whether a stretch with no threat might have one on ground that wasn't seen or traced.
+pub fn RouteFindings.may_hide_threats(self) -> Bool {
+  @stretches.any(stretch => {
+    not stretch.threats.has_threat() and (stretch.gaps.size > 0 or stretch.is_cut_off)
+  })
+}
+
 pub data Findings {
   routes: List<RouteFindings>,
   reach_km: Int,

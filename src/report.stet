@@ -197,7 +197,12 @@ fn summary_threats(route: RouteFindings, now: Moment) -> Text {
     }
   }
 
-  wording.route_threats(route.threatened_metres(), route.length(), route_rating(route, now))
+  wording.route_threats(
+    route.threatened_metres(),
+    route.may_hide_threats(),
+    route.length(),
+    route_rating(route, now),
+  )
 }
 
 // What the report says of the route from `start` to `end`.

@@ -211,11 +211,12 @@ pub fn route_change(trend: Trend, was: Rating, risen: Int?) -> Text {
 }
 
 // `metres` is none if no stretch has a threat, and `rated` is the route's own rating.
-pub fn route_threats(metres: Int?, length: Int, rated: Rating) -> Text {
+pub fn route_threats(metres: Int?, may_be_more: Bool, length: Int, rated: Rating) -> Text {
   claim result.starts_with("no start zone") == (metres is none and not rated.is_unknown)
 
+  bound = if may_be_more { "at least " } else { "" }
   match metres {
-    some(sum) => "start zones threaten {sum.with_commas()} of {length.with_commas()} m"
+    some(sum) => "start zones threaten {bound}{sum.with_commas()} of {length.with_commas()} m"
     none if rated.is_unknown => "start zones UNKNOWN"
     none => "no start zone found, which doesn't rule out a slide"
   }
