@@ -793,18 +793,42 @@ test "no band is compared with a bulletin that had expired"
   })
 }
 
-test "a folder and an unnamed polygon in the routes file are skipped"
-    with Peers = Servers { landscape: :ridge } {
+const folder = `{"properties": {"title": "Folder"}, "geometry": null}`
+const skipped = "Warning: polygons aren't routes, so these were skipped: "
+
+fn rings() -> Text { "[{line_through([(0, 0), (5, 0), (5, 5), (0, 0)])}]" }
+
+test "polygons are skipped with a warning, and points and folders without one"
+    with Peers = Servers { landscape: :face(18.0) } {
   with_front(() => {
     alone = run_command("routes").stdout
-    folder = `{"properties": {"title": "Folder"}, "geometry": null}`
-    area = feature("Polygon", "[{line_through([(0, 0), (5, 0), (5, 5), (0, 0)])}]", "\{\}")
-    write_file("routes", collection([folder, area, foot()]))
-    expect run_command("routes") == CommandResult { stdout: alone }
+    others: List<Text> = [
+      feature("Polygon", rings(), `{"name": "Loop"}`),
+      feature("Point", "[-115.6, 51.2]", `{"name": "Car"}`),
+      folder,
+      `{"geometry": {"type": "MultiPolygon", "coordinates": ` + list([rings(), rings()]) + "}}",
+    ]
+    write_file("routes", collection([foot()] + others))
+    warned = alone.replace("\n\nSummary\n", "\n{skipped}Loop, (no name)\n\nSummary\n")
+    expect run_command("routes") == CommandResult { stdout: warned }
 
-    write_file("routes", collection([folder, area]))
+    write_file("routes", collection(others))
     run = run_command("routes")
     expect run.exit_code == 2 and run.stdout == ""
+  })
+}
+
+test "a bare line or a collection among the features is refused, before any call" {
+  with_front(() => {
+    stray = each(
+      object([("type", `"LineString"`), ("coordinates", line_through([(0, 0), (5, 0)]))]),
+      object([("type", `"FeatureCollection"`), ("features", list([foot()]))]),
+    )
+    write_file("routes", collection([foot(), stray]))
+    since = checkpoint()
+    run = run_command("routes")
+    expect run.exit_code == 2 and run.stdout == "" and since.outgoing_calls("").is_empty()
+    expect run.stderr == "approach: can't read the routes: \"features[1].type\": must be Feature\n"
   })
 }
 
