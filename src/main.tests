@@ -832,6 +832,75 @@ test "a bare line or a collection among the features is refused, before any call
   })
 }
 
+// Returns a feature's properties, and the name that they give it. A route's always give one.
+fn drawn_properties(edit rng: random.Rng, is_route: Bool) -> (Text, Text) {
+  choices: [(Str, Str)] = [
+    (`{"name": "Creek"}`, "Creek"),
+    (`{"title": "Falls", "name": "Creek"}`, "Falls"),
+    (`{"title": " ", "name": "Two\nlines"}`, "Two\u{fffd}lines"),
+    (`{"name": " "}`, "(no name)"),
+    (`{"title": 7}`, "(no name)"),
+    ("null", "(no name)"),
+    ("[]", "(no name)"),
+  ]
+  (properties, name) = choices[rng.below(if is_route { 3 } else { choices.size })]
+  (properties, name)
+}
+
+// One in eight isn't a feature, but a bare geometry, a collection or something else.
+fn drawn_item(edit rng: random.Rng, kind: Str, properties: Str) -> (Text, Bool) {
+  coordinates = match kind {
+    "Point" => "[-115.6, 51.2]"
+    "LineString" | "MultiPoint" => line_through([(0, 0), (1, 0)])
+    "MultiPolygon" => list([rings(), rings()])
+    else => rings()
+  }
+
+  plain = feature(kind, coordinates, properties)
+  match rng.below(24) {
+    0 => (object([("type", json.quote(kind)), ("coordinates", coordinates)]), false)
+    1 => (object([("type", `"FeatureCollection"`), ("features", list([plain]))]), false)
+    2 => (`{"type": ` + [`"feature"`, "7"][rng.below(2)] + "," + plain[1..], false)
+    3..=12 => (`{"type": "Feature",` + plain[1..], true)
+    else => (plain, true)
+  }
+}
+
+test "whatever might be a route is in the summary or a warning, or the file is refused" (
+  seed: u64,
+) {
+  var rng = random.new(seed)
+  var items: List<Text> = [foot()], routes: List<Text> = ["Foot"]
+  var polygons = List<Text>(), strays = List<Int>()
+  kinds = ["LineString", "MultiLineString", "Polygon", "MultiPolygon", "Point", "MultiPoint"]
+  for at in 1..=rng.below(7) {
+    kind = kinds[rng.below(kinds.size)]
+    (properties, name) = drawn_properties(edit rng, kind.contains("Line"))
+    (item, is_feature) = drawn_item(edit rng, kind, properties)
+    items.push(item)
+    if not is_feature { strays.push(at) }
+    if kind.contains("Line") { routes.push(name) }
+    if kind.contains("Polygon") { polygons.push(name) }
+  }
+
+  with_servers(() => {
+    set_peer("bulletins", :status(404))
+    set_peer("terrain", :status(404))
+    write_file("routes", collection(items))
+    run = run_command("routes")
+    if strays.first() is some(at) {
+      expect run.exit_code == 2 and run.stdout == "" and run.stderr.contains("features[{at}]")
+      return
+    }
+
+    // The first two warnings are about the bulletins.
+    warnings = run.stdout.lines().filter(line => line.starts_with("Warning: "))
+    expect warnings[2..].join("\n")
+      == if polygons.is_empty() { "" } else { skipped + polygons.join(", ") }
+    expect summary(run).map(line => "{line.cut(':').0}") == routes
+  })
+}
+
 fn long_route(end_latitude: Str) -> Text {
   collection([
     feature("LineString", "[[-115.6, 51], [-115.6, {end_latitude}]]", `{"name": "Long"}`),
