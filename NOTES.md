@@ -55,8 +55,10 @@ None.
 - A bulletin is in force from its issue time until, but not at, its expiry, or the 72nd hour if
   that's sooner. That's judged when the report is printed. One that's dated in the future is treated
   as expired.
-- A routes file is refused if it has a GeometryCollection, or a feature that isn't an object.
-- A route goes by its title, or by its name if the title is absent or blank.
+- A routes file is refused if it has a GeometryCollection, or a feature that isn't an object. A
+  feature whose `type` is absent or null is taken as a Feature.
+- A route goes by its title, or by its name if the title is absent or blank. So does a polygon, which
+  is `(no name)` wherever a route would be refused for its name, as for a title that's a number.
 - Control characters in names are printed as U+FFFD.
 - Yesterday is 24 hours before the run, on today's terrain. If either day is unknown for a stretch,
   no trend is given for that stretch.

@@ -34,9 +34,10 @@ For your own servers, set `BULLETIN_URL` and `TERRAIN_URL`, and run `tmp/main RO
 nothing, and prints times in the machine's zone, or in `TZ`.
 
 - **ROUTES** is a GeoJSON FeatureCollection. Each line is a route, and needs a `title` or a `name`.
-  Each part of a MultiLineString is a route of its own. Points, polygons and features with no
-  geometry are skipped. If a route is longer than 100,000 m, as a stray GPS point can make it, the
-  file is refused.
+  Each part of a MultiLineString is a route of its own. Points and features with no geometry are
+  skipped. So are polygons, but a `Warning` line names them. The file is refused if a feature has a
+  `type` other than `Feature`, or if a route is longer than 100,000 m, as a stray GPS point can make
+  it.
 - **The summary** has the routes in the report's order, and each line has three parts.
   - The route's name and label, as in its heading.
   - Its highest rating today against its highest yesterday, which may have been on another stretch:
@@ -201,6 +202,8 @@ Below, a **gap** is terrain that a trace needed, but that was missing or beyond 
 Besides what's named above:
 - The rest of reading the routes and the servers' answers, including that sound ones are accepted,
   and what happens when a server fails.
+- That every line and polygon in the routes file is reported or warned of, or the file is refused.
+  That's tested on random files.
 - That each day is judged by its own bulletins and regions, and expiry by the time of printing.
 - That hollows of up to 2,000 cells overflow, and that the trace doesn't take in ground that drains
   elsewhere or report a gap for no reason. On random terrain it's compared with a plain model, no

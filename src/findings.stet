@@ -4,7 +4,7 @@ import ./bulletin_server { BulletinServer }
 import ./catchment { Catchment }
 import ./grid { TileId, Window, zoom }
 import ./hollows { Floods }
-import ./routes { Route, Stretch }
+import ./routes { Route, RouteFile, Stretch }
 import ./start_zones
 import ./survey { Patch, Slope, Survey }
 import ./terrain { Terrain }
@@ -75,35 +75,38 @@ pub fn RouteFindings.may_hide_threats(self) -> Bool {
 pub data Findings {
   routes: List<RouteFindings>,
   reach_km: Int,
-  yesterday: Moment,    // The time that today is compared with.
-  outages: List<Text>,  // Each says which bulletins couldn't be fetched, and why.
+  yesterday: Moment,     // The time that today is compared with.
+  warnings: List<Text>,  // Each says what's left out of the report, and why.
 }
 
 // Neither server's failures stop this. They leave parts of the surveys unknown.
 pub fn gather(
-  approaches: [Route],
+  file: RouteFile,
   reach_km: Int,
   bulletins: BulletinServer,
   edit tiles: TerrainServer,
   now: Moment,
 ) -> Findings {
   // No route or stretch is dropped.
-  claim result.routes.size == approaches.size and every at, route in result.routes {
-    route.name == approaches[at].name and route.stretches.size == approaches[at].stretches.size
+  claim result.routes.size == file.routes.size and every at, route in result.routes {
+    route.name == file.routes[at].name and route.stretches.size == file.routes[at].stretches.size
   }
 
   claim every at, route in result.routes {
-    if routes.follow_on(approaches[at].stretches) { route.is_in_order() }
+    if routes.follow_on(file.routes[at].stretches) { route.is_in_order() }
   }
 
-  var outages = List<Text>()
+  var warnings = List<Text>()
   day_before = now - 24h
-  var today = atlas_at(bulletins, now, "today", edit outages)
-  var yesterday = atlas_at(bulletins, day_before, "yesterday", edit outages)
+  var today = atlas_at(bulletins, now, "today", edit warnings)
+  var yesterday = atlas_at(bulletins, day_before, "yesterday", edit warnings)
+  if not file.polygons.is_empty() {
+    warnings.push("polygons aren't routes, so these were skipped: {file.polygons.join(", ")}")
+  }
 
-  var land = terrain_under(approaches, edit tiles), floods = Floods.new()
+  var land = terrain_under(file.routes, edit tiles), floods = Floods.new()
   var found = List<RouteFindings>()
-  for route in approaches {
+  for route in file.routes {
     var stretches = List<StretchFindings>()
     for stretch in route.stretches {
       window = Window.around(stretch.cells.keys(), reach_km * 1000)
@@ -124,7 +127,7 @@ pub fn gather(
     found.push(RouteFindings { name: route.name, stretches })
   }
 
-  Findings { routes: found, reach_km, yesterday: day_before, outages }
+  Findings { routes: found, reach_km, yesterday: day_before, warnings }
 }
 
 fn surveyed(
@@ -184,9 +187,9 @@ fn surveyed(
 }
 
 // If the server fails, the atlas has no regions, so all ground is unknown by it.
-fn atlas_at(bulletins: BulletinServer, at: Moment, day: Str, edit outages: List<Text>) -> Atlas {
+fn atlas_at(bulletins: BulletinServer, at: Moment, day: Str, edit warnings: List<Text>) -> Atlas {
   areas = bulletins.areas_at(at) catch e {
-    outages.push("{day}'s bulletins couldn't be fetched ({e.reason})")
+    warnings.push("{day}'s bulletins couldn't be fetched ({e.reason})")
     []
   }
 

@@ -51,13 +51,13 @@ fn make_report(options: Options) -> report.Report {
   bulletins = BulletinServer.new(bulletin_url)
   var tiles = TerrainServer.new(terrain_url)
   local = zone.local(system.time_zone())
-  approaches = routes.read(io.read(options.routes.path())) catch e {
+  file = routes.read(io.read(options.routes.path())) catch e {
     fail Mistake { message: "can't read the routes: {e}" }
   }
 
   // The report explains each call that failed, so the client needn't log them too.
   found = with Http = client.new_pool(quiet: true) {
-    findings.gather(approaches, options.reach, bulletins, edit tiles, Clock.now())
+    findings.gather(file, options.reach, bulletins, edit tiles, Clock.now())
   }
 
   // The clock is read again, since a bulletin may have expired while the tiles were fetched.

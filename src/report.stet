@@ -52,10 +52,10 @@ fn report_lines(found: Findings, now: Moment, local: Zone) -> List<Text> {
   }
 
   // The summary is whole, and comes straight after the warnings.
-  claim result[1 + found.outages.size..].starts_with(summary_lines(found, now))
+  claim result[1 + found.warnings.size..].starts_with(summary_lines(found, now))
 
   var lines: List<Text> = ["Approach report, {local_time(now, local)}"]
-  for outage in found.outages { lines.push("Warning: {outage}") }
+  for warning in found.warnings { lines.push("Warning: {warning}") }
   lines += summary_lines(found, now)
   for region in regions_touched(found) { lines += region_lines(region, now, local) }
   for route in found.routes { lines += route_lines(route, found, now) }

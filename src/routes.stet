@@ -12,6 +12,9 @@ const max_route_metres = 100_000
 pub data Stretch { start: Int, end: Int, cells: Set<Cell> }
 pub data Route { name: Text, stretches: List<Stretch> }
 
+// `polygons` names each feature that was skipped, though it may have been meant as a route.
+pub data RouteFile { routes: List<Route>, polygons: List<Text> }
+
 // Whether the first stretch starts at 0, and each of the others where the one before it ended.
 pub spec fn follow_on(stretches: [Stretch]) -> Bool {
   every at, stretch in stretches {
@@ -28,22 +31,30 @@ TooLong is Shown {
 
 // Each line in the file is a route. Maps export their markers, areas and folders too, which are
 // skipped.
-pub fn read(source: [u8]) -> List<Route> {
+pub fn read(source: [u8]) -> RouteFile {
   // **No route is longer than 100,000 m,** as the report prints it.
   claim if succeeds {
-    every route in result {
+    every route in result.routes {
       every stretch in route.stretches { stretch.end <= 100_000 }
     }
   }
 
   claim if succeeds {
-    every route in result { follow_on(route.stretches) }
+    every route in result.routes { follow_on(route.stretches) }
   }
 
   doc = json.parse(source)
-  var routes = List<Route>()
+  var routes = List<Route>(), polygons = List<Text>()
   for feature in doc.at("features").items() {
-    lines = read_lines(feature)
+    lines = match read_shape(feature) {
+      :lines(found) => found
+      :polygon => {
+        polygons.push(read_name(feature.at("properties")) catch _ { "(no name)" })
+        continue
+      }
+      :marker_or_folder => continue
+    }
+
     for index, line in lines {
       title = read_name(feature.at("properties"))
       name = if lines.size == 1 { title } else { "{title} (part {index + 1})" }
@@ -53,7 +64,7 @@ pub fn read(source: [u8]) -> List<Route> {
   }
 
   if routes.is_empty() { fail doc.at("features").error("must include a route") }
-  routes
+  RouteFile { routes, polygons }
 }
 
 fn read_name(properties: json.Node) -> Text {
@@ -66,15 +77,23 @@ fn read_name(properties: json.Node) -> Text {
   fail properties.error("must have a title or a name")
 }
 
-fn read_lines(feature: json.Node) -> List<List<Point>> {
+type Shape = lines(List<List<Point>>) | polygon | marker_or_folder
+
+fn read_shape(feature: json.Node) -> Shape {
   if feature.as_object() is none { fail feature.error("must be an object") }
+
+  // A bare line or a collection has no `geometry`, so it would pass for a folder.
+  kind = feature.at("type")
+  if kind.has_value() and kind.as_text() != "Feature" { fail kind.error("must be Feature") }
+
   geometry = feature.at("geometry")
-  if not geometry.has_value() { return [] }
+  if not geometry.has_value() { return :marker_or_folder }
   coordinates = geometry.at("coordinates")
   match geometry.at("type").text() {
-    "Point" | "MultiPoint" | "Polygon" | "MultiPolygon" => []
-    "LineString" => [read_line(coordinates)]
-    "MultiLineString" => coordinates.list(min_items: 1, line => read_line(line))
+    "Point" | "MultiPoint" => :marker_or_folder
+    "Polygon" | "MultiPolygon" => :polygon
+    "LineString" => :lines([read_line(coordinates)])
+    "MultiLineString" => :lines(coordinates.list(min_items: 1, line => read_line(line)))
     else => fail geometry.at("type").error("must be a LineString or a MultiLineString")
   }
 }

@@ -6,32 +6,32 @@ fn feature(kind: Str, coordinates: Str) -> Text {
 }
 
 test "a hundredth of a degree of latitude is 1,113 m, in five stretches" {
-  routes = read(file([feature("LineString", "[[-116, 51], [-116, 51.01, 1500]]")]))
+  routes = read(file([feature("LineString", "[[-116, 51], [-116, 51.01, 1500]]")])).routes
   expect routes.map(route => route.name) == ["Creek"]
   expect routes[0].stretches.map(stretch => (stretch.start, stretch.end))
     == [(0, 250), (250, 500), (500, 750), (750, 1000), (1000, 1113)]
 }
 
 test "a route that goes nowhere still has its cell" {
-  routes = read(file([feature("LineString", "[[-116, 51], [-116, 51]]")]))
+  routes = read(file([feature("LineString", "[[-116, 51], [-116, 51]]")])).routes
   expect routes[0].stretches.map(stretch => (stretch.end, stretch.cells.size)) == [(0, 1)]
 }
 
 test "markers are skipped, and each part of a broken track is a route" {
   track = feature("MultiLineString", "[[[-116, 51], [-116, 51]], [[-115, 51], [-115, 51]]]")
-  routes = read(file([feature("Point", "[-116, 51]"), track]))
+  routes = read(file([feature("Point", "[-116, 51]"), track])).routes
   expect routes.map(route => route.name) == ["Creek (part 1)", "Creek (part 2)"]
 }
 
 test "a route can have a title in place of a name, but needs one of them" {
   source = file([feature("LineString", "[[-116, 51], [-116, 51]]")])
-  expect read(source.replace("name", "title"))[0].name == "Creek"
+  expect read(source.replace("name", "title")).routes[0].name == "Creek"
   expect read(source.replace("name", "colour")) fails json.Error { .. }
 }
 
 test "a route with an empty title goes by its name" {
   source = file([feature("LineString", "[[-116, 51], [-116, 51]]")])
-  expect read(source.replace(`"name"`, `"title": "", "name"`))[0].name == "Creek"
+  expect read(source.replace(`"name"`, `"title": "", "name"`)).routes[0].name == "Creek"
 }
 
 test "a route is read just when its title or its name says something, and goes by that" {
@@ -41,9 +41,9 @@ test "a route is read just when its title or its name says something, and goes b
   source = file([feature("LineString", "[[-116, 51], [-116, 51]]")])
     .replace(`{"name": "Creek"}`, properties)
   if title == "Falls" {
-    expect read(source)[0].name == "Falls"
+    expect read(source).routes[0].name == "Falls"
   } else if name == "Creek" {
-    expect read(source)[0].name == "Creek"
+    expect read(source).routes[0].name == "Creek"
   } else {
     expect read(source) fails json.Error { .. }
   }
@@ -64,6 +64,7 @@ table Exported | written: Str {
   folder       | `{"properties": {"title": "Folder"}, "geometry": null}`
   note         | `{"properties": {"title": 7}}`
   empty        | `{}`
+  untyped      | `{"type": null}`
   marker       | `{"geometry": {"type": "Point", "coordinates": [0, 0]}}`
   markers      | `{"geometry": {"type": "MultiPoint", "coordinates": [[0, 0]]}}`
   area         | `{"geometry": {"type": "Polygon", "coordinates": [[[0, 0], [9, 0], [9, 9], [0, 0]]]}}`
@@ -78,7 +79,7 @@ test "the rest of a map's export changes nothing about its routes" (items: List<
   if count == 0 {
     expect read(source) fails json.Error { .. }
   } else {
-    expect read(source) == List.filled(count, read(file([creek]))[0])
+    expect read(source).routes == List.filled(count, read(file([creek])).routes[0])
   }
 }
 
@@ -117,7 +118,7 @@ test "a line is refused just if its printed length would be over 100,000 m" {
   if metres > 100_000.5 {
     expect read(source) fails TooLong { name: refused } and refused == name
   } else {
-    expect read(source).last()?.stretches.last()?.end == whole(metres)
+    expect read(source).routes.last()?.stretches.last()?.end == whole(metres)
   }
 }
 
