@@ -1903,3 +1903,71 @@ test "each band whose highest rating changed has a line, whatever the borders an
       == (expected.is_empty() and lines[since].contains("same"))
   })
 }
+
+// ## Regions that can't be read
+
+const unreadable_doubt = "  Unknown: a region can't be read, and may cover this ground"
+
+test "a treeline can be written with a point" with Peers = Servers { landscape: :face(18.0) } {
+  with_front(() => {
+    plain = run_command("routes")
+    days = [Clock.now(), Clock.now() - 24h].map(at => {
+      usual_front(at).replace(`1900, "top": 2300`, `1900.0, "top": 2300.0`)
+    })
+
+    Peers.publish(days[0], days[1])
+    run = run_command("routes")
+    expect summary(run) == ["Foot: 4 HIGH; same highest rating; start zones threaten 120 of 120 m"]
+    expect run == plain and not run.stdout.contains("Warning")
+  })
+}
+
+fn far_back(at: Moment) -> Text {
+  edge = [(1000, -9000), (1999, -9000), (1999, 9000), (1000, 9000)]
+  region("Back", `{"bottom": 1900, "top": 2300}`, edge, even_bulletin(at, "low"))
+}
+
+fn usual_front_and(at: Moment, other: Str) -> Text {
+  collection([front_region(front_bulletin(at, usual, [wind_slab()])), other])
+}
+
+test "a far region that can't be read today is unknown, and leaves Front's HIGH"
+    with Peers = Servers { landscape: :face(18.0) } {
+  with_front(() => {
+    back = far_back(Clock.now())
+    spoiled = each(
+      with_member(back, each("geometry", "name"), "null"),
+      back.replace(`{"bottom": 1900, "top": 2300}`, "null"),
+      with_member(back, "bottom", "1900.5"),
+    )
+    Peers.publish(usual_front_and(Clock.now(), spoiled), usual_front(Clock.now() - 24h))
+    run = run_command("routes")
+    expect stretch_lines(run) == [
+      "0 to 120 m: UNKNOWN, treat as at least 4 HIGH",
+      unreadable_doubt,
+      "  Rating is from slopes above the route in Front: alpine W (no clear aspect)",
+      "  Wind slab above the route in Front: alpine W (no clear aspect)",
+      "  Start zones: UNKNOWN, treat as at least 4 HIGH",
+      ridge_overhead,
+      "  Since yesterday: can't tell (yesterday: 4 HIGH)",
+    ]
+    expect run.exit_code == 1
+      and run.stdout.lines()[1].starts_with("Warning: some of today's regions can't be read (")
+    expect summary_threats(run) == "start zones threaten 120 of 120 m"
+  })
+}
+
+test "a far region that can't be read yesterday leaves today known"
+    with Peers = Servers { landscape: :face(18.0) } {
+  with_front(() => {
+    then = Clock.now() - 24h
+    yesterday = usual_front_and(then, with_member(far_back(then), "geometry", "null"))
+    Peers.publish(usual_front(Clock.now()), yesterday)
+    run = run_command("routes")
+    lines = stretch_lines(run)
+    expect lines.last()
+      == "  Since yesterday: can't tell (yesterday: UNKNOWN, treat as at least 4 HIGH)"
+    expect run.exit_code == 0 and lines[0] == "0 to 120 m: 4 HIGH"
+    expect run.stdout.lines()[1].starts_with("Warning: some of yesterday's regions can't be read (")
+  })
+}
