@@ -1971,3 +1971,67 @@ test "a far region that can't be read yesterday leaves today known"
     expect run.stdout.lines()[1].starts_with("Warning: some of yesterday's regions can't be read (")
   })
 }
+
+// A region that would raise every rating, if it weren't spoiled in one of its parts or as a whole.
+fn drawn_bad_region(edit rng: random.Rng, at: Moment) -> Text {
+  whole = front_region(front_bulletin(at, ["extreme", "extreme", "extreme"], [wind_slab()]))
+  junk: [Str?] = [none, "null", "1900.5", `""`, "true", "[]", "[[[0, 0]]]", `{"n": 1}`]
+  value = junk[rng.below(junk.size)]
+  parts = ["geometry", "type", "coordinates", "properties", "name", "treeline", "bottom", "top"]
+  part = parts.get(rng.below(parts.size + 1)) else return "{value else "7"}"
+  with_member(whole, part, value)
+}
+
+test "regions that can't be read make each stretch unknown, and take nothing from the others" (
+  seed: u64,
+) {
+  var rng = random.new(seed)
+  is_today = each(true, false)
+  with_servers(() => {
+    (now, then) = (Clock.now(), Clock.now() - 24h)
+    at = if is_today { now } else { then }
+    (valley, summit) = (drawn_forecast(edit rng), drawn_forecast(edit rng))
+    sound: List<Text> = [valley_with(valley.published(at)), summit_with(summit.published(at))]
+    var spoiled = copy sound
+    for _ in 0..=rng.below(2) {
+      spoiled.insert(rng.below(spoiled.size + 1), drawn_bad_region(edit rng, at))
+    }
+
+    write_file("routes", collection([route("Foot", [(10, 5), (12, 5)])]))
+    runs = [sound, spoiled].map(regions => {
+      if is_today {
+        Peers.publish(collection(regions), bulletins_at(then, 24h))
+      } else {
+        Peers.publish(bulletins_at(now, 24h), collection(regions))
+      }
+
+      run_command("routes")
+    })
+
+    day = if is_today { "today" } else { "yesterday" }
+    first = spoiled.find_where(item => not sound.has(item)) else panic("one was added")
+    warning = "Warning: some of {day}'s regions can't be read (\"features[{first}]"
+    expect runs[1].stdout.lines()[1].starts_with(warning) and runs[1].stdout.count("Warning") == 1
+    expect runs[1].exit_code == if is_today { 1 } else { 0 }
+
+    level = Day { valley, summit }.level(true)
+    rated = "{level} {scale[level].upper_ascii()}"
+    label = if level > 1 { "UNKNOWN, treat as at least {rated}" } else { "UNKNOWN" }
+    (plain, lines) = (stretch_lines(runs[0]), stretch_lines(runs[1]))
+    expect lines.has(
+      if is_today {
+        "0 to 48 m: {label}"
+      } else {
+        "  Since yesterday: can't tell (yesterday: {label})"
+      }
+    )
+    expect lines.has(unreadable_doubt) == is_today
+    for line in plain {
+      if ["  Unknown: ", "  Rating is from ", "  Slab "].any(start => line.starts_with(start)) {
+        expect lines.has(line)
+      }
+    }
+
+    expect not runs[1].stdout.contains(if is_today { "No longer listed: " } else { "New: " })
+  })
+}
