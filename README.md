@@ -106,10 +106,10 @@ FeatureCollection of Polygons and MultiPolygons, with properties like these:
 }
 ```
 
-`treeline` is in whole metres, and `bulletin` may be null. A rating is `low`, `moderate`,
-`considerable`, `high` or `extreme`, and anything else leaves its band unrated. If a bulletin's
-times, its list of problems or one problem can't be read, its ratings and its other problems still
-count, as an expired bulletin's do.
+`treeline` is in whole metres, written as `1900` or `1900.0`, and `bulletin` may be null. A rating is
+`low`, `moderate`, `considerable`, `high` or `extreme`, and anything else leaves its band unrated. If
+a bulletin's times, its list of problems or one problem can't be read, its ratings and its other
+problems still count, as an expired bulletin's do.
 
 `GET $TERRAIN_URL/tiles/14/X/Y` gives that web-map (Web Mercator) tile as `{"heights": [...]}`: 64
 rows of 64 heights in metres, from the north-west corner, with null for no data. A height that's 0

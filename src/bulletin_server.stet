@@ -52,8 +52,8 @@ fn read_polygon(node: json.Node) -> Polygon {
 
 fn read_region(node: json.Node) -> Region {
   name = node.at("name").text(1)
-  bottom = node.at("treeline").at("bottom").int()
-  top = node.at("treeline").at("top").int(min: bottom)
+  bottom = node.at("treeline").at("bottom").decimal(Int.min_value(), Int.max_value(), places: 0)
+  top = node.at("treeline").at("top").decimal(bottom, Int.max_value(), places: 0)
 
   // A damaged bulletin only makes its own region unknown.
   var flaws = List<json.Error>()
