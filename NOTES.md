@@ -1,7 +1,9 @@
 # Notes
 
 ## Open questions
-None.
+- **Should a key that's written twice in one region spoil only that region?** For now the JSON is
+  refused as a whole, as an answer that isn't a list of regions. So that day has a warning and is
+  plain UNKNOWN, without the other regions' ratings, which comes close to breaking rule 16.
 
 ## Rules that must always hold
 1. The report never calls a route safe.
@@ -22,6 +24,7 @@ None.
 13. The threatened metres are never more than the route's length.
 14. If a stretch says UP, so does its route's line in the summary.
 15. Missing terrain never lowers the threatened metres without the summary saying so.
+16. A region that can't be read is shown as unknown, and lowers no rating that another region gives.
 
 ## Other rules
 - A region beyond `--reach` doesn't count toward "treat as at least", and yesterday's ratings don't
@@ -51,7 +54,7 @@ None.
 - A call is tried up to three times. Once eight tiles in a row get no answer, or take 5 s or more
   to fail with anything but a 404, the rest are taken as missing without being asked for.
 - A problem that can't be read is left out whole. A bulletin that isn't an object counts as absent.
-  If a region's name, outline or treeline can't be read, none of that day's bulletins are used.
+- An item in the list of regions that isn't an object is a region that can't be read.
 - A bulletin is in force from its issue time until, but not at, its expiry, or the 72nd hour if
   that's sooner. That's judged when the report is printed. One that's dated in the future is treated
   as expired.

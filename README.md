@@ -50,10 +50,10 @@ nothing, and prints times in the machine's zone, or in `TZ`.
     rule out a slide`, or `start zones UNKNOWN` if the route is UNKNOWN. It says `at least N of M m`
     if a stretch with no threat has missing terrain, or ground beyond the reach that wasn't traced.
 - **Stretches** are 250 m long on the map. Neighbours that read the same are printed as one.
-- **UNKNOWN** means that a bulletin is expired, absent, unrated or can't be read in full, or that
-  terrain is missing. The next lines say which. In `UNKNOWN, treat as at least 4 HIGH`, the number
-  includes expired and damaged bulletins, and the worst that missing ground within the reach could
-  be.
+- **UNKNOWN** means that a bulletin is expired, absent, unrated or can't be read in full, that a
+  region can't be read, or that terrain is missing. The next lines say which. In `UNKNOWN, treat as
+  at least 4 HIGH`, the number includes expired and damaged bulletins, and the worst that missing
+  ground within the reach could be. It leaves out a region that can't be read.
 - **A bulletin expires 72 hours after its issue,** if it hasn't by then, and `valid until` gives the
   earlier of the two times. Yesterday's bulletins are judged as of yesterday.
 - **A start zone** is a cell that's inclined 30° or more, and isn't at or beside a missing height.
@@ -111,6 +111,10 @@ FeatureCollection of Polygons and MultiPolygons, with properties like these:
 a bulletin's times, its list of problems or one problem can't be read, its ratings and its other
 problems still count, as an expired bulletin's do.
 
+A region whose name, outline or treeline can't be read is left out with its bulletin, and the others
+count as usual. It might be anywhere, so every stretch is unknown on that day. A `Warning` line gives
+the first such region's reason.
+
 `GET $TERRAIN_URL/tiles/14/X/Y` gives that web-map (Web Mercator) tile as `{"heights": [...]}`: 64
 rows of 64 heights in metres, from the north-west corner, with null for no data. A height that's 0
 to the nearest centimetre is a hole too, so the program doesn't suit a coast. A cell is about 24 m
@@ -135,6 +139,8 @@ Below, a **gap** is terrain that a trace needed, but that was missing or beyond 
   Reading those times and printing them are only tested.
 - A bulletin with unreadable times or problems keeps its ratings, but a stretch that depends on it
   says UNKNOWN. Reading each rating and problem correctly is only tested.
+- A list of regions is never refused for one that can't be read, and none is left out without that
+  being noted. That each sound region is kept, and that the warning is printed, are only tested.
 
 **The trace**
 - Unless it reports a gap, it finds every slope that drains to the stretch from cell to cell, in
@@ -162,8 +168,8 @@ Below, a **gap** is terrain that a trace needed, but that was missing or beyond 
   of its stretches'. More ground never lowers a rating, and nor does a bulletin's expiry.
 - A gap never lowers a rating, whatever the missing heights were. But a longer `--reach` could bring
   in a region that's rated higher.
-- A stretch is unknown just when it has a gap, or some of its ground is in no region, has no
-  bulletin in force, or is unrated.
+- A stretch is unknown just when it has a gap, or one of that day's regions was left out, or some of
+  its ground is in no region, has no bulletin in force, or is unrated.
 - A problem is found on all the ground that counts in its region, except where it names only other
   bands or only other directions.
 

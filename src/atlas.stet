@@ -15,10 +15,16 @@ pub data Area { region: Region, outline: List<Polygon> }
 data Span { region: Size, west: F64, east: F64 }
 
 // An outline can have thousands of corners, so each row's spans are only worked out once.
-pub type Atlas { pub readonly areas: List<Area>, rows: Map<Int, List<Span>> = Map() }
+pub type Atlas {
+  pub readonly areas: List<Area>,
+  pub readonly lacks_a_region: Bool,  // One couldn't be read, so it might be anywhere.
+  rows: Map<Int, List<Span>> = Map(),
+}
   claim every y, row in @rows { identical(row, spans(@areas, y)) }
 
-pub fn Atlas.new(take areas: List<Area>) -> Atlas { Atlas { areas } }
+pub fn Atlas.new(take areas: List<Area>, lacks_a_region: Bool = false) -> Atlas {
+  Atlas { areas, lacks_a_region }
+}
 
 // The longitudes at which this latitude crosses the polygon's rings, from west to east.
 fn crossings(polygon: Polygon, latitude: F64) -> List<F64> {
@@ -155,6 +161,7 @@ fn ground_at(cell: Cell, on_route: Set<Cell>, land: Terrain) -> Ground {
 // Surveys the catchment of the stretch whose own cells are `on_route`.
 pub fn Atlas.survey(edit self, on_route: Set<Cell>, traced: Catchment, land: Terrain) -> Survey {
   claim is_survey_of(result, @areas, on_route, traced, land)
+  claim result.lacks_a_region == @lacks_a_region
   claim identical(@areas, old @areas)
 
   // **A gap in the trace is never lost,** and nor is ground that's in no region.
@@ -167,7 +174,7 @@ pub fn Atlas.survey(edit self, on_route: Set<Cell>, traced: Catchment, land: Ter
     or traced.has_gap()
     or any cell in traced.cells { is_uncovered(@areas, Window.of(cell)) }
 
-  var found = Survey.new(@areas.map(area => area.region))
+  var found = Survey.new(@areas.map(area => area.region), @lacks_a_region)
   for cell in traced.cells {
     invariant every slope: Slope {
       found.slopes.has(slope) == any done in traced.cells {

@@ -14,27 +14,40 @@ pub fn BulletinServer.new(url: Url) -> BulletinServer {
 
 pub data Unavailable { reason: Text }
 
+// A region that can't be read is left out. `flaw` says what was wrong with the first such one.
+pub data Answer { areas: List<Area>, flaw: Text? }
+
 // Returns the regions as they were drawn at that time, each with its latest bulletin by then.
-pub fn BulletinServer.areas_at(self, at: Moment) -> List<Area> {
+pub fn BulletinServer.areas_at(self, at: Moment) -> Answer {
   response = match @api.send("/bulletins?at={at}", web.Request { decompress: true }) {
     :response(response) if response.status == 200 => response
     :response(response) => fail Unavailable { reason: "status {response.status}" }
     other => fail Unavailable { reason: other.describe() }
   }
 
-  // A region that can't be placed might overlap any route, so it spoils the whole answer.
   read_areas(response.body) catch e { fail Unavailable { reason: "unreadable: {e.text()}" } }
 }
 
-fn read_areas(source: [u8]) -> List<Area> {
-  doc = json.parse(source)
-  var areas = List<Area>()
-  for feature in doc.at("features").items() {
-    outline = read_outline(feature.at("geometry"))
-    areas.push(Area { region: read_region(feature.at("properties")), outline })
+fn read_areas(source: [u8]) -> Answer {
+  // **No region spoils the answer, and none is left out silently.**
+  claim if json.parse(source) returns doc and doc.at("features").items() returns features {
+    succeeds and (result.flaw is none) == (result.areas.size == features.list().size)
   }
 
-  areas
+  doc = json.parse(source)
+  var answer = Answer { areas: [], flaw: none }
+  for feature in doc.at("features").items().list() {
+    answer.areas.push(read_area(feature)) catch e {
+      if answer.flaw is none { answer.flaw = "{e.text()}" }
+    }
+  }
+
+  answer
+}
+
+fn read_area(feature: json.Node) -> Area {
+  outline = read_outline(feature.at("geometry"))
+  Area { region: read_region(feature.at("properties")), outline }
 }
 
 fn read_outline(geometry: json.Node) -> List<Polygon> {

@@ -15,14 +15,14 @@ const sample = """
   \}]\}
   """
 
-fn fetched(take replies: List<web.SendResult>) -> List<Area> {
+fn fetched(take replies: List<web.SendResult>) -> Answer {
   with Http = web.FakeHttp { replies } {
     BulletinServer.new("https://bulletins.example").areas_at(Moment.epoch())
   }
 }
 
 test "a region is read with its bulletin" {
-  areas = fetched([web.reply(503), web.reply(503), web.reply(200, sample)])
+  areas = fetched([web.reply(503), web.reply(503), web.reply(200, sample)]).areas
   expect areas.size == 1 and areas[0].outline[0][0].size == 4
   expect areas[0].region == Region {
     name: "Front Ranges",
@@ -37,7 +37,7 @@ test "a region is read with its bulletin" {
 
 test "a bulletin that's only partly understood keeps its ratings, and is never in force" {
   word = each(`"ne"`, `"expires"`, `"problems"`, `"aspects"`)
-  areas = fetched([web.reply(200, sample.replace(word, `"other"`))])
+  areas = fetched([web.reply(200, sample.replace(word, `"other"`))]).areas
   slab = Problem { kind: "Wind slab", bands: [:alpine], aspects: [:n, :ne] }
   expect areas.size == 1
     and areas[0].region.bulletin == Bulletin {
@@ -49,13 +49,22 @@ test "a bulletin that's only partly understood keeps its ratings, and is never i
 
 test "a bulletin that's absent, or isn't an object, isn't used" {
   member = each("", `"bulletin": ` + each("null", "[]", `"high"`, "4") + ",")
-  areas = fetched([web.reply(200, sample.replace(`"bulletin"`, member + `"other"`))])
+  areas = fetched([web.reply(200, sample.replace(`"bulletin"`, member + `"other"`))]).areas
   expect areas.size == 1 and areas[0].region.bulletin is none
 }
 
-test "an answer whose regions can't be placed is unavailable" {
-  body = each("<html>", sample.replace("Polygon", "Point"), sample.replace("2300", "1899"))
+test "an answer that isn't a list of regions is unavailable" {
+  body = each("<html>", "[]", `{}`, `{"features": null}`, `{"features": {}}`)
   expect fetched([web.reply(200, body)]) fails Unavailable { .. }
+}
+
+test "a region that can't be placed is left out, with its reason" {
+  (body, part) = each(
+    (sample.replace("Polygon", "Point"), "features[0].geometry.type"),
+    (sample.replace("2300", "1899"), "features[0].properties.treeline.top"),
+  )
+  answer = fetched([web.reply(200, body)])
+  expect answer.areas.is_empty() and answer.flaw is some(reason) and reason.contains(part)
 }
 
 test "an error is unavailable" {
@@ -67,6 +76,6 @@ test "a region can be in several pieces" {
     .replace("Polygon", "MultiPolygon")
     .replace("[[[", "[[[[0, 0], [1, 0], [1, 1], [0, 0]]], [[[")
     .replace("[-116, 51]]]", "[-116, 51]]]]")
-  expect fetched([web.reply(200, pieces)])[0].outline.map(polygon => polygon[0][0].latitude)
+  expect fetched([web.reply(200, pieces)]).areas[0].outline.map(polygon => polygon[0][0].latitude)
     == [0.0, 51.0]
 }

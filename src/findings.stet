@@ -156,6 +156,10 @@ fn surveyed(
   claim atlas.is_survey_of(result.today, today.areas, stretch.cells, ground, land)
   claim atlas.is_survey_of(result.yesterday, yesterday.areas, stretch.cells, ground, land)
   claim every cell in ground.cells { ground.window.has(cell) }
+  claim result.today.lacks_a_region == today.lacks_a_region
+    and today.lacks_a_region == old today.lacks_a_region
+  claim result.yesterday.lacks_a_region == yesterday.lacks_a_region
+    and yesterday.lacks_a_region == old yesterday.lacks_a_region
 
   // **A start zone that threatens a stretch always counts,** on both days.
   claim every cell in wider.cells {
@@ -188,12 +192,21 @@ fn surveyed(
 
 // If the server fails, the atlas has no regions, so all ground is unknown by it.
 fn atlas_at(bulletins: BulletinServer, at: Moment, day: Str, edit warnings: List<Text>) -> Atlas {
-  areas = bulletins.areas_at(at) catch e {
-    warnings.push("{day}'s bulletins couldn't be fetched ({e.reason})")
-    []
+  // **A region that can't be read is noted, and takes none of the others with it.**
+  claim every BulletinServer.areas_at(_, _) returned given {
+    identical(result.areas, given.areas) and result.lacks_a_region == (given.flaw is not none)
   }
 
-  Atlas.new(areas)
+  answer = bulletins.areas_at(at) catch e {
+    warnings.push("{day}'s bulletins couldn't be fetched ({e.reason})")
+    return Atlas.new([])
+  }
+
+  if answer.flaw is some(reason) {
+    warnings.push("some of {day}'s regions can't be read ({reason})")
+  }
+
+  Atlas.new(answer.areas, lacks_a_region: answer.flaw is not none)
 }
 
 // The tiles that the routes cross are sure to be needed, so they're fetched together.

@@ -87,6 +87,10 @@ pub fn problem_lines(touches: [rating.Touch], regions: [Region]) -> List<Text> {
 // Says what the bulletins leave unknown. Gaps in the terrain are the trace's to explain.
 pub fn doubt_lines(found: Survey, now: Moment) -> List<Text> {
   var lines = Set<Text>()
+  if found.lacks_a_region {
+    lines.add("a region can't be read, and may cover this ground")
+  }
+
   if found.is_partly_uncovered { lines.add("no bulletin covers some of this ground") }
   for slope in found.slopes {
     region = found.regions[slope.region]

@@ -130,3 +130,13 @@ test "a start zone on the route needs none overhead, and is still named on an UN
   expect start_zone_lines(crossed, Rating { highest: :low, is_unknown: true })
     == ["Start zones: UNKNOWN", "  On the route: up to 31°"]
 }
+
+test "a region that can't be read is among the other doubts" {
+  var found = Survey.new(sample().regions, lacks_a_region: true)
+  found.add(Ground { is_on_route: true, height_cm: 2000_00, aspect: :n }, [0, 1])
+  expect doubt_lines(found, issued + 24h) == [
+    "Unknown: West has no usable bulletin",
+    "Unknown: a region can't be read, and may cover this ground",
+    "Unknown: the bulletin for East has expired, so what's shown from it is old",
+  ]
+}
