@@ -1582,8 +1582,10 @@ fn rating_names(levels: [Level; 3]) -> [Str; 3] {
 }
 
 // One region's bulletin. A slab may name a band, an aspect, both or neither.
-data Forecast { levels: [Level; 3], is_expired: Bool, slab: (Elevation?, Facing?)? }
-data Day { valley: Forecast, summit: Forecast }
+data Forecast { levels: [Level; 3], hours_old: Int, hours_valid: Int, slab: (Elevation?, Facing?)? }
+data Day { valley: Forecast, summit: Forecast, has_bad_region: Bool = false }
+
+fn Forecast.is_expired(self) -> Bool { @hours_old >= @hours_valid or @hours_old >= 72 }
 
 // Most generated days would be unknown, so these are drawn to make that the exception.
 fn drawn_forecast(edit rng: random.Rng) -> Forecast {
@@ -1593,11 +1595,14 @@ fn drawn_forecast(edit rng: random.Rng) -> Forecast {
   }
 
   slab = (Elevation.all.get(rng.below(4)), Facing.all.get(rng.below(3)))
-  Forecast {
-    levels,
-    is_expired: rng.below(8) == 0,
-    slab: if rng.below(4) > 0 { slab } else { none },
+  (hours_old, hours_valid) = match rng.below(16) {
+    0 => (10, 9)
+    1 => (73, 9000)
+    2 => (71, 9000)
+    else => (10, 11)
   }
+
+  Forecast { levels, hours_old, hours_valid, slab: if rng.below(4) > 0 { slab } else { none } }
 }
 
 fn Forecast.published(self, at: Moment) -> Text {
@@ -1610,8 +1615,17 @@ fn Forecast.published(self, at: Moment) -> Text {
     )
   }
 
-  expires = if @is_expired { at - 1h } else { at + 1h }
-  rated_bulletin(at - 10h, expires, rating_names(@levels), problems)
+  issued = at - 1h * @hours_old
+  rated_bulletin(issued, issued + 1h * @hours_valid, rating_names(@levels), problems)
+}
+
+fn drawn_day(edit rng: random.Rng) -> Day {
+  (valley, summit) = (drawn_forecast(edit rng), drawn_forecast(edit rng))
+  Day { valley, summit, has_bad_region: rng.below(10) == 0 }
+}
+
+fn Day.bad_regions(self) -> List<Text> {
+  if @has_bad_region { [`{"geometry": null}`] } else { [] }
 }
 
 // The bands of the wall above a route. Only the northern route has Summit above it.
@@ -1630,8 +1644,9 @@ fn Day.level(self, is_north: Bool) -> Int {
 }
 
 fn Day.is_known(self, is_north: Bool) -> Bool {
-  @wall(is_north)
-    .all(((_, forecast, band)) => not forecast.is_expired and forecast.levels[Int(band)] > 0)
+  not @has_bad_region
+    and @wall(is_north)
+      .all(((_, forecast, band)) => not forecast.is_expired() and forecast.levels[Int(band)] > 0)
 }
 
 fn Day.label(self, is_north: Bool) -> Text {
@@ -1690,20 +1705,19 @@ fn slabs_in(section: Str, heading: Str) -> Set<(Text, Elevation)> {
 
 test "the report agrees with a plain model, and never says safe" (seed: u64) {
   var rng = random.new(seed)
-  today = Day { valley: drawn_forecast(edit rng), summit: drawn_forecast(edit rng) }
-  before = Day { valley: drawn_forecast(edit rng), summit: drawn_forecast(edit rng) }
+  (today, before) = (drawn_day(edit rng), drawn_day(edit rng))
   with_servers(() => {
     // The regions come in a different order each day, as they may when they're redrawn.
     (now, then) = (Clock.now(), Clock.now() - 24h)
     Peers.publish(
-      collection([
-        valley_with(today.valley.published(now)),
-        summit_with(today.summit.published(now)),
-      ]),
-      collection([
-        summit_with(before.summit.published(then)),
-        valley_with(before.valley.published(then)),
-      ]),
+      collection(
+        today.bad_regions()
+          + [valley_with(today.valley.published(now)), summit_with(today.summit.published(now))]
+      ),
+      collection(
+        before.bad_regions()
+          + [summit_with(before.summit.published(then)), valley_with(before.valley.published(then))]
+      ),
     )
     write_file("routes", collection([
       route("North", [(10, 5), (12, 5)]),
