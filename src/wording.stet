@@ -182,10 +182,7 @@ pub fn change_lines(
 }
 
 fn band_line(change: BandChange) -> Text {
-  claim says_up(result) == (change.now.level > change.was.level) by {
-    cases change.place
-    cases change.band
-  }
+  claim says_up(result) == (change.now.level > change.was.level) by { cases change.place }
 
   BandChange { place, band, was, now } = change
   way = if change.is_rise() { "UP" } else { "down" }
