@@ -106,7 +106,7 @@ FeatureCollection of Polygons and MultiPolygons, with properties like these:
 }
 ```
 
-`treeline` is in whole metres, written as `1900` or `1900.0`, and `bulletin` may be null. A rating is
+`treeline` is in whole metres, such as `1900` or `1900.0`, and `bulletin` may be null. A rating is
 `low`, `moderate`, `considerable`, `high` or `extreme`, and anything else leaves its band unrated. If
 a bulletin's times, its list of problems or one problem can't be read, its ratings and its other
 problems still count, as an expired bulletin's do.

@@ -1,5 +1,7 @@
 # Reviews
 
+Cases 2 to 6, and 10, have since been mended. README.md says what the program does in them now.
+
 ## 2027-01-09, at 1a390fc: no bug found
 
 ### What was tried
