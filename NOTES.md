@@ -1,30 +1,23 @@
 # Notes
 
-## Open questions
-- **Should a key that's written twice in one region spoil only that region?** For now the JSON is
-  refused as a whole, as an answer that isn't a list of regions. So that day has a warning and is
-  plain UNKNOWN, without the other regions' ratings, which comes close to breaking rule 16.
-
 ## Rules that must always hold
 1. The report never calls a route safe.
-2. If a stretch depends on an expired bulletin or on missing terrain, it says UNKNOWN.
-3. An expired bulletin or missing terrain never lowers a rating, and never reads as an improvement
-   since yesterday.
-4. A slope above the route is judged by its own region and height, not by the route's.
-5. Each stretch shows the highest rating that applies, and every problem that touches it.
-6. No slope that drains toward the route is left out silently, whichever tile it's in. One behind a
+2. What isn't known is shown as unknown. A stretch says UNKNOWN if it depends on missing terrain, on
+   a bulletin that has expired or can't be read in full, or on a region that can't be read. Missing
+   terrain and expiry never lower a rating, and a damaged bulletin or region lowers none that can
+   still be read. None of these ever reads as an improvement since yesterday.
+3. A slope above the route is judged by its own region and height, not by the route's.
+4. Each stretch shows the highest rating that applies, and every problem that touches it. A start
+   zone that threatens it always counts toward both, and looking for start zones never lowers the
+   rating or drops a problem.
+5. No slope that drains toward the route is left out silently, whichever tile it's in. One behind a
    closed hollow of more than 2,000 cells isn't traced, and every report says so.
-7. A bulletin that can't be read in full is shown as unknown, and lowers no rating that can be read.
-8. "Same rating and problems" is never said when a band's highest rating changed, on the route or
-   above it.
-9. A start zone that threatens a stretch always counts toward its rating and its problems.
-10. Looking for start zones never lowers a stretch's rating or drops a problem.
-11. An UNKNOWN stretch never says that no start zone was found.
-12. Every route has exactly one line in the summary, with the same label as its heading.
-13. The threatened metres are never more than the route's length.
-14. If a stretch says UP, so does its route's line in the summary.
-15. Missing terrain never lowers the threatened metres without the summary saying so.
-16. A region that can't be read is shown as unknown, and lowers no rating that another region gives.
+6. A change isn't hidden. A stretch never says "same rating and problems" if a band's highest rating
+   changed, on the route or above it. If a stretch says UP, so does its route's line in the summary.
+7. Not knowing never passes for having no start zones. An UNKNOWN stretch never says that none was
+   found, and missing terrain never lowers the threatened metres without the summary saying so.
+8. Every route has exactly one line in the summary, with the same label as its heading. Its
+   threatened metres are never more than its length.
 
 ## Other rules
 - A region beyond `--reach` doesn't count toward "treat as at least", and yesterday's ratings don't

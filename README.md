@@ -115,10 +115,14 @@ A region whose name, outline or treeline can't be read is left out with its bull
 count as usual. It might be anywhere, so every stretch is unknown on that day. A `Warning` line gives
 the first such region's reason.
 
-`GET $TERRAIN_URL/tiles/14/X/Y` gives that web-map (Web Mercator) tile as `{"heights": [...]}`: 64
-rows of 64 heights in metres, from the north-west corner, with null for no data. A height that's 0
-to the nearest centimetre is a hole too, so the program doesn't suit a coast. A cell is about 24 m
-wide in Alberta, so smaller features can't be seen.
+An answer is refused whole if it's over 16 MiB, or if any object in it has the same key twice. That
+loses all of that day's bulletins, and a `Warning` line says so.
+
+`GET $TERRAIN_URL/tiles/14/X/Y` gives that web-map (Web Mercator) tile as `{"heights": [...]}`.
+The heights are one flat list of 4,096, in metres, with null for no data. They run from the
+north-west corner, in rows of 64. A height that's 0 to the nearest centimetre is a hole too, so the
+program doesn't suit a coast. A cell is about 24 m wide in Alberta, so smaller features can't be
+seen.
 
 ## What's proved
 These hold for any routes, heights and bulletins, with three limits that they all share:
@@ -224,5 +228,4 @@ Besides what's named above:
 - The rest of the summary's wording, including yesterday's label. It's compared with what the rest of
   the report adds up to, on random routes and bulletins.
 
-It has only been run on made-up terrain and bulletins. NOTES.md has the open questions, and
-REVIEWS.md has cases that could mislead a guide.
+It has only been run on made-up terrain and bulletins. REVIEWS.md has cases that could mislead a guide.
