@@ -8,6 +8,10 @@ import server/scenarios {
   set_peer, set_peer_behavior, wait, write_file,
 }
 import ./grid { Cell }
+import ./scenes/geojson {
+  bulletin, collection, feature, line_through, list, object, problem, rectangle, region, route,
+  scale, treeline, wind_slab, with_member,
+}
 
 with scenarios
 
@@ -48,84 +52,36 @@ fn Landscape.height(self, x: Int, y: Int) -> F64 {
   }
 }
 
-fn line_through(points: [(Int, Int)]) -> Text {
-  json.encode(points.map(((x, y)) => {
-    cell = Cell { x: corner.x + x, y: corner.y + y }
-    [cell.longitude(), cell.latitude()]
-  }))
-}
-
-// Each value is already JSON. json's writer would panic when a long search damages one of them.
-fn object(members: [(Str, Str)]) -> Text {
-  "\{" + members.map(((name, value)) => "\"{name}\":{value}").join(",") + "\}"
-}
-
-fn list(items: [Text]) -> Text { "[{items.join(",")}]" }
-
-fn feature(kind: Str, coordinates: Str, properties: Str) -> Text {
-  geometry = object([("type", json.quote(kind)), ("coordinates", coordinates)])
-  object([("geometry", geometry), ("properties", properties)])
-}
-
-fn collection(features: [Text]) -> Text { object([("features", list(features))]) }
-
-fn route(name: Str, points: [(Int, Int)]) -> Text {
-  feature("LineString", line_through(points), json.object().put("name", name).finish())
-}
-
 fn route_file(name: Str) -> Text { collection([route(name, [(10, 35), (10, 5)])]) }
 
 // ## The fake servers
-
-fn problem(kind: Str, band: Str, aspect: Str) -> Text {
-  json.object().put("kind", kind).put("bands", [band]).put("aspects", [aspect]).finish()
-}
-
-// The ratings are from alpine down.
-fn rated_bulletin(issued: Moment, expires: Moment, ratings: [Str; 3], problems: [Text]) -> Text {
-  bands = json.object()
-    .put("alpine", ratings[0])
-    .put("treeline", ratings[1])
-    .put("below_treeline", ratings[2])
-  object([
-    ("issued", json.encode(issued)),
-    ("expires", json.encode(expires)),
-    ("ratings", bands.finish()),
-    ("problems", list(problems)),
-  ])
-}
-
-fn bulletin(issued: Moment, lasts: Duration, alpine: Str, problems: [Text]) -> Text {
-  rated_bulletin(issued, issued + lasts, [alpine, "low", "low"], problems)
-}
-
-fn region(name: Str, treeline: Str, edge: [(Int, Int)], issue: Str) -> Text {
-  properties = object([("name", json.quote(name)), ("treeline", treeline), ("bulletin", issue)])
-  feature("Polygon", "[{line_through(edge)}]", properties)
-}
 
 // Bulletins come out at 23:00 UTC each day. On 28 February, a wind slab took the place of a
 // persistent one in Summit, and the danger there rose.
 fn bulletins_at(at: Moment, summit_lasts: Duration) -> Text {
   issued = time.date(at + 1h).start_of_day() - 1h
-  valley = bulletin(issued, 24h, "moderate", [problem("Cornice", "alpine", "e")])
+  age = at - issued
+  valley = bulletin(at, ["moderate", "low", "low"], [problem("Cornice", ["alpine"], ["e"])], age)
   summit = if time.date(issued).day == 27 {
-    bulletin(issued, 24h, "considerable", [problem("Persistent slab", "alpine", "w")])
+    bulletin(
+      at,
+      ["considerable", "low", "low"],
+      [problem("Persistent slab", ["alpine"], ["w"])],
+      age,
+    )
   } else {
-    bulletin(issued, summit_lasts, "high", [problem("Wind slab", "alpine", "w")])
+    bulletin(at, ["high", "low", "low"], [wind_slab], age, summit_lasts)
   }
 
   collection([valley_with(valley), summit_with(summit)])
 }
 
 fn valley_with(issue: Str) -> Text {
-  edge = [(-50, -50), (60, -50), (60, 11), (200, 11), (200, 99), (-50, 99)]
-  region("Valley", `{"bottom": 1900, "top": 2300}`, edge, issue)
+  region("Valley", issue, [(-50, -50), (60, -50), (60, 11), (200, 11), (200, 99), (-50, 99)])
 }
 
 fn summit_with(issue: Str) -> Text {
-  edge = [(60, -50), (200, -50), (200, 11), (60, 11)]
-  region("Summit", `{"bottom": 1600, "top": 1900}`, edge, issue)
+  region("Summit", issue, rectangle(60, 200, -50, 11), treeline(1600, 1900))
 }
 
 // `published` has today's and yesterday's answers, in place of those above.
@@ -215,13 +171,14 @@ test "stretches with the same rating but different problems are printed apart" {
 
 // Two regions with one treeline, which meet at this x. Each has a slab in the bands given.
 fn split_wall(at: Moment, border: Int, west: (Str, [Str]), east: (Str, [Str])) -> Text {
-  collection([strip(at, -50, border, west.0, west.1), strip(at, border, 200, east.0, east.1)])
+  collection([
+    region(west.0, slab_bulletin(at, west.1), rectangle(east: border)),
+    region(east.0, slab_bulletin(at, east.1), rectangle(west: border)),
+  ])
 }
 
-fn strip(at: Moment, west: Int, east: Int, name: Str, slab_bands: [Str]) -> Text {
-  issue = bulletin(at - 1h, 2h, "high", slab_bands.map(band => problem("Slab", band, "w")))
-  edge = [(west, -50), (east, -50), (east, 99), (west, 99)]
-  region(name, `{"bottom": 1900, "top": 2300}`, edge, issue)
+fn slab_bulletin(at: Moment, bands: [Str]) -> Text {
+  bulletin(at, ["high", "low", "low"], bands.map(band => problem("Slab", [band], ["w"])))
 }
 
 test "a problem that spreads to a second region above the route is new there" {
@@ -365,7 +322,7 @@ test "a damaged bulletin is unknown, and leaves the other region's alone" {
 
 test "an unrated band is unknown, and so is a region with no bulletin" {
   with_servers(() => {
-    valley = bulletin(Clock.now() - 1h, 24h, "early_season", [])
+    valley = bulletin(Clock.now(), ["early_season", "low", "low"], [])
     set_peer_behavior("bulletins", Behavior {
       body: collection([valley_with(valley), summit_with("null")]),
     })
@@ -382,7 +339,7 @@ test "an unrated band is unknown, and so is a region with no bulletin" {
 
 test "a slope in no region is unknown, though the route is in one" {
   with_servers(() => {
-    valley = bulletin(Clock.now() - 1h, 24h, "moderate", [])
+    valley = bulletin(Clock.now(), ["moderate", "low", "low"], [])
     set_peer_behavior("bulletins", Behavior { body: collection([valley_with(valley)]) })
     run = run_command("routes")
     expect run.exit_code == 1
@@ -394,14 +351,9 @@ test "a slope in no region is unknown, though the route is in one" {
 
 test "a third region that overlaps the others counts too" {
   with_servers(() => {
-    (mild, severe) =
-      (bulletin(Clock.now() - 1h, 24h, "low", []), bulletin(Clock.now() - 1h, 24h, "extreme", []))
-    crest = region(
-      "Crest",
-      `{"bottom": 1900, "top": 2300}`,
-      [(100, 20), (120, 20), (120, 22), (100, 22)],
-      severe,
-    )
+    mild = bulletin(Clock.now(), ["low", "low", "low"], [])
+    severe = bulletin(Clock.now(), ["extreme", "low", "low"], [])
+    crest = region("Crest", severe, rectangle(100, 120, 20, 22))
     set_peer_behavior("bulletins", Behavior {
       body: collection([valley_with(mild), summit_with(mild), crest]),
     })
@@ -576,22 +528,9 @@ test "a mistake in the arguments, the routes or the settings gives no report" {
 // ## One region, and one short route
 // Front covers everything, and the route Foot is below its treeline.
 
-const usual: [Str; 3] = ["high", "considerable", "low"]
+fn front_with(issue: Str) -> Text { collection([region("Front", issue)]) }
 
-fn wind_slab() -> Text { problem("Wind slab", "alpine", "w") }
-
-fn front_bulletin(at: Moment, ratings: [Str; 3], problems: [Text]) -> Text {
-  rated_bulletin(at - 10h, at + 14h, ratings, problems)
-}
-
-fn front_region(issue: Str) -> Text {
-  edge = [(-9000, -9000), (9000, -9000), (9000, 9000), (-9000, 9000)]
-  region("Front", `{"bottom": 1900, "top": 2300}`, edge, issue)
-}
-
-fn front_with(issue: Str) -> Text { collection([front_region(issue)]) }
-
-fn usual_front(at: Moment) -> Text { front_with(front_bulletin(at, usual, [wind_slab()])) }
+fn usual_front(at: Moment) -> Text { front_with(bulletin(at)) }
 
 fn foot() -> Text { route("Foot", [(10, 15), (10, 10)]) }
 
@@ -638,15 +577,15 @@ fn stretch_lines(run: CommandResult) -> List<Text> {
   section.lines().filter_map(line => line.strip_prefix("  ").map(rest => "{rest}"))
 }
 
-// Its expiry is a year late.
-fn mistyped_front(issued: Moment) -> Text {
-  front_with(rated_bulletin(issued, issued + 24h * 366, usual, [wind_slab()]))
-}
+const mistyped_period = 24h * 366  // The expiry is a year late.
 
 test "a bulletin with a mistyped expiry is in force after 71 hours, but not after 73"
     with Peers = Servers { landscape: :face(18.0) } {
   with_front(() => {
-    Peers.publish(mistyped_front(Clock.now() - 73h), usual_front(Clock.now() - 24h))
+    Peers.publish(
+      front_with(bulletin(Clock.now(), age: 73h, lasts: mistyped_period)),
+      usual_front(Clock.now() - 24h),
+    )
     late = run_command("routes")
     expect late.exit_code == 1
       and stretch_lines(late)[..2] == [
@@ -656,7 +595,10 @@ test "a bulletin with a mistyped expiry is in force after 71 hours, but not afte
     expect late.stdout.contains("\nBulletin for Front: UNKNOWN\n")
     expect late.stdout.contains(", valid until Mon 1 Mar 2027 01:00 MST\n")
 
-    Peers.publish(mistyped_front(Clock.now() - 71h), usual_front(Clock.now() - 24h))
+    Peers.publish(
+      front_with(bulletin(Clock.now(), age: 71h, lasts: mistyped_period)),
+      usual_front(Clock.now() - 24h),
+    )
     early = run_command("routes")
     expect early.exit_code == 0 and early.stdout.contains("\nFoot: 4 HIGH\n")
     expect early.stdout.contains(", valid until Mon 1 Mar 2027 03:00 MST\n")
@@ -670,16 +612,13 @@ test "yesterday's bulletin is judged by its age yesterday"
       (71h, "same highest rating"),
       (73h, "can't tell (yesterday: UNKNOWN, treat as at least 4 HIGH)"),
     )
-    Peers.publish(usual_front(Clock.now()), mistyped_front(Clock.now() - 24h - age))
+    Peers.publish(
+      usual_front(Clock.now()),
+      front_with(bulletin(Clock.now() - 24h, age: age, lasts: mistyped_period)),
+    )
     run = run_command("routes")
     expect run.exit_code == 0 and summary(run)[0].starts_with("Foot: 4 HIGH; {change}; ")
   })
-}
-
-// The object with this member's value replaced, or left out.
-fn with_member(source: Str, name: Str, value: Str?) -> Text {
-  member = value.map(written => "\"{name}\":{written},") else ""
-  source.replace("\"{name}\":", "{member}\"unused_{name}\":")
 }
 
 test "an unreadable problem or time doesn't throw away a HIGH rating"
@@ -687,8 +626,8 @@ test "an unreadable problem or time doesn't throw away a HIGH rating"
   with_front(() => {
     now = Clock.now()
     issue = each(
-      front_bulletin(now, usual, [problem("Glide slab", "alpine", "lee"), wind_slab()]),
-      with_member(front_bulletin(now, usual, [wind_slab()]), "expires", `"tomorrow"`),
+      bulletin(now, problems: [problem("Glide slab", ["alpine"], ["lee"]), wind_slab]),
+      with_member(bulletin(now), "expires", `"tomorrow"`),
     )
     Peers.publish(front_with(issue), usual_front(now - 24h))
     run = run_command("routes")
@@ -716,7 +655,7 @@ fn drawn_damage(
   value = junk[rng.below(junk.size)]
   part = ["issued", "expires", "problems", "kind", "bands", "aspects", "item"][rng.below(7)]
   if ["issued", "expires", "problems"].has(part) {
-    issue = with_member(front_bulletin(at, ratings, problems), part, value)
+    issue = with_member(bulletin(at, ratings, problems), part, value)
     return (issue, if part == "problems" { [] } else { copy problems })
   }
 
@@ -724,11 +663,11 @@ fn drawn_damage(
   spoiled = if part == "item" {
     "{value else "[]"}"
   } else {
-    with_member(problem("Glide slab", "treeline", "w"), part, value)
+    with_member(problem("Glide slab", ["treeline"], ["w"]), part, value)
   }
 
   listed.insert(rng.below(listed.size + 1), spoiled)
-  (front_bulletin(at, ratings, listed), copy problems)
+  (bulletin(at, ratings, listed), copy problems)
 }
 
 test "what can be read of a damaged bulletin counts as an expired one does, on either day" (
@@ -737,7 +676,7 @@ test "what can be read of a damaged bulletin counts as an expired one does, on e
   var rng = random.new(seed)
   ratings = [scale[rng.below(6)], scale[rng.below(6)], scale[rng.below(6)]]
   problems =
-    [wind_slab(), problem("Wet loose", "below_treeline", "w")].filter(_ => rng.below(4) > 0)
+    [wind_slab, problem("Wet loose", ["below_treeline"], ["w"])].filter(_ => rng.below(4) > 0)
   is_today = each(true, false)
   with_front(() => {
     (now, then) = (Clock.now(), Clock.now() - 24h)
@@ -745,7 +684,7 @@ test "what can be read of a damaged bulletin counts as an expired one does, on e
 
     // It may have expired too, which is then no reason for a second doubt.
     (damaged, readable) = drawn_damage(edit rng, at - 24h * rng.below(2), ratings, problems)
-    runs = [damaged, front_bulletin(at - 24h, ratings, readable)].map(issue => {
+    runs = [damaged, bulletin(at - 24h, ratings, readable)].map(issue => {
       if is_today {
         Peers.publish(front_with(issue), usual_front(then))
       } else {
@@ -764,7 +703,7 @@ test "what can be read of a damaged bulletin counts as an expired one does, on e
 }
 
 fn front_after_rise() -> Text {
-  front_with(front_bulletin(Clock.now(), ["high", "moderate", "high"], [wind_slab()]))
+  front_with(bulletin(Clock.now(), ["high", "moderate", "high"]))
 }
 
 test "a rise in the route's own band is shown, under a slope that was already HIGH"
@@ -1007,7 +946,7 @@ test "the threat that's named is the one rated highest, and then the one at the 
       ]
 
     days = [Clock.now(), Clock.now() - 24h].map(at => {
-      front_with(front_bulletin(at, ["moderate", "moderate", "moderate"], [wind_slab()]))
+      front_with(bulletin(at, ["moderate", "moderate", "moderate"]))
     })
 
     Peers.publish(days[0], days[1])
@@ -1052,21 +991,16 @@ test "a route within four cells of a gully is rated by the start zones above the
   })
 }
 
-// Back covers the cells from x = 60 and from this y, as well as Front. A region takes in the
-// centres on its southern edge but not those on its northern one.
-fn front_and_back(at: Moment, north: Int, ratings: [Str; 3]) -> Text {
-  cornice = `{"kind": "Cornice", "bands": ["alpine"], "aspects": []}`
-  edge = [(60, north - 1), (9000, north - 1), (9000, 9000), (60, 9000)]
-  collection([
-    front_region(front_bulletin(at, usual, [wind_slab()])),
-    region("Back", `{"bottom": 1500, "top": 2000}`, edge, front_bulletin(at, ratings, [cornice])),
-  ])
-}
-
+// Back covers the cells from x = 60 and from this y, as well as Front.
 fn run_beside_back(north: Int) -> CommandResult {
+  (now, then) = (Clock.now(), Clock.now() - 24h)
+  (edge, trees) = (rectangle(west: 60, north: north - 1), treeline(1500, 2000))
+  cornice = problem("Cornice", ["alpine"], [])
+  back = region("Back", bulletin(now, ["extreme", "high", "low"], [cornice]), edge, trees)
+  old_back = region("Back", bulletin(then, ["moderate"; 3], [cornice]), edge, trees)
   Peers.publish(
-    front_and_back(Clock.now(), north, ["extreme", "high", "low"]),
-    front_and_back(Clock.now() - 24h, north, ["moderate", "moderate", "moderate"]),
+    collection([region("Front", bulletin(now)), back]),
+    collection([region("Front", bulletin(then)), old_back]),
   )
   run_command("routes")
 }
@@ -1099,8 +1033,7 @@ test "ground in the wider trace needs a region just if it's a threat"
   with_front(() => {
     corner_x = each(30, 70)
     edge = [(-50, 8), (corner_x, 8), (corner_x, 0), (200, 0), (200, 99), (-50, 99)]
-    issue = front_bulletin(Clock.now(), usual, [wind_slab()])
-    today = collection([region("Front", `{"bottom": 1900, "top": 2300}`, edge, issue)])
+    today = collection([region("Front", bulletin(Clock.now()), edge)])
     Peers.publish(today, usual_front(Clock.now() - 24h))
     run = run_command("routes")
     expect run.exit_code == if corner_x == 30 { 0 } else { 1 }
@@ -1218,7 +1151,7 @@ test "the summary says what the route's rating has risen or fallen from"
       (["extreme", "high", "low"], "down from 5 EXTREME"),
     ]
     for (ratings, change) in days {
-      yesterday = front_with(front_bulletin(Clock.now() - 24h, ratings, [wind_slab()]))
+      yesterday = front_with(bulletin(Clock.now() - 24h, ratings))
       Peers.publish(usual_front(Clock.now()), yesterday)
       run = run_command("routes")
       expect run.exit_code == 0
@@ -1227,14 +1160,11 @@ test "the summary says what the route's rating has risen or fallen from"
   })
 }
 
-fn even_bulletin(at: Moment, rated: Str) -> Text { front_bulletin(at, [rated, rated, rated], []) }
-
 // North covers the cells with y < 0, and South covers the rest.
 fn north_and_south(north: Str, south: Str) -> Text {
-  treeline = `{"bottom": 1900, "top": 2300}`
   collection([
-    region("North", treeline, [(-9000, -9000), (9000, -9000), (9000, -1), (-9000, -1)], north),
-    region("South", treeline, [(-9000, -1), (9000, -1), (9000, 9000), (-9000, 9000)], south),
+    region("North", north, rectangle(south: -1)),
+    region("South", south, rectangle(north: -1)),
   ])
 }
 
@@ -1249,16 +1179,16 @@ fn run_traverse_after(yesterday: Str, north: Str, south: Str) -> CommandResult {
 // Yesterday North was moderate and South was high.
 fn run_traverse(north: Str, south: Str) -> CommandResult {
   then = Clock.now() - 24h
-  yesterday = north_and_south(even_bulletin(then, "moderate"), even_bulletin(then, "high"))
+  yesterday = north_and_south(bulletin(then, ["moderate"; 3], []), bulletin(then, ["high"; 3], []))
   run_traverse_after(yesterday, north, south)
 }
 
 test "the summary compares each day's highest rating, whichever stretch had it"
     with Peers = Servers { landscape: :face(18.0) } {
   with_servers(() => {
-    south = even_bulletin(Clock.now(), "moderate")
-    moved = run_traverse(even_bulletin(Clock.now(), "high"), south)
-    eased = run_traverse(even_bulletin(Clock.now(), "considerable"), south)
+    south = bulletin(Clock.now(), ["moderate"; 3], [])
+    moved = run_traverse(bulletin(Clock.now(), ["high"; 3], []), south)
+    eased = run_traverse(bulletin(Clock.now(), ["considerable"; 3], []), south)
     expect moved.exit_code == 0 and eased.exit_code == 0
     rest = "but UP on 687 m; {all_of_traverse}"
     expect summary(moved) == ["Traverse: 4 HIGH; same highest rating, {rest}"]
@@ -1270,8 +1200,12 @@ test "the summary shows a rise on part of a route whose highest rating fell"
     with Peers = Servers { landscape: :face(18.0) } {
   with_servers(() => {
     (now, then) = (Clock.now(), Clock.now() - 24h)
-    yesterday = north_and_south(even_bulletin(then, "low"), even_bulletin(then, "extreme"))
-    run = run_traverse_after(yesterday, even_bulletin(now, "high"), even_bulletin(now, "low"))
+    yesterday = north_and_south(bulletin(then, ["low"; 3], []), bulletin(then, ["extreme"; 3], []))
+    run = run_traverse_after(
+      yesterday,
+      bulletin(now, ["high"; 3], []),
+      bulletin(now, ["low"; 3], []),
+    )
     expect run.exit_code == 0
       and summary(run)
         == ["Traverse: 4 HIGH; down from 5 EXTREME, but UP on 687 m; {all_of_traverse}"]
@@ -1282,8 +1216,13 @@ test "the summary shows a rise on part of a route that was partly unknown yester
     with Peers = Servers { landscape: :face(18.0) } {
   with_servers(() => {
     (now, then) = (Clock.now(), Clock.now() - 24h)
-    yesterday = north_and_south(even_bulletin(then, "low"), even_bulletin(then - 24h, "low"))
-    run = run_traverse_after(yesterday, even_bulletin(now, "extreme"), even_bulletin(now, "low"))
+    yesterday =
+      north_and_south(bulletin(then, ["low"; 3], []), bulletin(then - 24h, ["low"; 3], []))
+    run = run_traverse_after(
+      yesterday,
+      bulletin(now, ["extreme"; 3], []),
+      bulletin(now, ["low"; 3], []),
+    )
     change = "can't tell (yesterday: UNKNOWN), but UP on 437 m"
     expect run.exit_code == 0
       and summary(run) == ["Traverse: 5 EXTREME; {change}; {all_of_traverse}"]
@@ -1294,8 +1233,8 @@ test "the summary shows a rise in one band, even on a route that's 0 m long"
     with Peers = Servers { landscape: :face(18.0) } {
   with_front(() => {
     Peers.publish(
-      front_with(front_bulletin(Clock.now(), ["high", "high", "high"], [wind_slab()])),
-      front_with(front_bulletin(Clock.now() - 24h, ["high", "low", "low"], [wind_slab()])),
+      front_with(bulletin(Clock.now(), ["high", "high", "high"])),
+      front_with(bulletin(Clock.now() - 24h, ["high", "low", "low"])),
     )
     write_file("routes", collection([foot(), route("Spot", [(10, 10), (10, 10)])]))
     run = run_command("routes")
@@ -1315,7 +1254,7 @@ test "a lost bulletin doesn't read as a fall or as no change, and doesn't hide a
       ("high", "4 HIGH", "can't tell (yesterday: 4 HIGH), but UP on 437 m"),
       ("extreme", "5 EXTREME", "UP from 4 HIGH"),
     )
-    run = run_traverse(even_bulletin(Clock.now(), north), "null")
+    run = run_traverse(bulletin(Clock.now(), [north; 3], []), "null")
     expect run.exit_code == 1
       and summary(run)
         == ["Traverse: UNKNOWN, treat as at least {label}; {change}; {all_of_traverse}"]
@@ -1326,7 +1265,7 @@ test "the summary doesn't compare today with a bulletin that had expired"
     with Peers = Servers { landscape: :face(18.0) } {
   with_front(() => {
     (rated, label) = each(("moderate", "2 MODERATE"), ("high", "4 HIGH"), ("extreme", "5 EXTREME"))
-    Peers.publish(usual_front(Clock.now()), front_with(even_bulletin(Clock.now() - 48h, rated)))
+    Peers.publish(usual_front(Clock.now()), front_with(bulletin(Clock.now() - 48h, [rated; 3], [])))
     run = run_command("routes")
     change = "can't tell (yesterday: UNKNOWN, treat as at least {label})"
     expect run.exit_code == 0
@@ -1515,8 +1454,8 @@ fn drawn_bulletin(edit rng: random.Rng, at: Moment) -> Text {
   ratings = [scale[2 + rng.below(4)], scale[2 + rng.below(4)], scale[2 + rng.below(4)]]
   match rng.below(8) {
     0 => "null"
-    1 => front_bulletin(at - 24h, ratings, [])
-    else => front_bulletin(at, ratings, [])
+    1 => bulletin(at - 24h, ratings, [])
+    else => bulletin(at, ratings, [])
   }
 }
 
@@ -1575,8 +1514,6 @@ type Elevation = alpine | treeline | below_treeline
 type Level = Int where 0 <= it <= 5  // 0 leaves a band unrated.
 type Facing = w | e
 
-const scale: [Str; 6] = ["unrated", "low", "moderate", "considerable", "high", "extreme"]
-
 fn rating_names(levels: [Level; 3]) -> [Str; 3] {
   [scale[levels[0]], scale[levels[1]], scale[levels[2]]]
 }
@@ -1608,15 +1545,12 @@ fn drawn_forecast(edit rng: random.Rng) -> Forecast {
 fn Forecast.published(self, at: Moment) -> Text {
   var problems = List<Text>()
   if @slab is some((band, facing)) {
-    bands = Elevation.all.filter(one => one == band).map(one => "{one.name}")
-    aspects = Facing.all.filter(one => one == facing).map(one => "{one.name}")
-    problems.push(
-      json.object().put("kind", "Slab").put("bands", bands).put("aspects", aspects).finish()
-    )
+    bands = Elevation.all.filter(one => one == band).map(one => one.name)
+    aspects = Facing.all.filter(one => one == facing).map(one => one.name)
+    problems.push(problem("Slab", bands, aspects))
   }
 
-  issued = at - 1h * @hours_old
-  rated_bulletin(issued, issued + 1h * @hours_valid, rating_names(@levels), problems)
+  bulletin(at, rating_names(@levels), problems, 1h * @hours_old, 1h * @hours_valid)
 }
 
 fn drawn_day(edit rng: random.Rng) -> Day {
@@ -1849,14 +1783,15 @@ fn drawn_zone(edit rng: random.Rng) -> Zone {
   Zone { bottom, top, levels: [1 + rng.below(5), 1 + rng.below(5), 1 + rng.below(5)] }
 }
 
-fn Zone.published(self, at: Moment, name: Str, west: Int, east: Int) -> Text {
-  issue = front_bulletin(at, rating_names(@levels), [])
-  treeline = json.object().put("bottom", @bottom).put("top", @top).finish()
-  region(name, treeline, [(west, -50), (east, -50), (east, 99), (west, 99)], issue)
+fn Zone.published(self, at: Moment, name: Str, edge: [(Int, Int)]) -> Text {
+  region(name, bulletin(at, rating_names(@levels), []), edge, treeline(@bottom, @top))
 }
 
 fn Zones.published(self, at: Moment) -> Text {
-  collection([@west.published(at, "West", -50, @border), @east.published(at, "East", @border, 200)])
+  collection([
+    @west.published(at, "West", rectangle(east: @border)),
+    @east.published(at, "East", rectangle(west: @border)),
+  ])
 }
 
 fn Zone.highest(self, band: Elevation, from: Int, to: Int) -> Int? {
@@ -1926,7 +1861,7 @@ test "a treeline can be written with a point" with Peers = Servers { landscape: 
   with_front(() => {
     plain = run_command("routes")
     days = [Clock.now(), Clock.now() - 24h].map(at => {
-      usual_front(at).replace(`1900, "top": 2300`, `1900.0, "top": 2300.0`)
+      collection([region("Front", bulletin(at), trees: `{"bottom": 1900.0, "top": 2300.0}`)])
     })
 
     Peers.publish(days[0], days[1])
@@ -1936,25 +1871,22 @@ test "a treeline can be written with a point" with Peers = Servers { landscape: 
   })
 }
 
-fn far_back(at: Moment) -> Text {
-  edge = [(1000, -9000), (1999, -9000), (1999, 9000), (1000, 9000)]
-  region("Back", `{"bottom": 1900, "top": 2300}`, edge, even_bulletin(at, "low"))
-}
-
-fn usual_front_and(at: Moment, other: Str) -> Text {
-  collection([front_region(front_bulletin(at, usual, [wind_slab()])), other])
-}
+const far_east = rectangle(west: 1000, east: 1999)
 
 test "a far region that can't be read today is unknown, and leaves Front's HIGH"
     with Peers = Servers { landscape: :face(18.0) } {
   with_front(() => {
-    back = far_back(Clock.now())
+    mild = bulletin(Clock.now(), ["low"; 3], [])
+    back = region("Back", mild, far_east)
     spoiled = each(
       with_member(back, each("geometry", "name"), "null"),
-      back.replace(`{"bottom": 1900, "top": 2300}`, "null"),
+      region("Back", mild, far_east, trees: "null"),
       with_member(back, "bottom", "1900.5"),
     )
-    Peers.publish(usual_front_and(Clock.now(), spoiled), usual_front(Clock.now() - 24h))
+    Peers.publish(
+      collection([region("Front", bulletin(Clock.now())), spoiled]),
+      usual_front(Clock.now() - 24h),
+    )
     run = run_command("routes")
     expect stretch_lines(run) == [
       "0 to 120 m: UNKNOWN, treat as at least 4 HIGH",
@@ -1975,7 +1907,8 @@ test "a far region that can't be read yesterday leaves today known"
     with Peers = Servers { landscape: :face(18.0) } {
   with_front(() => {
     then = Clock.now() - 24h
-    yesterday = usual_front_and(then, with_member(far_back(then), "geometry", "null"))
+    back = region("Back", bulletin(then, ["low"; 3], []), far_east)
+    yesterday = collection([region("Front", bulletin(then)), with_member(back, "geometry", "null")])
     Peers.publish(usual_front(Clock.now()), yesterday)
     run = run_command("routes")
     lines = stretch_lines(run)
@@ -1988,7 +1921,7 @@ test "a far region that can't be read yesterday leaves today known"
 
 // A region that would raise every rating, if it weren't spoiled in one of its parts or as a whole.
 fn drawn_bad_region(edit rng: random.Rng, at: Moment) -> Text {
-  whole = front_region(front_bulletin(at, ["extreme", "extreme", "extreme"], [wind_slab()]))
+  whole = region("Front", bulletin(at, ["extreme", "extreme", "extreme"]))
   junk: [Str?] = [none, "null", "1900.5", `""`, "true", "[]", "[[[0, 0]]]", `{"n": 1}`]
   value = junk[rng.below(junk.size)]
   parts = ["geometry", "type", "coordinates", "properties", "name", "treeline", "bottom", "top"]
