@@ -1,141 +1,20 @@
-// These tests run the real main against two fake servers, on a simulated network and clock. Each
-// begins on 2027-03-01 at 09:00 UTC.
 import json
 import random
-import time
 import server/scenarios {
-  Behavior, CommandResult, FakeResponse, PeerRequest, Peers, checkpoint, peer_address, run_command,
-  set_peer, set_peer_behavior, wait, write_file,
+  Behavior, CommandResult, Peers, checkpoint, run_command, set_peer, set_peer_behavior, wait,
+  write_file,
 }
-import ./grid { Cell }
 import ./scenes/geojson {
   bulletin, collection, feature, line_through, list, object, problem, rectangle, region, route,
   scale, treeline, wind_slab, with_member,
 }
-
-with scenarios
-
-// ## The landscape
-// Places are in cells from the corner of tile 14/2932/5471. A wall faces west, and climbs from
-// 1,500 m at x = 10 to a ridge at 2,500 m in the next tile. The route runs north along its foot.
-// It's all in the region Valley, apart from the top of the wall above the route's last stretch,
-// which is in Summit.
-
-const corner = Cell { x: 2932 * 64, y: 5471 * 64 }
-
-fn height_at(x: Int) -> Int {
-  if x <= 110 { 1400 + x * 10 } else { 2500 - (x - 110) * 9 }
+import ./scenes/servers { Servers, lose_tiles, publish, replace_tiles, set_hole, wall_height }
+import ./scenes/stages {
+  foot, front, run_along, run_foot, set_routes, summit, valley, wall_creek, wall_report, wall_today,
+  wall_yesterday, with_front, with_wall,
 }
 
-// Some tests put other ground in the wall's place. A tarn has 2,000 cells, and `inlet` more.
-type Landscape = wall | ridge | tarn(inlet: Int) | face(rise: F64) | gully | bank | creek
-
-// Flats, and then a west face from x = 40 up to a ridge at x = 100.
-fn face_height(x: Int, rise: F64) -> F64 {
-  min(F64(1500 + x) + (rise - 1.0) * F64(max(0, x - 40)), 1540.0 + rise * F64(160 - x))
-}
-
-fn Landscape.height(self, x: Int, y: Int) -> F64 {
-  match self {
-    :wall => F64(height_at(x))
-    :ridge => F64(2500 - 10 * (x - 100).abs())
-    :tarn(inlet) => {
-      if (21 <= x <= 60 and -12 <= y <= 37) or (y == 12 and 60 < x <= 60 + inlet) { return 1699.7 }
-      floor = if x <= 20 { 1500 + 10 * x } else { 1700 + 18 * max(0, x - 60) }
-      bowl = floor + 9 * max(0, max(-12 - y, y - 37))
-      F64(min(bowl, min(2600 - 15 * (x - 110), 2600 - 30 * ((y - 12).abs() - 45))))
-    }
-    :face(rise) => face_height(x, rise)
-    :gully => face_height(x, 18.0) - F64(2 * (y.abs() - 1).abs())
-    :bank => face_height(x, 18.0) + F64(20 * (x - 11).clamp(0, 4))
-    :creek => F64(1500 + min(x.abs(), 100 - x.abs())) - F64(y) / 10.0
-  }
-}
-
-fn route_file(name: Str) -> Text { collection([route(name, [(10, 35), (10, 5)])]) }
-
-// ## The fake servers
-
-// Bulletins come out at 23:00 UTC each day. On 28 February, a wind slab took the place of a
-// persistent one in Summit, and the danger there rose.
-fn bulletins_at(at: Moment, summit_lasts: Duration) -> Text {
-  issued = time.date(at + 1h).start_of_day() - 1h
-  age = at - issued
-  valley = bulletin(at, ["moderate", "low", "low"], [problem("Cornice", ["alpine"], ["e"])], age)
-  summit = if time.date(issued).day == 27 {
-    bulletin(
-      at,
-      ["considerable", "low", "low"],
-      [problem("Persistent slab", ["alpine"], ["w"])],
-      age,
-    )
-  } else {
-    bulletin(at, ["high", "low", "low"], [wind_slab], age, summit_lasts)
-  }
-
-  collection([valley_with(valley), summit_with(summit)])
-}
-
-fn valley_with(issue: Str) -> Text {
-  region("Valley", issue, [(-50, -50), (60, -50), (60, 11), (200, 11), (200, 99), (-50, 99)])
-}
-
-fn summit_with(issue: Str) -> Text {
-  region("Summit", issue, rectangle(60, 200, -50, 11), treeline(1600, 1900))
-}
-
-// `published` has today's and yesterday's answers, in place of those above.
-shared type Servers {
-  landscape: Landscape = :wall,
-  hole: (Int, Int)? = none,
-  missing_tiles: List<Text> = [],  // such as "2932/5471"
-  summit_lasts: Duration = 24h,
-  keeps_history: Bool = true,
-  published: (Text, Text)? = none,
-}
-
-fn Servers.publish(edit self, today: Str, yesterday: Str) {
-  @published = ("{today}", "{yesterday}")
-}
-
-Servers is Peers {
-  fn respond(edit self, request: PeerRequest) -> FakeResponse {
-    match request.route {
-      ["GET", "bulletins"] if request.peer == "bulletins" => {
-        at = time.parse(request.query["at"]) else return FakeResponse { status: 400 }
-        is_past = at < request.at - 1h
-        if is_past and not @keeps_history { return FakeResponse { status: 404 } }
-        (today, yesterday) = @published
-          else return FakeResponse { body: bulletins_at(at, @summit_lasts) }
-        FakeResponse { body: if is_past { yesterday } else { today } }
-      }
-      ["GET", "tiles", "14", column, row] if request.peer == "terrain" => {
-        if @missing_tiles.has("{column}/{row}") { return FakeResponse { status: 404 } }
-        west = (column.to_int() else return FakeResponse { status: 400 }) * 64 - corner.x
-        north = (row.to_int() else return FakeResponse { status: 400 }) * 64 - corner.y
-        heights = List.filled_by(64 * 64, at => {
-          (x, y) = (west + at % 64, north + at / 64)
-          if @hole == (x, y) { none } else { some(@landscape.height(x, y)) }
-        })
-
-        FakeResponse { body: json.object().put("heights", heights).finish() }
-      }
-      else => FakeResponse { status: 404 }
-    }
-  }
-}
-
-with Peers = Servers {}
-
-fn with_servers(scene: fn()) {
-  variables: [Str] = [
-    "BULLETIN_URL={peer_address("bulletins")}",
-    "TERRAIN_URL={peer_address("terrain")}",
-    "TZ=MST7",
-  ]
-  files: [(Str, [u8])] = [("routes", route_file("Wall Creek").bytes)]
-  scenarios.run(main, autostart: false, settings: variables, files: files, scene)
-}
+with scenarios, Peers = Servers()
 
 // The lines that rate the route and its stretches.
 fn headlines(run: CommandResult) -> List<Text> {
@@ -146,12 +25,10 @@ fn headlines(run: CommandResult) -> List<Text> {
 
 // ## Tests
 
-const whole_report: Str = embed "../test/golden/report.txt"
-
 test "each stretch is rated by the slopes above it, in their own regions" {
-  with_servers(() => {
+  with_wall(() => {
     since = checkpoint()
-    expect run_command("routes") == CommandResult { stdout: whole_report }
+    expect run_command("routes") == CommandResult { stdout: wall_report }
 
     // The wall is in two tiles. Five more on each side show that the ground below is no hollow.
     expect since.outgoing_calls("GET /tiles").size == 12
@@ -160,9 +37,9 @@ test "each stretch is rated by the slopes above it, in their own regions" {
 }
 
 test "stretches with the same rating but different problems are printed apart" {
-  with_servers(() => {
-    body = bulletins_at(Clock.now(), 24h).replace("moderate", "low").replace("high", "low")
-    set_peer_behavior("bulletins", Behavior { body })
+  with_wall(() => {
+    regions = wall_today().map(one => one.replace("moderate", "low").replace("high", "low"))
+    publish(regions, regions)
     run = run_command("routes")
     expect headlines(run) == ["Wall Creek: 1 LOW", "0 to 500 m: 1 LOW", "500 to 719 m: 1 LOW"]
     expect run.stdout.contains("719 m: 1 LOW\n    Wind slab above the route in Summit: alpine W\n")
@@ -170,11 +47,11 @@ test "stretches with the same rating but different problems are printed apart" {
 }
 
 // Two regions with one treeline, which meet at this x. Each has a slab in the bands given.
-fn split_wall(at: Moment, border: Int, west: (Str, [Str]), east: (Str, [Str])) -> Text {
-  collection([
+fn split_wall(at: Moment, border: Int, west: (Str, [Str]), east: (Str, [Str])) -> List<Text> {
+  [
     region(west.0, slab_bulletin(at, west.1), rectangle(east: border)),
     region(east.0, slab_bulletin(at, east.1), rectangle(west: border)),
-  ])
+  ]
 }
 
 fn slab_bulletin(at: Moment, bands: [Str]) -> Text {
@@ -182,8 +59,8 @@ fn slab_bulletin(at: Moment, bands: [Str]) -> Text {
 }
 
 test "a problem that spreads to a second region above the route is new there" {
-  with_servers(() => {
-    Peers.publish(
+  with_wall(() => {
+    publish(
       split_wall(Clock.now(), 100, ("Valley", ["alpine"]), ("Summit", ["alpine"])),
       split_wall(Clock.now() - 24h, 100, ("Valley", ["alpine"]), ("Summit", [])),
     )
@@ -194,12 +71,12 @@ test "a problem that spreads to a second region above the route is new there" {
 }
 
 test "on unseen ground, a problem is followed by its region's name and its band" {
-  with_servers(() => {
-    Peers.publish(
+  with_wall(() => {
+    publish(
       split_wall(Clock.now(), 100, ("Valley", ["alpine", "treeline"]), ("Summit", ["alpine"])),
       split_wall(Clock.now() - 24h, 100, ("Valley", ["alpine"]), ("Summit", [])),
     )
-    set_peer("terrain", :status(404))
+    lose_tiles("")
     expect run_command("routes").stdout.lines().filter(line => line.contains("Perhaps")) == [
       "      Perhaps new: Slab perhaps on unseen ground in Valley: treeline",
       "      Perhaps new: Slab perhaps on unseen ground in Summit: alpine",
@@ -208,24 +85,24 @@ test "on unseen ground, a problem is followed by its region's name and its band"
 }
 
 test "a route that climbs the wall has problems on it, as well as above it" {
-  with_servers(() => {
-    write_file("routes", collection([route("Wall Creek", [(70, 5), (75, 5)])]))
+  with_wall(() => {
+    set_routes([route("Wall Creek", [(70, 5), (75, 5)])])
     run = run_command("routes")
     expect run.stdout.contains("\n    Wind slab on the route in Summit: alpine W\n")
     expect run.stdout.contains("\n    Wind slab above the route in Summit: alpine W\n")
   })
 }
 
-test "one unknown route among several sets the exit code, and leaves the others rated"
-    with Peers = Servers { summit_lasts: 1h } {
-  with_servers(() => {
+test "one unknown route among several sets the exit code, and leaves the others rated" {
+  with_wall(() => {
+    publish(wall_today(summit_lasts: 1h), wall_yesterday())
     doubtful = each(0, 1, 2)
     features = List.filled_by(3, at => {
       y = if at == doubtful { 5 } else { 30 + at }
       route("Wall Creek {at}", [(10, y), (12, y)])
     })
 
-    write_file("routes", collection(features))
+    set_routes(features)
     run = run_command("routes")
     expect run.exit_code == 1
     expect headlines(run) == [0, 1, 2].flat_map(at => {
@@ -235,9 +112,9 @@ test "one unknown route among several sets the exit code, and leaves the others 
   })
 }
 
-test "an expired bulletin is unknown, and lowers nothing"
-    with Peers = Servers { summit_lasts: 1h } {
-  with_servers(() => {
+test "an expired bulletin is unknown, and lowers nothing" {
+  with_wall(() => {
+    publish(wall_today(summit_lasts: 1h), wall_yesterday())
     run = run_command("routes")
     expect run.exit_code == 1
       and headlines(run) == [
@@ -253,7 +130,7 @@ test "an expired bulletin is unknown, and lowers nothing"
 }
 
 test "a bulletin that expires while the tiles are fetched is unknown" {
-  with_servers(() => {
+  with_wall(() => {
     wait(14h - 5s)
     set_peer("terrain", :slow(4s))
     run = run_command("routes")
@@ -263,8 +140,8 @@ test "a bulletin that expires while the tiles are fetched is unknown" {
 }
 
 test "a missing tile above the route is unknown, and lowers nothing" {
-  with_servers(() => {
-    set_peer_behavior("terrain", Behavior { path: "/tiles/14/2933", response: :status(404) })
+  with_wall(() => {
+    lose_tiles("2933")
     run = run_command("routes")
     expect run.exit_code == 1
     expect headlines(run).all(line => line.ends_with(": UNKNOWN, treat as at least 4 HIGH"))
@@ -274,18 +151,17 @@ test "a missing tile above the route is unknown, and lowers nothing" {
 }
 
 test "several missing tiles are counted" {
-  with_servers(() => {
-    write_file("routes", collection([route("Wall Creek", [(66, 30), (62, 30)])]))
-    set_peer("terrain", :status(404))
+  with_wall(() => {
+    set_routes([route("Wall Creek", [(66, 30), (62, 30)])])
+    lose_tiles("")
     expect run_command("routes").stdout
       .contains("Unknown: terrain is missing in tile 14/2932/5471 (status 404), and 1 more\n")
   })
 }
 
 test "a tile full of holes is unknown, and lowers nothing" {
-  with_servers(() => {
-    holes = json.object().put("heights", List.filled(64 * 64, -9999)).finish()
-    set_peer_behavior("terrain", Behavior { path: "/tiles/14/2933", body: holes })
+  with_wall(() => {
+    replace_tiles("2933", json.encode(List.filled(64 * 64, -9999)))
     run = run_command("routes")
     expect headlines(run).all(line => line.ends_with(": UNKNOWN, treat as at least 4 HIGH"))
     expect run.exit_code == 1 and run.stdout.contains("tile 14/2933/5471 (it has holes)\n")
@@ -293,11 +169,10 @@ test "a tile full of holes is unknown, and lowers nothing" {
 }
 
 test "a single hole under the route doesn't limit unseen ground to one aspect" {
-  with_servers(() => {
+  with_wall(() => {
     heights =
-      List.filled_by(64 * 64, at => if at == 30 * 64 + 10 { -9999 } else { height_at(at % 64) })
-    body = json.object().put("heights", heights).finish()
-    set_peer_behavior("terrain", Behavior { path: "/tiles/14/2932", body })
+      List.filled_by(64 * 64, at => if at == 30 * 64 + 10 { -9999 } else { wall_height(at % 64) })
+    replace_tiles("2932", json.encode(heights))
     lines = run_command("routes --reach 1").stdout.lines()
     expect lines.filter(line => line.contains("Rating is from slopes perhaps"))[0].trim()
       == "Rating is from slopes perhaps on unseen ground in Valley: alpine"
@@ -305,9 +180,9 @@ test "a single hole under the route doesn't limit unseen ground to one aspect" {
 }
 
 test "a damaged bulletin is unknown, and leaves the other region's alone" {
-  with_servers(() => {
-    body = bulletins_at(Clock.now(), 24h).replace(`["e"]`, `["east"]`)
-    set_peer_behavior("bulletins", Behavior { body })
+  with_wall(() => {
+    regions = wall_today().map(one => one.replace(`["e"]`, `["east"]`))
+    publish(regions, regions)
     run = run_command("routes")
     expect run.exit_code == 1
       and headlines(run) == [
@@ -321,12 +196,10 @@ test "a damaged bulletin is unknown, and leaves the other region's alone" {
 }
 
 test "an unrated band is unknown, and so is a region with no bulletin" {
-  with_servers(() => {
-    valley = bulletin(Clock.now(), ["early_season", "low", "low"], [])
-    set_peer_behavior("bulletins", Behavior {
-      body: collection([valley_with(valley), summit_with("null")]),
-    })
-
+  with_wall(() => {
+    issue = bulletin(Clock.now(), ["early_season", "low", "low"], [])
+    regions = [valley(issue), summit("null")]
+    publish(regions, regions)
     run = run_command("routes")
     expect run.exit_code == 1 and run.stderr == ""
     expect headlines(run).all(line => line.ends_with(": UNKNOWN"))
@@ -338,9 +211,10 @@ test "an unrated band is unknown, and so is a region with no bulletin" {
 }
 
 test "a slope in no region is unknown, though the route is in one" {
-  with_servers(() => {
-    valley = bulletin(Clock.now(), ["moderate", "low", "low"], [])
-    set_peer_behavior("bulletins", Behavior { body: collection([valley_with(valley)]) })
+  with_wall(() => {
+    issue = bulletin(Clock.now(), ["moderate", "low", "low"], [])
+    regions = [valley(issue)]
+    publish(regions, regions)
     run = run_command("routes")
     expect run.exit_code == 1
       and headlines(run)[1..]
@@ -350,14 +224,12 @@ test "a slope in no region is unknown, though the route is in one" {
 }
 
 test "a third region that overlaps the others counts too" {
-  with_servers(() => {
+  with_wall(() => {
     mild = bulletin(Clock.now(), ["low", "low", "low"], [])
     severe = bulletin(Clock.now(), ["extreme", "low", "low"], [])
     crest = region("Crest", severe, rectangle(100, 120, 20, 22))
-    set_peer_behavior("bulletins", Behavior {
-      body: collection([valley_with(mild), summit_with(mild), crest]),
-    })
-
+    regions = [valley(mild), summit(mild), crest]
+    publish(regions, regions)
     expect headlines(run_command("routes")) == [
       "Wall Creek: 5 EXTREME",
       "0 to 250 m: 1 LOW",
@@ -368,7 +240,7 @@ test "a third region that overlaps the others counts too" {
 }
 
 test "a slope that goes on beyond the reach is unknown" {
-  with_servers(() => {
+  with_wall(() => {
     run = run_command("routes --reach 1")
     expect run.exit_code == 1 and headlines(run).all(line => line.contains("UNKNOWN"))
     expect run.stdout.contains(
@@ -379,21 +251,21 @@ test "a slope that goes on beyond the reach is unknown" {
 
 // The ridge is at x = 110, and a kilometre is 42 cells.
 test "the reach is measured from the nearest end of a stretch" {
-  with_servers(() => {
+  with_wall(() => {
     east_end = each(67, 68)
-    write_file("routes", collection([route("Wall Creek", [(62, 30), (east_end, 30)])]))
+    set_routes([route("Wall Creek", [(62, 30), (east_end, 30)])])
     expect run_command("routes --reach 1").exit_code == if east_end == 68 { 0 } else { 1 }
   })
 }
 
 test "the widest reach changes nothing below a ridge" {
-  with_servers(() => {
-    expect run_command("routes --reach 100") == CommandResult { stdout: whole_report }
+  with_wall(() => {
+    expect run_command("routes --reach 100") == CommandResult { stdout: wall_report }
   })
 }
 
 test "there's still a report when a server is down" {
-  with_servers(() => {
+  with_wall(() => {
     server = each("bulletins", "terrain")
     set_peer(server, each(:down, :stall, :drop, :status(503)))
     run = run_command("routes")
@@ -404,15 +276,15 @@ test "there's still a report when a server is down" {
   })
 }
 
-fn routes_in_tiles(count: Size) -> Text {
-  collection(List.filled_by(count, at => {
+fn routes_in_tiles(count: Size) -> List<Text> {
+  List.filled_by(count, at => {
     route("Wall Creek", [(10, 30 + at * 64), (12, 30 + at * 64)])
-  }))
+  })
 }
 
 // How long a report takes for routes in 80 tiles, if the terrain server gives none of them.
 fn wait_for_report(failure: Behavior) -> Duration {
-  write_file("routes", routes_in_tiles(80))
+  set_routes(routes_in_tiles(80))
   set_peer_behavior("terrain", failure)
   started = Clock.now()
   run = run_command("routes --reach 1")
@@ -421,7 +293,7 @@ fn wait_for_report(failure: Behavior) -> Duration {
 }
 
 test "a terrain server that's closed for maintenance doesn't hold up the report" {
-  with_servers(() => {
+  with_wall(() => {
     closed = Behavior { response: :status(503), headers: [("retry-after", "14")] }
     expect wait_for_report(closed) < 1m
   })
@@ -434,7 +306,7 @@ test "however a terrain server fails, the report comes within a minute" {
     Behavior { response: :status(429), headers: [("retry-after", each("2", "9", "600"))] },
     Behavior { body: "<html>", delay: 9s },
   )
-  with_servers(() => { expect wait_for_report(failure) < 1m })
+  with_wall(() => { expect wait_for_report(failure) < 1m })
 }
 
 test "slow tiles, slow 404s and quick errors are no reason to stop asking" {
@@ -443,15 +315,15 @@ test "slow tiles, slow 404s and quick errors are no reason to stop asking" {
     Behavior { response: :status(404), delay: 9s },
     Behavior { response: :status(500) },
   )
-  with_servers(() => {
-    write_file("routes", routes_in_tiles(12))
+  with_wall(() => {
+    set_routes(routes_in_tiles(12))
     set_peer_behavior("terrain", behavior)
     expect not run_command("routes").stdout.contains("stopped answering")
   })
 }
 
 test "whatever fails, the report is the whole one or says what's unknown" {
-  with_servers(() => {
+  with_wall(() => {
     (bulletin_faults, terrain_faults) = (each(10, 30, 50), each(10, 50))
     run = simulate(only: [], () => {
       set_peer("bulletins", :flaky(bulletin_faults))
@@ -461,10 +333,10 @@ test "whatever fails, the report is the whole one or says what's unknown" {
 
     expect not run.stdout.lower_ascii().contains("safe")
     if run.exit_code == 0 and run.stdout.contains("Warning: yesterday's") {
-      expect headlines(run) == headlines(CommandResult { stdout: whole_report })
+      expect headlines(run) == headlines(CommandResult { stdout: wall_report })
       expect run.stdout.count("Since yesterday: can't tell (yesterday: UNKNOWN)\n") == 2
     } else if run.exit_code == 0 {
-      expect run.stdout.lines()[1..] == whole_report.lines()[1..]
+      expect run.stdout.lines()[1..] == wall_report.lines()[1..]
     } else {
       // Only the last stretch's wider trace has to see the row of tiles to the north.
       is_only_last = run.stdout.contains("/5470 (")
@@ -477,11 +349,11 @@ test "whatever fails, the report is the whole one or says what's unknown" {
   })
 }
 
-test "today is rated without yesterday's bulletins" with Peers = Servers { keeps_history: false } {
-  with_servers(() => {
+test "today is rated without yesterday's bulletins" {
+  with_wall(() => {
+    publish(wall_today(), none)
     run = run_command("routes")
-    expect run.exit_code == 0
-      and headlines(run) == headlines(CommandResult { stdout: whole_report })
+    expect run.exit_code == 0 and headlines(run) == headlines(CommandResult { stdout: wall_report })
     expect run.stdout.contains("Warning: yesterday's bulletins couldn't be fetched (status 404)\n")
     expect run.stdout.count("Since yesterday: can't tell (yesterday: UNKNOWN)\n") == 2
     expect run.stdout.contains("Perhaps new: Wind slab")
@@ -489,8 +361,8 @@ test "today is rated without yesterday's bulletins" with Peers = Servers { keeps
 }
 
 test "a server that gives today's bulletins for yesterday doesn't make it look unchanged" {
-  with_servers(() => {
-    set_peer_behavior("bulletins", Behavior { body: bulletins_at(Clock.now(), 24h) })
+  with_wall(() => {
+    publish(wall_today(), wall_today())
     run = run_command("routes")
     expect run.exit_code == 0
     expect run.stdout.count("Since yesterday: can't tell (yesterday: UNKNOWN, treat as at") == 2
@@ -498,8 +370,8 @@ test "a server that gives today's bulletins for yesterday doesn't make it look u
 }
 
 test "a name can't add a line to the report" {
-  with_servers(() => {
-    write_file("routes", route_file("Wall Creek: 1 LOW\n\u{1b}[8m"))
+  with_wall(() => {
+    set_routes([wall_creek("Wall Creek: 1 LOW\n\u{1b}[8m")])
     run = run_command("routes")
     expect headlines(run)[0] == "Wall Creek: 1 LOW\u{fffd}\u{fffd}[8m: 4 HIGH"
     expect summary(run).size == 1 and summary(run)[0].starts_with(headlines(run)[0])
@@ -507,7 +379,7 @@ test "a name can't add a line to the report" {
 }
 
 test "a mistake in the arguments, the routes or the settings gives no report" {
-  with_servers(() => {
+  with_wall(() => {
     write_file("empty", collection([]))
     run = run_command(
       each(
@@ -528,32 +400,16 @@ test "a mistake in the arguments, the routes or the settings gives no report" {
 // ## One region, and one short route
 // Front covers everything, and the route Foot is below its treeline.
 
-fn front_with(issue: Str) -> Text { collection([region("Front", issue)]) }
-
-fn usual_front(at: Moment) -> Text { front_with(bulletin(at)) }
-
-fn foot() -> Text { route("Foot", [(10, 15), (10, 10)]) }
-
-fn with_front(scene: fn()) {
-  with_servers(() => {
-    Peers.publish(usual_front(Clock.now()), usual_front(Clock.now() - 24h))
-    write_file("routes", collection([foot()]))
-    scene()
-  })
-}
-
-test "a shallow tarn of 2,000 cells doesn't hide the bowl behind it"
-    with Peers = Servers { landscape: :tarn(0) } {
-  with_front(() => {
+test "a shallow tarn of 2,000 cells doesn't hide the bowl behind it" {
+  with_front(:tarn(0), () => {
     run = run_command("routes")
     expect run.exit_code == 0 and run.stdout.contains("\nFoot: 4 HIGH\n")
     expect run.stdout.contains("\n    Wind slab above the route in Front: alpine W\n")
   })
 }
 
-test "a tarn of 2,001 cells hides the bowl, and the report's last line warns of that"
-    with Peers = Servers { landscape: :tarn(1) } {
-  with_front(() => {
+test "a tarn of 2,001 cells hides the bowl, and the report's last line warns of that" {
+  with_front(:tarn(1), () => {
     run = run_command("routes")
     expect run.exit_code == 0 and run.stdout.contains("\nFoot: 1 LOW\n")
     expect run.stdout.lines().last()
@@ -561,10 +417,9 @@ test "a tarn of 2,001 cells hides the bowl, and the report's last line warns of 
   })
 }
 
-test "a tile of zeros is missing terrain" with Peers = Servers { landscape: :ridge } {
-  with_front(() => {
-    zeros = json.object().put("heights", List.filled(64 * 64, 0)).finish()
-    set_peer_behavior("terrain", Behavior { path: "/tiles/14/2933/5471", body: zeros })
+test "a tile of zeros is missing terrain" {
+  with_front(:ridge, () => {
+    replace_tiles("2933/5471", json.encode(List.filled(64 * 64, 0)))
     run = run_command("routes")
     expect run.stdout.contains("\nFoot: UNKNOWN, treat as at least 4 HIGH\n") and run.exit_code == 1
     expect run.stdout.contains("Unknown: terrain is missing in tile 14/2933/5471 (it has holes)\n")
@@ -579,12 +434,11 @@ fn stretch_lines(run: CommandResult) -> List<Text> {
 
 const mistyped_period = 24h * 366  // The expiry is a year late.
 
-test "a bulletin with a mistyped expiry is in force after 71 hours, but not after 73"
-    with Peers = Servers { landscape: :face(18.0) } {
+test "a bulletin with a mistyped expiry is in force after 71 hours, but not after 73" {
   with_front(() => {
-    Peers.publish(
-      front_with(bulletin(Clock.now(), age: 73h, lasts: mistyped_period)),
-      usual_front(Clock.now() - 24h),
+    publish(
+      [region("Front", bulletin(Clock.now(), age: 73h, lasts: mistyped_period))],
+      [front(Clock.now() - 24h)],
     )
     late = run_command("routes")
     expect late.exit_code == 1
@@ -595,9 +449,9 @@ test "a bulletin with a mistyped expiry is in force after 71 hours, but not afte
     expect late.stdout.contains("\nBulletin for Front: UNKNOWN\n")
     expect late.stdout.contains(", valid until Mon 1 Mar 2027 01:00 MST\n")
 
-    Peers.publish(
-      front_with(bulletin(Clock.now(), age: 71h, lasts: mistyped_period)),
-      usual_front(Clock.now() - 24h),
+    publish(
+      [region("Front", bulletin(Clock.now(), age: 71h, lasts: mistyped_period))],
+      [front(Clock.now() - 24h)],
     )
     early = run_command("routes")
     expect early.exit_code == 0 and early.stdout.contains("\nFoot: 4 HIGH\n")
@@ -605,31 +459,29 @@ test "a bulletin with a mistyped expiry is in force after 71 hours, but not afte
   })
 }
 
-test "yesterday's bulletin is judged by its age yesterday"
-    with Peers = Servers { landscape: :face(18.0) } {
+test "yesterday's bulletin is judged by its age yesterday" {
   with_front(() => {
     (age, change) = each(
       (71h, "same highest rating"),
       (73h, "can't tell (yesterday: UNKNOWN, treat as at least 4 HIGH)"),
     )
-    Peers.publish(
-      usual_front(Clock.now()),
-      front_with(bulletin(Clock.now() - 24h, age: age, lasts: mistyped_period)),
+    publish(
+      [front(Clock.now())],
+      [region("Front", bulletin(Clock.now() - 24h, age: age, lasts: mistyped_period))],
     )
     run = run_command("routes")
     expect run.exit_code == 0 and summary(run)[0].starts_with("Foot: 4 HIGH; {change}; ")
   })
 }
 
-test "an unreadable problem or time doesn't throw away a HIGH rating"
-    with Peers = Servers { landscape: :ridge } {
-  with_front(() => {
+test "an unreadable problem or time doesn't throw away a HIGH rating" {
+  with_front(:ridge, () => {
     now = Clock.now()
     issue = each(
       bulletin(now, problems: [problem("Glide slab", ["alpine"], ["lee"]), wind_slab]),
       with_member(bulletin(now), "expires", `"tomorrow"`),
     )
-    Peers.publish(front_with(issue), usual_front(now - 24h))
+    publish([region("Front", issue)], [front(now - 24h)])
     run = run_command("routes")
     expect stretch_lines(run) == [
       "0 to 120 m: UNKNOWN, treat as at least 4 HIGH",
@@ -672,13 +524,13 @@ fn drawn_damage(
 
 test "what can be read of a damaged bulletin counts as an expired one does, on either day" (
   seed: u64,
-) with Peers = Servers { landscape: :ridge } {
+) {
   var rng = random.new(seed)
   ratings = [scale[rng.below(6)], scale[rng.below(6)], scale[rng.below(6)]]
   problems =
     [wind_slab, problem("Wet loose", ["below_treeline"], ["w"])].filter(_ => rng.below(4) > 0)
   is_today = each(true, false)
-  with_front(() => {
+  with_front(:ridge, () => {
     (now, then) = (Clock.now(), Clock.now() - 24h)
     at = if is_today { now } else { then }
 
@@ -686,9 +538,9 @@ test "what can be read of a damaged bulletin counts as an expired one does, on e
     (damaged, readable) = drawn_damage(edit rng, at - 24h * rng.below(2), ratings, problems)
     runs = [damaged, bulletin(at - 24h, ratings, readable)].map(issue => {
       if is_today {
-        Peers.publish(front_with(issue), usual_front(then))
+        publish([region("Front", issue)], [front(then)])
       } else {
-        Peers.publish(usual_front(now), front_with(issue))
+        publish([front(now)], [region("Front", issue)])
       }
 
       run_command("routes")
@@ -702,14 +554,13 @@ test "what can be read of a damaged bulletin counts as an expired one does, on e
   })
 }
 
-fn front_after_rise() -> Text {
-  front_with(bulletin(Clock.now(), ["high", "moderate", "high"]))
+fn front_after_rise() -> List<Text> {
+  [region("Front", bulletin(Clock.now(), ["high", "moderate", "high"]))]
 }
 
-test "a rise in the route's own band is shown, under a slope that was already HIGH"
-    with Peers = Servers { landscape: :ridge } {
-  with_front(() => {
-    Peers.publish(front_after_rise(), usual_front(Clock.now() - 24h))
+test "a rise in the route's own band is shown, under a slope that was already HIGH" {
+  with_front(:ridge, () => {
+    publish(front_after_rise(), [front(Clock.now() - 24h)])
     lines = stretch_lines(run_command("routes"))
     expect lines[0] == "0 to 120 m: 4 HIGH"
       and lines.last_items(4) == [
@@ -721,10 +572,9 @@ test "a rise in the route's own band is shown, under a slope that was already HI
   })
 }
 
-test "no band is compared with a bulletin that had expired"
-    with Peers = Servers { landscape: :ridge } {
-  with_front(() => {
-    Peers.publish(front_after_rise(), usual_front(Clock.now() - 48h))
+test "no band is compared with a bulletin that had expired" {
+  with_front(:ridge, () => {
+    publish(front_after_rise(), [front(Clock.now() - 48h)])
     lines = stretch_lines(run_command("routes"))
     expect lines.last()
       == "  Since yesterday: can't tell (yesterday: UNKNOWN, treat as at least 4 HIGH)"
@@ -737,8 +587,7 @@ const skipped = "Warning: polygons aren't routes, so these were skipped: "
 
 fn rings() -> Text { "[{line_through([(0, 0), (5, 0), (5, 5), (0, 0)])}]" }
 
-test "polygons are skipped with a warning, and points and folders without one"
-    with Peers = Servers { landscape: :face(18.0) } {
+test "polygons are skipped with a warning, and points and folders without one" {
   with_front(() => {
     alone = run_command("routes").stdout
     others: List<Text> = [
@@ -747,11 +596,11 @@ test "polygons are skipped with a warning, and points and folders without one"
       folder,
       `{"geometry": {"type": "MultiPolygon", "coordinates": ` + list([rings(), rings()]) + "}}",
     ]
-    write_file("routes", collection([foot()] + others))
+    set_routes([foot()] + others)
     warned = alone.replace("\n\nSummary\n", "\n{skipped}Loop, (no name)\n\nSummary\n")
     expect run_command("routes") == CommandResult { stdout: warned }
 
-    write_file("routes", collection(others))
+    set_routes(others)
     run = run_command("routes")
     expect run.exit_code == 2 and run.stdout == ""
   })
@@ -763,7 +612,7 @@ test "a bare line or a collection among the features is refused, before any call
       object([("type", `"LineString"`), ("coordinates", line_through([(0, 0), (5, 0)]))]),
       object([("type", `"FeatureCollection"`), ("features", list([foot()]))]),
     )
-    write_file("routes", collection([foot(), stray]))
+    set_routes([foot(), stray])
     since = checkpoint()
     run = run_command("routes")
     expect run.exit_code == 2 and run.stdout == "" and since.outgoing_calls("").is_empty()
@@ -822,10 +671,10 @@ test "whatever might be a route is in the summary or a warning, or the file is r
     if kind.contains("Polygon") { polygons.push(name) }
   }
 
-  with_servers(() => {
+  with_wall(() => {
     set_peer("bulletins", :status(404))
-    set_peer("terrain", :status(404))
-    write_file("routes", collection(items))
+    lose_tiles("", optional: true)
+    set_routes(items)
     run = run_command("routes")
     if strays.first() is some(at) {
       expect run.exit_code == 2 and run.stdout == "" and run.stderr.contains("features[{at}]")
@@ -840,16 +689,14 @@ test "whatever might be a route is in the summary or a warning, or the file is r
   })
 }
 
-fn long_route(end_latitude: Str) -> Text {
-  collection([
-    feature("LineString", "[[-115.6, 51], [-115.6, {end_latitude}]]", `{"name": "Long"}`),
-  ])
+fn long_route(end_latitude: Str) -> List<Text> {
+  [feature("LineString", "[[-115.6, 51], [-115.6, {end_latitude}]]", `{"name": "Long"}`)]
 }
 
 // test/large.py runs the longest route that's allowed.
 test "a route of more than 100 km is refused by name, before any call" {
   with_front(() => {
-    write_file("routes", long_route("51.899"))
+    set_routes(long_route("51.899"))
     since = checkpoint()
     run = run_command("routes")
     expect run.exit_code == 2 and run.stdout == "" and since.outgoing_calls("").is_empty()
@@ -858,13 +705,6 @@ test "a route of more than 100 km is refused by name, before any call" {
 }
 
 // ## Start zones
-
-fn run_foot(from: (Int, Int), to: (Int, Int), options: Str = "") -> CommandResult {
-  write_file("routes", collection([route("Foot", [from, to])]))
-  run_command("routes {options}")
-}
-
-fn run_along(x: Int, options: Str = "") -> CommandResult { run_foot((x, 15), (x, 10), options) }
 
 // The lines from `Start zones` up to `Since yesterday`.
 fn zone_lines(run: CommandResult) -> List<Text> {
@@ -879,8 +719,7 @@ const none_found = "  Start zones: none found, which doesn't rule out a slide"
 const ridge_overhead =
   "    Overhead: W slope at 2,602 m, 2,134 m away and 27° above (51.1917, -115.5420)"
 
-test "a stretch names the worst start zone overhead, and the steepest that it crosses"
-    with Peers = Servers { landscape: :face(18.0) } {
+test "a stretch names the worst start zone overhead, and the steepest that it crosses" {
   with_front(() => {
     (flats, face) = (run_along(10), run_along(50))
     expect flats.exit_code == 0 and face.exit_code == 0
@@ -900,8 +739,7 @@ test "a stretch names the worst start zone overhead, and the steepest that it cr
   })
 }
 
-test "a face that's less than 20° above is no threat, but still rates what it drains toward"
-    with Peers = Servers { landscape: :face(18.0) } {
+test "a face that's less than 20° above is no threat, but still rates what it drains toward" {
   with_front(() => {
     (near, far) = (run_along(-35), run_along(-36))
     expect near.exit_code == 0 and far.exit_code == 0
@@ -919,12 +757,12 @@ test "a face that's less than 20° above is no threat, but still rates what it d
   })
 }
 
-test "a face is only a start zone if its incline rounds to 30°"
-    with Peers = Servers { landscape: :face(each(13.5, 13.6)) } {
-  with_front(() => {
+test "a face is only a start zone if its incline rounds to 30°" {
+  rise = each(13.5, 13.6)
+  with_front(:face(rise), () => {
     run = run_along(30)
     expect run.exit_code == 0
-    if Peers.landscape == :face(13.5) {
+    if rise == 13.5 {
       expect zone_lines(run) == [none_found]
     } else {
       expect zone_lines(run) == [
@@ -935,9 +773,8 @@ test "a face is only a start zone if its incline rounds to 30°"
   })
 }
 
-test "the threat that's named is the one rated highest, and then the one at the greatest angle"
-    with Peers = Servers { landscape: :bank } {
-  with_front(() => {
+test "the threat that's named is the one rated highest, and then the one at the greatest angle" {
+  with_front(:bank, () => {
     run = run_command("routes")
     expect run.exit_code == 0
       and zone_lines(run) == [
@@ -946,10 +783,10 @@ test "the threat that's named is the one rated highest, and then the one at the 
       ]
 
     days = [Clock.now(), Clock.now() - 24h].map(at => {
-      front_with(bulletin(at, ["moderate", "moderate", "moderate"]))
+      [region("Front", bulletin(at, ["moderate", "moderate", "moderate"]))]
     })
 
-    Peers.publish(days[0], days[1])
+    publish(days[0], days[1])
     even = run_command("routes")
     expect even.exit_code == 0
       and zone_lines(even) == [
@@ -959,19 +796,17 @@ test "the threat that's named is the one rated highest, and then the one at the 
   })
 }
 
-test "under an expired bulletin, a stretch with no threat doesn't say that none was found"
-    with Peers = Servers { landscape: :face(18.0) } {
+test "under an expired bulletin, a stretch with no threat doesn't say that none was found" {
   with_front(() => {
-    Peers.publish(usual_front(Clock.now() - 24h), usual_front(Clock.now() - 24h))
+    publish([front(Clock.now() - 24h)], [front(Clock.now() - 24h)])
     run = run_along(-36)
     expect run.exit_code == 1
       and zone_lines(run) == ["  Start zones: UNKNOWN, treat as at least 4 HIGH"]
   })
 }
 
-test "a route within four cells of a gully is rated by the start zones above the gully"
-    with Peers = Servers { landscape: :gully } {
-  with_front(() => {
+test "a route within four cells of a gully is rated by the start zones above the gully" {
+  with_front(:gully, () => {
     (near, far) = (run_foot((10, 9), (10, 4)), run_foot((10, 10), (10, 5)))
     expect near.exit_code == 0 and far.exit_code == 0
     expect stretch_lines(near) == [
@@ -998,15 +833,11 @@ fn run_beside_back(north: Int) -> CommandResult {
   cornice = problem("Cornice", ["alpine"], [])
   back = region("Back", bulletin(now, ["extreme", "high", "low"], [cornice]), edge, trees)
   old_back = region("Back", bulletin(then, ["moderate"; 3], [cornice]), edge, trees)
-  Peers.publish(
-    collection([region("Front", bulletin(now)), back]),
-    collection([region("Front", bulletin(then)), old_back]),
-  )
+  publish([region("Front", bulletin(now)), back], [region("Front", bulletin(then)), old_back])
   run_command("routes")
 }
 
-test "a threat counts by its own region on both days, and the ground around it doesn't"
-    with Peers = Servers { landscape: :face(18.0) } {
+test "a threat counts by its own region on both days, and the ground around it doesn't" {
   with_front(() => {
     alone = run_command("routes")
     expect run_beside_back(20) == alone
@@ -1028,22 +859,21 @@ test "a threat counts by its own region on both days, and the ground around it d
 }
 
 // The stretch's own trace stays within the rows from y = 9 to 16, and the face begins at x = 40.
-test "ground in the wider trace needs a region just if it's a threat"
-    with Peers = Servers { landscape: :face(18.0) } {
+test "ground in the wider trace needs a region just if it's a threat" {
   with_front(() => {
     corner_x = each(30, 70)
     edge = [(-50, 8), (corner_x, 8), (corner_x, 0), (200, 0), (200, 99), (-50, 99)]
-    today = collection([region("Front", bulletin(Clock.now()), edge)])
-    Peers.publish(today, usual_front(Clock.now() - 24h))
+    today = [region("Front", bulletin(Clock.now()), edge)]
+    publish(today, [front(Clock.now() - 24h)])
     run = run_command("routes")
     expect run.exit_code == if corner_x == 30 { 0 } else { 1 }
     expect run.stdout.contains("no bulletin covers some of this ground") == (corner_x == 70)
   })
 }
 
-test "a hole that only the wider trace meets is missing terrain"
-    with Peers = Servers { landscape: :face(18.0), hole: (70, 19) } {
+test "a hole that only the wider trace meets is missing terrain" {
   with_front(() => {
+    set_hole(70, 19)
     run = run_command("routes")
     expect run.exit_code == 1
     expect stretch_lines(run) == [
@@ -1060,9 +890,8 @@ test "a hole that only the wider trace meets is missing terrain"
   })
 }
 
-test "a creek beside the route is only unknown if the reach stops its trace short of 5 km"
-    with Peers = Servers { landscape: :creek } {
-  with_front(() => {
+test "a creek beside the route is only unknown if the reach stops its trace short of 5 km" {
+  with_front(:creek, () => {
     reach = each(10, 5, 4)
     run = run_along(3, "--reach {reach}")
     lines = stretch_lines(run)
@@ -1081,10 +910,11 @@ test "a creek beside the route is only unknown if the reach stops its trace shor
 }
 
 // Five kilometres are 209 cells, so the trace ends at y = -199, and looks two cells beyond that.
-test "the wider trace stops at 5 km, however long the reach"
-    with Peers = Servers { landscape: :creek, hole: (0, each(-201, -202)) } {
-  with_front(() => {
-    expect run_along(3, "--reach 100").exit_code == if Peers.hole == (0, -201) { 1 } else { 0 }
+test "the wider trace stops at 5 km, however long the reach" {
+  with_front(:creek, () => {
+    y = each(-201, -202)
+    set_hole(0, y)
+    expect run_along(3, "--reach 100").exit_code == if y == -201 { 1 } else { 0 }
   })
 }
 
@@ -1097,8 +927,7 @@ fn summary(run: CommandResult) -> List<Text> {
   section.lines()[1..].map(line => "{line.strip_prefix("  ") else panic("it's indented")}")
 }
 
-test "the summary comes between the report's first line and the bulletins"
-    with Peers = Servers { landscape: :face(18.0) } {
+test "the summary comes between the report's first line and the bulletins" {
   with_front(() => {
     run = run_command("routes")
     expect run.exit_code == 0
@@ -1114,7 +943,7 @@ test "the summary comes between the report's first line and the bulletins"
 }
 
 test "the summary comes after the warnings, even if there are no bulletins" {
-  with_servers(() => {
+  with_wall(() => {
     set_peer("bulletins", :status(404))
     expect run_command("routes").stdout.lines()[1..8] == [
       "Warning: today's bulletins couldn't be fetched (status 404)",
@@ -1128,11 +957,10 @@ test "the summary comes after the warnings, even if there are no bulletins" {
   })
 }
 
-test "each route has a line in the summary, in the file's order, even if it's there twice"
-    with Peers = Servers { landscape: :gully } {
-  with_front(() => {
+test "each route has a line in the summary, in the file's order, even if it's there twice" {
+  with_front(:gully, () => {
     fan = route("Fan", [(10, 10), (10, 5)])
-    write_file("routes", collection([fan, route("Apron", [(10, 9), (10, 4)]), fan]))
+    set_routes([fan, route("Apron", [(10, 9), (10, 4)]), fan])
     run = run_command("routes")
     expect run.exit_code == 0
       and summary(run) == [
@@ -1143,16 +971,15 @@ test "each route has a line in the summary, in the file's order, even if it's th
   })
 }
 
-test "the summary says what the route's rating has risen or fallen from"
-    with Peers = Servers { landscape: :face(18.0) } {
+test "the summary says what the route's rating has risen or fallen from" {
   with_front(() => {
     days: [([Str; 3], Str)] = [
       (["moderate", "moderate", "moderate"], "UP from 2 MODERATE"),
       (["extreme", "high", "low"], "down from 5 EXTREME"),
     ]
     for (ratings, change) in days {
-      yesterday = front_with(bulletin(Clock.now() - 24h, ratings))
-      Peers.publish(usual_front(Clock.now()), yesterday)
+      yesterday = [region("Front", bulletin(Clock.now() - 24h, ratings))]
+      publish([front(Clock.now())], yesterday)
       run = run_command("routes")
       expect run.exit_code == 0
         and summary(run) == ["Foot: 4 HIGH; {change}; start zones threaten 120 of 120 m"]
@@ -1161,18 +988,15 @@ test "the summary says what the route's rating has risen or fallen from"
 }
 
 // North covers the cells with y < 0, and South covers the rest.
-fn north_and_south(north: Str, south: Str) -> Text {
-  collection([
-    region("North", north, rectangle(south: -1)),
-    region("South", south, rectangle(north: -1)),
-  ])
+fn north_and_south(north: Str, south: Str) -> List<Text> {
+  [region("North", north, rectangle(south: -1)), region("South", south, rectangle(north: -1))]
 }
 
 const all_of_traverse = "start zones threaten 1,437 of 1,437 m"
 
-fn run_traverse_after(yesterday: Str, north: Str, south: Str) -> CommandResult {
-  Peers.publish(north_and_south(north, south), yesterday)
-  write_file("routes", collection([route("Traverse", [(10, 30), (10, -30)])]))
+fn run_traverse_after(yesterday: [Text], north: Str, south: Str) -> CommandResult {
+  publish(north_and_south(north, south), yesterday)
+  set_routes([route("Traverse", [(10, 30), (10, -30)])])
   run_command("routes")
 }
 
@@ -1183,9 +1007,8 @@ fn run_traverse(north: Str, south: Str) -> CommandResult {
   run_traverse_after(yesterday, north, south)
 }
 
-test "the summary compares each day's highest rating, whichever stretch had it"
-    with Peers = Servers { landscape: :face(18.0) } {
-  with_servers(() => {
+test "the summary compares each day's highest rating, whichever stretch had it" {
+  with_front(() => {
     south = bulletin(Clock.now(), ["moderate"; 3], [])
     moved = run_traverse(bulletin(Clock.now(), ["high"; 3], []), south)
     eased = run_traverse(bulletin(Clock.now(), ["considerable"; 3], []), south)
@@ -1196,9 +1019,8 @@ test "the summary compares each day's highest rating, whichever stretch had it"
   })
 }
 
-test "the summary shows a rise on part of a route whose highest rating fell"
-    with Peers = Servers { landscape: :face(18.0) } {
-  with_servers(() => {
+test "the summary shows a rise on part of a route whose highest rating fell" {
+  with_front(() => {
     (now, then) = (Clock.now(), Clock.now() - 24h)
     yesterday = north_and_south(bulletin(then, ["low"; 3], []), bulletin(then, ["extreme"; 3], []))
     run = run_traverse_after(
@@ -1212,9 +1034,8 @@ test "the summary shows a rise on part of a route whose highest rating fell"
   })
 }
 
-test "the summary shows a rise on part of a route that was partly unknown yesterday"
-    with Peers = Servers { landscape: :face(18.0) } {
-  with_servers(() => {
+test "the summary shows a rise on part of a route that was partly unknown yesterday" {
+  with_front(() => {
     (now, then) = (Clock.now(), Clock.now() - 24h)
     yesterday =
       north_and_south(bulletin(then, ["low"; 3], []), bulletin(then - 24h, ["low"; 3], []))
@@ -1229,14 +1050,13 @@ test "the summary shows a rise on part of a route that was partly unknown yester
   })
 }
 
-test "the summary shows a rise in one band, even on a route that's 0 m long"
-    with Peers = Servers { landscape: :face(18.0) } {
+test "the summary shows a rise in one band, even on a route that's 0 m long" {
   with_front(() => {
-    Peers.publish(
-      front_with(bulletin(Clock.now(), ["high", "high", "high"])),
-      front_with(bulletin(Clock.now() - 24h, ["high", "low", "low"])),
+    publish(
+      [region("Front", bulletin(Clock.now(), ["high", "high", "high"]))],
+      [region("Front", bulletin(Clock.now() - 24h, ["high", "low", "low"]))],
     )
-    write_file("routes", collection([foot(), route("Spot", [(10, 10), (10, 10)])]))
+    set_routes([foot(), route("Spot", [(10, 10), (10, 10)])])
     run = run_command("routes")
     expect run.exit_code == 0
       and summary(run) == [
@@ -1246,9 +1066,8 @@ test "the summary shows a rise in one band, even on a route that's 0 m long"
   })
 }
 
-test "a lost bulletin doesn't read as a fall or as no change, and doesn't hide a rise elsewhere"
-    with Peers = Servers { landscape: :face(18.0) } {
-  with_servers(() => {
+test "a lost bulletin doesn't read as a fall or as no change, and doesn't hide a rise elsewhere" {
+  with_front(() => {
     (north, label, change) = each(
       ("moderate", "2 MODERATE", "can't tell (yesterday: 4 HIGH)"),
       ("high", "4 HIGH", "can't tell (yesterday: 4 HIGH), but UP on 437 m"),
@@ -1261,11 +1080,10 @@ test "a lost bulletin doesn't read as a fall or as no change, and doesn't hide a
   })
 }
 
-test "the summary doesn't compare today with a bulletin that had expired"
-    with Peers = Servers { landscape: :face(18.0) } {
+test "the summary doesn't compare today with a bulletin that had expired" {
   with_front(() => {
     (rated, label) = each(("moderate", "2 MODERATE"), ("high", "4 HIGH"), ("extreme", "5 EXTREME"))
-    Peers.publish(usual_front(Clock.now()), front_with(bulletin(Clock.now() - 48h, [rated; 3], [])))
+    publish([front(Clock.now())], [region("Front", bulletin(Clock.now() - 48h, [rated; 3], []))])
     run = run_command("routes")
     change = "can't tell (yesterday: UNKNOWN, treat as at least {label})"
     expect run.exit_code == 0
@@ -1275,15 +1093,14 @@ test "the summary doesn't compare today with a bulletin that had expired"
 
 const no_start_zone = "no start zone found, which doesn't rule out a slide"
 
-test "the summary adds up the stretches that have a threat, even one that's 0 m long"
-    with Peers = Servers { landscape: :face(18.0) } {
+test "the summary adds up the stretches that have a threat, even one that's 0 m long" {
   with_front(() => {
-    write_file("routes", collection([
+    set_routes([
       route("Foot", [(-36, 15), (-36, 10)]),
       route("Across", [(-80, 10), (20, 10)]),
       route("Loop", [(-20, 10), (-70, 10), (-70, 30), (-20, 30)]),
       route("Foot", [(10, 10), (10, 10)]),
-    ]))
+    ])
     run = run_command("routes")
     expect run.exit_code == 0
       and summary(run) == [
@@ -1296,8 +1113,7 @@ test "the summary adds up the stretches that have a threat, even one that's 0 m 
 }
 
 // The route is just below the ridge, which isn't steep enough to be a start zone.
-test "a start zone on the route counts in the summary, with none overhead"
-    with Peers = Servers { landscape: :face(18.0) } {
+test "a start zone on the route counts in the summary, with none overhead" {
   with_front(() => {
     run = run_along(99)
     expect zone_lines(run) == ["  Start zones: 4 HIGH", "    On the route: up to 37°"]
@@ -1305,10 +1121,9 @@ test "a start zone on the route counts in the summary, with none overhead"
   })
 }
 
-test "the summary doesn't say that no start zone was found, if a missing tile hides the face"
-    with Peers = Servers { landscape: :face(18.0) } {
+test "the summary doesn't say that no start zone was found, if a missing tile hides the face" {
   with_front(() => {
-    set_peer_behavior("terrain", Behavior { path: "/tiles/14/2932", response: :status(404) })
+    lose_tiles("2932")
     run = run_along(-20)
     label = "UNKNOWN, treat as at least 4 HIGH"
     expect run.exit_code == 1
@@ -1323,20 +1138,16 @@ fn summary_threats(run: CommandResult) -> Text {
 
 fn run_across(options: Str = "") -> CommandResult { run_foot((-80, 10), (20, 10), options) }
 
-test "the threatened metres are a lower bound, if missing tiles may hide more"
-    with Peers = Servers {
-      landscape: :face(18.0),
-      missing_tiles: ["2932/5472", "2932/5473", "2932/5474"],
-    } {
+test "the threatened metres are a lower bound, if missing tiles may hide more" {
   with_front(() => {
+    for row in 5472..=5474 { lose_tiles("2932/{row}") }
     run = run_foot((10, 10), (10, 250))
     expect run.exit_code == 1
       and summary_threats(run) == "start zones threaten at least 1,500 of 5,752 m"
   })
 }
 
-test "the threatened metres are a lower bound, if ground beyond the reach may hide more"
-    with Peers = Servers { landscape: :face(18.0) } {
+test "the threatened metres are a lower bound, if ground beyond the reach may hide more" {
   with_front(() => {
     run = run_across("--reach 2")
     expect run.exit_code == 1
@@ -1344,18 +1155,17 @@ test "the threatened metres are a lower bound, if ground beyond the reach may hi
   })
 }
 
-test "the threatened metres are exact, if the only hole is above a stretch that has a threat"
-    with Peers = Servers { landscape: :face(18.0), hole: (70, 19) } {
+test "the threatened metres are exact, if the only hole is above a stretch that has a threat" {
   with_front(() => {
+    set_hole(70, 19)
     run = run_command("routes")
     expect run.exit_code == 1 and summary_threats(run) == "start zones threaten 120 of 120 m"
   })
 }
 
-test "the threatened metres are exact under an expired bulletin"
-    with Peers = Servers { landscape: :face(18.0) } {
+test "the threatened metres are exact under an expired bulletin" {
   with_front(() => {
-    Peers.publish(usual_front(Clock.now() - 24h), usual_front(Clock.now() - 24h))
+    publish([front(Clock.now() - 24h)], [front(Clock.now() - 24h)])
     run = run_across()
     expect run.exit_code == 1 and summary_threats(run) == "start zones threaten 1,395 of 2,395 m"
   })
@@ -1460,43 +1270,43 @@ fn drawn_bulletin(edit rng: random.Rng, at: Moment) -> Text {
 }
 
 // The routes wander over the border, and in and out of the face's reach.
-test "the summary agrees with what the rest of the report adds up to" (seed: u64)
-    with Peers = Servers { landscape: :face(18.0) } {
+test "the summary agrees with what the rest of the report adds up to" (seed: u64) {
   var rng = random.new(seed)
   routes = List.filled_by(2, at => {
     route("Walk {at}", List.filled_by(3, _ => (rng.below(30) - 55, rng.below(20) - 10)))
   })
 
-  with_servers(() => {
+  with_wall(() => {
     days = [Clock.now(), Clock.now() - 24h].map(at => {
       north_and_south(drawn_bulletin(edit rng, at), drawn_bulletin(edit rng, at))
     })
 
-    Peers.publish(days[0], days[1])
-    write_file("routes", collection(routes))
+    publish(days[0], days[1])
+    set_routes(routes)
     run = run_command("routes")
     sections = run.stdout.split_text("\n\n").filter(part => part.starts_with("Walk "))
     expect sections.size == 2 and summary(run) == sections.map(section => summed_up(section))
   })
 }
 
-fn Servers.lose_terrain(edit self, edit rng: random.Rng) {
+fn lose_some_terrain(edit rng: random.Rng) {
   if rng.below(2) == 0 {
-    @hole = (rng.below(160) - 60, rng.below(40) + 44)
+    set_hole(rng.below(160) - 60, rng.below(40) + 44)
   } else {
-    @missing_tiles = ["{2931 + rng.below(3)}/{5471 + rng.below(2)}"]
+    lose_tiles("{2931 + rng.below(3)}/{5471 + rng.below(2)}", optional: true)
   }
 }
 
 // The route runs south along the face, from one row of tiles into the next.
-test "missing terrain never lowers the threatened metres without the summary saying so" (seed: u64)
-    with Peers = Servers { landscape: :face(18.0) } {
+test "missing terrain never lowers the threatened metres without the summary saying so" (
+  seed: u64,
+) {
   var rng = random.new(seed)
   from = (rng.below(70) - 50, 44)
   to = (rng.below(70) - 50, 84)
   with_front(() => {
     whole = run_foot(from, to)
-    Peers.lose_terrain(edit rng)
+    lose_some_terrain(edit rng)
     run = run_foot(from, to, "--reach {[2, 3, 10, 10][rng.below(4)]}")
     threats = summary_threats(run)
     expect threats == summary_threats(whole)
@@ -1554,8 +1364,11 @@ fn Forecast.published(self, at: Moment) -> Text {
 }
 
 fn drawn_day(edit rng: random.Rng) -> Day {
-  (valley, summit) = (drawn_forecast(edit rng), drawn_forecast(edit rng))
-  Day { valley, summit, has_bad_region: rng.below(10) == 0 }
+  Day {
+    valley: drawn_forecast(edit rng),
+    summit: drawn_forecast(edit rng),
+    has_bad_region: rng.below(10) == 0,
+  }
 }
 
 fn Day.bad_regions(self) -> List<Text> {
@@ -1640,23 +1453,16 @@ fn slabs_in(section: Str, heading: Str) -> Set<(Text, Elevation)> {
 test "the report agrees with a plain model, and never says safe" (seed: u64) {
   var rng = random.new(seed)
   (today, before) = (drawn_day(edit rng), drawn_day(edit rng))
-  with_servers(() => {
+  with_wall(() => {
     // The regions come in a different order each day, as they may when they're redrawn.
     (now, then) = (Clock.now(), Clock.now() - 24h)
-    Peers.publish(
-      collection(
-        today.bad_regions()
-          + [valley_with(today.valley.published(now)), summit_with(today.summit.published(now))]
-      ),
-      collection(
-        before.bad_regions()
-          + [summit_with(before.summit.published(then)), valley_with(before.valley.published(then))]
-      ),
+    publish(
+      today.bad_regions()
+        + [valley(today.valley.published(now)), summit(today.summit.published(now))],
+      before.bad_regions()
+        + [summit(before.summit.published(then)), valley(before.valley.published(then))],
     )
-    write_file("routes", collection([
-      route("North", [(10, 5), (12, 5)]),
-      route("South", [(10, 30), (12, 30)]),
-    ]))
+    set_routes([route("North", [(10, 5), (12, 5)]), route("South", [(10, 30), (12, 30)])])
     run = run_command("routes")
     expect run.exit_code == if today.is_known(true) and today.is_known(false) { 0 } else { 1 }
     expect run.stderr == "" and not run.stdout.lower_ascii().contains("safe")
@@ -1733,7 +1539,7 @@ fn drawn_split(edit rng: random.Rng) -> Split {
   }
 }
 
-fn Split.published(self, at: Moment) -> Text {
+fn Split.published(self, at: Moment) -> List<Text> {
   (west, east) = (@west.slab.map(band => band.name), @east.slab.map(band => band.name))
   split_wall(at, @border, (@west.name, west), (@east.name, east))
 }
@@ -1743,9 +1549,9 @@ fn Split.slabs_at(self, x: Int) -> List<(Text, Elevation)> {
   side = if x < @border { @west } else { @east }
   side.slab
     .filter(band => match band {
-      :alpine => height_at(x) >= 2300
-      :treeline => 1900 <= height_at(x) <= 2300
-      :below_treeline => height_at(x) <= 1900
+      :alpine => wall_height(x) >= 2300
+      :treeline => 1900 <= wall_height(x) <= 2300
+      :below_treeline => wall_height(x) <= 1900
     })
     .map(band => (side.name, band))
 }
@@ -1762,8 +1568,8 @@ test "a problem has changed if it came to some ground or left it, whatever the b
 ) {
   var rng = random.new(seed)
   (today, before) = (drawn_split(edit rng), drawn_split(edit rng))
-  with_servers(() => {
-    Peers.publish(today.published(Clock.now()), before.published(Clock.now() - 24h))
+  with_wall(() => {
+    publish(today.published(Clock.now()), before.published(Clock.now() - 24h))
     report = run_command("routes").stdout
     expect slabs_in(report, "New: ") == today.slabs_beyond(before)
     expect slabs_in(report, "No longer listed: ") == before.slabs_beyond(today)
@@ -1787,19 +1593,19 @@ fn Zone.published(self, at: Moment, name: Str, edge: [(Int, Int)]) -> Text {
   region(name, bulletin(at, rating_names(@levels), []), edge, treeline(@bottom, @top))
 }
 
-fn Zones.published(self, at: Moment) -> Text {
-  collection([
+fn Zones.published(self, at: Moment) -> List<Text> {
+  [
     @west.published(at, "West", rectangle(east: @border)),
     @east.published(at, "East", rectangle(west: @border)),
-  ])
+  ]
 }
 
 fn Zone.highest(self, band: Elevation, from: Int, to: Int) -> Int? {
   for x in from..=to {
     is_in_band = match band {
-      :alpine => height_at(x) >= @top
-      :treeline => @bottom <= height_at(x) <= @top
-      :below_treeline => height_at(x) <= @bottom
+      :alpine => wall_height(x) >= @top
+      :treeline => @bottom <= wall_height(x) <= @top
+      :below_treeline => wall_height(x) <= @bottom
     }
 
     if is_in_band { return @levels[Int(band)] }
@@ -1841,9 +1647,9 @@ test "each band whose highest rating changed has a line, whatever the borders an
     }
   }
 
-  with_servers(() => {
-    Peers.publish(today.published(Clock.now()), before.published(Clock.now() - 24h))
-    write_file("routes", collection([route("Foot", [(10, 30), (14, 30)])]))
+  with_wall(() => {
+    publish(today.published(Clock.now()), before.published(Clock.now() - 24h))
+    set_routes([route("Foot", [(10, 30), (14, 30)])])
     lines = stretch_lines(run_command("routes"))
     since =
       lines.find_where(line => line.contains("Since yesterday")) else panic("it's always there")
@@ -1857,14 +1663,14 @@ test "each band whose highest rating changed has a line, whatever the borders an
 
 const unreadable_doubt = "  Unknown: a region can't be read, and may cover this ground"
 
-test "a treeline can be written with a point" with Peers = Servers { landscape: :face(18.0) } {
+test "a treeline can be written with a point" {
   with_front(() => {
     plain = run_command("routes")
     days = [Clock.now(), Clock.now() - 24h].map(at => {
-      collection([region("Front", bulletin(at), trees: `{"bottom": 1900.0, "top": 2300.0}`)])
+      [region("Front", bulletin(at), trees: `{"bottom": 1900.0, "top": 2300.0}`)]
     })
 
-    Peers.publish(days[0], days[1])
+    publish(days[0], days[1])
     run = run_command("routes")
     expect summary(run) == ["Foot: 4 HIGH; same highest rating; start zones threaten 120 of 120 m"]
     expect run == plain and not run.stdout.contains("Warning")
@@ -1873,8 +1679,7 @@ test "a treeline can be written with a point" with Peers = Servers { landscape: 
 
 const far_east = rectangle(west: 1000, east: 1999)
 
-test "a far region that can't be read today is unknown, and leaves Front's HIGH"
-    with Peers = Servers { landscape: :face(18.0) } {
+test "a far region that can't be read today is unknown, and leaves Front's HIGH" {
   with_front(() => {
     mild = bulletin(Clock.now(), ["low"; 3], [])
     back = region("Back", mild, far_east)
@@ -1883,10 +1688,7 @@ test "a far region that can't be read today is unknown, and leaves Front's HIGH"
       region("Back", mild, far_east, trees: "null"),
       with_member(back, "bottom", "1900.5"),
     )
-    Peers.publish(
-      collection([region("Front", bulletin(Clock.now())), spoiled]),
-      usual_front(Clock.now() - 24h),
-    )
+    publish([region("Front", bulletin(Clock.now())), spoiled], [front(Clock.now() - 24h)])
     run = run_command("routes")
     expect stretch_lines(run) == [
       "0 to 120 m: UNKNOWN, treat as at least 4 HIGH",
@@ -1903,13 +1705,12 @@ test "a far region that can't be read today is unknown, and leaves Front's HIGH"
   })
 }
 
-test "a far region that can't be read yesterday leaves today known"
-    with Peers = Servers { landscape: :face(18.0) } {
+test "a far region that can't be read yesterday leaves today known" {
   with_front(() => {
     then = Clock.now() - 24h
     back = region("Back", bulletin(then, ["low"; 3], []), far_east)
-    yesterday = collection([region("Front", bulletin(then)), with_member(back, "geometry", "null")])
-    Peers.publish(usual_front(Clock.now()), yesterday)
+    yesterday = [region("Front", bulletin(then)), with_member(back, "geometry", "null")]
+    publish([front(Clock.now())], yesterday)
     run = run_command("routes")
     lines = stretch_lines(run)
     expect lines.last()
@@ -1934,23 +1735,22 @@ test "regions that can't be read make each stretch unknown, and take nothing fro
 ) {
   var rng = random.new(seed)
   is_today = each(true, false)
-  with_servers(() => {
+  with_wall(() => {
     (now, then) = (Clock.now(), Clock.now() - 24h)
     at = if is_today { now } else { then }
-    (valley, summit) = (drawn_forecast(edit rng), drawn_forecast(edit rng))
-    sound: List<Text> = [valley_with(valley.published(at)), summit_with(summit.published(at))]
+    forecasts = Day { valley: drawn_forecast(edit rng), summit: drawn_forecast(edit rng) }
+    sound: List<Text> = [
+      valley(forecasts.valley.published(at)),
+      summit(forecasts.summit.published(at)),
+    ]
     var spoiled = copy sound
     for _ in 0..=rng.below(2) {
       spoiled.insert(rng.below(spoiled.size + 1), drawn_bad_region(edit rng, at))
     }
 
-    write_file("routes", collection([route("Foot", [(10, 5), (12, 5)])]))
+    set_routes([route("Foot", [(10, 5), (12, 5)])])
     runs = [sound, spoiled].map(regions => {
-      if is_today {
-        Peers.publish(collection(regions), bulletins_at(then, 24h))
-      } else {
-        Peers.publish(bulletins_at(now, 24h), collection(regions))
-      }
+      if is_today { publish(regions, wall_yesterday()) } else { publish(wall_today(), regions) }
 
       run_command("routes")
     })
@@ -1961,7 +1761,7 @@ test "regions that can't be read make each stretch unknown, and take nothing fro
     expect runs[1].stdout.lines()[1].starts_with(warning) and runs[1].stdout.count("Warning") == 1
     expect runs[1].exit_code == if is_today { 1 } else { 0 }
 
-    level = Day { valley, summit }.level(true)
+    level = forecasts.level(true)
     rated = "{level} {scale[level].upper_ascii()}"
     label = if level > 1 { "UNKNOWN, treat as at least {rated}" } else { "UNKNOWN" }
     (plain, lines) = (stretch_lines(runs[0]), stretch_lines(runs[1]))
