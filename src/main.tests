@@ -8,6 +8,10 @@ import ./scenes/geojson {
   bulletin, collection, feature, line_through, list, object, problem, rectangle, region, route,
   scale, treeline, wind_slab, with_member,
 }
+import ./scenes/reading {
+  change_lines, headlines, no_start_zone, sections, stretch_lines, summary, summary_threats,
+  zone_lines,
+}
 import ./scenes/servers { Servers, lose_tiles, publish, replace_tiles, set_hole, wall_height }
 import ./scenes/stages {
   foot, front, run_along, run_foot, set_routes, summit, valley, wall_creek, wall_report, wall_today,
@@ -15,13 +19,6 @@ import ./scenes/stages {
 }
 
 with scenarios, Peers = Servers()
-
-// The lines that rate the route and its stretches.
-fn headlines(run: CommandResult) -> List<Text> {
-  run.stdout.lines()
-    .filter(line => line.starts_with("Wall Creek") or line.contains(" m: "))
-    .map(line => "{line.trim()}")
-}
 
 // ## Tests
 
@@ -426,12 +423,6 @@ test "a tile of zeros is missing terrain" {
   })
 }
 
-// The lines about Foot's one stretch.
-fn stretch_lines(run: CommandResult) -> List<Text> {
-  section = run.stdout.split_text("\n\n").first_where(part => part.starts_with("Foot: ")) else ""
-  section.lines().filter_map(line => line.strip_prefix("  ").map(rest => "{rest}"))
-}
-
 const mistyped_period = 24h * 366  // The expiry is a year late.
 
 test "a bulletin with a mistyped expiry is in force after 71 hours, but not after 73" {
@@ -706,14 +697,6 @@ test "a route of more than 100 km is refused by name, before any call" {
 
 // ## Start zones
 
-// The lines from `Start zones` up to `Since yesterday`.
-fn zone_lines(run: CommandResult) -> List<Text> {
-  lines = stretch_lines(run)
-  first = lines.find_where(line => line.contains("Start zones")) else panic("it's always there")
-  since = lines.find_where(line => line.contains("Since yesterday")) else panic("it's always there")
-  copy lines[first..since]
-}
-
 const none_found = "  Start zones: none found, which doesn't rule out a slide"
 
 const ridge_overhead =
@@ -920,13 +903,6 @@ test "the wider trace stops at 5 km, however long the reach" {
 
 // ## The summary
 
-// The lines under `Summary`.
-fn summary(run: CommandResult) -> List<Text> {
-  section = run.stdout.split_text("\n\n").get(1) else ""
-  expect section.starts_with("Summary\n")
-  section.lines()[1..].map(line => "{line.strip_prefix("  ") else panic("it's indented")}")
-}
-
 test "the summary comes between the report's first line and the bulletins" {
   with_front(() => {
     run = run_command("routes")
@@ -1091,8 +1067,6 @@ test "the summary doesn't compare today with a bulletin that had expired" {
   })
 }
 
-const no_start_zone = "no start zone found, which doesn't rule out a slide"
-
 test "the summary adds up the stretches that have a threat, even one that's 0 m long" {
   with_front(() => {
     set_routes([
@@ -1129,11 +1103,6 @@ test "the summary doesn't say that no start zone was found, if a missing tile hi
     expect run.exit_code == 1
       and summary(run) == ["Foot: {label}; can't tell (yesterday: {label}); start zones UNKNOWN"]
   })
-}
-
-// The last part of the first route's line.
-fn summary_threats(run: CommandResult) -> Text {
-  "{summary(run)[0].split_text("; ").last() else panic("it has three parts")}"
 }
 
 fn run_across(options: Str = "") -> CommandResult { run_foot((-80, 10), (20, 10), options) }
@@ -1284,8 +1253,8 @@ test "the summary agrees with what the rest of the report adds up to" (seed: u64
     publish(days[0], days[1])
     set_routes(routes)
     run = run_command("routes")
-    sections = run.stdout.split_text("\n\n").filter(part => part.starts_with("Walk "))
-    expect sections.size == 2 and summary(run) == sections.map(section => summed_up(section))
+    walks = sections(run, "Walk ")
+    expect walks.size == 2 and summary(run) == walks.map(section => summed_up(section))
   })
 }
 
@@ -1312,8 +1281,8 @@ test "missing terrain never lowers the threatened metres without the summary say
     expect threats == summary_threats(whole)
       or threats == "start zones UNKNOWN"
       or threats.starts_with("start zones threaten at least ")
-    sections = run.stdout.split_text("\n\n").filter(part => part.starts_with("Foot: "))
-    expect whole.exit_code == 0 and summary(run) == sections.map(section => summed_up(section))
+    expect whole.exit_code == 0
+    expect summary(run) == sections(run, "Foot: ").map(section => summed_up(section))
   })
 }
 
@@ -1468,7 +1437,7 @@ test "the report agrees with a plain model, and never says safe" (seed: u64) {
     expect run.stderr == "" and not run.stdout.lower_ascii().contains("safe")
 
     for (name, is_north) in [("North", true), ("South", false)] {
-      section = run.stdout.split_text("\n\n").first_where(part => part.starts_with(name)) else ""
+      section = sections(run, name)[0]
       (label, was) = (today.label(is_north), before.label(is_north))
       expect section.starts_with("{name}: {label}\n  0 to 48 m: {label}\n")
 
@@ -1650,12 +1619,10 @@ test "each band whose highest rating changed has a line, whatever the borders an
   with_wall(() => {
     publish(today.published(Clock.now()), before.published(Clock.now() - 24h))
     set_routes([route("Foot", [(10, 30), (14, 30)])])
-    lines = stretch_lines(run_command("routes"))
-    since =
-      lines.find_where(line => line.contains("Since yesterday")) else panic("it's always there")
-    expect lines[since + 1..] == expected
-    expect lines[since].ends_with("same rating and problems")
-      == (expected.is_empty() and lines[since].contains("same"))
+    lines = change_lines(run_command("routes"))
+    expect lines[1..] == expected
+    expect lines[0].ends_with("same rating and problems")
+      == (expected.is_empty() and lines[0].contains("same"))
   })
 }
 
