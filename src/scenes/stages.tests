@@ -70,6 +70,10 @@ pub fn front(at: Moment) -> Text { region("Front", bulletin(at)) }
 
 pub fn foot() -> Text { route("Foot", [(10, 15), (10, 10)]) }
 
+// The worst start zone above Foot is just below the ridge.
+pub const ridge_overhead =
+  "    Overhead: W slope at 2,602 m, 2,134 m away and 27° above (51.1917, -115.5420)"
+
 pub fn with_front(landscape: Landscape = :face(steep), scene: fn()) {
   play(landscape, foot(), () => {
     publish([front(Clock.now())], [front(Clock.now() - 24h)])
