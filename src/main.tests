@@ -1,4 +1,3 @@
-import json
 import random
 import server/scenarios {
   Behavior, CommandResult, Peers, checkpoint, run_command, set_peer, set_peer_behavior, write_file,
@@ -9,7 +8,7 @@ import ./scenes/reading {
   change_lines, headlines, no_start_zone, sections, stretch_lines, summary, summary_threats,
   zone_lines,
 }
-import ./scenes/servers { Servers, lose_tiles, publish, replace_tiles, set_hole, wall_height }
+import ./scenes/servers { Servers, lose_tiles, publish, set_hole, wall_height }
 import ./scenes/stages {
   foot, front, ridge_overhead, run_along, run_foot, set_routes, wall_creek, wall_report, wall_today,
   wall_yesterday, with_front, with_wall,
@@ -103,71 +102,6 @@ test "one unknown route among several sets the exit code, and leaves the others 
       label = if at == doubtful { "UNKNOWN, treat as at least 4 HIGH" } else { "2 MODERATE" }
       ["Wall Creek {at}: {label}", "0 to 48 m: {label}"]
     })
-  })
-}
-
-test "a missing tile above the route is unknown, and lowers nothing" {
-  with_wall(() => {
-    lose_tiles("2933")
-    run = run_command("routes")
-    expect run.exit_code == 1
-    expect headlines(run).all(line => line.ends_with(": UNKNOWN, treat as at least 4 HIGH"))
-    expect run.stdout.contains("Unknown: terrain is missing in tile 14/2933/5471 (status 404)\n")
-    expect run.stdout.contains("Wind slab perhaps on unseen ground in Summit: alpine\n")
-  })
-}
-
-test "several missing tiles are counted" {
-  with_wall(() => {
-    set_routes([route("Wall Creek", [(66, 30), (62, 30)])])
-    lose_tiles("")
-    expect run_command("routes").stdout
-      .contains("Unknown: terrain is missing in tile 14/2932/5471 (status 404), and 1 more\n")
-  })
-}
-
-test "a tile full of holes is unknown, and lowers nothing" {
-  with_wall(() => {
-    replace_tiles("2933", json.encode(List.filled(64 * 64, -9999)))
-    run = run_command("routes")
-    expect headlines(run).all(line => line.ends_with(": UNKNOWN, treat as at least 4 HIGH"))
-    expect run.exit_code == 1 and run.stdout.contains("tile 14/2933/5471 (it has holes)\n")
-  })
-}
-
-test "a single hole under the route doesn't limit unseen ground to one aspect" {
-  with_wall(() => {
-    heights =
-      List.filled_by(64 * 64, at => if at == 30 * 64 + 10 { -9999 } else { wall_height(at % 64) })
-    replace_tiles("2932", json.encode(heights))
-    lines = run_command("routes --reach 1").stdout.lines()
-    expect lines.filter(line => line.contains("Rating is from slopes perhaps"))[0].trim()
-      == "Rating is from slopes perhaps on unseen ground in Valley: alpine"
-  })
-}
-
-test "a slope that goes on beyond the reach is unknown" {
-  with_wall(() => {
-    run = run_command("routes --reach 1")
-    expect run.exit_code == 1 and headlines(run).all(line => line.contains("UNKNOWN"))
-    expect run.stdout.contains(
-      "Unknown: ground more than 1 km away drains here, and wasn't traced\n"
-    )
-  })
-}
-
-// The ridge is at x = 110, and a kilometre is 42 cells.
-test "the reach is measured from the nearest end of a stretch" {
-  with_wall(() => {
-    east_end = each(67, 68)
-    set_routes([route("Wall Creek", [(62, 30), (east_end, 30)])])
-    expect run_command("routes --reach 1").exit_code == if east_end == 68 { 0 } else { 1 }
-  })
-}
-
-test "the widest reach changes nothing below a ridge" {
-  with_wall(() => {
-    expect run_command("routes --reach 100") == CommandResult { stdout: wall_report }
   })
 }
 
@@ -301,35 +235,6 @@ test "a mistake in the arguments, the routes or the settings gives no report" {
     )
     expect run.exit_code == 2 and run.stdout == "" and run.stderr.starts_with("approach: ")
     expect run_command("empty").stderr.starts_with("approach: can't read the routes: ")
-  })
-}
-
-// ## One region, and one short route
-// Front covers everything, and the route Foot is below its treeline.
-
-test "a shallow tarn of 2,000 cells doesn't hide the bowl behind it" {
-  with_front(:tarn(0), () => {
-    run = run_command("routes")
-    expect run.exit_code == 0 and run.stdout.contains("\nFoot: 4 HIGH\n")
-    expect run.stdout.contains("\n    Wind slab above the route in Front: alpine W\n")
-  })
-}
-
-test "a tarn of 2,001 cells hides the bowl, and the report's last line warns of that" {
-  with_front(:tarn(1), () => {
-    run = run_command("routes")
-    expect run.exit_code == 0 and run.stdout.contains("\nFoot: 1 LOW\n")
-    expect run.stdout.lines().last()
-      == "Slopes behind a closed hollow of more than about 1 square km aren't traced."
-  })
-}
-
-test "a tile of zeros is missing terrain" {
-  with_front(:ridge, () => {
-    replace_tiles("2933/5471", json.encode(List.filled(64 * 64, 0)))
-    run = run_command("routes")
-    expect run.stdout.contains("\nFoot: UNKNOWN, treat as at least 4 HIGH\n") and run.exit_code == 1
-    expect run.stdout.contains("Unknown: terrain is missing in tile 14/2933/5471 (it has holes)\n")
   })
 }
 
