@@ -69,7 +69,7 @@ test "a far region that can't be read today is unknown, and leaves Front's HIGH"
       region("Back", mild, far_east, trees: "null"),
       with_member(back, "bottom", "1900.5"),
     )
-    publish([region("Front", bulletin(Clock.now())), spoiled], [front(Clock.now() - 24h)])
+    publish([front(Clock.now()), spoiled], [front(Clock.now() - 24h)])
     run = run_command("routes")
     expect stretch_lines(run) == [
       "0 to 120 m: UNKNOWN, treat as at least 4 HIGH",
@@ -90,7 +90,7 @@ test "a far region that can't be read yesterday leaves today known" {
   with_front(() => {
     then = Clock.now() - 24h
     back = region("Back", bulletin(then, ["low"; 3], []), far_east)
-    yesterday = [region("Front", bulletin(then)), with_member(back, "geometry", "null")]
+    yesterday = [front(then), with_member(back, "geometry", "null")]
     publish([front(Clock.now())], yesterday)
     run = run_command("routes")
     lines = stretch_lines(run)
@@ -132,7 +132,6 @@ test "regions that can't be read make each stretch unknown, and take nothing fro
     set_routes([route("Foot", [(10, 5), (12, 5)])])
     runs = [sound, spoiled].map(regions => {
       if is_today { publish(regions, wall_yesterday()) } else { publish(wall_today(), regions) }
-
       run_command("routes")
     })
 

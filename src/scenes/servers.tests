@@ -95,8 +95,8 @@ pub fn publish(today: [Text], yesterday: [Text]?) {
   Peers.yesterday = yesterday.map(regions => collection(regions))
 }
 
-// `tiles` is one tile, such as "2933/5471", or a column of them, such as "2933". The scene fails if
-// none of them is asked for, unless they're `optional`.
+// `tiles` is one tile, such as "2933/5471", a column of them, such as "2933", or "" for all. The
+// scene fails if none of them is asked for, unless they're `optional`.
 pub fn lose_tiles(tiles: Str, optional: Bool = false) {
   lost = Behavior { path: "/tiles/14/{tiles}", response: :status(404) }
   set_peer_behavior("terrain", lost, optional)

@@ -127,7 +127,7 @@ fn run_beside_back(north: Int) -> CommandResult {
   cornice = problem("Cornice", ["alpine"], [])
   back = region("Back", bulletin(now, ["extreme", "high", "low"], [cornice]), edge, trees)
   old_back = region("Back", bulletin(then, ["moderate"; 3], [cornice]), edge, trees)
-  publish([region("Front", bulletin(now)), back], [region("Front", bulletin(then)), old_back])
+  publish([front(now), back], [front(then), old_back])
   run_command("routes")
 }
 
