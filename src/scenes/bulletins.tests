@@ -2,7 +2,7 @@
 import random
 import server/scenarios { Peers, run_command, set_peer, wait }
 import ./geojson { bulletin, problem, region, scale, wind_slab, with_member }
-import ./reading { headlines, stretch_lines, summary }
+import ./reading { headlines, sections, stretch_lines, summary }
 import ./servers { Servers, publish }
 import ./stages { front, summit, valley, wall_today, wall_yesterday, with_front, with_wall }
 
@@ -79,6 +79,22 @@ test "yesterday's bulletin is judged by its age yesterday" {
   })
 }
 
+test "a bulletin that's dated in the future is unknown, and lowers nothing" {
+  with_front(() => {
+    publish([region("Front", bulletin(Clock.now(), age: -3h))], [front(Clock.now() - 24h)])
+    run = run_command("routes")
+    expect run.exit_code == 1
+      and stretch_lines(run)[..2] == [
+        "0 to 120 m: UNKNOWN, treat as at least 4 HIGH",
+        "  Unknown: the bulletin for Front is dated in the future",
+      ]
+    expect sections(run, "Bulletin for").flat_map(section => section.lines()) == [
+      "Bulletin for Front: UNKNOWN",
+      "  Issued Mon 1 Mar 2027 05:00 MST, valid until Tue 2 Mar 2027 05:00 MST",
+    ]
+  })
+}
+
 // ## Bulletins that leave something out, or are damaged
 
 test "an unrated band is unknown, and so is a region with no bulletin" {
@@ -130,6 +146,21 @@ test "an unreadable problem or time doesn't throw away a HIGH rating" {
       "  Since yesterday: can't tell (yesterday: 4 HIGH)",
     ]
     expect run.exit_code == 1 and run.stdout.contains("\nBulletin for Front: UNKNOWN\n\n")
+  })
+}
+
+test "a key that's written twice loses all of that day's bulletins" {
+  with_front(() => {
+    kind = `"kind":"Wind slab",`
+    publish([front(Clock.now()).replace(kind, kind + kind)], [front(Clock.now() - 24h)])
+    run = run_command("routes")
+    expect run.stdout.lines()[1..5] == [
+      "Warning: today's bulletins couldn't be fetched (unreadable: has a duplicate key in an object)",
+      "",
+      "Summary",
+      "  Foot: UNKNOWN; can't tell (yesterday: 4 HIGH); start zones threaten 120 of 120 m",
+    ]
+    expect run.exit_code == 1 and not run.stdout.contains("Bulletin for")
   })
 }
 

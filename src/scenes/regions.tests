@@ -1,9 +1,9 @@
 // Regions that overlap, leave ground uncovered or can't be read.
 import random
-import server/scenarios { Peers, run_command }
+import server/scenarios { CommandResult, Peers, run_command }
 import ./geojson { bulletin, rectangle, region, route, scale, with_member }
 import ./model { Day, drawn_forecast }
-import ./reading { headlines, stretch_lines, summary, summary_threats }
+import ./reading { change_lines, headlines, stretch_lines, summary, summary_threats }
 import ./servers { Servers, publish }
 import ./stages {
   front, ridge_overhead, set_routes, summit, valley, wall_today, wall_yesterday, with_front,
@@ -55,6 +55,43 @@ test "a treeline can be written with a point" {
   })
 }
 
+// ## Regions that were there yesterday
+
+// Front is low on both days. Yesterday Back also covered the face, and was rated higher.
+fn run_after_back(back_today: [Text]) -> CommandResult {
+  (now, then) = (Clock.now(), Clock.now() - 24h)
+  publish([region("Front", bulletin(now, ["low"; 3], []))] + back_today, [
+    region("Front", bulletin(then, ["low"; 3], [])),
+    region("Back", bulletin(then), rectangle(west: 60)),
+  ])
+  run_command("routes")
+}
+
+const slab_in_back = "Wind slab above the route in Back: alpine W (no clear aspect)"
+
+test "an overlapping region that drops out of today's answer reads as an improvement" {
+  with_front(() => {
+    run = run_after_back([])
+    expect run.exit_code == 0 and stretch_lines(run)[0] == "0 to 120 m: 1 LOW"
+    expect change_lines(run) == [
+      "  Since yesterday: down from 4 HIGH",
+      "    Alpine above the route: down from 4 HIGH to 1 LOW",
+      "    Treeline above the route: down from 3 CONSIDERABLE to 1 LOW",
+      "    No longer listed: {slab_in_back}",
+    ]
+  })
+}
+
+test "an overlapping region that only loses its bulletin is unknown" {
+  with_front(() => {
+    run = run_after_back([region("Back", "null", rectangle(west: 60))])
+    expect run.exit_code == 1
+      and stretch_lines(run)[..2]
+        == ["0 to 120 m: UNKNOWN", "  Unknown: Back has no usable bulletin"]
+    expect change_lines(run).last() == "    Perhaps still there: {slab_in_back}"
+  })
+}
+
 // ## Regions that can't be read
 
 const unreadable_doubt = "  Unknown: a region can't be read, and may cover this ground"
@@ -98,6 +135,25 @@ test "a far region that can't be read yesterday leaves today known" {
       == "  Since yesterday: can't tell (yesterday: UNKNOWN, treat as at least 4 HIGH)"
     expect run.exit_code == 0 and lines[0] == "0 to 120 m: 4 HIGH"
     expect run.stdout.lines()[1].starts_with("Warning: some of yesterday's regions can't be read (")
+  })
+}
+
+test "the route's own region takes its bulletin with it, if it can't be read" {
+  with_front(() => {
+    publish([with_member(front(Clock.now()), "name", "null")], [front(Clock.now() - 24h)])
+    run = run_command("routes")
+    reason = `"features[0].properties.name": is needed`
+    expect run.stdout.lines()[1] == "Warning: some of today's regions can't be read ({reason})"
+    expect stretch_lines(run) == [
+      "0 to 120 m: UNKNOWN",
+      unreadable_doubt,
+      "  Unknown: no bulletin covers some of this ground",
+      "  Start zones: UNKNOWN",
+      ridge_overhead,
+      "  Since yesterday: can't tell (yesterday: 4 HIGH)",
+      "    Perhaps still there: Wind slab above the route in Front: alpine W (no clear aspect)",
+    ]
+    expect run.exit_code == 1 and not run.stdout.contains("Bulletin for")
   })
 }
 

@@ -2,10 +2,10 @@
 import json
 import random
 import server/scenarios { CommandResult, Peers, checkpoint, run_command, set_peer }
-import ./geojson { feature, line_through, list, object }
+import ./geojson { feature, line_through, list, object, with_member }
 import ./reading { summary }
-import ./servers { Servers, lose_tiles }
-import ./stages { foot, set_routes, with_front, with_wall }
+import ./servers { Servers, lose_tiles, publish }
+import ./stages { foot, front, set_routes, with_front, with_wall }
 
 with scenarios, Peers = Servers()
 
@@ -30,6 +30,25 @@ test "polygons are skipped with a warning, and points and folders without one" {
     set_routes(others)
     run = run_command("routes")
     expect run.exit_code == 2 and run.stdout == ""
+  })
+}
+
+test "the warning about polygons comes after today's and yesterday's" {
+  with_front(() => {
+    set_routes([feature("Polygon", rings(), `{"name": "Loop"}`), foot()])
+    publish([front(Clock.now()), with_member(front(Clock.now()), "geometry", "null")], none)
+    run = run_command("routes")
+    reason = `"features[1].geometry.type": is needed`
+    label = "UNKNOWN, treat as at least 4 HIGH"
+    expect run.exit_code == 1
+      and run.stdout.lines()[1..7] == [
+        "Warning: some of today's regions can't be read ({reason})",
+        "Warning: yesterday's bulletins couldn't be fetched (status 404)",
+        "{skipped}Loop",
+        "",
+        "Summary",
+        "  Foot: {label}; can't tell (yesterday: UNKNOWN); start zones threaten 120 of 120 m",
+      ]
   })
 }
 

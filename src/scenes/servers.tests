@@ -14,6 +14,7 @@ pub type Landscape =
   | face(rise: F64)   // see `face_height`
   | gully             // the steep face, which sheds into shallow gullies along y = -1 and y = 1
   | bank              // the steep face, with a bank 80 m high across the flats at x = 12
+  | far_bank          // the steep face, with flats that rise 1 cm a cell away from its foot
   | creek             // a gentle valley that falls to the south along x = 0
 
 // A wall faces west, and climbs from 1,500 m at x = 10 to a ridge at 2,500 m in the next tile. It's
@@ -43,6 +44,7 @@ fn Landscape.height(self, x: Int, y: Int) -> F64 {
     :face(rise) => face_height(x, rise)
     :gully => face_height(x, steep) - F64(2 * (y.abs() - 1).abs())
     :bank => face_height(x, steep) + F64(20 * (x - 11).clamp(0, 4))
+    :far_bank => if x < 40 { 1540.0 + F64(min(40 - x, x)) / 100.0 } else { face_height(x, steep) }
     :creek => F64(1500 + min(x.abs(), 100 - x.abs())) - F64(y) / 10.0
   }
 }

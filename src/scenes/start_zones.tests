@@ -1,7 +1,7 @@
 // The start zones that threaten a stretch, and what they add to it.
 import server/scenarios { CommandResult, Peers, run_command }
 import ./geojson { bulletin, problem, rectangle, region, treeline }
-import ./reading { stretch_lines, zone_lines }
+import ./reading { no_start_zone, stretch_lines, summary, zone_lines }
 import ./servers { Servers, publish, set_hole }
 import ./stages { front, ridge_overhead, run_along, run_foot, with_front }
 
@@ -117,6 +117,15 @@ test "a route within four cells of a gully is rated by the start zones above the
       none_found,
       "  Since yesterday: same rating and problems",
     ]
+  })
+}
+
+test "a route that's slightly above the foot of a face is only rated by it within four cells" {
+  with_front(:far_bank, () => {
+    (near, far) = (run_along(36), run_along(35))
+    expect near.exit_code == 0 and far.exit_code == 0
+    expect summary(near) == ["Foot: 4 HIGH; same highest rating; start zones threaten 120 of 120 m"]
+    expect summary(far) == ["Foot: 1 LOW; same highest rating; {no_start_zone}"]
   })
 }
 

@@ -2,7 +2,7 @@
 import json
 import server/scenarios { CommandResult, Peers, run_command }
 import ./geojson { route }
-import ./reading { headlines }
+import ./reading { headlines, no_start_zone, stretch_lines, summary, summary_threats }
 import ./servers { Servers, lose_tiles, replace_tiles, wall_height }
 import ./stages { set_routes, wall_report, with_front, with_wall }
 
@@ -45,6 +45,28 @@ test "a tile of zeros is missing terrain" {
     run = run_command("routes")
     expect run.stdout.contains("\nFoot: UNKNOWN, treat as at least 4 HIGH\n") and run.exit_code == 1
     expect run.stdout.contains("Unknown: terrain is missing in tile 14/2933/5471 (it has holes)\n")
+  })
+}
+
+test "a tile that's filled with another number passes for ground" {
+  with_front(() => {
+    replace_tiles("2933/5471", json.encode(List.filled(64 * 64, each(255, -1, -99))))
+    run = run_command("routes")
+    expect run.exit_code == 0
+      and summary(run) == ["Foot: 3 CONSIDERABLE; same highest rating; {no_start_zone}"]
+  })
+}
+
+test "a tile whose heights are a list of rows is missing terrain" {
+  with_front(() => {
+    replace_tiles("2933/5471", json.encode(List.filled(64, List.filled(64, 2000))))
+    run = run_command("routes")
+    reason = `unreadable: "heights[0]": must be a number`
+    expect stretch_lines(run)[..2] == [
+      "0 to 120 m: UNKNOWN, treat as at least 4 HIGH",
+      "  Unknown: terrain is missing in tile 14/2933/5471 ({reason})",
+    ]
+    expect run.exit_code == 1 and summary_threats(run) == "start zones UNKNOWN"
   })
 }
 
