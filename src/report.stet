@@ -88,11 +88,7 @@ fn region_lines(region: Region, now: Moment, local: Zone) -> List<Text> {
   some(Bulletin { period: some(period), ratings, .. }) =
     region.bulletin else return ["", "Bulletin for {region.name}: UNKNOWN"]
   summary = if period.has(now) {
-    Band.all
-      .map(band => {
-        "{band.title} {wording.label(Rating { highest: ratings.of(band), is_unknown: false })}"
-      })
-      .join(", ")
+    Band.all.map(band => "{band.title} {wording.danger_name(ratings.of(band))}").join(", ")
   } else {
     "UNKNOWN"
   }

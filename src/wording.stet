@@ -1,9 +1,15 @@
 // The lines that describe one stretch, and the phrases that sum up a route.
-import ./bulletin { Aspect, Band, Region }
+import ./bulletin { Aspect, Band, Danger, Region }
 import ./changes { BandChange, Change, Trend }
 import ./rating { Rating }
 import ./start_zones { Overhead, Summary }
 import ./survey { Place, Slope, Survey }
+
+// Such as "4 HIGH". It's none where a bulletin gives no rating.
+pub fn danger_name(rated: Danger?) -> Text {
+  danger = rated else return "UNKNOWN"
+  "{danger.level} {danger.title}"
+}
 
 // "At least LOW" would say nothing, and could still reassure.
 pub fn label(rated: Rating) -> Text {
@@ -23,12 +29,10 @@ pub fn label(rated: Rating) -> Text {
   // **No label calls a route safe.**
   claim not result.lower_ascii().contains("safe")
 
-  highest = rated.highest else return "UNKNOWN"
-  if not rated.is_unknown { return "{highest.level} {highest.title}" }
-  if highest is :low {
-    "UNKNOWN"
-  } else {
-    "UNKNOWN, treat as at least {highest.level} {highest.title}"
+  if not rated.is_unknown { return danger_name(rated.highest) }
+  match rated.highest {
+    none | :low => "UNKNOWN"
+    else => "UNKNOWN, treat as at least {danger_name(rated.highest)}"
   }
 }
 
@@ -120,7 +124,7 @@ pub fn start_zone_lines(threats: Summary, rated: Rating) -> List<Text> {
   } else if not threats.has_threat() {
     "none found, which doesn't rule out a slide"
   } else {
-    label(Rating { highest: threats.highest, is_unknown: false })
+    danger_name(threats.highest)
   }
 
   var lines: List<Text> = ["Start zones: {verdict}"]
@@ -186,7 +190,7 @@ fn band_line(change: BandChange) -> Text {
 
   BandChange { place, band, was, now } = change
   way = if change.is_rise() { "UP" } else { "down" }
-  "  {band.heading} {place.title}: {way} from {was.level} {was.title} to {now.level} {now.title}"
+  "  {band.heading} {place.title}: {way} from {danger_name(was)} to {danger_name(now)}"
 }
 
 fn prefixed(heading: Str, touches: [rating.Touch], regions: [Region]) -> List<Text> {
