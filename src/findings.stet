@@ -2,13 +2,16 @@
 import ./atlas { Atlas }
 import ./bulletin_server { BulletinServer }
 import ./catchment { Catchment }
-import ./grid { TileId, Window, zoom }
+import ./grid { TileId, Window }
 import ./hollows { Floods }
 import ./routes { Route, RouteFile, Stretch }
 import ./start_zones
 import ./survey { Patch, Slope, Survey }
 import ./terrain { Terrain }
 import ./terrain_server { TerrainServer }
+
+// A tile that lacked a height that a trace needed. It has no `failure` if it only has holes.
+pub data Gap { tile: TileId, failure: Text? }
 
 pub type StretchFindings {
   pub readonly start: Int,
@@ -17,7 +20,7 @@ pub type StretchFindings {
   pub readonly yesterday: Survey,
   pub readonly patches: List<Patch>,
   pub readonly threats: start_zones.Summary,
-  pub readonly gaps: List<Text>,  // Each names a tile, and says what was wrong with it.
+  pub readonly gaps: List<Gap>,
   pub readonly is_cut_off: Bool,
 }
   // Both days' surveys know of a gap in the terrain.
@@ -185,7 +188,7 @@ fn surveyed(
     yesterday: yesterday.survey(stretch.cells, counted, land),
     patches: atlas.patches(edit yesterday, edit today, stretch.cells, counted, land),
     threats: start_zones.summarize(threats, stretch.cells, land, edit today),
-    gaps: counted.gaps.map(id => describe_gap(id, land)).sorted(),
+    gaps: counted.gaps.map(tile => Gap { tile, failure: land.failure(tile) }),
     is_cut_off: counted.is_cut_off,
   }
 }
@@ -219,13 +222,4 @@ fn terrain_under(approaches: [Route], edit tiles: TerrainServer) -> Terrain {
   var land = Terrain {}
   land.load(ids.keys(), wanted => tiles.tiles(wanted))
   land
-}
-
-fn describe_gap(id: TileId, land: Terrain) -> Text {
-  reason = match land.tiles[id] {
-    :missing(why) => why
-    :loaded(_) => "it has holes"
-  }
-
-  "{zoom}/{id.x}/{id.y} ({reason})"
 }

@@ -303,18 +303,7 @@ fn passage(stretch: StretchFindings, found: Findings, now: Moment) -> Passage {
   }
 
   today = outlook(:today, stretch.today, now)
-  var details = wording.doubt_lines(stretch.today, now)
-  if stretch.gaps.first() is some(gap) {
-    more = if stretch.gaps.size > 1 { ", and {stretch.gaps.size - 1} more" } else { "" }
-    details.push("Unknown: terrain is missing in tile {gap}{more}")
-  }
-
-  if stretch.is_cut_off {
-    details.push(
-      "Unknown: ground more than {found.reach_km} km away drains here, and wasn't traced"
-    )
-  }
-
+  var details = wording.doubt_lines(stretch, found.reach_km, now)
   details += wording.source_lines(stretch.today, today.rated)
   problems = wording.problem_lines(today.touches, stretch.today.regions)
   if problems.is_empty() and not today.rated.is_unknown {

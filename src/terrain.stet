@@ -33,6 +33,14 @@ pub fn Terrain.height(self, cell: Cell) -> Height? {
   heights[cell.index_in_tile()]
 }
 
+// Why this tile, which has been asked for, couldn't be had.
+pub fn Terrain.failure(self, id: TileId) -> Text? {
+  match @tiles[id] {
+    :missing(reason) => reason
+    :loaded(_) => none
+  }
+}
+
 // The steps to a cell's neighbours, clockwise from north, so those at odd positions are diagonal.
 const compass: [(Int, Int); 8] = [
   (0, -1),

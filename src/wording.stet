@@ -1,6 +1,8 @@
 // The lines that describe one stretch, and the phrases that sum up a route.
 import ./bulletin { Aspect, Band, Danger, Region }
 import ./changes { BandChange, Change, Trend }
+import ./findings { Gap, StretchFindings }
+import ./grid { zoom }
 import ./rating { Rating }
 import ./start_zones { Overhead, Summary }
 import ./survey { Place, Slope, Survey }
@@ -88,17 +90,22 @@ pub fn problem_lines(touches: [rating.Touch], regions: [Region]) -> List<Text> {
   })
 }
 
-// Says what the bulletins leave unknown. Gaps in the terrain are the trace's to explain.
-pub fn doubt_lines(found: Survey, now: Moment) -> List<Text> {
-  var lines = Set<Text>()
+// Says why a stretch is UNKNOWN today.
+pub fn doubt_lines(stretch: StretchFindings, reach_km: Int, now: Moment) -> List<Text> {
+  doubts = bulletin_doubts(stretch.today, now) + terrain_doubts(stretch, reach_km)
+  doubts.map(doubt => "Unknown: {doubt}")
+}
+
+fn bulletin_doubts(found: Survey, now: Moment) -> List<Text> {
+  var doubts = Set<Text>()
   if found.lacks_a_region {
-    lines.add("a region can't be read, and may cover this ground")
+    doubts.add("a region can't be read, and may cover this ground")
   }
 
-  if found.is_partly_uncovered { lines.add("no bulletin covers some of this ground") }
+  if found.is_partly_uncovered { doubts.add("no bulletin covers some of this ground") }
   for slope in found.slopes {
     region = found.regions[slope.region]
-    lines.add(match rating.doubt(slope, region, now) else continue {
+    doubts.add(match rating.doubt(slope, region, now) else continue {
       :unseen => continue
       :no_bulletin => "{region.name} has no usable bulletin"
       :damaged => "the bulletin for {region.name} can't be read in full"
@@ -108,7 +115,26 @@ pub fn doubt_lines(found: Survey, now: Moment) -> List<Text> {
     })
   }
 
-  lines.keys().sorted().map(line => "Unknown: {line}")
+  doubts.keys().sorted()
+}
+
+fn terrain_doubts(stretch: StretchFindings, reach_km: Int) -> List<Text> {
+  var doubts = List<Text>()
+  tiles = stretch.gaps.map(gap => describe_gap(gap)).sorted()
+  if tiles.first() is some(tile) {
+    more = if tiles.size > 1 { ", and {tiles.size - 1} more" } else { "" }
+    doubts.push("terrain is missing in tile {tile}{more}")
+  }
+
+  if stretch.is_cut_off {
+    doubts.push("ground more than {reach_km} km away drains here, and wasn't traced")
+  }
+
+  doubts
+}
+
+fn describe_gap(gap: Gap) -> Text {
+  "{zoom}/{gap.tile.x}/{gap.tile.y} ({gap.failure else "it has holes"})"
 }
 
 // `rated` is the stretch's own rating.

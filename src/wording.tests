@@ -68,20 +68,19 @@ test "the rating names the slopes that it comes from" {
 
 test "each doubt is explained once" {
   var found = sample()
-  expect doubt_lines(found, issued).is_empty()
-  expect doubt_lines(found, issued - 1s)
-    == ["Unknown: the bulletin for East is dated in the future"]
-  expect doubt_lines(found, issued + 24h)
-    == ["Unknown: the bulletin for East has expired, so what's shown from it is old"]
+  expect bulletin_doubts(found, issued).is_empty()
+  expect bulletin_doubts(found, issued - 1s) == ["the bulletin for East is dated in the future"]
+  expect bulletin_doubts(found, issued + 24h)
+    == ["the bulletin for East has expired, so what's shown from it is old"]
 
   forest = Ground { is_on_route: true, height_cm: 1500_00, aspect: :n }
   found.add(Ground { is_on_route: false, height_cm: none, aspect: none }, [0])
   found.add(forest, [0, 1])
   found.add(forest, [])
-  expect doubt_lines(found, issued) == [
-    "Unknown: East has no below treeline rating",
-    "Unknown: West has no usable bulletin",
-    "Unknown: no bulletin covers some of this ground",
+  expect bulletin_doubts(found, issued) == [
+    "East has no below treeline rating",
+    "West has no usable bulletin",
+    "no bulletin covers some of this ground",
   ]
 }
 
@@ -134,9 +133,9 @@ test "a start zone on the route needs none overhead, and is still named on an UN
 test "a region that can't be read is among the other doubts" {
   var found = Survey.new(sample().regions, lacks_a_region: true)
   found.add(Ground { is_on_route: true, height_cm: 2000_00, aspect: :n }, [0, 1])
-  expect doubt_lines(found, issued + 24h) == [
-    "Unknown: West has no usable bulletin",
-    "Unknown: a region can't be read, and may cover this ground",
-    "Unknown: the bulletin for East has expired, so what's shown from it is old",
+  expect bulletin_doubts(found, issued + 24h) == [
+    "West has no usable bulletin",
+    "a region can't be read, and may cover this ground",
+    "the bulletin for East has expired, so what's shown from it is old",
   ]
 }
