@@ -6,7 +6,7 @@ import ./grid { TileId, Window }
 import ./hollows { Floods }
 import ./routes { Route, RouteFile, Stretch }
 import ./start_zones
-import ./survey { Patch, Slope, Survey }
+import ./survey { Day, Patch, Slope, Survey }
 import ./terrain { Terrain }
 import ./terrain_server { TerrainServer }
 
@@ -26,6 +26,15 @@ pub type StretchFindings {
   // Both days' surveys know of a gap in the terrain.
   claim if @gaps.size > 0 or @is_cut_off { @today.has_blind_spot() and @yesterday.has_blind_spot() }
 
+pub fn StretchFindings.survey(self, day: Day) -> read Survey {
+  claim identical(result, if day is :today { @today } else { @yesterday })
+
+  match day {
+    :yesterday => @yesterday
+    :today => @today
+  }
+}
+
 pub data RouteFindings { name: Text, stretches: List<StretchFindings> }
 
 // Whether the first stretch starts at 0, and each of the others where the one before it ended.
@@ -38,41 +47,6 @@ pub spec fn RouteFindings.is_in_order(self) -> Bool {
 
 pub fn RouteFindings.length(self) -> Int {
   @stretches.last()?.end else panic("a route has a stretch")
-}
-
-spec fn threatened_in(stretches: [StretchFindings]) -> Int {
-  stretches.sum(stretch => if stretch.threats.has_threat() {
-    stretch.end - stretch.start
-  } else {
-    0
-  })
-}
-
-// Returns none if no stretch has a threat. One that has a threat may still be 0 m long.
-pub fn RouteFindings.threatened_metres(self) -> Int? {
-  claim (result is none) == every stretch in @stretches { not stretch.threats.has_threat() }
-  claim (result else 0) == threatened_in(@stretches)
-
-  // **The threatened metres are never more than the route's length.**
-  claim if @is_in_order() and result is some(metres) { 0 <= metres <= @length() }
-
-  var metres: Int? = none
-  for at, stretch in @stretches {
-    invariant if @is_in_order() {
-      0 <= (metres else 0) <= (@stretches[..at].last()?.end else 0)
-    }
-
-    if stretch.threats.has_threat() { metres = (metres else 0) + stretch.end - stretch.start }
-  }
-
-  metres
-}
-
-// Whether a stretch with no threat might have one on ground that wasn't seen or traced.
-pub fn RouteFindings.may_hide_threats(self) -> Bool {
-  @stretches.any(stretch => {
-    not stretch.threats.has_threat() and (stretch.gaps.size > 0 or stretch.is_cut_off)
-  })
 }
 
 pub data Findings {

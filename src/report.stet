@@ -1,11 +1,10 @@
 // Lays out the report.
 import printf
 import zone { Zone }
+import ./assessment { route_rating }
 import ./bulletin { Band, Bulletin, Region }
-import ./changes { Change, Outlook }
 import ./findings { Findings, RouteFindings, StretchFindings }
-import ./rating { Rating }
-import ./survey { Day, Survey }
+import ./rating
 import ./wording
 
 const closing = [
@@ -42,7 +41,7 @@ pub fn write(found: Findings, now: Moment, local: Zone) -> Report {
 
   Report {
     text: printable(report_lines(found, now, local)),
-    has_unknowns: found.routes.any(route => route_rating(route, now).is_unknown),
+    has_unknowns: found.routes.any(route => route_rating(route, :today, now).is_unknown),
   }
 }
 
@@ -100,36 +99,8 @@ fn region_lines(region: Region, now: Moment, local: Zone) -> List<Text> {
   ]
 }
 
-fn route_rating(route: RouteFindings, now: Moment) -> Rating {
-  claim every stretch in route.stretches {
-    rating.level(rating.rate(stretch.today, now).highest) <= rating.level(result.highest)
-  }
-
-  claim result.highest is none
-    or route.stretches.any(stretch => rating.rate(stretch.today, now).highest == result.highest)
-  claim result.is_unknown
-    == route.stretches.any(stretch => rating.rate(stretch.today, now).is_unknown)
-
-  rating.worst(route.stretches.map(stretch => rating.rate(stretch.today, now)))
-}
-
-fn route_rating_yesterday(route: RouteFindings, then: Moment) -> Rating {
-  claim every stretch in route.stretches {
-    rating.level(rating.rate(stretch.yesterday, then).highest) <= rating.level(result.highest)
-  }
-
-  claim result.highest is none
-    or route.stretches.any(
-      stretch => rating.rate(stretch.yesterday, then).highest == result.highest
-    )
-  claim result.is_unknown
-    == route.stretches.any(stretch => rating.rate(stretch.yesterday, then).is_unknown)
-
-  rating.worst(route.stretches.map(stretch => rating.rate(stretch.yesterday, then)))
-}
-
 fn route_heading(route: RouteFindings, now: Moment) -> Text {
-  "{route.name}: {wording.label(route_rating(route, now))}"
+  "{route.name}: {wording.label(route_rating(route, :today, now))}"
 }
 
 fn summary_lines(found: Findings, now: Moment) -> List<Text> {
@@ -165,15 +136,8 @@ fn summary_change(route: RouteFindings, then: Moment, now: Moment) -> Text {
     }
   }
 
-  was = route_rating_yesterday(route, then)
-  trend = changes.route_trend(was, route_rating(route, now))
-  wording.route_change(trend, was, risen_metres(route, then, now))
-}
-
-// Returns none if no stretch has risen. One that has may still be 0 m long.
-fn risen_metres(route: RouteFindings, then: Moment, now: Moment) -> Int? {
-  risen = route.stretches.filter(stretch => change_in(stretch, then, now).has_rise())
-  if risen.is_empty() { none } else { risen.sum(stretch => stretch.end - stretch.start) }
+  change = assessment.route_change(route, then, now)
+  wording.route_change(change.trend, change.was, change.risen_metres)
 }
 
 fn summary_threats(route: RouteFindings, now: Moment) -> Text {
@@ -194,10 +158,10 @@ fn summary_threats(route: RouteFindings, now: Moment) -> Text {
   }
 
   wording.route_threats(
-    route.threatened_metres(),
-    route.may_hide_threats(),
+    assessment.threatened_metres(route),
+    assessment.may_hide_threats(route),
     route.length(),
-    route_rating(route, now),
+    route_rating(route, :today, now),
   )
 }
 
@@ -263,7 +227,7 @@ fn passages_of(route: RouteFindings, found: Findings, now: Moment) -> List<Passa
 
 fn route_lines(route: RouteFindings, found: Findings, now: Moment) -> List<Text> {
   claim result[1] == route_heading(route, now)
-  claim result[1].ends_with(wording.label(route_rating(route, now)))
+  claim result[1].ends_with(wording.label(route_rating(route, :today, now)))
   claim every each in passages_of(route, found, now) {
     result.has(each.heading())
       and each.heading().ends_with(each.label)
@@ -302,18 +266,18 @@ fn passage(stretch: StretchFindings, found: Findings, now: Moment) -> Passage {
     }
   }
 
-  today = outlook(:today, stretch.today, now)
+  rated = rating.rate(stretch.today, now)
   var details = wording.doubt_lines(stretch, found.reach_km, now)
-  details += wording.source_lines(stretch.today, today.rated)
-  problems = wording.problem_lines(today.touches, stretch.today.regions)
-  if problems.is_empty() and not today.rated.is_unknown {
+  details += wording.source_lines(stretch.today, rated)
+  problems = wording.problem_lines(rating.touches(stretch.today), stretch.today.regions)
+  if problems.is_empty() and not rated.is_unknown {
     details.push("No listed problem matches this ground, which doesn't rule one out")
   }
 
   details += problems
-  details += wording.start_zone_lines(stretch.threats, today.rated)
+  details += wording.start_zone_lines(stretch.threats, rated)
   details += since_yesterday(stretch, found.yesterday, now)
-  Passage { start: stretch.start, end: stretch.end, label: wording.label(today.rated), details }
+  Passage { start: stretch.start, end: stretch.end, label: wording.label(rated), details }
 }
 
 fn since_yesterday(stretch: StretchFindings, then: Moment, now: Moment) -> List<Text> {
@@ -322,26 +286,11 @@ fn since_yesterday(stretch: StretchFindings, then: Moment, now: Moment) -> List<
     result[0] != "Since yesterday: same rating and problems"
   }
 
-  change = change_in(stretch, then, now)
+  change = assessment.change_in(stretch, then, now)
   prove if rating.differ_in_a_band(stretch.yesterday, stretch.today) {
     change.trend is :unknown or not change.bands.is_empty()
   }
 
   was = rating.rate(stretch.yesterday, then)
   wording.change_lines(change, was, stretch.yesterday.regions, stretch.today.regions)
-}
-
-fn change_in(stretch: StretchFindings, then: Moment, now: Moment) -> Change {
-  yesterday = outlook(:yesterday, stretch.yesterday, then)
-  changes.compare(yesterday, outlook(:today, stretch.today, now), stretch.patches)
-}
-
-fn outlook(day: Day, found: Survey, at: Moment) -> Outlook {
-  Outlook {
-    day,
-    rated: rating.rate(found, at),
-    bands: rating.rate_bands(found),
-    touches: rating.touches(found),
-    region_names: found.regions.map(region => region.name),
-  }
 }
