@@ -73,7 +73,7 @@ fn metres_where(route: RouteFindings, counts: fn(StretchFindings) -> Bool) -> In
 }
 
 spec fn threatened_in(stretches: [StretchFindings]) -> Int {
-  stretches.sum(stretch => if stretch.threats.has_threat() {
+  stretches.sum(stretch => if stretch.exposure.has_threat() {
     stretch.end - stretch.start
   } else {
     0
@@ -81,18 +81,18 @@ spec fn threatened_in(stretches: [StretchFindings]) -> Int {
 }
 
 pub fn threatened_metres(route: RouteFindings) -> Int? {
-  claim (result is none) == every stretch in route.stretches { not stretch.threats.has_threat() }
+  claim (result is none) == every stretch in route.stretches { not stretch.exposure.has_threat() }
   claim (result else 0) == threatened_in(route.stretches)
 
   // **The threatened metres are never more than the route's length.**
   claim if route.is_in_order() and result is some(metres) { 0 <= metres <= route.length() }
 
-  metres_where(route, stretch => stretch.threats.has_threat())
+  metres_where(route, stretch => stretch.exposure.has_threat())
 }
 
 // Whether a stretch with no threat might have one on ground that wasn't seen or traced.
 pub fn may_hide_threats(route: RouteFindings) -> Bool {
   route.stretches.any(stretch => {
-    not stretch.threats.has_threat() and (stretch.gaps.size > 0 or stretch.is_cut_off)
+    not stretch.exposure.has_threat() and (stretch.gaps.size > 0 or stretch.is_cut_off)
   })
 }

@@ -19,7 +19,7 @@ pub type StretchFindings {
   pub readonly today: Survey,
   pub readonly yesterday: Survey,
   pub readonly patches: List<Patch>,
-  pub readonly threats: start_zones.Summary,
+  pub readonly exposure: start_zones.Exposure,
   pub readonly gaps: List<Gap>,
   pub readonly is_cut_off: Bool,
 }
@@ -150,7 +150,7 @@ fn surveyed(
     }
   }
 
-  claim (result.threats.incline is not none or result.threats.overhead is not none)
+  claim (result.exposure.incline is not none or result.exposure.overhead is not none)
     == any cell in wider.cells { start_zones.threatens(cell, stretch.cells, land) }
 
   threats = start_zones.threats(stretch.cells, wider.cells, land)
@@ -161,7 +161,7 @@ fn surveyed(
     today: today.survey(stretch.cells, counted, land),
     yesterday: yesterday.survey(stretch.cells, counted, land),
     patches: atlas.patches(edit yesterday, edit today, stretch.cells, counted, land),
-    threats: start_zones.summarize(threats, stretch.cells, land, edit today),
+    exposure: start_zones.exposure_to(threats, stretch.cells, land, edit today),
     gaps: counted.gaps.map(tile => Gap { tile, failure: land.failure(tile) }),
     is_cut_off: counted.is_cut_off,
   }

@@ -144,15 +144,15 @@ fn summary_threats(route: RouteFindings, now: Moment) -> Text {
   // **One stretch that's UNKNOWN or has a threat is enough** not to say that none was found.
   claim result.starts_with("no start zone") == every stretch in route.stretches {
     not rating.rate(stretch.today, now).is_unknown
-      and stretch.threats.incline is none
-      and stretch.threats.overhead is none
+      and stretch.exposure.incline is none
+      and stretch.exposure.overhead is none
   }
 
   // **Missing terrain never lowers the metres without the line saying so.**
   claim every stretch in route.stretches {
     if (stretch.gaps.size > 0 or stretch.is_cut_off)
-        and stretch.threats.incline is none
-        and stretch.threats.overhead is none {
+        and stretch.exposure.incline is none
+        and stretch.exposure.overhead is none {
       result.starts_with("start zones threaten at least ") or result == "start zones UNKNOWN"
     }
   }
@@ -250,7 +250,7 @@ fn passage(stretch: StretchFindings, found: Findings, now: Moment) -> Passage {
     result.details.has(line)
   }
 
-  claim every line in wording.start_zone_lines(stretch.threats, rating.rate(stretch.today, now)) {
+  claim every line in wording.start_zone_lines(stretch.exposure, rating.rate(stretch.today, now)) {
     result.details.has(line)
   }
 
@@ -275,7 +275,7 @@ fn passage(stretch: StretchFindings, found: Findings, now: Moment) -> Passage {
   }
 
   details += problems
-  details += wording.start_zone_lines(stretch.threats, rated)
+  details += wording.start_zone_lines(stretch.exposure, rated)
   details += since_yesterday(stretch, found.yesterday, now)
   Passage { start: stretch.start, end: stretch.end, label: wording.label(rated), details }
 }

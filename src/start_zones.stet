@@ -153,25 +153,25 @@ pub proof fn looking_loses_nothing(
   prove every slope in plain.slopes { searched.slopes.has(slope) }
 }
 
-// What the report says of a stretch's threats.
-pub data Summary {
+// How a stretch is exposed to its threats, which is all that the report says of them.
+pub data Exposure {
   highest: Danger?,     // Today's highest rating among them.
   incline: Int?,        // The greatest incline of those on the route.
   overhead: Overhead?,  // The worst of those off it.
 }
 
-pub fn Summary.has_threat(self) -> Bool { @incline is not none or @overhead is not none }
+pub fn Exposure.has_threat(self) -> Bool { @incline is not none or @overhead is not none }
 
 pub data Overhead { cell: Cell, aspect: Aspect, height: Height, angle: Int, metres_away: Int }
 
 data Rated { threat: Threat, danger: Danger? }
 
-pub fn summarize(
+pub fn exposure_to(
   found: [Threat],
   on_route: Set<Cell>,
   land: Terrain,
   edit today: Atlas,
-) -> Summary {
+) -> Exposure {
   claim identical(today.areas, old today.areas)
 
   // No threat goes unmentioned.
@@ -186,7 +186,7 @@ pub fn summarize(
   }
 
   worst = rated.filter(one => one.threat.angle is not none).max_by(one => one.rank())
-  Summary {
+  Exposure {
     highest: rated.max_by(one => level(one.danger))?.danger,
     incline: found.filter(threat => threat.angle is none).map(threat => threat.incline).max(),
     overhead: worst.map(one => one.threat.seen_from(on_route, land)),

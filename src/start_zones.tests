@@ -58,8 +58,8 @@ test "ground at or beside a hole is no start zone" {
 }
 
 // ## A plain model
-// It's written from the ticket. The ground is a patch of 12 by 12 cells, with few different heights
-// and ratings, so that ties are common.
+// It's written from the rules in README.md and NOTES.md. The ground is a patch of 12 by 12 cells,
+// with few different heights and ratings, so that ties are common.
 
 const side = 12
 
@@ -149,7 +149,7 @@ fn Scene.level(self, x: Int, height: Int) -> Int {
     else 0
 }
 
-test "the threats and their summary agree with a plain model" (seed: u64) {
+test "the threats and the exposure to them agree with a plain model" (seed: u64) {
   scene = drawn_scene(seed)
   land = banff_tile((x, y) => scene.height(x, y))
 
@@ -191,9 +191,9 @@ test "the threats and their summary agree with a plain model" (seed: u64) {
   expect Set.of(found.map(threat => threat.cell)) == Set.of(cells)
 
   var today = Atlas.new(scene.zones.map(zone => zone.area()))
-  summary = summarize(found, on_route, land, edit today)
-  expect level(summary.highest) == highest
-  expect summary.incline == steepest.max() and summary.overhead == overhead
+  exposure = exposure_to(found, on_route, land, edit today)
+  expect level(exposure.highest) == highest
+  expect exposure.incline == steepest.max() and exposure.overhead == overhead
 }
 
 // Two towers stand at the same distance from the route, and are equal in every other way.
@@ -206,5 +206,5 @@ test "of equal threats, the northmost is named, and then the westmost" {
   found = threats(on_route, Set.of(each(copy towers[..], towers.reversed())), land)
   var today = Atlas.new([])
   expect found.size == 2
-    and summarize(found, on_route, land, edit today).overhead?.cell == towers[0]
+    and exposure_to(found, on_route, land, edit today).overhead?.cell == towers[0]
 }

@@ -4,7 +4,7 @@ import ./changes { BandChange, Change, Trend }
 import ./findings { Gap, StretchFindings }
 import ./grid { zoom }
 import ./rating { Rating }
-import ./start_zones { Overhead, Summary }
+import ./start_zones { Overhead, Exposure }
 import ./survey { Place, Slope, Survey }
 
 // Such as "4 HIGH". It's none where a bulletin gives no rating.
@@ -138,24 +138,24 @@ fn describe_gap(gap: Gap) -> Text {
 }
 
 // `rated` is the stretch's own rating.
-pub fn start_zone_lines(threats: Summary, rated: Rating) -> List<Text> {
+pub fn start_zone_lines(exposure: Exposure, rated: Rating) -> List<Text> {
   // **An UNKNOWN stretch never says that none was found,** and nor does one with a threat.
   claim result.size > 0
   claim if rated.is_unknown { result[0] == "Start zones: {label(rated)}" }
   claim result.any(line => line.starts_with("Start zones: none"))
-    == (not rated.is_unknown and threats.incline is none and threats.overhead is none)
+    == (not rated.is_unknown and exposure.incline is none and exposure.overhead is none)
 
   verdict = if rated.is_unknown {
     label(rated)
-  } else if not threats.has_threat() {
+  } else if not exposure.has_threat() {
     "none found, which doesn't rule out a slide"
   } else {
-    danger_name(threats.highest)
+    danger_name(exposure.highest)
   }
 
   var lines: List<Text> = ["Start zones: {verdict}"]
-  if threats.incline is some(degrees) { lines.push("  On the route: up to {degrees}°") }
-  if threats.overhead is some(worst) { lines.push(overhead_line(worst)) }
+  if exposure.incline is some(degrees) { lines.push("  On the route: up to {degrees}°") }
+  if exposure.overhead is some(worst) { lines.push(overhead_line(worst)) }
   lines
 }
 

@@ -123,7 +123,7 @@ test "an overhead height is rounded to metres, with halves up" {
 }
 
 test "a start zone on the route needs none overhead, and is still named on an UNKNOWN stretch" {
-  crossed = Summary { highest: :low, incline: 31, overhead: none }
+  crossed = Exposure { highest: :low, incline: 31, overhead: none }
   expect start_zone_lines(crossed, Rating { highest: :high, is_unknown: false })
     == ["Start zones: 1 LOW", "  On the route: up to 31°"]
   expect start_zone_lines(crossed, Rating { highest: :low, is_unknown: true })
