@@ -68,8 +68,19 @@ pub fn trace_wider(
   catchment.trace(start, window, edit land, edit floods, fetch)
 }
 
-// A start zone that threatens a stretch. It has an angle unless the stretch crosses it.
-pub data Threat { cell: Cell, height: Height, incline: Int, angle: Int? }
+// A cell that's steep enough for a slide to start on it.
+pub data StartZone { cell: Cell, height: Height, incline: Int }
+
+// A start zone that's off the route, and its angle above the stretch.
+pub data Sighting { zone: StartZone, angle: Int }
+
+// The start zones that threaten a stretch.
+pub data Threats { crossed: List<StartZone>, overhead: List<Sighting> }
+
+pub spec fn Threats.has(self, cell: Cell) -> Bool {
+  (any zone in @crossed { zone.cell == cell })
+    or any sighting in @overhead { sighting.zone.cell == cell }
+}
 
 // Whether this is a start zone that the stretch crosses, or that's steeply enough above it.
 pub spec fn threatens(cell: Cell, on_route: Set<Cell>, land: Terrain) -> Bool {
@@ -81,27 +92,33 @@ pub spec fn threatens(cell: Cell, on_route: Set<Cell>, land: Terrain) -> Bool {
 }
 
 // Returns the threats that `ground` holds for the stretch whose own cells are `on_route`.
-pub fn threats(on_route: Set<Cell>, ground: Set<Cell>, land: Terrain) -> List<Threat> {
-  claim every threat in result {
-    ground.has(threat.cell)
-      and threatens(threat.cell, on_route, land)
-      and (threat.angle is none) == on_route.has(threat.cell)
+pub fn threats(on_route: Set<Cell>, ground: Set<Cell>, land: Terrain) -> Threats {
+  claim every cell: Cell {
+    result.has(cell) == (ground.has(cell) and threatens(cell, on_route, land))
   }
 
-  claim every cell in ground {
-    if threatens(cell, on_route, land) {
-      any threat in result { threat.cell == cell }
-    }
-  }
+  claim every zone in result.crossed { on_route.has(zone.cell) }
+  claim every sighting in result.overhead { not on_route.has(sighting.zone.cell) }
 
   feet = footing(on_route, land)
-  ground.filter_map(cell => {
-    (height, incline) = (try land.height(cell), try land.incline(cell))
-    if incline < min_incline { return none }
-    if on_route.has(cell) { return Threat { cell, height, incline, angle: none } }
-    angle = try angle_up_to(cell, height, feet)
-    if angle < min_angle { none } else { Threat { cell, height, incline, angle } }
-  })
+  Threats {
+    crossed: on_route.filter_map(cell => if ground.has(cell) {
+      start_zone_at(cell, land)
+    } else {
+      none
+    }),
+    overhead: ground.filter_map(cell => {
+      zone = try start_zone_at(cell, land)
+      if on_route.has(cell) { return none }
+      angle = try angle_up_to(cell, zone.height, feet)
+      if angle < min_angle { none } else { Sighting { zone, angle } }
+    }),
+  }
+}
+
+fn start_zone_at(cell: Cell, land: Terrain) -> StartZone? {
+  (height, incline) = (try land.height(cell), try land.incline(cell))
+  if incline < min_incline { none } else { StartZone { cell, height, incline } }
 }
 
 // The stretch's cells that have heights.
@@ -116,17 +133,17 @@ fn angle_up_to(cell: Cell, height: Height, feet: [(Cell, Height)]) -> Int? {
 }
 
 // All that counts toward a stretch: its own trace, its threats, and any gap that could hide one.
-pub fn counted(take own: Catchment, wider: Catchment, found: [Threat], reach_km: Int) -> Catchment {
+pub fn counted(take own: Catchment, wider: Catchment, found: Threats, reach_km: Int) -> Catchment {
   claim every cell: Cell {
-    result.cells.has(cell)
-      == ((old own).cells.has(cell) or any threat in found { threat.cell == cell })
+    result.cells.has(cell) == ((old own).cells.has(cell) or found.has(cell))
   }
 
   claim result.window == (old own).window
   claim result.has_gap()
     == ((old own).has_gap() or wider.gaps.size > 0 or (wider.is_cut_off and reach_km < 5))
 
-  own.cells.extend(found.map(threat => threat.cell))
+  own.cells.extend(found.crossed.map(zone => zone.cell))
+  own.cells.extend(found.overhead.map(sighting => sighting.zone.cell))
   own.gaps.add_all(wider.gaps)
   if wider.is_cut_off and reach_km < search_km { own.is_cut_off = true }
   own
@@ -139,7 +156,7 @@ pub proof fn looking_loses_nothing(
   land: Terrain,
   own: Catchment,
   wider: Catchment,
-  found: [Threat],
+  found: Threats,
   reach_km: Int,
   plain: Survey,
   searched: Survey,
@@ -164,10 +181,8 @@ pub fn Exposure.has_threat(self) -> Bool { @incline is not none or @overhead is 
 
 pub data Overhead { cell: Cell, aspect: Aspect, height: Height, angle: Int, metres_away: Int }
 
-data Rated { threat: Threat, danger: Danger? }
-
 pub fn exposure_to(
-  found: [Threat],
+  found: Threats,
   on_route: Set<Cell>,
   land: Terrain,
   edit today: Atlas,
@@ -175,38 +190,42 @@ pub fn exposure_to(
   claim identical(today.areas, old today.areas)
 
   // No threat goes unmentioned.
-  claim (result.incline is not none) == any threat in found { threat.angle is none }
-  claim (result.overhead is not none) == any threat in found { threat.angle is not none }
+  claim (result.incline is not none) == (found.crossed.size > 0)
+  claim (result.overhead is not none) == (found.overhead.size > 0)
 
-  var rated = List<Rated>()
-  for at, threat in found {
-    invariant rated.size == at and every done in 0..at { rated[done].threat == found[done] }
-
-    rated.push(Rated { threat, danger: today.danger_at(threat.cell, land) })
+  var dangers = List<Danger?>(), rated = List<Rated>()
+  for zone in found.crossed { dangers.push(today.danger_at(zone.cell, land)) }
+  for sighting in found.overhead {
+    rated.push(Rated { sighting, danger: today.danger_at(sighting.zone.cell, land) })
   }
 
-  worst = rated.filter(one => one.threat.angle is not none).max_by(one => one.rank())
+  // No other threat overhead is rated higher than the worst.
+  worst = rated.max_by(one => one.rank())
+  dangers.push(worst?.danger)
   Exposure {
-    highest: rated.max_by(one => level(one.danger))?.danger,
-    incline: found.filter(threat => threat.angle is none).map(threat => threat.incline).max(),
-    overhead: worst.map(one => one.threat.seen_from(on_route, land)),
+    highest: dangers.filter_map(danger => danger).max_by(danger => danger.level),
+    incline: found.crossed.map(zone => zone.incline).max(),
+    overhead: worst.map(one => one.sighting.seen_from(on_route, land)),
   }
 }
+
+data Rated { sighting: Sighting, danger: Danger? }
 
 // Threats off the route go by rating, angle and height, and then the northmost and westmost win.
 fn Rated.rank(self) -> (Int, Int, Int, Int, Int) {
-  Threat { cell, height, angle, .. } = @threat
-  (level(@danger), angle else panic("it's off the route"), Int(height), -cell.y, -cell.x)
+  Sighting { zone, angle } = @sighting
+  (level(@danger), angle, Int(zone.height), -zone.cell.y, -zone.cell.x)
 }
 
-fn Threat.seen_from(self, on_route: Set<Cell>, land: Terrain) -> Overhead {
-  widths = on_route.map(foot => @cell.widths_from(foot)).min_by(distance => distance)
+fn Sighting.seen_from(self, on_route: Set<Cell>, land: Terrain) -> Overhead {
+  StartZone { cell, height, .. } = @zone
+  widths = on_route.map(foot => cell.widths_from(foot)).min_by(distance => distance)
     else panic("a threat has an angle from some cell")
   Overhead {
-    cell: @cell,
-    aspect: land.aspect(@cell) else panic("a start zone isn't level"),
-    height: @height,
-    angle: @angle else panic("it's off the route"),
-    metres_away: grid.rounded(widths * @cell.width()),
+    cell,
+    aspect: land.aspect(cell) else panic("a start zone isn't level"),
+    height,
+    angle: @angle,
+    metres_away: grid.rounded(widths * cell.width()),
   }
 }

@@ -5,13 +5,19 @@ import ./grid { Position }
 import ./landscapes { banff, banff_tile }
 
 // The threats in a tile to a stretch that crosses these cells.
-fn threats_to(stretch: [(Int, Int)], height_cm: fn(Int, Int) -> Int?) -> List<Threat> {
+fn threats_to(stretch: [(Int, Int)], height_cm: fn(Int, Int) -> Int?) -> Threats {
   ground = Set.of(List.filled_by(64 * 64, at => banff(at % 64, at / 64)))
   threats(Set.of(stretch.map(((x, y)) => banff(x, y))), ground, banff_tile(height_cm))
 }
 
-fn threat_at(x: Int, y: Int, found: [Threat]) -> Threat? {
-  found.first_where(threat => threat.cell == banff(x, y))
+fn Threats.zones(self) -> List<StartZone> { @crossed + @overhead.map(sighting => sighting.zone) }
+
+fn threat_at(x: Int, y: Int, found: Threats) -> StartZone? {
+  found.zones().first_where(zone => zone.cell == banff(x, y))
+}
+
+fn sighting_at(x: Int, y: Int, found: Threats) -> Sighting? {
+  found.overhead.first_where(sighting => sighting.zone.cell == banff(x, y))
 }
 
 // Flats at 1,000 m, and then a wall whose first cell, at x = 40, is this much higher.
@@ -28,27 +34,27 @@ test "a slope is a start zone from 30°, once it's rounded" {
 // Thirty cells are 718.65 m, so 19.5° is a rise of 254.49 m.
 test "a start zone off the route is a threat from 20°, once that's rounded" {
   expect threat_at(40, 30, threats_to([(10, 30)], (x, _) => cliff(x, 254_48))) is none
-  expect threat_at(40, 30, threats_to([(10, 30)], (x, _) => cliff(x, 254_49)))
-    == Threat { cell: banff(40, 30), height: 1254_49, incline: 80, angle: 20 }
+  expect sighting_at(40, 30, threats_to([(10, 30)], (x, _) => cliff(x, 254_49)))
+    == Sighting { zone: StartZone { cell: banff(40, 30), height: 1254_49, incline: 80 }, angle: 20 }
 }
 
 test "a start zone on the route is a threat, but not one that's level with it or below it" {
   found = threats_to([(30, 30)], (x, _) => 1000_00 + x * 18_00)
-  expect threat_at(30, 30, found)
-    == Threat { cell: banff(30, 30), height: 1540_00, incline: 37, angle: none }
-  expect found.filter(threat => threat.height <= 1540_00).size == 1
+  expect found.crossed == [StartZone { cell: banff(30, 30), height: 1540_00, incline: 37 }]
+  expect found.zones().filter(zone => zone.height <= 1540_00).size == 1
 }
 
 test "the angle is from whichever cell makes it steepest, which needn't be the nearest" {
   found =
     threats_to([(20, 30), (10, 30)], (x, _) => if x == 20 { 1290_00 } else { cliff(x, 300_00) })
-  expect threat_at(40, 30, found)?.angle == 23
+  expect sighting_at(40, 30, found)?.angle == 23
 }
 
 test "a cell with no height gives no angle" {
   holed = threats_to([(20, 30), (10, 30)], (x, _) => if x == 20 { none } else { cliff(x, 300_00) })
-  expect threat_at(40, 30, holed)?.angle == 23
-  expect threats_to([(20, 30)], (x, _) => if x == 20 { none } else { cliff(x, 300_00) }) == []
+  expect sighting_at(40, 30, holed)?.angle == 23
+  blind = threats_to([(20, 30)], (x, _) => if x == 20 { none } else { cliff(x, 300_00) })
+  expect blind.zones() == []
 }
 
 test "ground at or beside a hole is no start zone" {
@@ -188,7 +194,7 @@ test "the threats and the exposure to them agree with a plain model" (seed: u64)
   rng.shuffle(edit ground)
   on_route = Set.of(scene.stretch.map(((x, y)) => banff(x, y)))
   found = threats(on_route, Set.of(ground), land)
-  expect Set.of(found.map(threat => threat.cell)) == Set.of(cells)
+  expect Set.of(found.zones().map(zone => zone.cell)) == Set.of(cells)
 
   var today = Atlas.new(scene.zones.map(zone => zone.area()))
   exposure = exposure_to(found, on_route, land, edit today)
@@ -205,6 +211,6 @@ test "of equal threats, the northmost is named, and then the westmost" {
   towers = [banff(first.0, first.1), banff(second.0, second.1)]
   found = threats(on_route, Set.of(each(copy towers[..], towers.reversed())), land)
   var today = Atlas.new([])
-  expect found.size == 2
+  expect found.zones().size == 2
     and exposure_to(found, on_route, land, edit today).overhead?.cell == towers[0]
 }
