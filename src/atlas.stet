@@ -1,8 +1,8 @@
 // One day's regions, and where each of them lies.
 import ./bulletin { Danger, Region }
-import ./catchment { Catchment }
 import ./grid { Cell, Position, Window }
 import ./rating
+import ./scope { Scope }
 import ./survey { Ground, Patch, Slope, Survey }
 import ./terrain { Terrain }
 
@@ -104,7 +104,7 @@ fn add_regions(edit found: List<Size>, row: [Span], window: Window) {
   }
 }
 
-// Whether this traced cell is ground of this class, by its own place, region, height and aspect.
+// Whether this cell is ground of this class, by its own place, region, height and aspect.
 pub spec fn is_of_class(
   cell: Cell,
   slope: Slope,
@@ -123,30 +123,31 @@ pub spec fn is_of_class(
 }
 
 // Whether a gap in the trace could hide ground of this class: any band of any region in reach.
-spec fn may_be_hidden(slope: Slope, areas: [Area], traced: Catchment) -> Bool {
-  traced.has_gap()
+spec fn may_be_hidden(slope: Slope, areas: [Area], counted: Scope) -> Bool {
+  counted.has_gap()
     and slope.place == :unseen
     and slope.aspect is none
     and slope.region < areas.size
-    and meets(areas, traced.window, slope.region)
+    and meets(areas, counted.window, slope.region)
 }
 
 spec fn is_uncovered(areas: [Area], window: Window) -> Bool {
   every region: Size { not meets(areas, window, region) }
 }
 
-// The survey has the class of each traced cell and each class that a gap could hide, and no others.
+// The survey has the class of each cell in scope and each class that a gap could hide, and no
+// others.
 pub spec fn is_survey_of(
   found: Survey,
   areas: [Area],
   on_route: Set<Cell>,
-  traced: Catchment,
+  counted: Scope,
   land: Terrain,
 ) -> Bool {
   found.regions == areas.map(area => area.region) and every slope: Slope {
     found.slopes.has(slope)
-      == (may_be_hidden(slope, areas, traced)
-        or any cell in traced.cells { is_of_class(cell, slope, areas, on_route, land) })
+      == (may_be_hidden(slope, areas, counted)
+        or any cell in counted.cells { is_of_class(cell, slope, areas, on_route, land) })
   }
 }
 
@@ -158,44 +159,44 @@ fn ground_at(cell: Cell, on_route: Set<Cell>, land: Terrain) -> Ground {
   }
 }
 
-// Surveys the catchment of the stretch whose own cells are `on_route`.
-pub fn Atlas.survey(edit self, on_route: Set<Cell>, traced: Catchment, land: Terrain) -> Survey {
-  claim is_survey_of(result, @areas, on_route, traced, land)
+// Surveys all the ground that counts toward the stretch whose own cells are `on_route`.
+pub fn Atlas.survey(edit self, on_route: Set<Cell>, counted: Scope, land: Terrain) -> Survey {
+  claim is_survey_of(result, @areas, on_route, counted, land)
   claim result.lacks_a_region == @lacks_a_region
   claim identical(@areas, old @areas)
 
   // **A gap in the trace is never lost,** and nor is ground that's in no region.
-  claim if traced.has_gap() { result.has_blind_spot() }
-  claim every cell in traced.cells {
+  claim if counted.has_gap() { result.has_blind_spot() }
+  claim every cell in counted.cells {
     if is_uncovered(@areas, Window.of(cell)) { result.is_partly_uncovered }
   }
 
   claim not result.is_partly_uncovered
-    or traced.has_gap()
-    or any cell in traced.cells { is_uncovered(@areas, Window.of(cell)) }
+    or counted.has_gap()
+    or any cell in counted.cells { is_uncovered(@areas, Window.of(cell)) }
 
   var found = Survey.new(@areas.map(area => area.region), @lacks_a_region)
-  for cell in traced.cells {
+  for cell in counted.cells {
     invariant every slope: Slope {
-      found.slopes.has(slope) == any done in traced.cells {
+      found.slopes.has(slope) == any done in counted.cells {
         not _rest.has(done) and is_of_class(done, slope, @areas, on_route, land)
       }
     }
 
-    invariant every done in traced.cells {
+    invariant every done in counted.cells {
       if not _rest.has(done) and is_uncovered(@areas, Window.of(done)) { found.is_partly_uncovered }
     }
 
     invariant not found.is_partly_uncovered
-      or any done in traced.cells { is_uncovered(@areas, Window.of(done)) }
+      or any done in counted.cells { is_uncovered(@areas, Window.of(done)) }
 
     found.add(ground_at(cell, on_route, land), @regions_in(Window.of(cell)))
   }
 
   // A gap could hide any slope that the trace might have reached, even in another region.
-  if not traced.is_complete() {
+  if not counted.is_complete() {
     unseen = Ground { is_on_route: false, height_cm: none, aspect: none }
-    found.add(unseen, @regions_in(traced.window))
+    found.add(unseen, @regions_in(counted.window))
   }
 
   found
@@ -216,26 +217,26 @@ spec fn is_patch_of(
   }
 }
 
-// Returns each way in which the two days class a traced cell that has a height.
+// Returns each way in which the two days class a cell in scope that has a height.
 pub fn patches(
   edit yesterday: Atlas,
   edit today: Atlas,
   on_route: Set<Cell>,
-  traced: Catchment,
+  counted: Scope,
   land: Terrain,
 ) -> List<Patch> {
   claim identical(yesterday.areas, old yesterday.areas) and identical(today.areas, old today.areas)
 
   // No ground is left out of the comparison, where a change to it could hide.
-  claim every cell in traced.cells {
+  claim every cell in counted.cells {
     land.height(cell) is none or any patch in result {
       is_patch_of(patch, cell, yesterday.areas, today.areas, on_route, land)
     }
   }
 
   var found = Set<Patch>()
-  for cell in traced.cells {
-    invariant every done in traced.cells {
+  for cell in counted.cells {
+    invariant every done in counted.cells {
       _rest.has(done) or land.height(done) is none or any patch in found {
         is_patch_of(patch, done, yesterday.areas, today.areas, on_route, land)
       }
@@ -279,10 +280,10 @@ pub fn Atlas.danger_at(edit self, cell: Cell, land: Terrain) -> Danger? {
 pub proof fn a_gap_lowers_nothing(
   areas: [Area],
   on_route: Set<Cell>,
-  holed: Catchment,
+  holed: Scope,
   holed_land: Terrain,
   holed_survey: Survey,
-  whole: Catchment,
+  whole: Scope,
   whole_land: Terrain,
   whole_survey: Survey,
   now: Moment,

@@ -1,4 +1,5 @@
 import ./bulletin { Bulletin, Danger, Period, Ratings, Treeline }
+import ./catchment { Catchment }
 import ./hollows { Floods }
 import ./landscapes { first_tile, tile_of }
 import ./rating { Rating }
@@ -82,7 +83,7 @@ test "each of a stretch's own cells is on the route, and the rest are above it" 
   var atlas = Atlas.new([area_of([[square(0, 0, 64)]])])
   (forest, trees, bowl) = (Cell { x: 10, y: 5 }, Cell { x: 20, y: 5 }, Cell { x: 25, y: 5 })
   traced = Catchment { cells: Set.of([forest, trees, bowl]), window: Window.around([forest], 1000) }
-  found = atlas.survey(Set.of([forest, trees]), traced, first_tile((x, _) => x * 100_00))
+  found = atlas.survey(Set.of([forest, trees]), Scope.of(traced), first_tile((x, _) => x * 100_00))
   expect found.slopes.map(slope => (slope.place, slope.band))
     == [(:on_route, :below_treeline), (:on_route, :treeline), (:above, :alpine)]
 }
@@ -110,7 +111,7 @@ fn rating_below_border(west: (Danger, Danger), east: (Danger, Danger), hole: Int
     },
   )
 
-  rating.rate(atlas.survey(start, traced, land), Moment.epoch())
+  rating.rate(atlas.survey(start, Scope.of(traced), land), Moment.epoch())
 }
 
 test "the route's own alpine rating doesn't apply to an alpine slope in the next region" {

@@ -11,11 +11,6 @@ pub data Catchment {
   gaps: Set<TileId> = Set(),  // The tiles that lacked a height that the trace needed.
 }
 
-pub fn Catchment.is_complete(self) -> Bool { not @is_cut_off and @gaps.is_empty() }
-
-// Claims use this, so that a slip in `is_complete` can't change them too.
-pub spec fn Catchment.has_gap(self) -> Bool { @is_cut_off or @gaps.size > 0 }
-
 // Whether the trace has this cell, or says that it was cut off from it.
 spec fn Catchment.accounts_for(self, cell: Cell) -> Bool {
   @cells.has(cell) or (@is_cut_off and not @window.has(cell))

@@ -1,5 +1,6 @@
 import random
 import ./landscapes { tile_of }
+import ./scope { Scope }
 
 const wide = Window { west: -200, east: 200, north: -200, south: 200 }
 
@@ -14,6 +15,8 @@ fn traced(start: Cell, window: Window, height_cm: fn(Int, Int) -> Int?) -> Trace
 
   Traced { found, fetched }
 }
+
+fn Catchment.is_complete(self) -> Bool { Scope.of(self).is_complete() }
 
 // A plain slope that rises to the east, as far as a ridge at x = 150.
 fn ridge(x: Int, _y: Int) -> Int? { 3000_00 - (x - 150).abs() * 10_00 }

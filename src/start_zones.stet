@@ -5,6 +5,7 @@ import ./catchment { Catchment }
 import ./grid { Cell, TileId, Window }
 import ./hollows { Floods }
 import ./rating { level }
+import ./scope { Scope }
 import ./survey { Survey }
 import ./terrain { Height, Terrain, Tile }
 
@@ -133,20 +134,24 @@ fn angle_up_to(cell: Cell, height: Height, feet: [(Cell, Height)]) -> Int? {
 }
 
 // All that counts toward a stretch: its own trace, its threats, and any gap that could hide one.
-pub fn counted(take own: Catchment, wider: Catchment, found: Threats, reach_km: Int) -> Catchment {
+pub fn counted(take own: Catchment, wider: Catchment, found: Threats, reach_km: Int) -> Scope {
   claim every cell: Cell {
     result.cells.has(cell) == ((old own).cells.has(cell) or found.has(cell))
   }
 
   claim result.window == (old own).window
   claim result.has_gap()
-    == ((old own).has_gap() or wider.gaps.size > 0 or (wider.is_cut_off and reach_km < 5))
+    == ((old own).gaps.size > 0
+      or (old own).is_cut_off
+      or wider.gaps.size > 0
+      or (wider.is_cut_off and reach_km < 5))
 
-  own.cells.extend(found.crossed.map(zone => zone.cell))
-  own.cells.extend(found.overhead.map(sighting => sighting.zone.cell))
-  own.gaps.add_all(wider.gaps)
-  if wider.is_cut_off and reach_km < search_km { own.is_cut_off = true }
-  own
+  var ground = Scope.of(own)
+  ground.cells.extend(found.crossed.map(zone => zone.cell))
+  ground.cells.extend(found.overhead.map(sighting => sighting.zone.cell))
+  ground.gaps.add_all(wider.gaps)
+  if wider.is_cut_off and reach_km < search_km { ground.is_cut_off = true }
+  ground
 }
 
 // **Looking for start zones never lowers a rating or drops a problem,** whatever it finds.
@@ -162,7 +167,7 @@ pub proof fn looking_loses_nothing(
   searched: Survey,
   now: Moment,
 ) {
-  require atlas.is_survey_of(plain, areas, on_route, own, land)
+  require atlas.is_survey_of(plain, areas, on_route, Scope.of(own), land)
   require atlas.is_survey_of(searched, areas, on_route, counted(own, wider, found, reach_km), land)
   claim level(rating.rate(searched, now).highest) >= level(rating.rate(plain, now).highest)
   claim every touch in rating.touches(plain) { rating.touches(searched).has(touch) }

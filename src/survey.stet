@@ -7,8 +7,8 @@ pub table Place | title: Str {
   unseen        | "perhaps on unseen ground"
 }
 
-// One cell that a stretch crosses, or that drains toward it. If it has no height, it couldn't be
-// seen, and may or may not drain toward it.
+// One cell that counts toward a stretch: the stretch crosses it, it drains toward the stretch, or
+// it's a threat. If it has no height, it couldn't be seen, and counts in case it's one of those.
 pub data Ground { is_on_route: Bool, height_cm: Int?, aspect: Aspect? }
 
 pub fn Ground.place(self) -> Place {
