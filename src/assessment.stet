@@ -47,6 +47,11 @@ pub fn change_in(stretch: StretchFindings, then: Moment, now: Moment) -> Change 
 pub data RouteChange { trend: Trend, was: Rating, risen_metres: Int? }
 
 pub fn route_change(route: RouteFindings, then: Moment, now: Moment) -> RouteChange {
+  // No stretch's rise is lost.
+  claim every stretch in route.stretches {
+    if change_in(stretch, then, now).has_rise() { result.risen_metres is not none }
+  }
+
   was = route_rating(route, :yesterday, then)
   RouteChange {
     trend: changes.route_trend(was, route_rating(route, :today, now)),
@@ -60,6 +65,8 @@ pub fn route_change(route: RouteFindings, then: Moment, now: Moment) -> RouteCha
 // The length of the stretches that count. It's none if no stretch does, since one that does may
 // still be 0 m long.
 fn metres_where(route: RouteFindings, counts: fn(StretchFindings) -> Bool) -> Int? {
+  claim (result is none) == every stretch in route.stretches { not counts(stretch) }
+
   var metres: Int? = none
   for at, stretch in route.stretches {
     invariant if route.is_in_order() {
