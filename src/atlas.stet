@@ -17,13 +17,13 @@ data Span { region: Size, west: F64, east: F64 }
 // An outline can have thousands of corners, so each row's spans are only worked out once.
 pub type Atlas {
   pub readonly areas: List<Area>,
-  pub readonly lacks_a_region: Bool,  // One couldn't be read, so it might be anywhere.
+  pub readonly unreadable_region: Text?,  // Why one was left out, if any was. It might be anywhere.
   rows: Map<Int, List<Span>> = Map(),
 }
   claim every y, row in @rows { identical(row, spans(@areas, y)) }
 
-pub fn Atlas.new(take areas: List<Area>, lacks_a_region: Bool = false) -> Atlas {
-  Atlas { areas, lacks_a_region }
+pub fn Atlas.new(take areas: List<Area>, take unreadable_region: Text?) -> Atlas {
+  Atlas { areas, unreadable_region }
 }
 
 // The longitudes at which this latitude crosses the polygon's rings, from west to east.
@@ -162,7 +162,7 @@ fn ground_at(cell: Cell, on_route: Set<Cell>, land: Terrain) -> Ground {
 // Surveys all the ground that counts toward the stretch whose own cells are `on_route`.
 pub fn Atlas.survey(edit self, on_route: Set<Cell>, counted: Scope, land: Terrain) -> Survey {
   claim is_survey_of(result, @areas, on_route, counted, land)
-  claim result.lacks_a_region == @lacks_a_region
+  claim result.unreadable_region == @unreadable_region
   claim identical(@areas, old @areas)
 
   // **A gap in the trace is never lost,** and nor is ground that's in no region.
@@ -175,7 +175,7 @@ pub fn Atlas.survey(edit self, on_route: Set<Cell>, counted: Scope, land: Terrai
     or counted.has_gap()
     or any cell in counted.cells { is_uncovered(@areas, Window.of(cell)) }
 
-  var found = Survey.new(@areas.map(area => area.region), @lacks_a_region)
+  var found = Survey.new(@areas.map(area => area.region), @unreadable_region)
   for cell in counted.cells {
     invariant every slope: Slope {
       found.slopes.has(slope) == any done in counted.cells {

@@ -28,10 +28,13 @@ fn area_of(take outline: List<Polygon>, alpine: Danger = :low, lower: Danger = :
 }
 
 fn regions_at(x: Int, y: Int) -> List<Size> {
-  var atlas = Atlas.new([
-    area_of([[square(0, 0, 10), square(4, 4, 2)], [square(20, 0, 2)]]),
-    area_of([[square(8, 8, 5)]]),
-  ])
+  var atlas = Atlas.new(
+    [
+      area_of([[square(0, 0, 10), square(4, 4, 2)], [square(20, 0, 2)]]),
+      area_of([[square(8, 8, 5)]]),
+    ],
+    none,
+  )
   atlas.regions_in(Window.of(Cell { x, y }))
 }
 
@@ -46,10 +49,13 @@ test "a region can have holes and islands, and overlap another" {
 test "no cell falls between two regions that share a border" (top: u8, bottom: u8, y: u8) {
   a = (Int(top), 0)
   b = (Int(bottom), 256)
-  var atlas = Atlas.new([
-    area_of([[ring_of([(-1, 0), a, b, (-1, 256)])]]),
-    area_of([[ring_of([(300, 0), (300, 256), b, a])]]),
-  ])
+  var atlas = Atlas.new(
+    [
+      area_of([[ring_of([(-1, 0), a, b, (-1, 256)])]]),
+      area_of([[ring_of([(300, 0), (300, 256), b, a])]]),
+    ],
+    none,
+  )
   for x in 0..256 {
     expect not atlas.regions_in(Window.of(Cell { x, y: Int(y) })).is_empty()
   }
@@ -67,7 +73,7 @@ fn turn(a: Corner, b: Corner, cell: Cell) -> Int {
 test "a cell is in a triangle if its centre is on the same side of each edge" (
   corners: [Corner; 3],
 ) {
-  var atlas = Atlas.new([area_of([[ring_of(corners.map(((x, y)) => (Int(x), Int(y))))]])])
+  var atlas = Atlas.new([area_of([[ring_of(corners.map(((x, y)) => (Int(x), Int(y))))]])], none)
   for y in -1..=12 {
     for x in -1..=12 {
       cell = Cell { x, y }
@@ -80,7 +86,7 @@ test "a cell is in a triangle if its centre is on the same side of each edge" (
 }
 
 test "each of a stretch's own cells is on the route, and the rest are above it" {
-  var atlas = Atlas.new([area_of([[square(0, 0, 64)]])])
+  var atlas = Atlas.new([area_of([[square(0, 0, 64)]])], none)
   (forest, trees, bowl) = (Cell { x: 10, y: 5 }, Cell { x: 20, y: 5 }, Cell { x: 25, y: 5 })
   traced = Catchment { cells: Set.of([forest, trees, bowl]), window: Window.around([forest], 1000) }
   found = atlas.survey(Set.of([forest, trees]), Scope.of(traced), first_tile((x, _) => x * 100_00))
@@ -91,10 +97,13 @@ test "each of a stretch's own cells is on the route, and the rest are above it" 
 // Rates a route at 1,500 m, below a slope that crosses into a second region at 2,000 m and tops out
 // at 2,500 m. One column of heights may be missing.
 fn rating_below_border(west: (Danger, Danger), east: (Danger, Danger), hole: Int?) -> Rating {
-  var atlas = Atlas.new([
-    area_of([[square(-70, 0, 100)]], west.0, west.1),
-    area_of([[square(30, 0, 100)]], east.0, east.1),
-  ])
+  var atlas = Atlas.new(
+    [
+      area_of([[square(-70, 0, 100)]], west.0, west.1),
+      area_of([[square(30, 0, 100)]], east.0, east.1),
+    ],
+    none,
+  )
   var land = Terrain {}, floods = Floods.new()
   start = Set.of([Cell { x: 10, y: 30 }])
   traced = catchment.trace(

@@ -1,7 +1,7 @@
 // Fetches regions and their bulletins. README.md describes the format.
 import json
 import web
-import ./atlas { Area, Polygon }
+import ./atlas { Area, Atlas, Polygon }
 import ./bulletin { Aspect, Band, Bulletin, Danger, Period, Problem, Ratings, Region, Treeline }
 import ./grid
 
@@ -14,35 +14,33 @@ pub fn BulletinServer.new(url: Url) -> BulletinServer {
 
 pub data Unavailable { reason: Text }
 
-// A region that can't be read is left out. `flaw` says what was wrong with the first such one.
-pub data Answer { areas: List<Area>, flaw: Text? }
-
 // Returns the regions as they were drawn at that time, each with its latest bulletin by then.
-pub fn BulletinServer.areas_at(self, at: Moment) -> Answer {
+pub fn BulletinServer.atlas_at(self, at: Moment) -> Atlas {
   response = match @api.send("/bulletins?at={at}", web.Request { decompress: true }) {
     :response(response) if response.status == 200 => response
     :response(response) => fail Unavailable { reason: "status {response.status}" }
     other => fail Unavailable { reason: other.describe() }
   }
 
-  read_areas(response.body) catch e { fail Unavailable { reason: "unreadable: {e.text()}" } }
+  read_atlas(response.body) catch e { fail Unavailable { reason: "unreadable: {e.text()}" } }
 }
 
-fn read_areas(source: [u8]) -> Answer {
+// A region that can't be read is left out, and the atlas has the first such one's reason.
+fn read_atlas(source: [u8]) -> Atlas {
   // **No region spoils the answer, and none is left out silently.**
   claim if json.parse(source) returns doc and doc.at("features").items() returns features {
-    succeeds and (result.flaw is none) == (result.areas.size == features.list().size)
+    succeeds and (result.unreadable_region is none) == (result.areas.size == features.list().size)
   }
 
   doc = json.parse(source)
-  var answer = Answer { areas: [], flaw: none }
+  var areas = List<Area>(), unreadable_region: Text? = none
   for feature in doc.at("features").items().list() {
-    answer.areas.push(read_area(feature)) catch e {
-      if answer.flaw is none { answer.flaw = "{e.text()}" }
+    areas.push(read_area(feature)) catch e {
+      if unreadable_region is none { unreadable_region = "{e.text()}" }
     }
   }
 
-  answer
+  Atlas.new(areas, unreadable_region)
 }
 
 fn read_area(feature: json.Node) -> Area {

@@ -15,9 +15,9 @@ const sample = """
   \}]\}
   """
 
-fn fetched(take replies: List<web.SendResult>) -> Answer {
+fn fetched(take replies: List<web.SendResult>) -> Atlas {
   with Http = web.FakeHttp { replies } {
-    BulletinServer.new("https://bulletins.example").areas_at(Moment.epoch())
+    BulletinServer.new("https://bulletins.example").atlas_at(Moment.epoch())
   }
 }
 
@@ -64,7 +64,9 @@ test "a region that can't be placed is left out, with its reason" {
     (sample.replace("2300", "1899"), "features[0].properties.treeline.top"),
   )
   answer = fetched([web.reply(200, body)])
-  expect answer.areas.is_empty() and answer.flaw is some(reason) and reason.contains(part)
+  expect answer.areas.is_empty()
+    and answer.unreadable_region is some(reason)
+    and reason.contains(part)
 }
 
 test "an error is unavailable" {

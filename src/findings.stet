@@ -133,10 +133,10 @@ fn surveyed(
   claim atlas.is_survey_of(result.today, today.areas, stretch.cells, ground, land)
   claim atlas.is_survey_of(result.yesterday, yesterday.areas, stretch.cells, ground, land)
   claim every cell in ground.cells { ground.window.has(cell) }
-  claim result.today.lacks_a_region == today.lacks_a_region
-    and today.lacks_a_region == old today.lacks_a_region
-  claim result.yesterday.lacks_a_region == yesterday.lacks_a_region
-    and yesterday.lacks_a_region == old yesterday.lacks_a_region
+  claim result.today.unreadable_region == today.unreadable_region
+    and today.unreadable_region == old today.unreadable_region
+  claim result.yesterday.unreadable_region == yesterday.unreadable_region
+    and yesterday.unreadable_region == old yesterday.unreadable_region
 
   // **A start zone that threatens a stretch always counts,** on both days.
   claim every cell in wider.cells {
@@ -170,20 +170,20 @@ fn surveyed(
 // If the server fails, the atlas has no regions, so all ground is unknown by it.
 fn atlas_at(bulletins: BulletinServer, at: Moment, day: Str, edit warnings: List<Text>) -> Atlas {
   // **A region that can't be read is noted, and takes none of the others with it.**
-  claim every BulletinServer.areas_at(_, _) returned given {
-    identical(result.areas, given.areas) and result.lacks_a_region == (given.flaw is not none)
+  claim every BulletinServer.atlas_at(_, _) returned given {
+    identical(result.areas, given.areas) and result.unreadable_region == given.unreadable_region
   }
 
-  answer = bulletins.areas_at(at) catch e {
+  fetched = bulletins.atlas_at(at) catch e {
     warnings.push("{day}'s bulletins couldn't be fetched ({e.reason})")
-    return Atlas.new([])
+    return Atlas.new([], unreadable_region: none)
   }
 
-  if answer.flaw is some(reason) {
+  if fetched.unreadable_region is some(reason) {
     warnings.push("some of {day}'s regions can't be read ({reason})")
   }
 
-  Atlas.new(answer.areas, lacks_a_region: answer.flaw is not none)
+  fetched
 }
 
 // The tiles that the routes cross are sure to be needed, so they're fetched together.

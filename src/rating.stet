@@ -90,7 +90,7 @@ pub fn rate(found: Survey, now: Moment) -> Rating {
 
   // **Unknown is shown,** exactly when something isn't known.
   claim result.is_unknown
-    == (found.lacks_a_region
+    == (found.unreadable_region is not none
       or found.is_partly_uncovered
       or found.slopes.is_empty()
       or any slope in found.slopes { not is_known(slope, found.regions, now) })
@@ -98,7 +98,8 @@ pub fn rate(found: Survey, now: Moment) -> Rating {
   claim if found.has_blind_spot() { result.is_unknown }
 
   var highest: Danger? = none
-  var is_unknown = found.lacks_a_region or found.is_partly_uncovered or found.slopes.is_empty()
+  var is_unknown =
+    found.unreadable_region is not none or found.is_partly_uncovered or found.slopes.is_empty()
   for slope in found.slopes {
     rated = danger(slope, found.regions[slope.region])
     if level(rated) > level(highest) { highest = rated }

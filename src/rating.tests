@@ -28,7 +28,7 @@ const unseen = Ground { is_on_route: false, height_cm: none, aspect: none }
 
 // A route in the first region's forest, with more ground in the regions at `covering`.
 fn forest_and(ground: Ground, covering: [Size]) -> Survey {
-  var found = Survey.new(regions())
+  var found = Survey.new(regions(), none)
   found.add(forest, [0])
   found.add(ground, covering)
   found
@@ -54,7 +54,7 @@ test "an unrated band, a region with no bulletin and ground in no region are unk
 }
 
 test "an empty survey is unknown" {
-  expect rate(Survey.new(regions()), issued) == Rating { highest: none, is_unknown: true }
+  expect rate(Survey.new(regions(), none), issued) == Rating { highest: none, is_unknown: true }
 }
 
 test "a problem only touches slopes in its own region" {

@@ -259,7 +259,7 @@ fn passage(stretch: StretchFindings, found: Findings, now: Moment) -> Passage {
   // **Missing terrain says UNKNOWN,** and so do an unreadable region and an expired or damaged
   // bulletin.
   claim if stretch.gaps.size > 0 or stretch.is_cut_off { result.label.starts_with("UNKNOWN") }
-  claim if stretch.today.lacks_a_region { result.label.starts_with("UNKNOWN") }
+  claim if stretch.today.unreadable_region is not none { result.label.starts_with("UNKNOWN") }
   claim every slope in stretch.today.slopes {
     if stretch.today.regions[slope.region].bulletin is some(issue) {
       result.label.starts_with("UNKNOWN") or (issue.period is some(period) and now < period.expires)

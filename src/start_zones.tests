@@ -196,7 +196,7 @@ test "the threats and the exposure to them agree with a plain model" (seed: u64)
   found = threats(on_route, Set.of(ground), land)
   expect Set.of(found.zones().map(zone => zone.cell)) == Set.of(cells)
 
-  var today = Atlas.new(scene.zones.map(zone => zone.area()))
+  var today = Atlas.new(scene.zones.map(zone => zone.area()), none)
   exposure = exposure_to(found, on_route, land, edit today)
   expect level(exposure.highest) == highest
   expect exposure.incline == steepest.max() and exposure.overhead == overhead
@@ -210,7 +210,7 @@ test "of equal threats, the northmost is named, and then the westmost" {
   on_route = Set.of([banff(30, 30)])
   towers = [banff(first.0, first.1), banff(second.0, second.1)]
   found = threats(on_route, Set.of(each(copy towers[..], towers.reversed())), land)
-  var today = Atlas.new([])
+  var today = Atlas.new([], none)
   expect found.zones().size == 2
     and exposure_to(found, on_route, land, edit today).overhead?.cell == towers[0]
 }

@@ -67,14 +67,14 @@ pub fn Patch.is_in(self, slope: Slope, day: Day) -> Bool {
 // The ground that bears on one stretch, by one day's regions.
 pub type Survey {
   pub readonly regions: List<Region>,
-  pub readonly lacks_a_region: Bool,  // One couldn't be read, and may cover this ground.
+  pub readonly unreadable_region: Text?,  // Why one was left out, which may cover this ground.
   pub readonly slopes: Set<Slope> = Set(),
   pub readonly is_partly_uncovered: Bool = false,
 }
   claim every slope in @slopes { slope.region < @regions.size }
 
-pub fn Survey.new(take regions: List<Region>, lacks_a_region: Bool = false) -> Survey {
-  Survey { regions, lacks_a_region }
+pub fn Survey.new(take regions: List<Region>, take unreadable_region: Text?) -> Survey {
+  Survey { regions, unreadable_region }
 }
 
 // Whether some of the ground couldn't be seen, or is in no region.

@@ -5,7 +5,7 @@ fn surveyed(ground: Ground, covering: [Size]) -> Survey {
     Region { name: "East", treeline: Treeline { bottom: 2000, top: 2400 }, bulletin: none },
     Region { name: "West", treeline: Treeline { bottom: 1700, top: 2100 }, bulletin: none },
   ]
-  var survey = Survey.new(regions)
+  var survey = Survey.new(regions, none)
   survey.add(ground, covering)
   survey
 }

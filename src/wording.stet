@@ -98,7 +98,7 @@ pub fn doubt_lines(stretch: StretchFindings, reach_km: Int, now: Moment) -> List
 
 fn bulletin_doubts(found: Survey, now: Moment) -> List<Text> {
   var doubts = Set<Text>()
-  if found.lacks_a_region {
+  if found.unreadable_region is not none {
     doubts.add("a region can't be read, and may cover this ground")
   }
 

@@ -33,10 +33,13 @@ fn sample() -> Survey {
     ],
   }
 
-  var found = Survey.new([
-    Region { name: "East", treeline, bulletin: issue },
-    Region { name: "West", treeline, bulletin: none },
-  ])
+  var found = Survey.new(
+    [
+      Region { name: "East", treeline, bulletin: issue },
+      Region { name: "West", treeline, bulletin: none },
+    ],
+    none,
+  )
   found.add(Ground { is_on_route: false, height_cm: 2500_00, aspect: :e }, [0])
   found.add(Ground { is_on_route: false, height_cm: 2500_00, aspect: :n }, [0])
   found.add(Ground { is_on_route: false, height_cm: 2000_00, aspect: none }, [0])
@@ -131,7 +134,7 @@ test "a start zone on the route needs none overhead, and is still named on an UN
 }
 
 test "a region that can't be read is among the other doubts" {
-  var found = Survey.new(sample().regions, lacks_a_region: true)
+  var found = Survey.new(sample().regions, unreadable_region: "it has no name")
   found.add(Ground { is_on_route: true, height_cm: 2000_00, aspect: :n }, [0, 1])
   expect bulletin_doubts(found, issued + 24h) == [
     "West has no usable bulletin",
