@@ -1,7 +1,8 @@
 // Calls both servers, and surveys each stretch of each route.
-import ./atlas { Atlas }
+import ./atlas
 import ./bulletin_server { BulletinServer }
 import ./catchment { Catchment }
+import ./days { Atlases }
 import ./grid { TileId, Window }
 import ./hollows { Floods }
 import ./routes { Route, RouteFile, Stretch }
@@ -9,6 +10,7 @@ import ./start_zones
 import ./survey { Day, Patch, Slope, Survey }
 import ./terrain { Terrain }
 import ./terrain_server { TerrainServer }
+import ./warning { Warning }
 
 // A tile that lacked a height that a trace needed. It has no `failure` if it only has holes.
 pub data Gap { tile: TileId, failure: Text? }
@@ -52,8 +54,8 @@ pub fn RouteFindings.length(self) -> Int {
 pub data Findings {
   routes: List<RouteFindings>,
   reach_km: Int,
-  yesterday: Moment,     // The time that today is compared with.
-  warnings: List<Text>,  // Each says what's left out of the report, and why.
+  day_before: Moment,  // The time as of which yesterday is judged.
+  warnings: List<Warning>,
 }
 
 // Neither server's failures stop this. They leave parts of the surveys unknown.
@@ -73,13 +75,10 @@ pub fn gather(
     if routes.follow_on(file.routes[at].stretches) { route.is_in_order() }
   }
 
-  var warnings = List<Text>()
+  var warnings = List<Warning>()
   day_before = now - 24h
-  var today = atlas_at(bulletins, now, "today", edit warnings)
-  var yesterday = atlas_at(bulletins, day_before, "yesterday", edit warnings)
-  if not file.polygons.is_empty() {
-    warnings.push("polygons aren't routes, so these were skipped: {file.polygons.join(", ")}")
-  }
+  var atlases = days.fetch(bulletins, now, day_before, edit warnings)
+  if not file.polygons.is_empty() { warnings.push(:skipped_polygons(file.polygons)) }
 
   var land = terrain_under(file.routes, edit tiles), floods = Floods.new()
   var found = List<RouteFindings>()
@@ -98,13 +97,13 @@ pub fn gather(
         ids => tiles.tiles(ids),
       )
       proof catchment.still_stands(traced, stretch.cells, land_so_far, land)
-      stretches.push(surveyed(stretch, traced, wider, reach_km, land, edit today, edit yesterday))
+      stretches.push(surveyed(stretch, traced, wider, reach_km, land, edit atlases))
     }
 
     found.push(RouteFindings { name: route.name, stretches })
   }
 
-  Findings { routes: found, reach_km, yesterday: day_before, warnings }
+  Findings { routes: found, reach_km, day_before, warnings }
 }
 
 fn surveyed(
@@ -113,8 +112,7 @@ fn surveyed(
   wider: Catchment,
   reach_km: Int,
   land: Terrain,
-  edit today: Atlas,
-  edit yesterday: Atlas,
+  edit atlases: Atlases,
 ) -> StretchFindings {
   // What's surveyed is a finished trace from all of this stretch's cells, and they're all in reach.
   proved require catchment.is_trace_of(traced, stretch.cells, land)
@@ -130,22 +128,22 @@ fn surveyed(
     reach_km,
   )
   claim (result.gaps.size > 0 or result.is_cut_off) == ground.has_gap()
-  claim atlas.is_survey_of(result.today, today.areas, stretch.cells, ground, land)
-  claim atlas.is_survey_of(result.yesterday, yesterday.areas, stretch.cells, ground, land)
+  claim atlas.is_survey_of(result.today, atlases.today.areas, stretch.cells, ground, land)
+  claim atlas.is_survey_of(result.yesterday, atlases.yesterday.areas, stretch.cells, ground, land)
   claim every cell in ground.cells { ground.window.has(cell) }
-  claim result.today.unreadable_region == today.unreadable_region
-    and today.unreadable_region == old today.unreadable_region
-  claim result.yesterday.unreadable_region == yesterday.unreadable_region
-    and yesterday.unreadable_region == old yesterday.unreadable_region
+  claim result.today.unreadable_region == atlases.today.unreadable_region
+    and atlases.today.unreadable_region == old atlases.today.unreadable_region
+  claim result.yesterday.unreadable_region == atlases.yesterday.unreadable_region
+    and atlases.yesterday.unreadable_region == old atlases.yesterday.unreadable_region
 
   // **A start zone that threatens a stretch always counts,** on both days.
   claim every cell in wider.cells {
     if start_zones.threatens(cell, stretch.cells, land) {
       every slope: Slope {
         (result.today.slopes.has(slope)
-            or not atlas.is_of_class(cell, slope, today.areas, stretch.cells, land))
+            or not atlas.is_of_class(cell, slope, atlases.today.areas, stretch.cells, land))
           and (result.yesterday.slopes.has(slope)
-            or not atlas.is_of_class(cell, slope, yesterday.areas, stretch.cells, land))
+            or not atlas.is_of_class(cell, slope, atlases.yesterday.areas, stretch.cells, land))
       }
     }
   }
@@ -158,32 +156,19 @@ fn surveyed(
   StretchFindings {
     start: stretch.start,
     end: stretch.end,
-    today: today.survey(stretch.cells, counted, land),
-    yesterday: yesterday.survey(stretch.cells, counted, land),
-    patches: atlas.patches(edit yesterday, edit today, stretch.cells, counted, land),
-    exposure: start_zones.exposure_to(threats, stretch.cells, land, edit today),
+    today: atlases.today.survey(stretch.cells, counted, land),
+    yesterday: atlases.yesterday.survey(stretch.cells, counted, land),
+    patches: atlas.patches(
+      edit atlases.yesterday,
+      edit atlases.today,
+      stretch.cells,
+      counted,
+      land,
+    ),
+    exposure: start_zones.exposure_to(threats, stretch.cells, land, edit atlases.today),
     gaps: counted.gaps.map(tile => Gap { tile, failure: land.failure(tile) }),
     is_cut_off: counted.is_cut_off,
   }
-}
-
-// If the server fails, the atlas has no regions, so all ground is unknown by it.
-fn atlas_at(bulletins: BulletinServer, at: Moment, day: Str, edit warnings: List<Text>) -> Atlas {
-  // **A region that can't be read is noted, and takes none of the others with it.**
-  claim every BulletinServer.atlas_at(_, _) returned given {
-    identical(result.areas, given.areas) and result.unreadable_region == given.unreadable_region
-  }
-
-  fetched = bulletins.atlas_at(at) catch e {
-    warnings.push("{day}'s bulletins couldn't be fetched ({e.reason})")
-    return Atlas.new([], unreadable_region: none)
-  }
-
-  if fetched.unreadable_region is some(reason) {
-    warnings.push("some of {day}'s regions can't be read ({reason})")
-  }
-
-  fetched
 }
 
 // The tiles that the routes cross are sure to be needed, so they're fetched together.

@@ -54,7 +54,7 @@ fn report_lines(found: Findings, now: Moment, local: Zone) -> List<Text> {
   claim result[1 + found.warnings.size..].starts_with(summary_lines(found, now))
 
   var lines: List<Text> = ["Approach report, {local_time(now, local)}"]
-  for warning in found.warnings { lines.push("Warning: {warning}") }
+  for warning in found.warnings { lines.push(wording.warning_line(warning)) }
   lines += summary_lines(found, now)
   for region in regions_touched(found) { lines += region_lines(region, now, local) }
   for route in found.routes { lines += route_lines(route, found, now) }
@@ -107,11 +107,11 @@ fn summary_lines(found: Findings, now: Moment) -> List<Text> {
   // **Every route has exactly one line,** in order, which begins with its heading.
   claim result.size == 2 + found.routes.size
   claim every at, route in found.routes {
-    result[2 + at] == summary_line(route, found.yesterday, now)
+    result[2 + at] == summary_line(route, found.day_before, now)
       and result[2 + at].starts_with("  {route_heading(route, now)}; ")
   }
 
-  ["", "Summary"] + found.routes.map(route => summary_line(route, found.yesterday, now))
+  ["", "Summary"] + found.routes.map(route => summary_line(route, found.day_before, now))
 }
 
 fn summary_line(route: RouteFindings, then: Moment, now: Moment) -> Text {
@@ -254,7 +254,7 @@ fn passage(stretch: StretchFindings, found: Findings, now: Moment) -> Passage {
     result.details.has(line)
   }
 
-  claim every line in since_yesterday(stretch, found.yesterday, now) { result.details.has(line) }
+  claim every line in since_yesterday(stretch, found.day_before, now) { result.details.has(line) }
 
   // **Missing terrain says UNKNOWN,** and so do an unreadable region and an expired or damaged
   // bulletin.
@@ -276,7 +276,7 @@ fn passage(stretch: StretchFindings, found: Findings, now: Moment) -> Passage {
 
   details += problems
   details += wording.start_zone_lines(stretch.exposure, rated)
-  details += since_yesterday(stretch, found.yesterday, now)
+  details += since_yesterday(stretch, found.day_before, now)
   Passage { start: stretch.start, end: stretch.end, label: wording.label(rated), details }
 }
 

@@ -1,4 +1,5 @@
-// The lines that describe one stretch, and the phrases that sum up a route.
+// The report's words: its warnings, the lines about one stretch, and the phrases that sum up a
+// route.
 import ./bulletin { Aspect, Band, Danger, Region }
 import ./changes { BandChange, Change, Trend }
 import ./findings { Gap, StretchFindings }
@@ -6,6 +7,15 @@ import ./grid { zoom }
 import ./rating { Rating }
 import ./start_zones { Overhead, Exposure }
 import ./survey { Place, Slope, Survey }
+import ./warning { Warning }
+
+pub fn warning_line(warning: Warning) -> Text {
+  "Warning: " + match warning {
+    :no_bulletins(day, reason) => "{day.name}'s bulletins couldn't be fetched ({reason})"
+    :unreadable_region(day, reason) => "some of {day.name}'s regions can't be read ({reason})"
+    :skipped_polygons(names) => "polygons aren't routes, so these were skipped: {names.join(", ")}"
+  }
+}
 
 // Such as "4 HIGH". It's none where a bulletin gives no rating.
 pub fn danger_name(rated: Danger?) -> Text {
