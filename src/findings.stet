@@ -1,15 +1,14 @@
 // Calls both servers, and surveys each stretch of each route.
 import ./atlas
 import ./bulletin_server { BulletinServer }
-import ./catchment { Catchment }
 import ./days { Atlases }
-import ./grid { TileId, Window }
-import ./hollows { Floods }
-import ./routes { Route, RouteFile, Stretch }
+import ./grid { TileId }
+import ./routes { RouteFile, Stretch }
 import ./start_zones
 import ./survey { Day, Patch, Slope, Survey }
 import ./terrain { Terrain }
 import ./terrain_server { TerrainServer }
+import ./tracing { Tracer, Traces }
 import ./warning { Warning }
 
 // A tile that lacked a height that a trace needed. It has no `failure` if it only has holes.
@@ -80,24 +79,13 @@ pub fn gather(
   var atlases = days.fetch(bulletins, now, day_before, edit warnings)
   if not file.polygons.is_empty() { warnings.push(:skipped_polygons(file.polygons)) }
 
-  var land = terrain_under(file.routes, edit tiles), floods = Floods.new()
+  var tracer = Tracer.under(file.routes, edit tiles)
   var found = List<RouteFindings>()
   for route in file.routes {
     var stretches = List<StretchFindings>()
     for stretch in route.stretches {
-      window = Window.around(stretch.cells.keys(), reach_km * 1000)
-      traced =
-        catchment.trace(stretch.cells, window, edit land, edit floods, ids => tiles.tiles(ids))
-      spec land_so_far = land
-      wider = start_zones.trace_wider(
-        stretch.cells,
-        window,
-        edit land,
-        edit floods,
-        ids => tiles.tiles(ids),
-      )
-      proof catchment.still_stands(traced, stretch.cells, land_so_far, land)
-      stretches.push(surveyed(stretch, traced, wider, reach_km, land, edit atlases))
+      traces = tracer.trace(stretch, reach_km, edit tiles)
+      stretches.push(surveyed(stretch, traces, reach_km, tracer.land, edit atlases))
     }
 
     found.push(RouteFindings { name: route.name, stretches })
@@ -108,23 +96,19 @@ pub fn gather(
 
 fn surveyed(
   stretch: Stretch,
-  traced: Catchment,
-  wider: Catchment,
+  traces: Traces,
   reach_km: Int,
   land: Terrain,
   edit atlases: Atlases,
 ) -> StretchFindings {
-  // What's surveyed is a finished trace from all of this stretch's cells, and they're all in reach.
-  proved require catchment.is_trace_of(traced, stretch.cells, land)
-  proved require catchment.is_trace_of(wider, start_zones.nearby(stretch.cells), land)
-  proved require every cell in wider.cells { traced.window.has(cell) }
+  proved require traces.are_of(stretch, land)
 
   claim result.start == stretch.start and result.end == stretch.end
 
   spec ground = start_zones.counted(
-    traced,
-    wider,
-    start_zones.threats(stretch.cells, wider.cells, land),
+    traces.own,
+    traces.wider,
+    start_zones.threats(stretch.cells, traces.wider.cells, land),
     reach_km,
   )
   claim (result.gaps.size > 0 or result.is_cut_off) == ground.has_gap()
@@ -137,7 +121,7 @@ fn surveyed(
     and atlases.yesterday.unreadable_region == old atlases.yesterday.unreadable_region
 
   // **A start zone that threatens a stretch always counts,** on both days.
-  claim every cell in wider.cells {
+  claim every cell in traces.wider.cells {
     if start_zones.threatens(cell, stretch.cells, land) {
       every slope: Slope {
         (result.today.slopes.has(slope)
@@ -149,10 +133,10 @@ fn surveyed(
   }
 
   claim (result.exposure.incline is not none or result.exposure.overhead is not none)
-    == any cell in wider.cells { start_zones.threatens(cell, stretch.cells, land) }
+    == any cell in traces.wider.cells { start_zones.threatens(cell, stretch.cells, land) }
 
-  threats = start_zones.threats(stretch.cells, wider.cells, land)
-  counted = start_zones.counted(traced, wider, threats, reach_km)
+  threats = start_zones.threats(stretch.cells, traces.wider.cells, land)
+  counted = start_zones.counted(traces.own, traces.wider, threats, reach_km)
   StretchFindings {
     start: stretch.start,
     end: stretch.end,
@@ -169,16 +153,4 @@ fn surveyed(
     gaps: counted.gaps.map(tile => Gap { tile, failure: land.failure(tile) }),
     is_cut_off: counted.is_cut_off,
   }
-}
-
-// The tiles that the routes cross are sure to be needed, so they're fetched together.
-fn terrain_under(approaches: [Route], edit tiles: TerrainServer) -> Terrain {
-  var ids = Set<TileId>()
-  for route in approaches {
-    for stretch in route.stretches { ids.extend(stretch.cells.map(cell => cell.tile())) }
-  }
-
-  var land = Terrain {}
-  land.load(ids.keys(), wanted => tiles.tiles(wanted))
-  land
 }
