@@ -63,12 +63,11 @@ fn read_polygon(node: json.Node) -> Polygon {
 
 fn read_region(node: json.Node) -> Region {
   name = node.at("name").text(1)
-  bottom = node.at("treeline").at("bottom").decimal(Int.min_value(), Int.max_value(), places: 0)
-  top = node.at("treeline").at("top").decimal(bottom, Int.max_value(), places: 0)
+  bottom = read_whole_metres(node.at("treeline").at("bottom"), lowest: Int.min_value())
+  top = read_whole_metres(node.at("treeline").at("top"), lowest: bottom)
 
   // A damaged bulletin only makes its own region unknown.
-  var flaws = List<json.Error>()
-  issue = read_bulletin(node.at("bulletin"), edit flaws)
+  (issue, flaws) = read_bulletin(node.at("bulletin"))
   if flaws.first() is some(flaw) {
     Log.line("approach: can't read the bulletin for {name}: {flaw}")
   }
@@ -76,26 +75,32 @@ fn read_region(node: json.Node) -> Region {
   Region { name, treeline: Treeline { bottom, top }, bulletin: issue }
 }
 
-// Keeps all that it can read, and adds what it can't to `flaws`.
-fn read_bulletin(node: json.Node, edit flaws: List<json.Error>) -> Bulletin? {
+// Some servers write 1900 as 1900.0. A decimal with no places takes that, and still refuses 1900.5.
+fn read_whole_metres(node: json.Node, lowest: Int) -> Int {
+  node.decimal(lowest, Int.max_value(), places: 0)
+}
+
+// Only an object has entries, so asking for them gives json's own error for any other value.
+fn check_is_object(node: json.Node) { _ = node.entries() }
+
+// Returns all that it can read, and what was wrong with the rest.
+fn read_bulletin(node: json.Node) -> (Bulletin?, List<json.Error>) {
   // **Damage loses no rating.** Any object is a bulletin, with each rating that can be read.
   claim if node.has_value() and node.entries() succeeds {
-    result is some(issue) and every band in Band.all {
+    result.0 is some(issue) and every band in Band.all {
       issue.ratings.of(band) == read_danger(node.at("ratings").at(band.name))
     }
   }
 
   // **Damage is never hidden.** There's only a period if the times and every problem were read.
-  claim if result is some(issue) and issue.period is not none {
+  claim if result.0 is some(issue) and issue.period is not none {
     read_period(node) succeeds and has_every_problem(issue.problems, node.at("problems"))
   }
 
-  if not node.has_value() { return none }
-  _ = node.entries() catch e {
-    flaws.push(e)
-    return none
-  }
+  if not node.has_value() { return (none, []) }
+  check_is_object(node) catch e { return (none, [e]) }
 
+  var flaws = List<json.Error>()
   period = some(read_period(node)) catch e {
     flaws.push(e)
     none
@@ -103,7 +108,7 @@ fn read_bulletin(node: json.Node, edit flaws: List<json.Error>) -> Bulletin? {
 
   problems = read_problems(node.at("problems"), edit flaws)
   ratings = node.at("ratings")
-  Bulletin {
+  issue = Bulletin {
     period: if flaws.is_empty() { period } else { none },
     ratings: Ratings {
       alpine: read_danger(ratings.at("alpine")),
@@ -112,6 +117,8 @@ fn read_bulletin(node: json.Node, edit flaws: List<json.Error>) -> Bulletin? {
     },
     problems,
   }
+
+  (issue, flaws)
 }
 
 fn read_period(node: json.Node) -> Period {
