@@ -94,12 +94,19 @@ pub spec fn threatens(cell: Cell, on_route: Set<Cell>, land: Terrain) -> Bool {
 
 // Returns the threats that `ground` holds for the stretch whose own cells are `on_route`.
 pub fn threats(on_route: Set<Cell>, ground: Set<Cell>, land: Terrain) -> Threats {
-  claim every cell: Cell {
-    result.has(cell) == (ground.has(cell) and threatens(cell, on_route, land))
+  claim every zone in result.crossed {
+    ground.has(zone.cell) and threatens(zone.cell, on_route, land) and on_route.has(zone.cell)
   }
 
-  claim every zone in result.crossed { on_route.has(zone.cell) }
-  claim every sighting in result.overhead { not on_route.has(sighting.zone.cell) }
+  claim every sighting in result.overhead {
+    ground.has(sighting.zone.cell)
+      and threatens(sighting.zone.cell, on_route, land)
+      and not on_route.has(sighting.zone.cell)
+  }
+
+  claim every cell in ground {
+    if threatens(cell, on_route, land) { result.has(cell) }
+  }
 
   feet = footing(on_route, land)
   Threats {
