@@ -204,21 +204,27 @@ pub fn change_lines(
     + prefixed("Perhaps new", change.perhaps_new, today)
     + prefixed("No longer listed", change.gone, yesterday)
     + prefixed("Perhaps still there", change.perhaps_still, yesterday)
-  prove every line in details {
-    if says_up(line) { change.has_rise() }
-  }
+  [trend_line(change.trend, was, has_details: not details.is_empty())] + details
+}
 
-  summary = match change.trend {
+fn trend_line(trend: Trend, was: Rating, has_details: Bool) -> Text {
+  claim if says_up(result) { trend is :up }
+
+  words = match trend {
     :up => "UP from {label(was)}"
     :down => "down from {label(was)}"
-    :same if details.is_empty() => "same rating and problems"
-    :same => "same rating"
+    :same if has_details => "same rating"
+    :same => "same rating and problems"
     :unknown => "can't tell (yesterday: {label(was)})"
   }
 
-  prove summary.starts_with("U") == (change.trend is :up)
-  prove if says_up("Since yesterday: {summary}") { summary[0] == 'U' }
-  ["Since yesterday: {summary}"] + details
+  proof only_its_words_say_up(words)
+  "Since yesterday: {words}"
+}
+
+// The heading is the same whatever the trend, so it's the words after it that have to say UP.
+proof fn only_its_words_say_up(words: Str) {
+  claim if says_up("Since yesterday: {words}") { words.starts_with("UP") }
 }
 
 fn band_line(change: BandChange) -> Text {
