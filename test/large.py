@@ -1,11 +1,12 @@
 #!/usr/bin/env python3
-# Runs the built program on the most routes, the longest route and the slowest kinds of ground.
+# Runs the built program on the largest inputs, and on the slowest kinds of ground.
 import json
 import os
 import pathlib
 import random
 import resource
 import sys
+import unittest.mock
 
 sys.dont_write_bytecode = True
 sys.path.insert(0, str(pathlib.Path(__file__).resolve().parent.parent / "demo"))
@@ -75,3 +76,23 @@ assert (run.returncode, run.stderr) == (0, "") and " to 99,965 m: " in run.stdou
 assert run.stdout.splitlines()[3].endswith(" of 99,965 m"), run.stdout[:500]
 run = report([[[-115.6, 51], [-115.6, 51.01]], [[-115.6, 51], [0, 0]] * 5000], rough_mountains)
 assert (run.returncode, run.stdout) == (2, "") and "Route 1" in run.stderr, run
+
+
+def report_with_answers_of(size):
+    """Pads each day's bulletins to this many bytes."""
+    plain = servers.bulletins
+
+    def padded(at):
+        answer = {**plain(at), "padding": ""}
+        return {**answer, "padding": "x" * (size - len(json.dumps(answer)))}
+
+    with unittest.mock.patch.object(servers, "bulletins", padded):
+        return report([[[-115.6, 51], [-115.6, 51.001]]], servers.mountains)
+
+
+# The largest answer that's allowed, and one that's refused whole.
+run = report_with_answers_of(16 << 20)
+assert run.returncode == 0 and "Warning" not in run.stdout, run
+run = report_with_answers_of((16 << 20) + 1)
+assert run.returncode == 1 and "\nWarning: today's bulletins couldn't be fetched (" in run.stdout, run
+assert "Bulletin for" not in run.stdout, run
