@@ -77,10 +77,12 @@ rated by the ground that it crosses, the slopes that drain toward it, and its th
 
 **A start zone** is a cell that's inclined 30° or more. A wider trace looks for them, going uphill
 for up to 5 km from every cell within four cells of the stretch. One that it finds is a **threat**
-if the stretch crosses it, or if it's 20° or more above any of the stretch's cells. The `Start zones`
-line gives today's highest rating among the threats. Under it, `On the route` gives the greatest
-incline of those that the stretch crosses. `Overhead` describes the worst of the others, with the
-direction that it faces, its height, its distance, its angle, and its latitude and longitude.
+if the stretch crosses it, or if it's 20° or more above any of the stretch's cells.
+
+**The `Start zones` line** gives today's highest rating among the threats. Under it, `On the route`
+gives the greatest incline of those that the stretch crosses. `Overhead` describes the worst of the
+others, with the direction that it faces, its height, its distance, its angle, and its latitude and
+longitude.
 
 **UNKNOWN** means that a bulletin is expired, absent, unrated or can't be read in full, that a region
 can't be read, that terrain is missing, or that ground beyond the reach drains toward the stretch.
