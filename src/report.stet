@@ -287,6 +287,8 @@ fn since_yesterday(stretch: StretchFindings, then: Moment, now: Moment) -> List<
   }
 
   change = assessment.change_in(stretch, then, now)
+
+  // Either of these keeps the first line from saying that nothing changed.
   prove if rating.differ_in_a_band(stretch.yesterday, stretch.today) {
     change.trend is :unknown or not change.bands.is_empty()
   }

@@ -45,6 +45,8 @@ pub fn Tracer.trace(
   spec land_so_far = @land
   wider =
     start_zones.trace_wider(stretch.cells, reach, edit @land, edit @floods, ids => tiles.tiles(ids))
+
+  // The wider trace may have fetched more tiles, but it changed no height that the first one saw.
   proof catchment.still_stands(own, stretch.cells, land_so_far, @land)
   Traces { own, wider }
 }

@@ -228,7 +228,7 @@ proof fn only_its_words_say_up(words: Str) {
 }
 
 fn band_line(change: BandChange) -> Text {
-  claim says_up(result) == (change.now.level > change.was.level) by { cases change.place }
+  claim says_up(result) == (change.now.level > change.was.level)
 
   BandChange { place, band, was, now } = change
   way = if change.is_rise() { "UP" } else { "down" }
